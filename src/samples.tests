@@ -1,0 +1,30 @@
+// Values that the tests of several modules share.
+import smtp
+import time
+import ./message { Envelope }
+import ./story { Number, Story }
+
+pub fn january(day: Int) -> time.Date { time.Date.of(2027, 1, day) else panic("no such day") }
+
+fn address(text: Str) -> smtp.Address { smtp.Address.parse(text) else panic("not an address") }
+
+pub fn envelope() -> Envelope {
+  Envelope {
+    sender: address("jo@town.example"),
+    reader: address("sam@cabin.example"),
+    number: 1,
+    now: january(7).start_of_day(),
+  }
+}
+
+pub fn sample_story(number: Number, text: Str) -> Story {
+  Story {
+    number,
+    issue: 0,
+    sender: "news@times.example",
+    source: "Times",
+    day: january(5),
+    title: "Story {number}",
+    text,
+  }
+}

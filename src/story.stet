@@ -1,0 +1,18 @@
+// A story is the unit that's sent or held. It's never cut up.
+import time
+
+pub type Number = Int where it >= 1
+
+pub data Story {
+  number: Number,  // The reader asks for it by this.
+  issue: Size,     // A story from a later issue has a higher one.
+  sender: Text,    // This identifies the newsletter.
+  source: Text,    // The reader knows the newsletter by this name.
+  day: time.Date,
+  title: Text,
+  text: Text,  // This has all of the story, including its headline.
+  status: Status = :unlisted,
+}
+
+// What the reader knows of a story that hasn't been sent yet.
+pub type Status = unlisted | listed | requested
