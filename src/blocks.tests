@@ -1,0 +1,61 @@
+// Writes each block on one line, after its heading level if it has one.
+fn outline(text: Str) -> List<Text> {
+  with_guessed_headings(from_plain_text(text)).map(block => match block.kind {
+    :heading(level) => "h{level} {block.text}"
+    :paragraph => block.text.replace("\n", "/")
+    :divider => "---"
+  })
+}
+
+expect tidy_line(" \u{a0}It’s\t “−30”\u{200b}…\0é ") == `It's "-30"... é`
+expect tidy_line("1\u{202f}000\u{2028}m") == "1 000 m"
+
+test "blank lines and rules separate paragraphs" {
+  expect outline("one\r\ntwo\r\n \r\nthree.\n* * *\nfour\n-- \nfive")
+    == ["one/two", "three.", "---", "four", "---", "five"]
+  expect outline(each("", "\n \n")) == []
+}
+
+test "a heading may be underlined or marked" {
+  expect outline("Times\n=====\nroads\n---\ntext\n### Mail 2\n#hashtag")
+    == ["h1 Times", "h2 roads", "text", "h3 Mail 2", "#hashtag"]
+}
+
+test "a short line above prose is a headline" {
+  expect outline("Ferry stops\n\nIt froze in.\n\nROADS\nThe Dempster has 12 cm.")
+    == ["h7 Ferry stops", "It froze in.", "h5 ROADS", "The Dempster has 12 cm."]
+  expect outline("Ferry stops\n\nBy Jo\n\nIt froze in.")
+    == ["h7 Ferry stops", "h7 By Jo", "It froze in."]
+}
+
+test "readings, lists, greetings and wrapped sentences aren't headlines" {
+  text = each(
+    "Dawson -30\n\nIt will be cold.",
+    "Dempster: closed\n\nIt will be cold.",
+    "Dear Sam,\n\nIt will be cold.",
+    "Flour\nSugar\nLamp oil\nTea",
+    "The council met on Monday and\nvoted to plow the road.",
+    "It will be cold.\n\nYours truly",
+  )
+
+  expect with_guessed_headings(from_plain_text(text)).all(block => block.kind is :paragraph)
+}
+
+table Line | text: Str {
+  blank    | ""
+  headline | "Ferry stops"
+  prose    | "It froze in on Monday."
+  reading  | "Dawson -30"
+  marked   | "## Roads"
+  rule     | "-----"
+  quotes   | "\"\""
+}
+
+test "no word is lost or moved" (lines: List<Line>) {
+  blocks = with_guessed_headings(from_plain_text(lines.map(line => line.text).join("\n")))
+  written =
+    lines.filter(line => line is not :blank | :rule).map(line => line.text.trim_prefix("## "))
+  expect blocks.flat_map(block => block.text.lines()) == written
+}
+
+test "any text can be split" (text: Text) { _ = outline(text) }
