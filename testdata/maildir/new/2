@@ -1,0 +1,4 @@
+From: a@town.example
+Subject: Unseen
+
+Two.
