@@ -43,6 +43,17 @@ pub fn tidy_line(line: Str) -> Text {
   tidied
 }
 
+// Returns none if the block has nothing to show.
+pub fn Block.tidied(self) -> Block? {
+  lines = @text.lines().map(line => tidy_line(line)).filter(line => not line.is_empty())
+  if lines.is_empty() and @kind is not :divider { return none }
+  if lines is [line] and is_rule(line) and line != "--" {
+    return Block { kind: :divider, text: "" }
+  }
+
+  Block { kind: @kind, text: lines.join(if @kind is :paragraph { "\n" } else { " " }) }
+}
+
 // A rule is a line such as "-----" or "* * *". A signature starts with "--".
 fn is_rule(line: Str) -> Bool {
   line == "--" or (line.size >= 3 and line.bytes.all(byte => "-=_*~# ".has(byte)))

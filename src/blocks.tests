@@ -1,10 +1,7 @@
-// Writes each block on one line, after its heading level if it has one.
+import ./samples { outline_of }
+
 fn outline(text: Str) -> List<Text> {
-  with_guessed_headings(from_plain_text(text)).map(block => match block.kind {
-    :heading(level) => "h{level} {block.text}"
-    :paragraph => block.text.replace("\n", "/")
-    :divider => "---"
-  })
+  with_guessed_headings(from_plain_text(text)).map(block => outline_of(block))
 }
 
 expect tidy_line(" \u{a0}It’s\t “−30”\u{200b}…\0é ") == `It's "-30"... é`

@@ -10,6 +10,7 @@ import re
 from contextlib import closing
 from datetime import timezone
 
+from html_blocks import blocks_of
 from stet import Issue, Part, Posted
 
 
@@ -109,6 +110,10 @@ def parts_of(part):
         return [found for child in children for found in child]
     if part.get_content_type() == "text/plain" and (text := text_of(part)).strip():
         return [Part.plain(text)]
+    if part.get_content_type() == "text/html":
+        blocks = blocks_of(text_of(part))
+        if any(char.isalnum() for block in blocks for char in block.text):
+            return [Part.html(blocks)]
     return []
 
 

@@ -7,7 +7,7 @@ import ./blocks { Block }
 // `day` is the date where the sender is.
 pub data Posted { at: Moment, day: time.Date }
 
-pub type Part = plain(Text)
+pub type Part = plain(Text) | html(List<Block>)
 
 pub data Issue {
   id: Text,      // Two copies of one issue have the same id.
@@ -26,6 +26,7 @@ pub port Newsletters {
 pub fn Issue.blocks(self) -> List<Block> {
   found = @parts.flat_map(part => match part {
     :plain(text) => blocks.from_plain_text(text)
+    :html(marked) => marked.filter_map(block => block.tidied())
   })
 
   blocks.with_guessed_headings(found)

@@ -1,5 +1,5 @@
 // These tests call the real Python, in its sandbox.
-import ./samples { january }
+import ./samples { january, outline_of }
 
 fn plain_issues(known_ids: [Text] = []) -> List<Issue> {
   Newsletters.read(grants.readable("testdata/plain.mbox"), known_ids)
@@ -43,4 +43,32 @@ test "a file or a folder that isn't a mailbox is refused" {
   expect Newsletters.read(grants.readable("testdata/maildir/new"), []) fails glue.LibraryError {
     ..,
   }
+}
+
+fn html_outline(index: Int) -> List<Text> {
+  issues = Newsletters.read(grants.readable("testdata/html.mbox"), [])
+  issues[index].blocks().map(block => outline_of(block))
+}
+
+test "HTML is preferred, and gives the text that a reader would see" {
+  expect html_outline(0) == [
+    "h1 The Times",
+    "It's -40 in Mayo./Stay in.",
+    "Really.",
+    "h6 Road report for 5 January",
+    "- Klondike: 12 cm/- Dempster: closed",
+    "| Low | High/Dawson | | -30",
+    "---",
+    "1. One/2. Two",
+    "---",
+    "Unsubscribe here.",
+  ]
+}
+
+test "the plain version is used if the HTML has no text" {
+  expect html_outline(1) == ["The ferry has stopped."]
+}
+
+test "broken HTML is read as a browser would read it" {
+  expect html_outline(2) == ["One, two.", "a 1/b 2", "---", "Three.", "By Jo.", "---", "Four."]
 }

@@ -1,6 +1,7 @@
 // Values that the tests of several modules share.
 import smtp
 import time
+import ./blocks { Block }
 import ./message { Envelope }
 import ./story { Number, Story }
 
@@ -26,5 +27,14 @@ pub fn sample_story(number: Number, text: Str) -> Story {
     day: january(5),
     title: "Story {number}",
     text,
+  }
+}
+
+// Writes a block on one line, after its heading level if it has one.
+pub fn outline_of(block: Block) -> Text {
+  match block.kind {
+    :heading(level) => "h{level} {block.text}"
+    :paragraph => block.text.replace("\n", "/")
+    :divider => "---"
   }
 }
