@@ -9,7 +9,7 @@ pub type Kind = heading(Level) | paragraph | divider
 pub data Block { kind: Kind, text: Text }
 
 const capitals_level = 5
-const guessed_level = 7
+pub const guessed_level = 7
 const max_headline_chars = 70
 
 // A longer first line may just be a sentence that was wrapped.

@@ -38,3 +38,8 @@ pub fn outline_of(block: Block) -> Text {
     :divider => "---"
   }
 }
+
+// Reads plain text in which "|" stands for a blank line.
+pub fn blocks_of(text: Str) -> List<Block> {
+  blocks.with_guessed_headings(blocks.from_plain_text(text.replace("|", "\n\n")))
+}

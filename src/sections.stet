@@ -1,0 +1,76 @@
+// Divides an issue into sections. Once the boilerplate is gone, each of them is a story.
+//
+// If in doubt it keeps blocks together, since that only costs bytes, while a wrong cut would send
+// half a story.
+import ./blocks { Block, Level }
+
+// A section has no dividers in it.
+pub type Section = List<Block>
+
+// The first heading is the newsletter's own name, if no other is of its size.
+fn find_masthead(issue: [Block]) -> Int? {
+  at = try issue.find_where(block => block.kind is :heading(_))
+  if issue.count(block => block.kind == issue[at].kind) == 1 { at } else { none }
+}
+
+// A section ends at a divider, or at a heading that isn't one of its own subheadings. Headings
+// that have no text below them yet stay with what follows.
+pub fn divide(issue: [Block]) -> List<Section> {
+  masthead = find_masthead(issue)
+  var sections = List<Section>(), section = List<Block>(), has_text = false
+  var headline_level: Level? = none
+  for at, block in issue {
+    ends_section = match block.kind {
+      :paragraph => false
+      :divider => true
+      :heading(level) => not (headline_level is some(above) and above < level)
+    }
+
+    if ends_section and has_text {
+      sections.push(replace(edit section, []))
+      has_text = false
+      headline_level = none
+    }
+
+    if block.kind is :heading(level) and not has_text {
+      if at != masthead and level != blocks.guessed_level { headline_level = level }
+    }
+
+    if block.kind is :paragraph { has_text = true }
+    if block.kind is not :divider { section.push(block) }
+  }
+
+  if not section.is_empty() { sections.push(section) }
+  sections
+}
+
+// Returns the headings that a section starts with, such as a department's name and a headline.
+pub fn headlines(section: [Block]) -> List<Text> {
+  section[..section.find_where(block => block.kind is :paragraph) else section.size].map(
+    block => block.text
+  )
+}
+
+// A story with no headline is listed by its first words.
+pub fn title(section: [Block]) -> Text {
+  found = headlines(section)
+  if found.is_empty() {
+    return text(section).words().list().first_items(20).join(" ")
+  }
+
+  found.last_items(2).join(" / ")
+}
+
+// There's a blank line between paragraphs, and none below a heading.
+pub fn text(section: [Block]) -> Text {
+  var joined = ""
+  for at, block in section {
+    if at > 0 {
+      joined.add(if section[at - 1].kind is :paragraph { "\n\n" } else { "\n" })
+    }
+
+    joined.add(block.text)
+  }
+
+  joined
+}
