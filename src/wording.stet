@@ -1,0 +1,49 @@
+// Decides when two texts say the same thing.
+import sha256
+import unicode
+
+// Only a fingerprint of each text is remembered, since a winter's mail is large.
+pub type Fingerprint = [u8; 16]
+
+pub fn fingerprint(content: [u8]) -> Fingerprint {
+  hash = sha256.sha256(content)
+  var start: Fingerprint = [0; 16]
+  for at in 0..start.size { start[at] = hash[at] }
+  start
+}
+
+// A link's path often has a tracking code that's new in each issue, so only its site counts.
+fn without_link_path(word: Str) -> Str {
+  (scheme, some(rest)) = word.cut_text("://") else return word
+  site = rest.cut('/').0.cut('?').0
+  word[..scheme.size + "://".size + site.size]
+}
+
+// Returns what a text says, whatever its case, its line breaks and the paths of its links.
+pub fn of(text: Str) -> Text {
+  unicode.lower(text).words().map(word => without_link_path(word)).join(" ")
+}
+
+// Returns a wording's letters, with a # for each number. It's the same for two texts that only
+// differ in their numbers, including the sign and the decimal places.
+pub fn shape(wording: Str) -> Text {
+  var letters = ""
+  for char in wording.chars {
+    if unicode.is_letter(char) {
+      letters.push_char(char)
+    } else if unicode.is_digit(char) and not letters.ends_with("#") {
+      letters.push('#')
+    }
+  }
+
+  letters
+}
+
+expect of("The  Ferry\nSTOPS") == "the ferry stops"
+
+expect of("See <https://t.example/c/81?u=2> or http://t.example?id=9 now")
+  == "see <https://t.example or http://t.example now"
+
+expect of("Low: -30") != of("Low: 30") and of("1.5 km") != of("15 km")
+expect shape(of(each("Low: -30.5 °C", "Low: 4 °C", "Low: 1,000°C", "Low: ٣ °C"))) == "low#c"
+expect shape(of("© 2027 Times")) != shape(of("Times"))
