@@ -8,7 +8,7 @@ import ./blocks { Block, Level }
 pub type Section = List<Block>
 
 // The first heading is the newsletter's own name, if no other is of its size.
-fn find_masthead(issue: [Block]) -> Int? {
+pub fn find_masthead(issue: [Block]) -> Int? {
   at = try issue.find_where(block => block.kind is :heading(_))
   if issue.count(block => block.kind == issue[at].kind) == 1 { at } else { none }
 }

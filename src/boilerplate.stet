@@ -1,0 +1,93 @@
+// Takes the header and the footer off an issue.
+//
+// Only standing blocks at either end go. One that's further in is part of a story, as is the line
+// of a road report that didn't change this week.
+import ./habits { Marked, MarkedSection }
+import ./sections
+
+// A longer text before a colon is a sentence and not a label.
+const max_label_bytes = 40
+
+fn is_standing(marked: Marked) -> Bool { marked.history is :standing }
+
+fn has_varied(marked: Marked) -> Bool { marked.history is :changed | :variable }
+
+// Standing blocks that have been rearranged may say something new.
+fn is_all_boilerplate(section: MarkedSection) -> Bool {
+  section.was_in_last_issue and section.blocks.all(marked => is_standing(marked))
+}
+
+// A reading is a line such as "Dempster: closed". A run of them is one report.
+fn is_reading(marked: Marked) -> Bool {
+  (label, some(value)) = marked.block.text.cut_text(": ") else return false
+  label.size <= max_label_bytes and not value.contains("://") and not value.has('@')
+}
+
+// Returns where the header ends in an issue's first section. A story keeps its headline, even if
+// that's the same each week.
+fn header_end(section: [Marked], has_masthead: Bool) -> Size {
+  claim result <= section.size
+  claim every at in 0..result { section[at].history is :standing }
+
+  first = section.find_where(marked => not is_standing(marked)) else return 0
+  if section[first].block.kind is :heading(_) { return first }
+
+  var start = first
+  while start > 0 and is_reading(section[start]) and is_reading(section[start - 1]) { start -= 1 }
+
+  above = section[..start]
+  heading = above.find_last_where(marked => marked.block.kind is :heading(_)) else return start
+  is_top = not above[..heading].any(marked => marked.block.kind is :heading(_))
+  has_tagline = heading < start - 1
+  if is_top and has_tagline and (has_masthead or not has_varied(section[first])) { return start }
+  heading
+}
+
+// Returns where the footer starts in an issue's last story. If only the headline is new, there's no
+// telling where the story ends, so all of it stays.
+fn footer_start(section: [Marked]) -> Size {
+  claim result <= section.size
+  claim every at in result..section.size { section[at].history is :standing }
+
+  last = section.find_last_where(marked => not is_standing(marked)) else return section.size
+  if section[last].block.kind is :heading(_) { return section.size }
+
+  var end = last + 1
+  while end < section.size and is_reading(section[end - 1]) and is_reading(section[end]) {
+    end += 1
+  }
+
+  end
+}
+
+// A regular feature may end with lines of its own that never change.
+fn is_regular_feature(section: [Marked]) -> Bool {
+  section.first()?.history != :new or section.any(marked => has_varied(marked))
+}
+
+// Returns the blocks of each story.
+pub fn strip(issue: [MarkedSection]) -> List<List<Marked>> {
+  // Every block that isn't standing is in a story.
+  claim every section in issue {
+    every marked in section.blocks {
+      marked.history is :standing or any story in result { story.has(marked) }
+    }
+  }
+
+  first = issue.find_where(section => not is_all_boilerplate(section)) else return []
+  last =
+    issue.find_last_where(section => not is_all_boilerplate(section)) else panic("there's a first")
+  all_blocks = issue.flat_map(section => section.blocks.map(marked => marked.block))
+  has_masthead = sections.find_masthead(all_blocks) is not none
+
+  var stories = List<List<Marked>>()
+  for at in first..last + 1 {
+    section = issue[at].blocks
+    has_footer = at == last and (at == issue.size - 1 or not is_regular_feature(section))
+    start = if at == 0 { header_end(section, has_masthead) } else { 0 }
+    end = if has_footer { footer_start(section) } else { section.size }
+    stories.push(copy section[start..end])
+  }
+
+  stories
+}

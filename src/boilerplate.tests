@@ -1,0 +1,67 @@
+import ./habits { Habits }
+import ./samples { blocks_of }
+
+// Reads three issues that follow a pattern, and returns the stories of the last. In the pattern,
+// NEWS is a word and NUM is a number that's different in each issue.
+fn third_issue(pattern: Str) -> List<Text> {
+  var habits = Habits.new(), stories = List<List<Marked>>()
+  for number, news in ["ice", "snow", "wolves"] {
+    issue = pattern.replace("NEWS", news).replace("NUM", "{number + 10}")
+    stories = strip(habits.read(sections.divide(blocks_of(issue))))
+  }
+
+  stories.map(story => story.map(marked => marked.block.text).join("|"))
+}
+
+test "a header and a footer go, whether or not rules set them off" {
+  pattern = each(
+    "view online.|# Times|since 1900.|## On NEWS|NEWS came.|---|box 12.|---|unsubscribe.",
+    "# Times|## On NEWS|NEWS came.|box 12.|unsubscribe.",
+    "## On NEWS|NEWS came.|thanks for reading.|---|box 12.",
+  )
+
+  expect third_issue(pattern) == ["On wolves|wolves came."]
+}
+
+test "a letter loses its masthead and its signature" {
+  expect third_issue("TIMES|since 1900.|NEWS came.|roads: NUM cm.|box 12.")
+    == ["wolves came.|roads: 12 cm."]
+}
+
+test "a report keeps its headline and its unchanged lines, wherever it is" {
+  report = "## Roads|from the depot.|Klondike: NUM cm.|Dempster: closed."
+  whole = "Roads|from the depot.|Klondike: 12 cm.|Dempster: closed."
+  news = "## On NEWS|NEWS came."
+  expect third_issue("{each("", "# Times|")}{report}|{news}|box 12.")[0] == whole
+  expect third_issue("{news}|{report}|{each("", "---|")}stop: https://t.example/u")[1] == whole
+  expect third_issue("{news}|{report}|drive with care.|---|box 12.")[1]
+    == "{whole}|drive with care."
+}
+
+test "readings with no headline stay together" {
+  expect third_issue("hello.|Mayo: -30.|Dawson: NUM.|Faro: -25.|box 12.")
+    == ["Mayo: -30.|Dawson: 12.|Faro: -25."]
+}
+
+test "a block whose numbers change stays, even in the header or the footer" {
+  expect third_issue("issue NUM.|## On NEWS|NEWS came.|---|low NUM.|---|box 12.")
+    == ["issue 12.", "On wolves|wolves came.", "low 12."]
+}
+
+test "a new headline keeps its usual text" {
+  expect third_issue("## Warning of NEWS|stay in.") == ["Warning of wolves|stay in."]
+}
+
+test "a recurring section between two stories isn't a header or a footer" {
+  expect third_issue("NEWS came.|---|buy fuel.|---|NEWS left.").size == 3
+}
+
+test "an issue that's all boilerplate has no stories" { expect third_issue("a.|---|b.") == [] }
+
+test "standing blocks that swap sections are kept" {
+  var habits = Habits.new()
+  usual = "## Klondike|open.|## Dempster|closed."
+  for _ in 0..2 { _ = habits.read(sections.divide(blocks_of(usual))) }
+  swapped = "## Klondike|closed.|## Dempster|open."
+  expect strip(habits.read(sections.divide(blocks_of(swapped)))).map(story => story.size) == [2, 2]
+}
