@@ -3,6 +3,7 @@ import smtp
 import time
 import ./blocks { Block }
 import ./message { Envelope }
+import ./newsletters { Issue, Posted }
 import ./story { Number, Story }
 
 pub fn january(day: Int) -> time.Date { time.Date.of(2027, 1, day) else panic("no such day") }
@@ -42,4 +43,16 @@ pub fn outline_of(block: Block) -> Text {
 // Reads plain text in which "|" stands for a blank line.
 pub fn blocks_of(text: Str) -> List<Block> {
   blocks.with_guessed_headings(blocks.from_plain_text(text.replace("|", "\n\n")))
+}
+
+// Returns an issue from a day in January. In its text, "|" stands for a blank line.
+pub fn sample_issue(day: Int, text: Str, sender: Str = "Times") -> Issue {
+  Issue {
+    id: "{sender} {day} {text}",
+    sender,
+    source: sender,
+    subject: "News",
+    posted: Posted { at: january(day).start_of_day(), day: january(day) },
+    parts: [:plain(text.replace("|", "\n\n"))],
+  }
 }

@@ -1,0 +1,88 @@
+import ./samples { january, sample_issue }
+
+// The reader leaves on the 10th, and today is the 20th.
+fn Ledger.add(edit self, issues: [Issue]) -> Intake {
+  @take_in(issues, january(10), january(20).start_of_day())
+}
+
+fn texts_held_after(issues: [Issue]) -> List<Text> {
+  var ledger = Ledger.new()
+  _ = ledger.add(issues)
+  ledger.held.values().map(story => story.text)
+}
+
+fn weekly(day: Int, snow: Int) -> Issue {
+  sample_issue(day, "# Times|## Roads|snow {snow} cm.|---|box 12.")
+}
+
+test "past issues teach the boilerplate, in whatever order the mailbox has them" {
+  expect texts_held_after([weekly(10, 15), weekly(2, 12), weekly(9, 12)]) == ["Roads\nsnow 15 cm."]
+}
+
+test "a report that changed before the reader left is still sent once" {
+  issues = [weekly(1, 12), weekly(2, 15), weekly(3, 15), weekly(10, 15), weekly(11, 15)]
+  expect texts_held_after(issues) == ["Roads\nsnow 15 cm."]
+}
+
+test "an old issue that turns up late doesn't hide a change" {
+  var ledger = Ledger.new()
+  _ = ledger.add([weekly(1, 9), weekly(2, 9), weekly(10, 12), weekly(11, 15)])
+  expect ledger.add([weekly(3, 12)]) == Intake {}
+  expect ledger.add([weekly(12, 12)]).stories == 1
+}
+
+test "one sender's footer is another's story" {
+  issues = [weekly(1, 9), weekly(2, 9), sample_issue(10, "box 12.", "Post")]
+  expect texts_held_after(issues) == ["News\nbox 12."]
+}
+
+test "an issue is only read once" {
+  var ledger = Ledger.new()
+  expect ledger.add([weekly(10, 1), weekly(10, 1)]) == Intake { issues: 1, stories: 2 }
+  expect ledger.add([weekly(10, 1)]) == Intake {}
+}
+
+test "an issue with no date is today's, and one with no text is reported" {
+  var ledger = Ledger.new()
+  issues = [Issue { ..sample_issue(1, "hello."), posted: none }, sample_issue(12, "---")]
+  expect ledger.add(issues).without_text == ["Times: News"]
+  expect ledger.held.values().map(story => story.day) == [january(20)]
+}
+
+test "a listed story waits for a request, and one that wasn't listed doesn't" {
+  var ledger = Ledger.new()
+  _ = ledger.add([sample_issue(10, "## A|a.|## B|b.|## C|c.")])
+  ledger.record(Digest { message: "", sent: [1], listed: [2] })
+  expect ledger.candidates().map(story => story.number) == [3]
+  expect ledger.request(each(1, 4)) fails NotHeld { .. }
+
+  ledger.request(2)
+  ledger.record(Digest { message: "", sent: [], listed: [2, 3] })
+  expect ledger.candidates().map(story => story.number) == [2]
+}
+
+type Depth = Int where -1 <= it <= 1
+type Place = top | middle | bottom
+
+test "the reader's newest road report is always the sender's newest, with no repeats" (
+  depths: List<Depth>,
+  place: Place,
+) {
+  var ledger = Ledger.new(), expected = List<Text>()
+  for day, depth in depths.first_items(20) {
+    report = "## Roads|low {depth} C.|---"
+    word = "w".repeat(day + 1)
+    (one, two) = ("## On {word}|{word} came.|---", "## Of {word}|{word} left.|---")
+    body = match place {
+      :top => "{report}|{one}|{two}"
+      :middle => "{one}|{report}|{two}"
+      :bottom => "{one}|{two}|{report}"
+    }
+
+    _ = ledger.add([sample_issue(10 + day, "hello.|{body}|box 12.")])
+    if day == 0 or depth != depths[day - 1] { expected.push("Roads\nlow {depth} C.") }
+  }
+
+  expect ledger.held.values().filter(story => story.title == "Roads").map(story => story.text)
+    == expected
+}
