@@ -1,25 +1,33 @@
 // thinlink digest FOLDER --mail MAILBOX
+// thinlink held FOLDER
 import cli
 import error
 import grants
 import io
 import ./folder
-import ./ledger { Intake }
+import ./ledger { Intake, Ledger }
 import ./message { Budget, Digest }
 import ./newsletters { Newsletters }
 import ./priorities
+import ./story { Number }
 
 // Condenses newsletters into one small plain-text email.
 type Command =
   | digest(folder: cli.File, DigestOptions)  // write the next digest to FOLDER/outbox
+  | held(folder: cli.File)                   // list every story that's held
 
 data DigestOptions {
-  mail: cli.File,   // the mbox file or Maildir folder that has the newsletters
-  budget: Budget?,  // use this budget in place of the one in reader.json
+  mail: cli.File,          // the mbox file or Maildir folder that has the newsletters
+  budget: Budget?,         // use this budget in place of the one in reader.json
+  requests: List<Number>,  // send this held story first
+  more: Bool,              // go on with the stories that are waiting, even if there's no new one
 }
 
 Command is cli.Cli
-DigestOptions is cli.Cli { mail as "--mail MAILBOX", budget as "--budget BYTES" }
+
+DigestOptions is cli.Cli {
+  mail as "--mail MAILBOX", budget as "--budget BYTES", requests as "-r --request NUMBER"
+}
 
 fn report_intake(intake: Intake) {
   for issue in intake.without_text { Log.line("thinlink: no text could be read in {issue}") }
@@ -31,17 +39,27 @@ fn report_intake(intake: Intake) {
   )
 }
 
-fn report_digest(name: Str, digest: Digest, budget: Budget, held_count: Int) {
+fn report_digest(name: Str, digest: Digest, budget: Budget, ledger: Ledger) {
   Console.print(
     "Wrote {name}: {digest.message.size} of {budget} bytes, {digest.sent.size} sent, "
-      + "{digest.listed.size} listed, {held_count} held in all."
+      + "{digest.listed.size} listed, {ledger.held.size} held in all."
   )
+
+  for _, story in ledger.held {
+    if story.status is :requested {
+      size = message.in_full(story).size
+      Log.line("thinlink: story {story.number} ({size} bytes) didn't fit, and is still requested")
+    }
+  }
 }
 
 fn write_digest(place: Path, options: DigestOptions) {
   _lock = io.lock("{place}/")
   settings = folder.read_settings(place)
   var ledger = folder.read_ledger(place)
+  for number in options.requests {
+    ledger.request(number) catch _ { fail error.other("story {number} isn't held") }
+  }
 
   issues = Newsletters.read(grants.readable(options.mail.path()), ledger.known_ids()) catch e {
     fail error.other("can't read {options.mail}: {e}")
@@ -49,26 +67,38 @@ fn write_digest(place: Path, options: DigestOptions) {
 
   now = Clock.now()
   intake = ledger.take_in(issues, settings.since, now)
-  if intake.stories == 0 {
+  ranked = priorities.rank(ledger.candidates(), settings.priorities)
+
+  // Running the command twice by mistake mustn't cost the reader a second message.
+  is_wanted = intake.stories > 0 or not options.requests.is_empty() or options.more
+  if not is_wanted or ranked.is_empty() {
     folder.save_ledger(place, ledger)
     report_intake(intake)
     return Console.print("There's nothing to send.")
   }
 
   budget = options.budget else settings.budget
-  ranked = priorities.rank(ledger.candidates(), settings.priorities)
   digest = message.compose(settings.envelope(ledger, now), ranked, budget) catch _ {
-    fail error.other("{budget} bytes is too few to send or list a story")
+    fail error.other("{budget} bytes is too few for the headers and the list of held stories")
   }
 
   name = folder.deliver(place, edit ledger, digest)
   report_intake(intake)
-  report_digest(name, digest, budget, ledger.held.size)
+  report_digest(name, digest, budget, ledger)
+}
+
+fn list_held(place: Path) {
+  // A mistyped folder has no ledger either, and mustn't look like one with nothing held.
+  _ = folder.read_settings(place)
+  for _, story in folder.read_ledger(place).held {
+    Console.print("{message.summary(story)} {story.status.name}")
+  }
 }
 
 fn run(command: Command) {
   match command {
     :digest(place, options) => write_digest(place.path(), options)
+    :held(place) => list_held(place.path())
   }
 }
 

@@ -74,7 +74,7 @@ test "a later digest only has what's new" with scenarios {
 test "a budget that's too small changes nothing" with scenarios {
   with_tool(() => {
     expect run_command("{digest} --budget 250")
-      == refusal("250 bytes is too few to send or list a story")
+      == refusal("250 bytes is too few for the headers and the list of held stories")
     expect body_of(1) is none and read_file_bytes("sam/ledger") is none
     expect run_command("{digest} --budget 0").exit_code == 2
   })
@@ -109,4 +109,47 @@ test "a damaged ledger isn't replaced" with scenarios {
     expect run_command(digest) == refusal("the ledger is damaged, or a newer version wrote it")
     expect read_file("sam/ledger") == "junk"
   })
+}
+
+test "a held story is sent whole when it's requested, and only once" with scenarios {
+  with_tool(() => {
+    _ = run_command(digest)
+    expect run_command("held sam").stdout == "2. Hockey (Times, Jan 10, 702 B) listed\n"
+
+    expect run_command("{digest} -r 2 --budget 1000").exit_code == 0
+    expect body_of(2)?.replace("=|", "")
+      == "# Times, Jan 10|Hockey|{"they scored. ".repeat(50).trim()}||"
+    expect run_command("held sam") == CommandResult {}
+    expect run_command("{digest} -r 2") == refusal("story 2 isn't held")
+  })
+}
+
+test "a request that doesn't fit is kept for the next digest" with scenarios {
+  with_tool(() => {
+    _ = run_command(digest)
+    expect run_command("{digest} -r 2").stderr
+      == "thinlink: story 2 (702 bytes) didn't fit, and is still requested\n"
+
+    Newsletters.receive(times(17, "## Roads|snow 20 cm."))
+    _ = run_command("{digest} --budget 1100")
+    expect body_of(3) is some(body) and body.starts_with("# Times, Jan 10|Hockey|")
+  })
+}
+
+test "--more goes on with the stories that there was no room to list" with scenarios {
+  with_tool(() => {
+    _ = run_command("{digest} --budget 370")
+    expect body_of(1)
+      == "Held. Reply with the numbers you want:|3. Roads (Times, Jan 10, 39 B)|"
+        + "And 2 more. Reply MORE to see them.|"
+    expect run_command(digest).stdout.ends_with("There's nothing to send.\n")
+
+    _ = run_command("{digest} --more")
+    expect body_of(2) is some(next) and next.starts_with("# Times, Jan 10|Ferry|")
+    expect run_command("{digest} --more").stdout.ends_with("There's nothing to send.\n")
+  })
+}
+
+test "a mistyped folder is refused" with scenarios {
+  with_tool(() => expect run_command(each("held pam", "digest pam --mail mail")).exit_code == 1)
 }
