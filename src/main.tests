@@ -5,16 +5,18 @@ import server/scenarios { read_file, read_file_bytes, run_command, write_file }
 import ./newsletters { Issue }
 import ./samples { sample_issue }
 
-shared type FakeMail { issues: List<Issue> }
+shared type FakeMail { issues: List<Issue>, is_broken: Bool = false }
 
 FakeMail is Newsletters {
   fn read(self, _mailbox: grants.Readable, known_ids: [Text]) -> List<Issue>
       fails glue.LibraryError {
+    if @is_broken { fail glue.LibraryError { message: "broken" } }
     @issues.filter(issue => not known_ids.has(issue.id))
   }
 }
 
 fn FakeMail.receive(edit self, issue: Issue) { @issues.push(issue) }
+fn FakeMail.break_down(edit self) { @is_broken = true }
 
 fn times(day: Int, stories: Str) -> Issue { sample_issue(day, "# Times|{stories}|---|box 12.") }
 
@@ -152,4 +154,44 @@ test "--more goes on with the stories that there was no room to list" with scena
 
 test "a mistyped folder is refused" with scenarios {
   with_tool(() => expect run_command(each("held pam", "digest pam --mail mail")).exit_code == 1)
+}
+
+// Returns the stories that the reader has or can ask for, by a word that only each of them has.
+fn accounted_for() -> List<Str> {
+  held = run_command("held sam").stdout
+  sent = (body_of(1) else "") + (body_of(2) else "")
+  var found = List<Str>()
+  for (title, word) in [("Ferry", "froze"), ("Hockey", "scored"), ("Roads", "15 cm")] {
+    if held.contains(title) or sent.contains(word) { found.push(title) }
+  }
+
+  found
+}
+
+test "whatever fails, the ledger is the old one or the new one" with scenarios {
+  // A digest that's written again has a later date, so the next test looks at the outbox.
+  with_tool(() => {
+    check_all_or_nothing(digest, reads: ["held sam"], ignored_files: ["sam/outbox/1.eml"])
+  })
+}
+
+test "no story is lost to a crash, a power cut or a failing disk" with scenarios {
+  with_tool(() => {
+    simulate(() => { _ = run_command(digest) })
+    expect run_command(digest).exit_code == 0
+    expect accounted_for() == ["Ferry", "Hockey", "Roads"] and body_of(2) is none
+  })
+}
+
+test "two commands at once act as if one ran after the other" with scenarios {
+  other = each(digest, "{digest} --budget 2000", "held sam")
+  with_tool(() => check_concurrent(digest, other, reads: ["held sam"]))
+}
+
+test "a mailbox that can't be read changes nothing" with scenarios {
+  Newsletters.break_down()
+  with_tool(() => {
+    expect run_command(digest) == refusal("can't read mail: broken")
+    expect body_of(1) is none and read_file_bytes("sam/ledger") is none
+  })
 }
