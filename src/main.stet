@@ -21,6 +21,7 @@ data DigestOptions {
   budget: Budget?,         // use this budget in place of the one in reader.json
   requests: List<Number>,  // send this held story first
   more: Bool,              // go on with the stories that are waiting, even if there's no new one
+  dry_run: Bool,           // print the message, and save nothing
 }
 
 Command is cli.Cli
@@ -54,6 +55,9 @@ fn report_digest(name: Str, digest: Digest, budget: Budget, ledger: Ledger) {
 }
 
 fn write_digest(place: Path, options: DigestOptions) {
+  // A dry run changes nothing.
+  claim if options.dry_run { io.save never called }
+
   _lock = io.lock("{place}/")
   settings = folder.read_settings(place)
   var ledger = folder.read_ledger(place)
@@ -72,7 +76,7 @@ fn write_digest(place: Path, options: DigestOptions) {
   // Running the command twice by mistake mustn't cost the reader a second message.
   is_wanted = intake.stories > 0 or not options.requests.is_empty() or options.more
   if not is_wanted or ranked.is_empty() {
-    folder.save_ledger(place, ledger)
+    if not options.dry_run { folder.save_ledger(place, ledger) }
     report_intake(intake)
     return Console.print("There's nothing to send.")
   }
@@ -81,6 +85,8 @@ fn write_digest(place: Path, options: DigestOptions) {
   digest = message.compose(settings.envelope(ledger, now), ranked, budget) catch _ {
     fail error.other("{budget} bytes is too few for the headers and the list of held stories")
   }
+
+  if options.dry_run { return io.write_stdout(digest.message) }
 
   name = folder.deliver(place, edit ledger, digest)
   report_intake(intake)

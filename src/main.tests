@@ -195,3 +195,13 @@ test "a mailbox that can't be read changes nothing" with scenarios {
     expect body_of(1) is none and read_file_bytes("sam/ledger") is none
   })
 }
+
+test "a dry run prints the message and saves nothing" with scenarios {
+  with_tool(() => {
+    printed = run_command("{digest} --dry-run").stdout
+    expect body_of(1) is none and read_file_bytes("sam/ledger") is none
+
+    _ = run_command(digest)
+    expect printed.cut_text("\r\n\r\n").1?.replace("\r\n", "|") == body_of(1)
+  })
+}
