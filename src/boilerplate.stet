@@ -23,7 +23,7 @@ fn is_reading(marked: Marked) -> Bool {
   label.size <= max_label_bytes and not value.contains("://") and not value.has('@')
 }
 
-// Returns where the header ends in an issue's first section. A story keeps its headline, even if
+// Returns where the header ends in an issue's first story. A story keeps its headline, even if
 // that's the same each week.
 fn header_end(section: [Marked], has_masthead: Bool) -> Size {
   claim result <= section.size
@@ -39,8 +39,7 @@ fn header_end(section: [Marked], has_masthead: Bool) -> Size {
   heading = above.find_last_where(marked => marked.block.kind is :heading(_)) else return start
   is_top = not above[..heading].any(marked => marked.block.kind is :heading(_))
   has_tagline = heading < start - 1
-  if is_top and has_tagline and (has_masthead or not has_varied(section[first])) { return start }
-  heading
+  if has_masthead and is_top and has_tagline { start } else { heading }
 }
 
 // Returns where the footer starts in an issue's last story. If only the headline is new, there's no
@@ -80,11 +79,15 @@ pub fn strip(issue: [MarkedSection]) -> List<List<Marked>> {
   all_blocks = issue.flat_map(section => section.blocks.map(marked => marked.block))
   has_masthead = sections.find_masthead(all_blocks) is not none
 
+  // A line such as "View online" may come above the masthead, as a section of its own.
+  is_at_top =
+    issue[..first].all(section => section.blocks.all(marked => marked.block.kind is :paragraph))
+
   var stories = List<List<Marked>>()
   for at in first..last + 1 {
     section = issue[at].blocks
     has_footer = at == last and (at == issue.size - 1 or not is_regular_feature(section))
-    start = if at == 0 { header_end(section, has_masthead) } else { 0 }
+    start = if at == first and is_at_top { header_end(section, has_masthead) } else { 0 }
     end = if has_footer { footer_start(section) } else { section.size }
     stories.push(copy section[start..end])
   }

@@ -16,6 +16,7 @@ fn third_issue(pattern: Str) -> List<Text> {
 test "a header and a footer go, whether or not rules set them off" {
   pattern = each(
     "view online.|# Times|since 1900.|## On NEWS|NEWS came.|---|box 12.|---|unsubscribe.",
+    "view online.|# Times|## On NEWS|NEWS came.",
     "# Times|## On NEWS|NEWS came.|box 12.|unsubscribe.",
     "## On NEWS|NEWS came.|thanks for reading.|---|box 12.",
   )
@@ -36,6 +37,12 @@ test "a report keeps its headline and its unchanged lines, wherever it is" {
   expect third_issue("{news}|{report}|{each("", "---|")}stop: https://t.example/u")[1] == whole
   expect third_issue("{news}|{report}|drive with care.|---|box 12.")[1]
     == "{whole}|drive with care."
+}
+
+test "a report in words keeps its headline at the top of an issue" {
+  expect third_issue(
+    "view online.|## Roads|from the depot.|NEWS on the pass.|## On NEWS|NEWS came."
+  )[0] == "Roads|from the depot.|wolves on the pass."
 }
 
 test "readings with no headline stay together" {
