@@ -15,3 +15,46 @@
    boilerplate, even if they've changed back to what they once were.
 5. I don't pay for the same story twice.
 6. A story only counts as delivered once the message that has it is safely written.
+
+## Other rules
+
+### Mail
+- A sender is a `List-Id`, or else a `From` address.
+- An issue with no valid date is today's. One with no text is reported once, and then skipped.
+- An issue is read once, so moving `since` back doesn't bring back those that were only learned from.
+- An issue from before `since` is ignored if it turns up after a newer one from its sender.
+- HTML is preferred to plain text. Its pictures and its links' addresses are left out, as are
+  attachments.
+- Curly quotes, dashes and the like become ASCII, and invisible characters are dropped.
+
+### Boilerplate
+- A block is boilerplate once two earlier issues have had it, one of them being the sender's last.
+- It's only taken from the top or the bottom of an issue. A section that recurs between two stories
+  is sent once, and is a repeat after that.
+- Once a block's numbers have changed, it's never boilerplate again. So a copyright line is kept
+  from the new year on, and may keep the footer above it too.
+- A story keeps its usual headline, and lines such as "Dempster: closed" stay with their neighbors.
+  Any other unchanging line that runs straight into the footer is taken for part of it.
+- Case, line breaks and the paths of links don't count when texts are compared.
+
+### Stories and repeats
+- A story starts at a headline or a rule. An issue with neither is one story, headed by its subject.
+- A repeat has the same words as a story that was sent or is held, from any sender. A reworded
+  story is new.
+- A report that changes back to what it once said is news, and is sent again.
+
+### The digest
+- Requests come first, and then the priorities in order. Within one, a match in the title beats a
+  match in the text, and then the newer issue wins.
+- A priority matches the start of a word, so "road" finds "Roads" and not "abroad".
+- A story that's too long is passed over for shorter ones, even of lower priority.
+- Up to a third of the room is set aside for the list. A requested story may use that too.
+- A listed story waits until it's requested. One that was only counted competes again next time.
+- A request that doesn't fit is reported, and stands for later digests. One for a story that isn't
+  held is refused, and nothing is written.
+- No message is written without a new story, a request or `--more`.
+- A budget with no room for the headers and a story or its title is refused, and nothing is saved.
+- The budget counts the file as it's written, with CRLF line ends. It can't count the headers that
+  a relay adds later, so leave room for those.
+- If a run stops after writing a digest and before saving the ledger, the next run replaces that
+  digest, under the same number.
