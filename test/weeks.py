@@ -1,0 +1,90 @@
+#!/usr/bin/env python3
+"""Runs a few weeks of one newsletter through the built program, and checks all that it sends."""
+import json
+import os
+import subprocess
+import tempfile
+from pathlib import Path
+
+SETTINGS = {"from": "jo@town.example", "to": "sam@cabin.example", "budget": 2000, "since": "2026-12-15"}
+
+
+def mail(sender, week, text):
+    """Week 0 is December 1. In the text, "|" stands for a blank line."""
+    return (
+        f"From x\nFrom: {sender} <news@{sender.lower()}.example>\nSubject: Your update\n"
+        + f"Date: {1 + 7 * week:02} Dec 2026 08:00 -0700\n"
+        + ("Content-Type: text/html\n" if text.startswith("<") else "")
+        + f"\n{text}|".replace("|", "\n\n")
+    )
+
+
+def check(sender, issues, read, size, stories):
+    """Each story is its day and its text, in which "|" stands for a blank line too."""
+    folder = Path(tempfile.mkdtemp(dir="."))
+    (folder / "reader.json").write_text(json.dumps(SETTINGS))
+    (folder / "mail").write_text("".join(mail(sender, week, text) for week, text in enumerate(issues)))
+    command = [os.environ["PROGRAM"], "digest", folder, "--mail", folder / "mail"]
+    printed = subprocess.run(command, check=True, capture_output=True, text=True).stdout
+
+    body = (folder / "outbox/1.eml").read_text().partition("\n\n")[2].replace("\n\n", "|")
+    assert body == "".join(f"# {sender}, Dec {day}\n{text}|" for day, text in stories), body
+    wrote = f"Wrote outbox/1.eml: {size} of 2000 bytes, {len(stories)} sent, 0 listed, 0 held in all."
+    assert printed == f"Read {read} dropped.\n{wrote}\n", printed
+
+
+def news(animal):
+    return f"## On {animal}|The {animal} came to town."
+
+
+def sent_news(day, animal):
+    return day, f"On {animal}\nThe {animal} came to town."
+
+
+def roads(depth):
+    return f"The Dempster is closed at km 72.|The Klondike has {depth} cm of new snow.|The Top of the World is closed."
+
+
+WEEKS = [("ice", 4), ("elk", 4), ("fox", 15)]
+REPORT = f"Road report\n{roads(15)}"
+
+# A report is all of an issue.
+check(
+    "Highways",
+    [f"Road report|{roads(depth)}" for depth in (4, 4, 15)],
+    "1 new issue and 2 past ones: 1 story, and 0 repeats",
+    395,
+    [(15, REPORT)],
+)
+
+# In HTML, a rule sets off the footer, and the last week's report hasn't changed.
+check(
+    "Highways",
+    [f"<h1>Road report</h1><p>{roads(depth).replace('|', '</p><p>')}</p><hr><p>Box 12.</p>" for depth in (4, 4, 15, 15)],
+    "2 new issues and 2 past ones: 1 story, and 1 repeat",
+    395,
+    [(15, REPORT)],
+)
+
+# A report ends a newsletter, and its footer only goes if it has "subscribe" in it.
+for footer, kept, size in [("Unsubscribe by replying.|Box 12.", "", 442), ("Box 12.", "|Box 12.", 453)]:
+    check(
+        "Times",
+        [f"# Times|{news(animal)}|## Road report|{roads(depth)}|{footer}" for animal, depth in WEEKS],
+        "1 new issue and 2 past ones: 2 stories, and 0 repeats",
+        size,
+        [sent_news(15, "fox"), (15, REPORT + kept)],
+    )
+
+# A report with subheadings starts a newsletter.
+DEPOT = "## Roads|Sent by the depot.|### Dempster|It is closed at km 72.|### Klondike"
+check(
+    "Times",
+    [f"# Times|{DEPOT}|Expect {depth} cm of snow.|{news(animal)}|Box 12." for animal, depth in WEEKS],
+    "1 new issue and 2 past ones: 2 stories, and 0 repeats",
+    419,
+    [
+        (15, "Roads\nSent by the depot.|Dempster\nIt is closed at km 72.|Klondike\nExpect 15 cm of snow."),
+        sent_news(15, "fox"),
+    ],
+)
