@@ -64,12 +64,42 @@ fn is_regular_feature(section: [Marked]) -> Bool {
   section.first()?.history != :new or section.any(marked => has_varied(marked))
 }
 
+// Says whether a story has all of these blocks, or all those above a paragraph about subscribing.
+spec fn runs_to_the_end(story: [Marked], blocks: [Marked]) -> Bool {
+  story.size <= blocks.size
+    and story == blocks[..story.size]
+    and if blocks.get(story.size) is some(next) {
+      next.block.kind is :paragraph and next.block.text.lower_ascii().contains("subscribe")
+    }
+}
+
+// Says whether a section starts with the issue's top heading, and has a headline below that.
+spec fn starts_with_masthead(issue: [MarkedSection], at: Int) -> Bool {
+  0 <= at < issue.size
+    and issue[at].blocks.size >= 2
+    and issue[at].blocks[0].block.kind is :heading(_)
+    and issue[at].blocks[1].block.kind is :heading(_)
+    and every above in issue[..at] {
+      every marked in above.blocks { marked.block.kind is :paragraph }
+    }
+}
+
 // Returns the blocks of each story.
 pub fn strip(issue: [MarkedSection]) -> List<List<Marked>> {
   // Every block that isn't standing is in a story.
   claim every section in issue {
     every marked in section.blocks {
       marked.history is :standing or any story in result { story.has(marked) }
+    }
+  }
+
+  // If any of a section's numbers have ever changed, its unchanged lines are kept too.
+  claim every at in 0..issue.size {
+    if any marked in issue[at].blocks { marked.history is :changed | :variable } {
+      any story in result {
+        runs_to_the_end(story, issue[at].blocks)
+          or (starts_with_masthead(issue, at) and runs_to_the_end(story, issue[at].blocks[1..]))
+      }
     }
   }
 

@@ -72,3 +72,61 @@ test "standing blocks that swap sections are kept" {
   swapped = "## Klondike|closed.|## Dempster|open."
   expect strip(habits.read(sections.divide(blocks_of(swapped)))).map(story => story.size) == [2, 2]
 }
+
+type Line = sentence | label | subheading
+
+data Layout {
+  has_masthead: Bool,
+  has_news_above: Bool,
+  has_headline: Bool,
+  above: List<Line>,  // These are the report's unchanging lines, above and below its numbers.
+  below: List<Line>,
+  has_news_below: Bool,
+  has_rule: Bool,  // A rule sets off the footer.
+  can_unsubscribe: Bool,
+}
+
+fn written(lines: [Line], word: Str, has_headline: Bool) -> List<Text> {
+  List.filled_by(lines.size, at => {
+    name = word.repeat(at + 1)
+    match lines[at] {
+      :label => "{name}: closed."
+      :subheading if has_headline => "### Road {name}|{name} is icy."
+      :subheading | :sentence => "{name} is closed."
+    }
+  })
+}
+
+test "a report is whole, whatever its lines and whatever is around it" (layout: Layout) {
+  report = ["from the depot."]
+    + written(layout.above, "a", layout.has_headline)
+    + ["expect NUM cm."]
+    + written(layout.below, "b", layout.has_headline)
+
+  var issue = List<Text>(), expected = copy report
+  if layout.has_masthead { issue.push("# Times") }
+  if layout.has_news_above { issue.push("## On NEWS|NEWS came.|---") }
+  if layout.has_headline {
+    issue.push("## Roads")
+    expected.insert(0, "Roads")
+  } else if layout.has_masthead and not layout.has_news_above {
+    expected.insert(0, "Times")
+  }
+
+  issue.extend(report)
+  if layout.has_news_below { issue.push("## Of NEWS|NEWS left.") }
+  if layout.has_rule { issue.push("---") }
+  issue.push(if layout.can_unsubscribe { "thanks.|UNSUBSCRIBE here.|box 12." } else { "box 12." })
+  if not layout.has_news_below and not layout.has_rule {
+    expected.push(if layout.can_unsubscribe { "thanks." } else { "box 12." })
+  }
+
+  // A top heading with no other of its size has stories below it, and not subheadings (NOTES.md).
+  is_alone = not (layout.has_masthead or layout.has_news_above or layout.has_news_below)
+  if is_alone and layout.has_headline and (layout.above + layout.below).has(:subheading) {
+    issue.insert(0, "# Highways")
+  }
+
+  expect third_issue(issue.join("|")).filter(story => story.contains("expect"))
+    == [expected.join("|").replace("NUM", "12").replace("### ", "")]
+}
