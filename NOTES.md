@@ -2,8 +2,14 @@
 
 ## Open questions
 - **Is a masthead such as "Issue 42" boilerplate?** Nothing tells it from a road report, and the
-  spec says that a recurring block whose numbers have changed is never discarded. So it's kept, and
-  costs a few bytes each issue.
+  spec says that a recurring block whose numbers have changed is never discarded. So it's kept as a
+  report, with the lines around it, and costs a few bytes each issue.
+- **Is a smaller heading below the issue's top one a subheading, or the next story?** If no other
+  heading is of the top one's size, "# Roads" above "## Dempster" looks just like "# Times" above
+  "## Ferry", so each smaller heading starts a story. An unchanging one at either end of the issue
+  is then taken for boilerplate, even if its sender meant it as part of a report.
+- **Is a story still a report in a week when it has no line with changing numbers?** It isn't taken
+  for one. So if "15 cm of snow" gives way to "closed", it's trimmed as any other story is.
 - **What if the list of held stories is itself over the budget?** The budget wins. The message lists
   as many as fit and counts the rest, which stay held and are offered in later digests.
 
@@ -13,8 +19,9 @@
 3. No story is lost. One that I'm not sent is held, under a number that never changes.
 4. A recurring block whose numbers have changed, such as a road report, is never discarded as
    boilerplate, even if they've changed back to what they once were.
-5. I don't pay for the same story twice.
-6. A story only counts as delivered once the message that has it is safely written.
+5. When a report's numbers have changed, I get all of it, including the lines that didn't change.
+6. I don't pay for the same story twice.
+7. A story only counts as delivered once the message that has it is safely written.
 
 ## Other rules
 
@@ -32,10 +39,21 @@
 - It's only taken from the top or the bottom of an issue. A section that recurs between two stories
   is sent once, and is a repeat after that.
 - Once a block's numbers have changed, it's never boilerplate again. So a copyright line is kept
-  from the new year on, and may keep the footer above it too.
-- A story keeps its usual headline, and lines such as "Dempster: closed" stay with their neighbors.
-  Any other unchanging line that runs straight into the footer is taken for part of it.
+  from the new year on, and makes a report of the story that it's in.
+- A story that isn't a report keeps its usual headline, and lines such as "Dempster: closed" stay
+  with their neighbors. Any other unchanging line that runs straight into the footer is taken for
+  part of it.
 - Case, line breaks and the paths of links don't count when texts are compared.
+
+### Reports
+- A report is a story with a recurring block whose numbers have changed, in this issue or an earlier
+  one.
+- It's kept whole, with its subheadings, from its headline to the next story, a rule or the end of
+  the issue. With no headline, it starts at the rule above it, or at the top of the issue.
+- The issue's top heading is its headline, unless it has another below that. Then the top heading
+  is left off, if it's boilerplate and no other story comes before it.
+- If it runs to the end of the issue, its footer goes from the first paragraph that has "subscribe"
+  in it, in any case and even inside a word. Only the boilerplate that ends the issue is searched.
 
 ### Stories and repeats
 - A story starts at a headline or a rule. An issue with neither is one story, headed by its subject.

@@ -50,6 +50,13 @@ which you write:
 - `priorities` has the most wanted first. Each is a word or a phrase to find in a story, or `from:`
   and a sender's name or address.
 
+## Reports
+
+A story with a recurring block whose numbers have changed, such as a road report, is sent whole,
+with the lines that didn't change. A footer can't always be told from its last line. So one that
+runs straight on from a report only goes from its first paragraph that has "subscribe" in it. With
+no such paragraph, the footer is sent with the report, and is part of it when stories are compared.
+
 ## What's proved, and what's tested
 
 **Proved**
@@ -62,6 +69,9 @@ which you write:
 - A block isn't called boilerplate if it differs from its last sighting or has ever been seen to
   change, and taking off a header and a footer drops no other kind of block. Matching a block with
   its earlier sightings, whatever its numbers, is only tested.
+- Taking off a header and a footer leaves a report in one piece. It can only lose the issue's top
+  heading, if another comes straight after, and an end that starts at a paragraph with "subscribe"
+  in it. Finding where a report starts and ends is only tested.
 
 **Only tested**
 - Reading mail and HTML in Python, and dividing an issue into stories. The dividing goes by

@@ -1,7 +1,7 @@
 // Takes the header and the footer off an issue.
 //
-// Only standing blocks at either end go. One that's further in is part of a story, as is the line
-// of a road report that didn't change this week.
+// Only standing blocks at either end go. One that's further in is part of a story. A report is kept
+// whole, since its unchanged lines can't be told from a header or a footer.
 import ./habits { Marked, MarkedSection }
 import ./sections
 
@@ -10,14 +10,22 @@ const max_label_bytes = 40
 
 fn is_standing(marked: Marked) -> Bool { marked.history is :standing }
 
-fn has_varied(marked: Marked) -> Bool { marked.history is :changed | :variable }
+// A report has a block whose numbers have changed, in this issue or an earlier one.
+pub fn is_report(section: [Marked]) -> Bool {
+  section.any(marked => marked.history is :changed | :variable)
+}
+
+// Only such a paragraph shows where a report ends and a footer starts.
+pub fn is_about_subscribing(marked: Marked) -> Bool {
+  marked.block.kind is :paragraph and marked.block.text.lower_ascii().contains("subscribe")
+}
 
 // Standing blocks that have been rearranged may say something new.
 fn is_all_boilerplate(section: MarkedSection) -> Bool {
   section.was_in_last_issue and section.blocks.all(marked => is_standing(marked))
 }
 
-// A reading is a line such as "Dempster: closed". A run of them is one report.
+// A reading is a line such as "Dempster: closed". A run of them stays together.
 fn is_reading(marked: Marked) -> Bool {
   (label, some(value)) = marked.block.text.cut_text(": ") else return false
   label.size <= max_label_bytes and not value.contains("://") and not value.has('@')
@@ -30,6 +38,11 @@ fn header_end(section: [Marked], has_masthead: Bool) -> Size {
   claim every at in 0..result { section[at].history is :standing }
 
   first = section.find_where(marked => not is_standing(marked)) else return 0
+  if is_report(section) {
+    has_own_headline = first > 0 and section[..2].all(marked => marked.block.kind is :heading(_))
+    return if has_own_headline { 1 } else { 0 }
+  }
+
   if section[first].block.kind is :heading(_) { return first }
 
   var start = first
@@ -56,12 +69,14 @@ fn footer_start(section: [Marked]) -> Size {
     end += 1
   }
 
-  end
+  if not is_report(section) { return end }
+  found = section[end..].find_where(marked => is_about_subscribing(marked)) else return section.size
+  end + found
 }
 
 // A regular feature may end with lines of its own that never change.
 fn is_regular_feature(section: [Marked]) -> Bool {
-  section.first()?.history != :new or section.any(marked => has_varied(marked))
+  section.first()?.history != :new or is_report(section)
 }
 
 // Says whether a story has all of these blocks, or all those above a paragraph about subscribing.

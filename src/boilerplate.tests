@@ -24,9 +24,10 @@ test "a header and a footer go, whether or not rules set them off" {
   expect third_issue(pattern) == ["On wolves|wolves came."]
 }
 
-test "a letter loses its masthead and its signature" {
+test "a letter loses its masthead and its signature, unless it's a report" {
+  expect third_issue("TIMES|since 1900.|NEWS came.|box 12.") == ["wolves came."]
   expect third_issue("TIMES|since 1900.|NEWS came.|roads: NUM cm.|box 12.")
-    == ["wolves came.|roads: 12 cm."]
+    == ["TIMES|since 1900.|wolves came.|roads: 12 cm.|box 12."]
 }
 
 test "a report keeps its headline and its unchanged lines, wherever it is" {
@@ -34,9 +35,33 @@ test "a report keeps its headline and its unchanged lines, wherever it is" {
   whole = "Roads|from the depot.|Klondike: 12 cm.|Dempster: closed."
   news = "## On NEWS|NEWS came."
   expect third_issue("{each("", "# Times|")}{report}|{news}|box 12.")[0] == whole
-  expect third_issue("{news}|{report}|{each("", "---|")}stop: https://t.example/u")[1] == whole
+  expect third_issue("{news}|{report}|{each("---|stop", "unsubscribe")}: https://t.example/u")[1]
+    == whole
   expect third_issue("{news}|{report}|drive with care.|---|box 12.")[1]
     == "{whole}|drive with care."
+}
+
+test "a report's footer goes from its first paragraph about subscribing" {
+  (footer, kept) = each(
+    ("stop: https://t.example/u", "|stop: https://t.example/u"),
+    ("https://t.example/Unsubscribe|box 12.", ""),
+    ("thanks.|for subscribers.|box 12.|unsubscribe.", "|thanks."),
+    ("### Subscribe|box 12.", "|Subscribe|box 12."),
+    ("subscribe.|NEWS too.|box 12.", "|subscribe.|wolves too.|box 12."),
+    ("unsubscribe.|---|box 12.", "|unsubscribe."),
+  )
+
+  expect third_issue("# Times|## Roads|subscribe for alerts.|NUM cm.|{footer}")
+    == ["Roads|subscribe for alerts.|12 cm.{kept}"]
+}
+
+test "the top heading is a report's headline, unless it has its own" {
+  expect third_issue("view online.|# Roads|closed.|NUM cm.") == ["Roads|closed.|12 cm."]
+  expect third_issue("{each("# Times|# Roads", "Times|Roads")}|closed.|NUM cm.")
+    == ["Roads|closed.|12 cm."]
+  expect third_issue("# Times|## Roads|### Klondike|NUM cm.") == ["Roads|Klondike|12 cm."]
+  expect third_issue("# Day NUM|## Roads|closed.") == ["Day 12|Roads|closed."]
+  expect third_issue("# Times|hello.|---|closed.|NUM cm.") == ["closed.|12 cm."]
 }
 
 test "a report in words keeps its headline at the top of an issue" {
@@ -46,8 +71,10 @@ test "a report in words keeps its headline at the top of an issue" {
 }
 
 test "readings with no headline stay together" {
+  expect third_issue("hello.|Mayo: -30.|Dawson: NEWS.|Faro: -25.|box 12.")
+    == ["Mayo: -30.|Dawson: wolves.|Faro: -25."]
   expect third_issue("hello.|Mayo: -30.|Dawson: NUM.|Faro: -25.|box 12.")
-    == ["Mayo: -30.|Dawson: 12.|Faro: -25."]
+    == ["hello.|Mayo: -30.|Dawson: 12.|Faro: -25.|box 12."]
 }
 
 test "a block whose numbers change stays, even in the header or the footer" {
