@@ -88,3 +88,27 @@ check(
         sent_news(15, "fox"),
     ],
 )
+
+# A notice runs for three weeks, and in the third it moves to the top or to the bottom.
+NOTICE = "## Water notice|Boil your water until we say."
+SENT_NOTICE = (15, "Water notice\nBoil your water until we say.")
+PAST = [news("ice"), news("elk")]
+for footer, weeks, first_week in [
+    (
+        "-----|Box 12.",
+        [f"{news('fox')}|{NOTICE}", f"{news('owl')}|{NOTICE}", f"{NOTICE}|{news('dog')}"],
+        [sent_news(15, "fox"), SENT_NOTICE],
+    ),
+    (
+        "Box 12.",
+        [f"{NOTICE}|{news('fox')}", f"{NOTICE}|{news('owl')}", f"{news('dog')}|{NOTICE}"],
+        [SENT_NOTICE, sent_news(15, "fox")],
+    ),
+]:
+    check(
+        "Times",
+        [f"# Times|{stories}|{footer}" for stories in PAST + weeks],
+        "3 new issues and 2 past ones: 4 stories, and 2 repeats",
+        466,
+        [sent_news(29, "dog"), sent_news(22, "owl"), *first_week],
+    )
