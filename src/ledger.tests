@@ -86,3 +86,77 @@ test "the reader's newest road report is always the sender's newest, with no rep
   expect ledger.held.values().filter(story => story.title == "Roads").map(story => story.text)
     == expected
 }
+
+table Header | text: Str {
+  bare       | ""
+  masthead   | "# Times|"
+  tagline    | "view online.|# Times|since 1900.|"
+  greeting   | "hello.|"
+}
+
+table Footer  | text: Str {
+  bare        | ""
+  running_on  | "|box 12."
+  unsubscribe | "|unsubscribe here.|box 12."
+  ruled_off   | "|---|box 12."
+  both        | "|thanks.|---|box 12."
+}
+
+type Style = rules | headlines | below_a_teaser | in_a_department
+type Count = Int where 0 <= it <= 2
+type Position = Int where 0 <= it <= 4
+
+data Newsletter {
+  header: Header,
+  footer: Footer,
+  style: Style,
+  signs_off: Bool,  // Every story ends with the same line.
+  past_issues: Count,
+}
+
+// An issue has some news, and then the two running stories are put in at these positions.
+data Week { news: Count, notice_at: Position, report_at: Position }
+type Weeks = List<Week> where 1 <= it.size <= 6
+
+// Each story is a word that only it has.
+fn Newsletter.issue(self, day: Int, stories: [Text]) -> Issue {
+  written = stories.map(story => {
+    headline = if @style is :rules { "" } else { "### {story.upper_ascii()}|" }
+    "{headline}about {story}.{if @signs_off { "|read more." } else { "" }}"
+  })
+
+  top = match @style {
+    :rules | :headlines => @header.text + ""
+    :below_a_teaser => "in this issue, {"t".repeat(day)}.|{@header.text}"
+    :in_a_department => "{@header.text}## Local|"
+  }
+
+  sample_issue(day, top + written.join(if @style is :rules { "|---|" } else { "|" }) + @footer.text)
+}
+
+test "a story is taken once, wherever it moves and whatever is around it" (
+  newsletter: Newsletter,
+  weeks: Weeks,
+) {
+  var issues = List.filled_by(newsletter.past_issues, at => {
+    newsletter.issue(1 + at, ["p".repeat(at + 1), "q".repeat(at + 1)])
+  })
+
+  // The report's numbers change once, before the reader leaves. Without a rule or a paragraph about
+  // subscribing, a footer is part of a report, so there its place is taken by a second notice.
+  has_report = newsletter.footer is :bare | :unsubscribe | :ruled_off
+  report = if has_report { "snow 15 cm" } else { "fuel" }
+  if has_report and newsletter.past_issues > 0 { issues[0] = newsletter.issue(1, ["snow 4 cm"]) }
+
+  var all_stories: List<Text> = ["water", report]
+  for number, week in weeks {
+    var stories = List.filled_by(week.news, at => "n".repeat(number + 1) + "w".repeat(at + 1))
+    all_stories.extend(stories)
+    stories.insert(week.notice_at % (stories.size + 1), "water")
+    stories.insert(week.report_at % (stories.size + 1), report)
+    issues.push(newsletter.issue(10 + number, stories))
+  }
+
+  held = texts_held_after(issues)
+  expect all_stories.filter(story => held.count(text => text.contains("about {story}.")) != 1) == []
+}
