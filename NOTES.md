@@ -10,6 +10,10 @@
   is then taken for boilerplate, even if its sender meant it as part of a report.
 - **Is a story still a report in a week when it has no line with changing numbers?** It isn't taken
   for one. So if "15 cm of snow" gives way to "closed", it's trimmed as any other story is.
+- **Has a story only moved, if a department's name above it is gone or different?** Not always, as
+  "Dempster / Closed" and "Klondike / Closed" must both be sent. So a department's first story is
+  sent again if it leaves that department. So is a story that leaves or joins a masthead or a footer
+  whose text is new in each issue, if that runs straight into it.
 - **What if the list of held stories is itself over the budget?** The budget wins. The message lists
   as many as fit and counts the rest, which stay held and are offered in later digests.
 
@@ -20,7 +24,8 @@
 4. A recurring block whose numbers have changed, such as a road report, is never discarded as
    boilerplate, even if they've changed back to what they once were.
 5. When a report's numbers have changed, I get all of it, including the lines that didn't change.
-6. I don't pay for the same story twice.
+6. I don't pay for the same story twice, or again just because it moved within the newsletter, apart
+   from README.md's limit on reports and the open question above.
 7. A story only counts as delivered once the message that has it is safely written.
 
 ## Other rules
@@ -59,6 +64,10 @@
 - A story starts at a headline or a rule. An issue with neither is one story, headed by its subject.
 - A repeat has the same words as a story that was sent or is held, from any sender. A reworded
   story is new.
+- A story that has moved is a repeat, even if it has gained or lost the header, the footer or its
+  department's name. Here the header and the footer are what the issue begins and ends with in
+  common with the sender's last one.
+- A report that an earlier version sent with lines missing is sent once more, whole.
 - A report that changes back to what it once said is news, and is sent again.
 
 ### The digest

@@ -76,8 +76,8 @@ no such paragraph, the footer is sent with the report, and is part of it when st
 **Only tested**
 - Reading mail and HTML in Python, and dividing an issue into stories. The dividing goes by
   headlines and rules, so an unusual layout can be cut in the wrong place.
-- Finding repeats, the order of priorities, which stories are chosen and listed, and that a usable
-  budget isn't refused.
+- Finding repeats, including stories that have moved, the order of priorities, which stories are
+  chosen and listed, and that a usable budget isn't refused.
 - That crashes, failing disks and two commands at once lose no story, in simulation.
 - That over a winter of mail from twelve senders, each story arrives once, whole and with no
   boilerplate, and the road report arrives whenever it has changed (`test/winter.py`).

@@ -99,22 +99,25 @@ spec fn starts_with_masthead(issue: [MarkedSection], at: Int) -> Bool {
     }
 }
 
-// Returns the blocks of each story.
-pub fn strip(issue: [MarkedSection]) -> List<List<Marked>> {
+spec fn is_whole_report(story: [Marked], issue: [MarkedSection], at: Int) -> Bool {
+  0 <= at < issue.size
+    and (runs_to_the_end(story, issue[at].blocks)
+      or (starts_with_masthead(issue, at) and runs_to_the_end(story, issue[at].blocks[1..])))
+}
+
+// Returns the sections that are stories, with just the blocks that belong to them.
+pub fn strip(issue: [MarkedSection]) -> List<MarkedSection> {
   // Every block that isn't standing is in a story.
   claim every section in issue {
     every marked in section.blocks {
-      marked.history is :standing or any story in result { story.has(marked) }
+      marked.history is :standing or any story in result { story.blocks.has(marked) }
     }
   }
 
   // If any of a section's numbers have ever changed, its unchanged lines are kept too.
   claim every at in 0..issue.size {
     if any marked in issue[at].blocks { marked.history is :changed | :variable } {
-      any story in result {
-        runs_to_the_end(story, issue[at].blocks)
-          or (starts_with_masthead(issue, at) and runs_to_the_end(story, issue[at].blocks[1..]))
-      }
+      any story in result { is_whole_report(story.blocks, issue, at) }
     }
   }
 
@@ -128,13 +131,14 @@ pub fn strip(issue: [MarkedSection]) -> List<List<Marked>> {
   is_at_top =
     issue[..first].all(section => section.blocks.all(marked => marked.block.kind is :paragraph))
 
-  var stories = List<List<Marked>>()
+  var stories = List<MarkedSection>()
   for at in first..last + 1 {
     section = issue[at].blocks
     has_footer = at == last and (at == issue.size - 1 or not is_regular_feature(section))
     start = if at == first and is_at_top { header_end(section, has_masthead) } else { 0 }
     end = if has_footer { footer_start(section) } else { section.size }
-    stories.push(copy section[start..end])
+    prove if is_report(section) { is_whole_report(section[start..end], issue, at) }
+    stories.push(MarkedSection { ..issue[at], blocks: copy section[start..end] })
   }
 
   stories

@@ -4,13 +4,13 @@ import ./samples { blocks_of }
 // Reads three issues that follow a pattern, and returns the stories of the last. In the pattern,
 // NEWS is a word and NUM is a number that's different in each issue.
 fn third_issue(pattern: Str) -> List<Text> {
-  var habits = Habits.new(), stories = List<List<Marked>>()
+  var habits = Habits.new(), stories = List<MarkedSection>()
   for number, news in ["ice", "snow", "wolves"] {
     issue = pattern.replace("NEWS", news).replace("NUM", "{number + 10}")
     stories = strip(habits.read(sections.divide(blocks_of(issue))))
   }
 
-  stories.map(story => story.map(marked => marked.block.text).join("|"))
+  stories.map(story => story.blocks.map(marked => marked.block.text).join("|"))
 }
 
 test "a header and a footer go, whether or not rules set them off" {
@@ -97,7 +97,8 @@ test "standing blocks that swap sections are kept" {
   usual = "## Klondike|open.|## Dempster|closed."
   for _ in 0..2 { _ = habits.read(sections.divide(blocks_of(usual))) }
   swapped = "## Klondike|closed.|## Dempster|open."
-  expect strip(habits.read(sections.divide(blocks_of(swapped)))).map(story => story.size) == [2, 2]
+  expect strip(habits.read(sections.divide(blocks_of(swapped)))).map(story => story.blocks.size)
+    == [2, 2]
 }
 
 type Line = sentence | label | subheading

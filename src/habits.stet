@@ -1,6 +1,7 @@
 // Learns which blocks a sender repeats from one issue to the next.
 import bytes { Bytes }
 import ./blocks { Block }
+import ./moves { Trace }
 import ./sections { Section }
 import ./wording { Fingerprint, fingerprint }
 
@@ -19,6 +20,7 @@ pub type Habits {
   issue_count: Size = 0,
   sightings: Map<Fingerprint, Sighting> = Map(),
   last_sections: Set<Fingerprint> = Set(),
+  last_shapes: List<Fingerprint> = [],  // The last issue's blocks had these, in this order.
 }
 
 pub Habits is Bytes
@@ -76,17 +78,27 @@ fn shape_of(block: Block) -> Fingerprint { fingerprint(wording.shape(wording.of(
 pub data Marked {
   block: Block,
   history: History,
-  is_only_one: Bool,  // No other block in the issue has its shape.
+  is_only_one: Bool,   // No other block in the issue has its shape.
+  is_in_header: Bool,  // The last issue began the same way, as far as this block.
+  is_in_footer: Bool,  // It ended the same way, from this block on.
 }
 
-pub data MarkedSection { blocks: List<Marked>, was_in_last_issue: Bool }
+pub data MarkedSection { blocks: List<Marked>, was_in_last_issue: Bool, trace: Trace }
+
+fn common_start(one: [Fingerprint], other: [Fingerprint]) -> Size {
+  var size: Size = 0
+  while size < min(one.size, other.size) and one[size] == other[size] { size += 1 }
+  size
+}
 
 // Compares an issue with the sender's earlier ones, and then learns from it.
 pub fn Habits.read(edit self, issue: [Section]) -> List<MarkedSection> {
-  var by_shape = Map<Fingerprint, List<Text>>()
+  var by_shape = Map<Fingerprint, List<Text>>(), shapes = List<Fingerprint>()
   for section in issue {
     for block in section {
-      by_shape.get_or_insert(shape_of(block), []).push(wording.of(block.text))
+      shape = shape_of(block)
+      shapes.push(shape)
+      by_shape.get_or_insert(shape, []).push(wording.of(block.text))
     }
   }
 
@@ -98,16 +110,41 @@ pub fn Habits.read(edit self, issue: [Section]) -> List<MarkedSection> {
     @sightings[shape] = seen_again(sighting, content, @issue_count)
   }
 
-  wholes = issue.map(section => fingerprint(wording.of(sections.text(section))))
-  marked = List.filled_by(issue.size, at => MarkedSection {
-    blocks: issue[at].map(block => {
-      (found, is_only_one) = histories.get(shape_of(block)) else panic("every shape has a history")
-      Marked { block, history: found, is_only_one }
-    }),
-    was_in_last_issue: @last_sections.has(wholes[at]),
+  found = shapes.map(shape => histories.get(shape) else panic("every shape has a history"))
+  header_end = common_start(shapes, @last_shapes)
+
+  // An older ledger doesn't have the last issue's order, so any standing blocks may be the footer.
+  footer_start = if @last_shapes.is_empty() {
+    found.find_last_where(((seen, _)) => seen is not :standing).map(at => at + 1) else 0
+  } else {
+    shapes.size - common_start(shapes.reversed(), @last_shapes.reversed())
+  }
+
+  var marked = List<List<Marked>>(), start = 0
+  for section in issue {
+    marked.push(List.filled_by(section.size, offset => {
+      at = start + offset
+      Marked {
+        block: section[offset],
+        history: found[at].0,
+        is_only_one: found[at].1,
+        is_in_header: at < header_end,
+        is_in_footer: at >= footer_start,
+      }
+    }))
+
+    start += section.size
+  }
+
+  traces = moves.traces(marked, @last_sections)
+  marked_sections = List.filled_by(issue.size, at => MarkedSection {
+    blocks: marked[at],
+    was_in_last_issue: @last_sections.has(traces[at].whole),
+    trace: traces[at],
   })
 
-  @last_sections = Set.of(wholes)
+  @last_sections = Set.of(traces.map(trace => trace.whole))
+  @last_shapes = shapes
   @issue_count += 1
-  marked
+  marked_sections
 }

@@ -77,7 +77,7 @@ pub fn Ledger.take_in(edit self, issues: [Issue], since: time.Date, now: Moment)
     intake.stories += fresh.size
     intake.repeats += found.size - fresh.size
     for story in fresh {
-      story_blocks = story.map(kept => kept.block)
+      story_blocks = story.blocks.map(kept => kept.block)
       @hold(
         issue,
         posted.day,

@@ -160,3 +160,78 @@ test "a story is taken once, wherever it moves and whatever is around it" (
   held = texts_held_after(issues)
   expect all_stories.filter(story => held.count(text => text.contains("about {story}.")) != 1) == []
 }
+
+// Returns the texts that are taken from the last of these issues of the Times. Two past ones with
+// other news come first. In each, STORIES stands for its stories in `frame`.
+fn taken_last(frame: Str, weeks: [Str]) -> List<Text> {
+  var ledger = Ledger.new(), earlier = 0
+  for at, stories in ["## Ice|ice.", "## Elk|elk."] + weeks {
+    earlier = ledger.held.size
+    _ = ledger.add([sample_issue(8 + at, frame.replace("STORIES", stories))])
+  }
+
+  ledger.held.values()[earlier..].map(story => story.text)
+}
+
+const times = "# Times|STORIES|box 12."
+const notice = "## Water|boil it."
+
+test "a story that comes back at the other end after a week off is a repeat" {
+  frame = each(times, "# Times|STORIES|thanks.|---|box 12.")
+  water = "{notice}{each("", "|read more.")}"
+  (fox, dog) = ("## Fox|fox.|read more.", "## Dog|dog.|read more.")
+  (first, last) = each(("{water}|{fox}", "{dog}|{water}"), ("{fox}|{water}", "{water}|{dog}"))
+  expect taken_last(frame, [first, "## Owl|owl.|read more.", last]).map(text => text[..3])
+    == ["Dog"]
+}
+
+test "a column that lost its last line with the footer is a repeat when it moves up" {
+  (one, two, three) = ("## Jo|one.|by jo.", "## Jo|two.|by jo.", "## Jo|three.|by jo.")
+  expect taken_last(times, [one, two, three, "{three}|## Dog|dog."]) == ["Dog\ndog."]
+}
+
+test "a story that changes as it moves is new" {
+  changed = each("## Water|boil it.|and strain it.", "## Water|drink it.", "## Milk|boil it.")
+  weeks = ["{notice}|## Fox|fox.", "{notice}|## Owl|owl.", "## Dog|dog.|{changed}"]
+  expect taken_last(times, weeks.map(week => week[..])).size == 2
+}
+
+test "a line that passes from one story to the last isn't taken for the footer" {
+  usual = "## Klondike|gravel.|closed.|## Dempster|paved."
+  expect taken_last(times, [usual, usual, "## Klondike|gravel.|## Dempster|paved.|closed."]).size
+    == 2
+}
+
+test "two roads that swap their headlines are new" {
+  (open, closed) = ("### Open|drive on.", "### Closed|stay home.")
+  usual = "## Klondike|{open}|## Dempster|{closed}"
+  swapped = "## Klondike|{closed}|## Dempster|{open}"
+  expect taken_last("STORIES", [usual, usual, swapped]).size == 2
+}
+
+test "a footer is part of a report when it's compared, unless it's about subscribing" {
+  (footer, count) = each(("box 12.", 2), ("unsubscribe.|box 12.", 1))
+  (dog, roads) = ("## Dog|dog.", "## Roads|15 cm.")
+  (before, after) =
+    each(("{roads}|## Owl|owl.", "{dog}|{roads}"), ("## Owl|owl.|{roads}", "{roads}|{dog}"))
+  expect taken_last("# Times|STORIES|{footer}", ["## Roads|4 cm.", before, after]).size == count
+}
+
+test "an unchanged report isn't sent again once its header and footer have been learned" {
+  issues = [(10, 4), (11, 15), (12, 15), (13, 15)].map(
+    ((day, cm)) => sample_issue(day, "# Times|## Roads|{cm} cm.|unsubscribe.")
+  )
+  expect texts_held_after(issues).size == 2
+}
+
+// This has read four issues of the Times. The last two had the water notice as their top story.
+const first_format: [u8] = embed "../testdata/first_format.ledger"
+
+test "a ledger in the first format opens, and knows a story that has moved" {
+  var ledger = bytes.try_decode<Ledger>(first_format) else panic("it has to open")
+  (water, dog) = ("## Water notice|Boil your water until we say.", "## On dog|The dog came.")
+  stories = each("{dog}|{water}", "{dog}|{water}|## On cat|The cat came.")
+  intake = ledger.add([sample_issue(10, "# Times|{stories}|Box 12.", "news@times.example")])
+  expect intake.repeats == 1 and ledger.digest_count == 1
+  expect not ledger.held.any((_, story) => story.text.contains("Boil"))
+}

@@ -1,6 +1,7 @@
 // Recognizes a story that the reader already has, or that's already held.
 import bytes { Bytes }
-import ./habits { Marked }
+import ./habits { Marked, MarkedSection }
+import ./moves { Trace }
 import ./sections
 import ./wording { Fingerprint, fingerprint }
 
@@ -10,6 +11,10 @@ const topic_words = 2
 data SenderRecord {
   last_issue: Size? = none,
   by_topic: Map<Fingerprint, List<Fingerprint>> = Map(),  // What it last said on each topic.
+
+  // Stories came from these sections, but were told with other text, as when a footer was taken
+  // off.
+  sections: Set<Fingerprint> = Set(),
 }
 
 pub type Told {
@@ -52,25 +57,42 @@ fn is_repeat(told_in: Size?, is_update: Bool, senders_last_issue: Size?) -> Bool
   not (is_update and senders_last_issue is some(last) and told <= last)
 }
 
+// A story has only moved if it has been told, and is in the sender's last issue in some form, or
+// else is what the sender last `said` on its topic.
+fn has_only_moved(
+  trace: Trace,
+  said: [Fingerprint],
+  told: Map<Fingerprint, Size>,
+  told_sections: Set<Fingerprint>,
+) -> Bool {
+  was_told = trace.forms.any(form => told.has(form) or told_sections.has(form))
+  was_told and (trace.is_carried_over or said.any(form => trace.forms.has(form)))
+}
+
 // Returns the stories that aren't repeats, and remembers them. `issue` rises with each call.
 pub fn Told.keep_new(
   edit self,
   sender: Str,
   issue: Size,
-  stories: [List<Marked>],
-) -> List<List<Marked>> {
+  stories: [MarkedSection],
+) -> List<MarkedSection> {
   edit record = @senders.get_or_insert(sender, SenderRecord {})
-  var kept = List<List<Marked>>(), by_topic = Map<Fingerprint, List<Fingerprint>>()
+  var kept = List<MarkedSection>(), by_topic = Map<Fingerprint, List<Fingerprint>>()
   for story in stories {
-    key = fingerprint(wording.of(sections.text(story.map(marked => marked.block))))
-    topic = topic_of(story)
-    is_update =
-      has_new_numbers(story) or (record.by_topic.get(topic) is some(said) and not said.has(key))
-    by_topic.get_or_insert(topic, []).push(key)
-    if not is_repeat(@issue_by_story.get(key), is_update, record.last_issue) {
+    key = fingerprint(wording.of(sections.text(story.blocks.map(marked => marked.block))))
+    topic = topic_of(story.blocks)
+    said: [Fingerprint] = record.by_topic.get(topic) else []
+    is_update = has_new_numbers(story.blocks) or not (said.is_empty() or said.has(key))
+    if not has_only_moved(story.trace, said, @issue_by_story, record.sections)
+        and not is_repeat(@issue_by_story.get(key), is_update, record.last_issue) {
       @issue_by_story[key] = issue
       kept.push(story)
     }
+
+    whole = story.trace.whole
+    by_topic.get_or_insert(topic, []).push(key)
+    if whole != key { by_topic.get_or_insert(topic, []).push(whole) }
+    if not @issue_by_story.has(whole) { record.sections.add(whole) }
   }
 
   for topic, said in by_topic { record.by_topic[topic] = said }

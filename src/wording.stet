@@ -5,8 +5,9 @@ import unicode
 // Only a fingerprint of each text is remembered, since a winter's mail is large.
 pub type Fingerprint = [u8; 16]
 
-pub fn fingerprint(content: [u8]) -> Fingerprint {
-  hash = sha256.sha256(content)
+pub fn fingerprint(content: [u8]) -> Fingerprint { shortened(sha256.sha256(content)) }
+
+fn shortened(hash: [u8; 32]) -> Fingerprint {
   var start: Fingerprint = [0; 16]
   for at in 0..start.size { start[at] = hash[at] }
   start
@@ -22,6 +23,19 @@ fn without_link_path(word: Str) -> Str {
 // Returns what a text says, whatever its case, its line breaks and the paths of its links.
 pub fn of(text: Str) -> Text {
   unicode.lower(text).words().map(word => without_link_path(word)).join(" ")
+}
+
+// Returns the fingerprint of what some texts say, and then of that with one more ending each time.
+pub fn with_each_ending(texts: [Text], endings: [Text]) -> List<Fingerprint> {
+  var hash = sha256.Sha256.new()
+  hash.add(of(texts.join(" ")))
+  var fingerprints: List<Fingerprint> = [shortened(hash.digest())]
+  for ending in endings {
+    hash.add(" {of(ending)}")
+    fingerprints.push(shortened(hash.digest()))
+  }
+
+  fingerprints
 }
 
 // Returns a wording's letters, with a # for each number. It's the same for two texts that only
@@ -43,6 +57,9 @@ expect of("The  Ferry\nSTOPS") == "the ferry stops"
 
 expect of("See <https://t.example/c/81?u=2> or http://t.example?id=9 now")
   == "see <https://t.example or http://t.example now"
+
+expect with_each_ending(["A", "b"], ["C\nd", "e"])
+  == ["a b", "a b c d", "a b c d e"].map(said => fingerprint(said))
 
 expect of("Low: -30") != of("Low: 30") and of("1.5 km") != of("15 km")
 expect shape(of(each("Low: -30.5 °C", "Low: 4 °C", "Low: 1,000°C", "Low: ٣ °C"))) == "low#c"

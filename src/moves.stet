@@ -1,0 +1,106 @@
+// Works out how a story would have read at another place in its issue.
+//
+// The header runs into the top story, the footer into the last, and a department's name into its
+// first. They can't always be taken off, so a story's text depends on where it is.
+import ./boilerplate { is_about_subscribing, is_report }
+import ./habits { Marked }
+import ./wording { Fingerprint }
+
+// This is what a section is recognized by when it has moved.
+pub data Trace {
+  whole: Fingerprint,       // This is the section as it stands, with any header and footer.
+  forms: Set<Fingerprint>,  // These are the section with and without them.
+  is_carried_over: Bool,    // The sender's last issue had one of those forms.
+}
+
+// These blocks share a section with the story that's at that end of the issue.
+data Frame { header: List<Marked>, footer: List<Marked> }
+
+fn frame_of(issue: [List<Marked>]) -> Frame {
+  top = issue.first_where(section => not section.all(marked => marked.is_in_header))
+  bottom = issue.last_where(section => not section.all(marked => marked.is_in_footer))
+  Frame {
+    header: top?.filter(marked => marked.is_in_header) else [],
+    footer: bottom?.filter(marked => marked.is_in_footer) else [],
+  }
+}
+
+// Returns the headings above a section's headline, such as a masthead or a department's name.
+fn above_headline(section: [Marked]) -> [Marked] {
+  text_start = section.find_where(marked => marked.block.kind is :paragraph) else 0
+  section[..max(text_start - 1, 0)]
+}
+
+// A report's footer counts as part of it, as far as a paragraph about subscribing.
+fn footer_start(blocks: [Marked], ends_report: Bool) -> Size {
+  blocks.find_where(
+    marked => marked.is_in_footer and (is_about_subscribing(marked) or not ends_report)
+  ) else blocks.size
+}
+
+fn texts(blocks: [Marked]) -> List<Text> { blocks.map(marked => marked.block.text) }
+
+// Returns a story's fingerprints with none, some and all of the footer. The footer's first lines
+// may really be a sign-off, such as "Read more", which the story has wherever it is.
+fn with_endings(story: [Marked], footer: [Marked]) -> List<Fingerprint> {
+  text_start = story.find_where(marked => marked.block.kind is :paragraph) else return []
+  last = story[story.size - 1]
+  if last.is_in_footer {
+    end = max(footer_start(story, is_report(story)), text_start + 1)
+    return wording.with_each_ending(texts(story[..end]), texts(story[end..]))
+  }
+
+  sign_off = footer.find_where(marked => marked.block == last.block).map(at => at + 1) else 0
+  start = max(footer_start(footer, is_report(story)), sign_off)
+  wording.with_each_ending(texts(story), texts(footer[start..]))
+}
+
+fn forms_of(section: [Marked], frame: Frame, department: [Marked]) -> Set<Fingerprint> {
+  beginnings = [
+    copy section,
+    section.filter(marked => not marked.is_in_header),
+    copy section[above_headline(section).size..],
+    frame.header + section,
+    department + section,
+  ]
+
+  Set.of(beginnings.flat_map(story => with_endings(story, frame.footer)))
+}
+
+// `department` has the last headings that were above a headline, earlier in the issue.
+fn trace_of(
+  section: [Marked],
+  frame: Frame,
+  department: [Marked],
+  last_sections: Set<Fingerprint>,
+) -> Trace {
+  // A section with a new block, or with numbers that have just changed, hasn't only moved.
+  claim if any marked in section { marked.history is :new | :changed } {
+    result.forms.is_empty() and not result.is_carried_over
+  }
+
+  whole = wording.fingerprint(wording.of(texts(section).join(" ")))
+  if section.any(marked => marked.history is :new | :changed) {
+    return Trace { whole, forms: Set(), is_carried_over: false }
+  }
+
+  forms = if last_sections.has(whole) {
+    Set.of([whole])
+  } else {
+    forms_of(section, frame, department)
+  }
+
+  Trace { whole, is_carried_over: forms.has_any(last_sections), forms }
+}
+
+// `last_sections` has the `whole` of each section in the sender's last issue.
+pub fn traces(issue: [List<Marked>], last_sections: Set<Fingerprint>) -> List<Trace> {
+  frame = frame_of(issue)
+  var traces = List<Trace>(), department = List<Marked>()
+  for section in issue {
+    traces.push(trace_of(section, frame, department, last_sections))
+    if not above_headline(section).is_empty() { department = copy above_headline(section) }
+  }
+
+  traces
+}
