@@ -235,3 +235,14 @@ test "a ledger in the first format opens, and knows a story that has moved" {
   expect intake.repeats == 1 and ledger.digest_count == 1
   expect not ledger.held.any((_, story) => story.text.contains("Boil"))
 }
+
+test "a road that closes again is news, though it was under the masthead while it was open" {
+  (closed, open) = ("## Fox|fox.|## Dempster|closed.", "## Dempster|open.|## Owl|owl.")
+  issues = [
+    sample_issue(10, "# Times|{closed}"),
+    sample_issue(11, "# Times|{open}"),
+    sample_issue(12, "# Times|{closed}"),
+  ]
+
+  expect texts_held_after(issues).last() == "Dempster\nclosed."
+}
