@@ -118,10 +118,10 @@ data Newsletter {
 data Week { news: Count, notice_at: Position, report_at: Position }
 type Weeks = List<Week> where 1 <= it.size <= 6
 
-// Each story is a word that only it has.
+// A story's first word is its headline.
 fn Newsletter.issue(self, day: Int, stories: [Text]) -> Issue {
   written = stories.map(story => {
-    headline = if @style is :rules { "" } else { "### {story.upper_ascii()}|" }
+    headline = if @style is :rules { "" } else { "### {story.cut(' ').0.upper_ascii()}|" }
     "{headline}about {story}.{if @signs_off { "|read more." } else { "" }}"
   })
 
@@ -134,13 +134,19 @@ fn Newsletter.issue(self, day: Int, stories: [Text]) -> Issue {
   sample_issue(day, top + written.join(if @style is :rules { "|---|" } else { "|" }) + @footer.text)
 }
 
+fn Newsletter.past(self) -> List<Issue> {
+  List.filled_by(@past_issues, at => @issue(1 + at, ["p".repeat(at + 1), "q".repeat(at + 1)]))
+}
+
+fn news_of_week(number: Int, count: Count) -> List<Text> {
+  List.filled_by(count, at => "n".repeat(number + 1) + "w".repeat(at + 1))
+}
+
 test "a story is taken once, wherever it moves and whatever is around it" (
   newsletter: Newsletter,
   weeks: Weeks,
 ) {
-  var issues = List.filled_by(newsletter.past_issues, at => {
-    newsletter.issue(1 + at, ["p".repeat(at + 1), "q".repeat(at + 1)])
-  })
+  var issues = newsletter.past()
 
   // The report's numbers change once, before the reader leaves. Without a rule or a paragraph about
   // subscribing, a footer is part of a report, so there its place is taken by a second notice.
@@ -150,7 +156,7 @@ test "a story is taken once, wherever it moves and whatever is around it" (
 
   var all_stories: List<Text> = ["water", report]
   for number, week in weeks {
-    var stories = List.filled_by(week.news, at => "n".repeat(number + 1) + "w".repeat(at + 1))
+    var stories = news_of_week(number, week.news)
     all_stories.extend(stories)
     stories.insert(week.notice_at % (stories.size + 1), "water")
     stories.insert(week.report_at % (stories.size + 1), report)
@@ -245,4 +251,24 @@ test "a road that closes again is news, though it was under the masthead while i
   ]
 
   expect texts_held_after(issues).last() == "Dempster\nclosed."
+}
+
+data RoadWeek { is_open: Bool, news: Count, road_at: Position }
+type RoadWeeks = List<RoadWeek> where it.size <= 8
+
+test "each time that a road opens or closes is taken once, wherever it moves" (
+  newsletter: Newsletter,
+  weeks: RoadWeeks,
+) {
+  var issues = newsletter.past(), changes = List<Bool>()
+  for number, week in weeks {
+    var stories = news_of_week(number, week.news)
+    road = if week.is_open { "road is open" } else { "road is closed" }
+    stories.insert(week.road_at % (stories.size + 1), road)
+    issues.push(newsletter.issue(10 + number, stories))
+    if changes.last() != week.is_open { changes.push(week.is_open) }
+  }
+
+  about_road = texts_held_after(issues).filter(text => text.contains("about road"))
+  expect about_road.map(text => text.contains("open")) == changes
 }
