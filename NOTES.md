@@ -68,7 +68,7 @@
   department's name. Here the header and the footer are what the issue begins and ends with in
   common with the sender's last one.
 - A report that an earlier version sent with lines missing is sent once more, whole.
-- A report that changes back to what it once said is news, and is sent again.
+- A story that changes back to what it once said is news, and is sent again, wherever it has moved.
 
 ### The digest
 - Requests come first, and then the priorities in order. Within one, a match in the title beats a

@@ -272,3 +272,9 @@ test "each time that a road opens or closes is taken once, wherever it moves" (
   about_road = texts_held_after(issues).filter(text => text.contains("about road"))
   expect about_road.map(text => text.contains("open")) == changes
 }
+
+test "another story under the same byline doesn't make an old one news" {
+  (ferry, dogs) = ("## Ferry|### By Jo|it froze.", "## Dogs|### By Jo|they ran.")
+  weeks = [ferry, dogs, ferry].map(story => "## Hello|hello.|{story}")
+  expect taken_last(times, weeks.map(week => week[..])) == []
+}

@@ -26,7 +26,7 @@ fn frame_of(issue: [List<Marked>]) -> Frame {
 }
 
 // Returns the headings above a section's headline, such as a masthead or a department's name.
-fn above_headline(section: [Marked]) -> [Marked] {
+pub fn above_headline(section: [Marked]) -> [Marked] {
   text_start = section.find_where(marked => marked.block.kind is :paragraph) else 0
   section[..max(text_start - 1, 0)]
 }

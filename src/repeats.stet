@@ -1,7 +1,7 @@
 // Recognizes a story that the reader already has, or that's already held.
 import bytes { Bytes }
 import ./habits { Marked, MarkedSection }
-import ./moves { Trace }
+import ./moves
 import ./sections
 import ./wording { Fingerprint, fingerprint }
 
@@ -12,8 +12,7 @@ data SenderRecord {
   last_issue: Size? = none,
   by_topic: Map<Fingerprint, List<Fingerprint>> = Map(),  // What it last said on each topic.
 
-  // Stories came from these sections, but were told with other text, as when a footer was taken
-  // off.
+  // Each of these had a story that was told in another form, such as without the footer.
   sections: Set<Fingerprint> = Set(),
 }
 
@@ -31,6 +30,19 @@ fn topic_of(story: [Marked]) -> Fingerprint {
   headlines = sections.headlines(blocks)
   if not headlines.is_empty() { return fingerprint(wording.of(headlines.join(" "))) }
   fingerprint(wording.of(sections.text(blocks)).words().list().first_items(topic_words).join(" "))
+}
+
+// A story has other topics where it doesn't have the header, or the first `above` of its headings.
+fn topics_of(story: [Marked], above: Int) -> List<Fingerprint> {
+  header_end = story.find_where(marked => not marked.is_in_header) else 0
+  Set.of([0, header_end, above]).map(start => topic_of(story[start..]))
+}
+
+// Returns how many of a story's headings are the newsletter's own. If they don't recur, they may
+// be its real headline, above a byline that other stories share.
+fn regular_headings(story: [Marked]) -> Int {
+  above = moves.above_headline(story)
+  if above.all(marked => marked.history is :standing) { above.size } else { 0 }
 }
 
 // A line such as "3 min read", which many stories in an issue have, says nothing about this one.
@@ -57,16 +69,19 @@ fn is_repeat(told_in: Size?, is_update: Bool, senders_last_issue: Size?) -> Bool
   not (is_update and senders_last_issue is some(last) and told <= last)
 }
 
-// A story has only moved if it has been told, and is in the sender's last issue in some form, or
-// else is what the sender last `said` on its topic.
-fn has_only_moved(
-  trace: Trace,
-  said: [Fingerprint],
-  told: Map<Fingerprint, Size>,
-  told_sections: Set<Fingerprint>,
-) -> Bool {
-  was_told = trace.forms.any(form => told.has(form) or told_sections.has(form))
-  was_told and (trace.is_carried_over or said.any(form => trace.forms.has(form)))
+// How a story compares with what its sender last said on its topics.
+type LastWord = nothing | same | different
+
+fn SenderRecord.last_word(self, story: MarkedSection, key: Fingerprint) -> LastWord {
+  var found = LastWord.nothing
+  for topic in topics_of(story.blocks, regular_headings(story.blocks)) {
+    if @by_topic.get(topic) is some(said) {
+      if not said.any(form => form == key or story.trace.forms.has(form)) { return :different }
+      found = :same
+    }
+  }
+
+  found
 }
 
 // Returns the stories that aren't repeats, and remembers them. `issue` rises with each call.
@@ -80,19 +95,22 @@ pub fn Told.keep_new(
   var kept = List<MarkedSection>(), by_topic = Map<Fingerprint, List<Fingerprint>>()
   for story in stories {
     key = fingerprint(wording.of(sections.text(story.blocks.map(marked => marked.block))))
-    topic = topic_of(story.blocks)
-    said: [Fingerprint] = record.by_topic.get(topic) else []
-    is_update = has_new_numbers(story.blocks) or not (said.is_empty() or said.has(key))
-    if not has_only_moved(story.trace, said, @issue_by_story, record.sections)
-        and not is_repeat(@issue_by_story.get(key), is_update, record.last_issue) {
+    last_word = record.last_word(story, key)
+    has_only_moved = (story.trace.is_carried_over or last_word is :same)
+      and story.trace.forms.any(form => @issue_by_story.has(form) or record.sections.has(form))
+    is_update = has_new_numbers(story.blocks) or last_word is :different
+    if not (has_only_moved or is_repeat(@issue_by_story.get(key), is_update, record.last_issue)) {
       @issue_by_story[key] = issue
       kept.push(story)
     }
 
     whole = story.trace.whole
-    by_topic.get_or_insert(topic, []).push(key)
-    if whole != key { by_topic.get_or_insert(topic, []).push(whole) }
     if not @issue_by_story.has(whole) { record.sections.add(whole) }
+    for topic in topics_of(story.blocks, moves.above_headline(story.blocks).size) {
+      edit said = by_topic.get_or_insert(topic, [])
+      said.push(key)
+      if whole != key { said.push(whole) }
+    }
   }
 
   for topic, said in by_topic { record.by_topic[topic] = said }
