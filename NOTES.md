@@ -12,8 +12,9 @@
   for one. So if "15 cm of snow" gives way to "closed", it's trimmed as any other story is.
 - **Has a story only moved, if a department's name above it is gone or different?** Not always, as
   "Dempster / Closed" and "Klondike / Closed" must both be sent. So a department's first story is
-  sent again if it leaves that department. So is a story that leaves or joins a masthead or a footer
-  whose text is new in each issue, if that runs straight into it.
+  sent again if it leaves that department, and so may a story be that comes back after a gap with
+  other headings above it. So is one that leaves or joins a masthead or a footer whose text is new
+  in each issue, if that runs straight into it.
 - **What if the list of held stories is itself over the budget?** The budget wins. The message lists
   as many as fit and counts the rest, which stay held and are offered in later digests.
 

@@ -215,6 +215,14 @@ test "two roads that swap their headlines are new" {
   expect taken_last("STORIES", [usual, usual, swapped]).size == 2
 }
 
+test "one road's closure doesn't hide another's in the same words" {
+  (open, closed) = ("### Open|drive on.", "### Closed|stay home.")
+  weeks = [(open, open), (open, open), (closed, open), (open, closed)].map(
+    ((one, other)) => "## Dempster|{one}|## Klondike|{other}"
+  )
+  expect taken_last("STORIES", weeks.map(week => week[..])).has("Klondike\nClosed\nstay home.")
+}
+
 test "a footer is part of a report when it's compared, unless it's about subscribing" {
   (footer, count) = each(("box 12.", 2), ("unsubscribe.|box 12.", 1))
   (dog, roads) = ("## Dog|dog.", "## Roads|15 cm.")

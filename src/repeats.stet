@@ -69,19 +69,18 @@ fn is_repeat(told_in: Size?, is_update: Bool, senders_last_issue: Size?) -> Bool
   not (is_update and senders_last_issue is some(last) and told <= last)
 }
 
-// How a story compares with what its sender last said on its topics.
+// How a story compares with what its sender last said.
 type LastWord = nothing | same | different
 
+// Only a story's own topic can show that it's the same. Two roads may both say "Closed".
 fn SenderRecord.last_word(self, story: MarkedSection, key: Fingerprint) -> LastWord {
-  var found = LastWord.nothing
   for topic in topics_of(story.blocks, regular_headings(story.blocks)) {
     if @by_topic.get(topic) is some(said) {
       if not said.any(form => form == key or story.trace.forms.has(form)) { return :different }
-      found = :same
     }
   }
 
-  found
+  if @by_topic.has(topic_of(story.blocks)) { :same } else { :nothing }
 }
 
 // Returns the stories that aren't repeats, and remembers them. `issue` rises with each call.
