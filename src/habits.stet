@@ -20,7 +20,8 @@ pub type Habits {
   issue_count: Size = 0,
   sightings: Map<Fingerprint, Sighting> = Map(),
   last_sections: Set<Fingerprint> = Set(),
-  last_shapes: List<Fingerprint> = [],  // The last issue's blocks had these, in this order.
+  last_shapes: List<Fingerprint> = [],      // The last issue's blocks had these, in this order.
+  footer_starts: Set<Fingerprint> = Set(),  // Some issue's footer began with each of these shapes.
 }
 
 pub Habits is Bytes
@@ -78,9 +79,10 @@ fn shape_of(block: Block) -> Fingerprint { fingerprint(wording.shape(wording.of(
 pub data Marked {
   block: Block,
   history: History,
-  is_only_one: Bool,   // No other block in the issue has its shape.
-  is_in_header: Bool,  // The last issue began the same way, as far as this block.
-  is_in_footer: Bool,  // It ended the same way, from this block on.
+  is_only_one: Bool,         // No other block in the issue has its shape.
+  is_in_header: Bool,        // The last issue began the same way, as far as this block.
+  is_in_footer: Bool,        // It ended the same way, from this block on.
+  has_started_footer: Bool,  // An earlier issue's footer began with it.
 }
 
 pub data MarkedSection { blocks: List<Marked>, was_in_last_issue: Bool, trace: Trace }
@@ -130,6 +132,7 @@ pub fn Habits.read(edit self, issue: [Section]) -> List<MarkedSection> {
         is_only_one: found[at].1,
         is_in_header: at < header_end,
         is_in_footer: at >= footer_start,
+        has_started_footer: @footer_starts.has(shapes[at]),
       }
     }))
 
@@ -144,6 +147,7 @@ pub fn Habits.read(edit self, issue: [Section]) -> List<MarkedSection> {
   })
 
   @last_sections = Set.of(traces.map(trace => trace.whole))
+  if shapes.get(footer_start) is some(shape) { @footer_starts.add(shape) }
   @last_shapes = shapes
   @issue_count += 1
   marked_sections

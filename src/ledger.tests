@@ -191,6 +191,30 @@ test "a story that comes back at the other end after a week off is a repeat" {
     == ["Dog"]
 }
 
+test "a story that comes back is a repeat, though a running story hides the footer it had" {
+  frame = each("# Times|STORIES|unsubscribe.", "STORIES|unsubscribe.|---|box 12.")
+  weeks = [
+    "{notice}|## Fox|fox.",
+    "{notice}|## Owl|owl.",
+    "## Cat|cat.|{notice}",
+    "## Bat|bat.|## Roads|1 cm.",
+    "## Dog|dog.|{notice}|## Roads|2 cm.",
+  ]
+
+  expect taken_last(frame, weeks.map(week => week[..])).map(text => text[..3]) == ["Dog", "Roa"]
+}
+
+test "a story that loses its last line is new, though that line was once taken for the footer" {
+  (klondike, dempster) = ("## Klondike|gravel.", "## Dempster|paved.|closed.")
+  weeks = [
+    "{klondike}|closed.|## Dempster|icy.|closed.",
+    "{klondike}|closed.|{dempster}",
+    "{klondike}|{dempster}",
+  ]
+
+  expect taken_last("STORIES", weeks.map(week => week[..])) == ["Klondike\ngravel."]
+}
+
 test "a column that lost its last line with the footer is a repeat when it moves up" {
   (one, two, three) = ("## Jo|one.|by jo.", "## Jo|two.|by jo.", "## Jo|three.|by jo.")
   expect taken_last(times, [one, two, three, "{three}|## Dog|dog."]) == ["Dog\ndog."]

@@ -14,14 +14,36 @@ pub data Trace {
 }
 
 // These blocks share a section with the story that's at that end of the issue.
-data Frame { header: List<Marked>, footer: List<Marked> }
+data Frame {
+  header: List<Marked>,
+  footer: List<Marked>,
+
+  // A story that ends two issues running hides where the footer starts. Earlier issues showed that.
+  earlier_footers: List<List<Marked>>,
+}
+
+// Returns each end of a section that has been a footer before.
+fn footers_in(section: [Marked]) -> List<List<Marked>> {
+  var footers = List<List<Marked>>()
+  for at in 1..section.size {
+    if section[at].is_in_footer and section[at].has_started_footer {
+      footers.push(copy section[at..])
+    }
+  }
+
+  footers
+}
 
 fn frame_of(issue: [List<Marked>]) -> Frame {
   top = issue.first_where(section => not section.all(marked => marked.is_in_header))
   bottom = issue.last_where(section => not section.all(marked => marked.is_in_footer))
+  footer = bottom?.filter(marked => marked.is_in_footer) else []
+  last_story = issue.last_where(section => not footers_in(section).is_empty())
+  footers = last_story.map(section => footers_in(section)) else []
   Frame {
     header: top?.filter(marked => marked.is_in_header) else [],
-    footer: bottom?.filter(marked => marked.is_in_footer) else [],
+    earlier_footers: footers.filter(earlier => earlier != footer),
+    footer,
   }
 }
 
@@ -40,22 +62,30 @@ fn footer_start(blocks: [Marked], ends_report: Bool) -> Size {
 
 fn texts(blocks: [Marked]) -> List<Text> { blocks.map(marked => marked.block.text) }
 
-// Returns a story's fingerprints with none, some and all of the footer. The footer's first lines
-// may really be a sign-off, such as "Read more", which the story has wherever it is.
-fn with_endings(story: [Marked], footer: [Marked]) -> List<Fingerprint> {
-  text_start = story.find_where(marked => marked.block.kind is :paragraph) else return []
+// Returns a story's fingerprints with none, some and all of a footer added. The footer's first
+// lines may really be a sign-off, such as "Read more", which the story has wherever it is.
+fn with_footer(story: [Marked], footer: [Marked]) -> List<Fingerprint> {
+  if not story.any(marked => marked.block.kind is :paragraph) { return [] }
   last = story[story.size - 1]
-  if last.is_in_footer {
-    end = max(footer_start(story, is_report(story)), text_start + 1)
-    return wording.with_each_ending(texts(story[..end]), texts(story[end..]))
-  }
-
   sign_off = footer.find_where(marked => marked.block == last.block).map(at => at + 1) else 0
   start = max(footer_start(footer, is_report(story)), sign_off)
   wording.with_each_ending(texts(story), texts(footer[start..]))
 }
 
-fn forms_of(section: [Marked], frame: Frame, department: [Marked]) -> Set<Fingerprint> {
+// Does the same for a story that may run into the footer already.
+fn with_endings(story: [Marked], footer: [Marked]) -> List<Fingerprint> {
+  text_start = story.find_where(marked => marked.block.kind is :paragraph) else return []
+  if not story[story.size - 1].is_in_footer { return with_footer(story, footer) }
+  end = max(footer_start(story, is_report(story)), text_start + 1)
+  wording.with_each_ending(texts(story[..end]), texts(story[end..]))
+}
+
+fn forms_of(
+  section: [Marked],
+  frame: Frame,
+  department: [Marked],
+  last_sections: Set<Fingerprint>,
+) -> Set<Fingerprint> {
   beginnings = [
     copy section,
     section.filter(marked => not marked.is_in_header),
@@ -64,7 +94,15 @@ fn forms_of(section: [Marked], frame: Frame, department: [Marked]) -> Set<Finger
     department + section,
   ]
 
-  Set.of(beginnings.flat_map(story => with_endings(story, frame.footer)))
+  var forms = Set.of(beginnings.flat_map(story => with_endings(story, frame.footer)))
+  for footer in frame.earlier_footers {
+    // If the story had ended the last issue, the footer wouldn't be hidden now. So if it had such
+    // an ending there, it has lost a line of its own.
+    endings = beginnings.flat_map(story => with_footer(story, footer))
+    forms.extend(endings.filter(form => not last_sections.has(form)))
+  }
+
+  forms
 }
 
 // `department` has the last headings that were above a headline, earlier in the issue.
@@ -87,7 +125,7 @@ fn trace_of(
   forms = if last_sections.has(whole) {
     Set.of([whole])
   } else {
-    forms_of(section, frame, department)
+    forms_of(section, frame, department, last_sections)
   }
 
   Trace { whole, is_carried_over: forms.has_any(last_sections), forms }

@@ -4,16 +4,22 @@ import json
 import os
 import subprocess
 import tempfile
+from datetime import date, timedelta
 from pathlib import Path
 
 SETTINGS = {"from": "jo@town.example", "to": "sam@cabin.example", "budget": 2000, "since": "2026-12-15"}
+
+
+def december(day):
+    """Day 32 is January 1."""
+    return date(2026, 11, 30) + timedelta(days=day)
 
 
 def mail(sender, week, text):
     """Week 0 is December 1. In the text, "|" stands for a blank line."""
     return (
         f"From x\nFrom: {sender} <news@{sender.lower()}.example>\nSubject: Your update\n"
-        + f"Date: {1 + 7 * week:02} Dec 2026 08:00 -0700\n"
+        + f"Date: {december(1 + 7 * week):%d %b %Y} 08:00 -0700\n"
         + ("Content-Type: text/html\n" if text.startswith("<") else "")
         + f"\n{text}|".replace("|", "\n\n")
     )
@@ -28,7 +34,7 @@ def check(sender, issues, read, size, stories):
     printed = subprocess.run(command, check=True, capture_output=True, text=True).stdout
 
     body = (folder / "outbox/1.eml").read_text().partition("\n\n")[2].replace("\n\n", "|")
-    assert body == "".join(f"# {sender}, Dec {day}\n{text}|" for day, text in stories), body
+    assert body == "".join(f"# {sender}, {december(day):%b} {december(day).day}\n{text}|" for day, text in stories), body
     wrote = f"Wrote outbox/1.eml: {size} of 2000 bytes, {len(stories)} sent, 0 listed, 0 held in all."
     assert printed == f"Read {read} dropped.\n{wrote}\n", printed
 
@@ -112,3 +118,20 @@ for footer, weeks, first_week in [
         466,
         [sent_news(29, "dog"), sent_news(22, "owl"), *first_week],
     )
+
+# In HTML, a notice moves to the bottom, takes a week off, and comes back above a road report.
+WATER = ("Water notice", "Boil your water.")
+ICE, ELK, FOX, OWL, CAT, BAT, DOG = [(f"On {name}", f"The {name} came.") for name in "ice elk fox owl cat bat dog".split()]
+ONE_CM, TWO_CM = [("Road report", f"There is {depth} cm of snow.") for depth in (1, 2)]
+ISSUES = [[ICE], [ELK], [WATER, FOX], [WATER, OWL], [CAT, WATER], [BAT, ONE_CM], [DOG, WATER, TWO_CM]]
+SENT = [(43, DOG), (43, TWO_CM), (36, BAT), (36, ONE_CM), (29, CAT), (22, OWL), (15, WATER), (15, FOX)]
+check(
+    "Times",
+    [
+        "<h1>Times</h1>" + "".join(f"<h2>{headline}</h2><p>{text}</p>" for headline, text in stories) + "<p>Unsubscribe here.</p>"
+        for stories in ISSUES
+    ],
+    "5 new issues and 2 past ones: 8 stories, and 3 repeats",
+    623,
+    [(day, "\n".join(story)) for day, story in SENT],
+)
