@@ -15,6 +15,11 @@
   sent again if it leaves that department, and so may a story be that comes back after a gap with
   other headings above it. So is one that leaves or joins a masthead or a footer whose text is new
   in each issue, if that runs straight into it.
+- **Is a story with no headline a repeat when it comes back, if the header runs straight into it?**
+  "Times / notice", "Times / news" and "Times / notice" look just like "Dempster / closed",
+  "Dempster / open" and "Dempster / closed", and the same goes for a greeting. Rule 6 says to drop
+  the third, and the rule on changing back says to send it. Losing a closure is worse, so such a
+  story may be sent again if it's the top one just before a gap or just after it.
 - **What if the list of held stories is itself over the budget?** The budget wins. The message lists
   as many as fit and counts the rest, which stay held and are offered in later digests.
 
@@ -26,7 +31,7 @@
    boilerplate, even if they've changed back to what they once were.
 5. When a report's numbers have changed, I get all of it, including the lines that didn't change.
 6. I don't pay for the same story twice, or again just because it moved within the newsletter, apart
-   from README.md's limit on reports and the open question above.
+   from README.md's limit on reports and the open questions on stories that move or come back.
 7. A story only counts as delivered once the message that has it is safely written.
 
 ## Other rules

@@ -114,8 +114,9 @@ data Newsletter {
   past_issues: Count,
 }
 
-// An issue has some news, and then the two running stories are put in at these positions.
-data Week { news: Count, notice_at: Position, report_at: Position }
+// An issue has some news, and then the two running stories are put in at these positions. One with
+// no position takes the week off.
+data Week { news: Count, notice_at: Position?, report_at: Position? }
 type Weeks = List<Week> where 1 <= it.size <= 6
 
 // A story's first word is its headline.
@@ -142,10 +143,33 @@ fn news_of_week(number: Int, count: Count) -> List<Text> {
   List.filled_by(count, at => "n".repeat(number + 1) + "w".repeat(at + 1))
 }
 
-test "a story is taken once, wherever it moves and whatever is around it" (
-  newsletter: Newsletter,
-  weeks: Weeks,
-) {
+fn put_in(edit stories: List<Text>, story: Str, position: Position?) {
+  if position is some(at) { stories.insert(at % (stories.size + 1), story) }
+}
+
+// Counts the times that NOTES.md's open questions let a story be sent again. It has come back after
+// a gap with other headings above it, or it has no headline to part it from the header.
+fn Newsletter.doubtful_returns(self, story: Str, weeks: [List<Text>]) -> Int {
+  has_heading_above = @header is :masthead or @style is :in_a_department
+  runs_on = @style is :rules and @header is not :bare
+  var count = 0, last_at: Int? = none
+  for number, stories in weeks {
+    at = stories.find(story) else continue
+    if last_at is some(before) and not weeks[number - 1].has(story) {
+      (was_top, is_top) = (before == 0, at == 0)
+      if (has_heading_above and was_top != is_top) or (runs_on and (was_top or is_top)) {
+        count += 1
+      }
+    }
+
+    last_at = at
+  }
+
+  count
+}
+
+// Returns the stories that are lost, or are taken too often.
+fn mistaken_stories(newsletter: Newsletter, weeks: [Week]) -> List<Text> {
   var issues = newsletter.past()
 
   // The report's numbers change once, before the reader leaves. Without a rule or a paragraph about
@@ -154,17 +178,57 @@ test "a story is taken once, wherever it moves and whatever is around it" (
   report = if has_report { "snow 15 cm" } else { "fuel" }
   if has_report and newsletter.past_issues > 0 { issues[0] = newsletter.issue(1, ["snow 4 cm"]) }
 
-  var all_stories: List<Text> = ["water", report]
+  var by_week = List<List<Text>>()
   for number, week in weeks {
-    var stories = news_of_week(number, week.news)
-    all_stories.extend(stories)
-    stories.insert(week.notice_at % (stories.size + 1), "water")
-    stories.insert(week.report_at % (stories.size + 1), report)
+    is_quiet = week.notice_at is none and week.report_at is none
+    var stories = news_of_week(number, if is_quiet { max(week.news, 1) } else { week.news })
+    put_in(edit stories, "water", week.notice_at)
+    put_in(edit stories, report, week.report_at)
     issues.push(newsletter.issue(10 + number, stories))
+    by_week.push(stories)
   }
 
   held = texts_held_after(issues)
-  expect all_stories.filter(story => held.count(text => text.contains("about {story}.")) != 1) == []
+  Set.of(by_week.flat_map(stories => stories)).keys().filter(story => {
+    taken = held.count(text => text.contains("about {story}."))
+    not (1 <= taken <= 1 + newsletter.doubtful_returns(story, by_week))
+  })
+}
+
+type FullWeeks = List<(Count, Position, Position)> where 1 <= it.size <= 6
+
+test "a story is taken once, wherever it moves and whatever is around it" (
+  newsletter: Newsletter,
+  full_weeks: FullWeeks,
+) {
+  weeks = full_weeks.map(((news, notice_at, report_at)) => Week { news, notice_at, report_at })
+  expect mistaken_stories(newsletter, weeks) == []
+}
+
+test "a story is taken once, whatever weeks it takes off" (newsletter: Newsletter, weeks: Weeks) {
+  expect mistaken_stories(newsletter, weeks) == []
+}
+
+// Drawn weeks seldom have the other story stay at the bottom just as this one comes back.
+test "a story that takes a week off is taken once, in every layout" {
+  newsletter = Newsletter {
+    header: each(Header.all),
+    footer: each(Footer.all),
+    style: each(Style.all),
+    signs_off: each(false, true),
+    past_issues: each(0, 1, 2),
+  }
+
+  // The notice leaves from the bottom and comes back to the middle, and the report does so at the
+  // top.
+  cases: List<List<(Position?, Position?)>> = [
+    [(1, 0), (none, 1), (1, 2)],
+    [(1, 0), (1, none), (1, 0)],
+  ]
+  for places in cases {
+    weeks = places.map(((notice_at, report_at)) => Week { news: 1, notice_at, report_at })
+    expect mistaken_stories(newsletter, weeks) == []
+  }
 }
 
 // Returns the texts that are taken from the last of these issues of the Times. Two past ones with
@@ -303,6 +367,29 @@ test "each time that a road opens or closes is taken once, wherever it moves" (
 
   about_road = texts_held_after(issues).filter(text => text.contains("about road"))
   expect about_road.map(text => text.contains("open")) == changes
+}
+
+type GappedWeeks = List<RoadWeek?> where it.size <= 8
+
+test "each time that a road opens or closes is taken, whatever weeks it takes off" (
+  newsletter: Newsletter,
+  weeks: GappedWeeks,
+) {
+  var issues = newsletter.past(), changes = List<Bool>(), by_week = List<List<Text>>()
+  for number, week in weeks {
+    var stories = news_of_week(number, week?.news else 1)
+    put_in(edit stories, "road", week?.road_at)
+    by_week.push(stories)
+    road = if week?.is_open == true { "road is open" } else { "road is closed" }
+    issues.push(newsletter.issue(10 + number, stories.map(story => story.replace("road", road))))
+    if week?.is_open is some(is_open) and changes.last() != is_open { changes.push(is_open) }
+  }
+
+  about_road = texts_held_after(issues).filter(text => text.contains("about road"))
+  var taken = about_road.map(text => text.contains("open"))
+  expect taken.size <= changes.size + newsletter.doubtful_returns("road", by_week)
+  taken.dedup()
+  expect taken == changes
 }
 
 test "another story under the same byline doesn't make an old one news" {

@@ -72,15 +72,17 @@ fn is_repeat(told_in: Size?, is_update: Bool, senders_last_issue: Size?) -> Bool
 // How a story compares with what its sender last said.
 type LastWord = nothing | same | different
 
-// Only a story's own topic can show that it's the same. Two roads may both say "Closed".
+// Two roads may both say "Closed". So another topic than a story's own only shows that it's the
+// same if that has its whole section.
 fn SenderRecord.last_word(self, story: MarkedSection, key: Fingerprint) -> LastWord {
+  var is_same = @by_topic.has(topic_of(story.blocks))
   for topic in topics_of(story.blocks, regular_headings(story.blocks)) {
-    if @by_topic.get(topic) is some(said) {
-      if not said.any(form => form == key or story.trace.forms.has(form)) { return :different }
-    }
+    said = @by_topic.get(topic) else continue
+    if not said.any(form => form == key or story.trace.forms.has(form)) { return :different }
+    if said.has(story.trace.whole) { is_same = true }
   }
 
-  if @by_topic.has(topic_of(story.blocks)) { :same } else { :nothing }
+  if is_same { :same } else { :nothing }
 }
 
 // Returns the stories that aren't repeats, and remembers them. `issue` rises with each call.
