@@ -268,6 +268,16 @@ test "a story that comes back is a repeat, though a running story hides the foot
   expect taken_last(frame, weeks.map(week => week[..])).map(text => text[..3]) == ["Dog", "Roa"]
 }
 
+test "a story that comes back is a repeat, though the footer that it had is gone" {
+  at_bottom = ["## Cat|cat.|{notice}|box 12.", "## Bat|bat.|{notice}|box 12."]
+  weeks = ["{notice}|## Fox|fox.|box 12.", "{notice}|## Owl|owl.|box 12."]
+    + at_bottom[..each(1, 2)]
+    + ["## Jay|jay.|goodbye.", "## Ram|ram.|{notice}|## Dog|dog.|goodbye."]
+
+  expect taken_last("# Times|STORIES", weeks.map(week => week[..])).map(text => text[..3])
+    == ["Ram", "Dog"]
+}
+
 test "a story that loses its last line is new, though that line was once taken for the footer" {
   (klondike, dempster) = ("## Klondike|gravel.", "## Dempster|paved.|closed.")
   weeks = [

@@ -85,6 +85,17 @@ fn SenderRecord.last_word(self, story: MarkedSection, key: Fingerprint) -> LastW
   if is_same { :same } else { :nothing }
 }
 
+// Returns the form in which a story that has moved was told, if it was alone on its topic. The
+// topic has to keep that, since a form with the footer is no use once the footer has changed.
+fn told_form(
+  story: MarkedSection,
+  said: [Fingerprint],
+  told: Map<Fingerprint, Size>,
+) -> Fingerprint? {
+  [form] = said.filter(form => told.has(form)) else return none
+  if said.any(other => story.trace.forms.has(other)) { form } else { none }
+}
+
 // Returns the stories that aren't repeats, and remembers them. `issue` rises with each call.
 pub fn Told.keep_new(
   edit self,
@@ -111,6 +122,9 @@ pub fn Told.keep_new(
       edit said = by_topic.get_or_insert(topic, [])
       said.push(key)
       if whole != key { said.push(whole) }
+      if has_only_moved and record.by_topic.get(topic) is some(before) {
+        if told_form(story, before, @issue_by_story) is some(form) { said.push_unique(form) }
+      }
     }
   }
 
