@@ -278,6 +278,14 @@ test "a story that comes back is a repeat, though the footer that it had is gone
     == ["Ram", "Dog"]
 }
 
+test "a report that was sent with the masthead is a repeat when it comes back without it" {
+  roads = "### Roads|15 cm."
+  weeks = [(9, "### Roads|4 cm."), (10, "{roads}|### Fox|fox."), (11, "### Owl|owl."), (12, roads)]
+  issues =
+    weeks.map(((day, stories)) => sample_issue(day, "# Times|## Local|{stories}|unsubscribe."))
+  expect texts_held_after(issues).count(text => text.contains("15 cm.")) == 1
+}
+
 test "a story that loses its last line is new, though that line was once taken for the footer" {
   (klondike, dempster) = ("## Klondike|gravel.", "## Dempster|paved.|closed.")
   weeks = [

@@ -32,10 +32,11 @@ fn topic_of(story: [Marked]) -> Fingerprint {
   fingerprint(wording.of(sections.text(blocks)).words().list().first_items(topic_words).join(" "))
 }
 
-// A story has other topics where it doesn't have the header, or the first `above` of its headings.
+// A story has other topics where it doesn't have the header, the masthead, or the first `above` of
+// its headings.
 fn topics_of(story: [Marked], above: Int) -> List<Fingerprint> {
   header_end = story.find_where(marked => not marked.is_in_header) else 0
-  Set.of([0, header_end, above]).map(start => topic_of(story[start..]))
+  Set.of([0, header_end, min(above, 1), above]).map(start => topic_of(story[start..]))
 }
 
 // Returns how many of a story's headings are the newsletter's own. If they don't recur, they may
