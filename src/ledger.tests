@@ -410,6 +410,30 @@ test "each time that a road opens or closes is taken, whatever weeks it takes of
   expect taken == changes
 }
 
+// Two reports have the same words, and numbers that often change back.
+data SnowWeek { north: Depth, south: Depth, news: Count, north_at: Position, south_at: Position }
+type SnowWeeks = List<SnowWeek> where it.size <= 8
+
+test "each change in two reports that look alike is taken, wherever they move" (
+  newsletter: Newsletter,
+  weeks: SnowWeeks,
+) {
+  var issues = newsletter.past()
+  for number, week in weeks {
+    var stories = news_of_week(number, week.news)
+    put_in(edit stories, "{week.north} cm at km 72", week.north_at)
+    put_in(edit stories, "{week.south} cm at km 90", week.south_at)
+    issues.push(newsletter.issue(10 + number, stories))
+  }
+
+  lines = texts_held_after(issues).flat_map(text => text.lines().map(line => line + ""))
+  var taken = lines.filter(line => line.ends_with("km 72."))
+  var changes = weeks.map(week => "about {week.north} cm at km 72.")
+  taken.dedup()
+  changes.dedup()
+  expect taken == changes
+}
+
 test "another story under the same byline doesn't make an old one news" {
   (ferry, dogs) = ("## Ferry|### By Jo|it froze.", "## Dogs|### By Jo|they ran.")
   weeks = [ferry, dogs, ferry].map(story => "## Hello|hello.|{story}")

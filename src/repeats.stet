@@ -25,18 +25,39 @@ pub Told is Bytes
 
 pub fn Told.new() -> Told { Told {} }
 
-fn topic_of(story: [Marked]) -> Fingerprint {
-  blocks = story.map(marked => marked.block)
-  headlines = sections.headlines(blocks)
-  if not headlines.is_empty() { return fingerprint(wording.of(headlines.join(" "))) }
-  fingerprint(wording.of(sections.text(blocks)).words().list().first_items(topic_words).join(" "))
+// Returns the words that say what a story is about, and the whole of the blocks that they're from.
+fn lead_of(story: [Marked]) -> (Text, Text) {
+  text_start = story.find_where(marked => marked.block.kind is :paragraph) else story.size
+  if text_start > 0 {
+    headlines = wording.of(story[..text_start].map(marked => marked.block.text).join(" "))
+    return (headlines, headlines)
+  }
+
+  var words = List<Text>()
+  for marked in story {
+    if words.size >= topic_words { break }
+    for word in wording.of(marked.block.text).words() { words.push(word) }
+  }
+
+  (words.first_items(topic_words).join(" "), words.join(" "))
+}
+
+fn topic_of(story: [Marked]) -> Fingerprint { fingerprint(lead_of(story).0) }
+
+// A topic such as "15 cm" changes with its report, so that's also known without its numbers.
+fn lead_topics(story: [Marked]) -> List<Fingerprint> {
+  (topic, lead) = lead_of(story)
+  if not wording.shape(topic).has('#') { return [fingerprint(topic)] }
+  [fingerprint(topic), fingerprint(wording.shape(lead))]
 }
 
 // A story has other topics where it doesn't have the header, the masthead, or the first `above` of
 // its headings.
 fn topics_of(story: [Marked], above: Int) -> List<Fingerprint> {
   header_end = story.find_where(marked => not marked.is_in_header) else 0
-  Set.of([0, header_end, min(above, 1), above]).map(start => topic_of(story[start..]))
+  Set.of([0, header_end, min(above, 1), above])
+    .keys()
+    .flat_map(start => lead_topics(story[start..]))
 }
 
 // Returns how many of a story's headings are the newsletter's own. If they don't recur, they may

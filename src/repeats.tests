@@ -32,6 +32,18 @@ test "a report is new each time that its numbers change, even back" {
   expect from_one_sender(["## Monday|12 cm.", "## Friday|15 cm.", "## Monday|12 cm."]) == [1, 1, 1]
 }
 
+test "a report that starts with its numbers is new when they change back, though a line is like it" {
+  (pattern, first_count) = each(
+    ("NUM cm at km 72.|5 cm at km 90.", 1),
+    ("NUM cm at km 72.|---|5 cm at km 90.", 2),
+    ("## Km NUM|closed.|## Km 90|icy.", 2),
+    ("lows:|-NUM|-25", 1),
+  )
+
+  issues = ["15", "20", "15", "15"].map(number => pattern.replace("NUM", number))
+  expect from_one_sender(issues.map(text => text[..])) == [first_count, 1, 1, 0]
+}
+
 test "a road that closes again is news" {
   lead = each("## Dempster|", "Dempster Highway: ")
   expect from_one_sender(["{lead}closed.", "{lead}open.", "{lead}closed."]) == [1, 1, 1]
