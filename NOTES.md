@@ -20,6 +20,12 @@
   "Dempster / open" and "Dempster / closed", and the same goes for a greeting. Rule 6 says to drop
   the third, and the rule on changing back says to send it. Losing a closure is worse, so such a
   story may be sent again if it's the top one just before a gap or just after it.
+- **Is an unchanging first line part of the top story, if that has no headline?** "The Dempster:"
+  above "Closed." looks just like "Dear reader," above a letter, so it goes with the header, unless
+  the story is a report. That's against rule 2 if its sender meant it as part of the story.
+- **Has a report changed if only a line like one of its own has, in another story?** Such lines are
+  compared together, so that two towns can't swap readings unnoticed. An unchanged one is still a
+  repeat, but may be sent again if it gains or loses the header or the footer in that issue.
 - **What if the list of held stories is itself over the budget?** The budget wins. The message lists
   as many as fit and counts the rest, which stay held and are offered in later digests.
 
@@ -75,6 +81,7 @@
   common with the sender's last one.
 - A report that an earlier version sent with lines missing is sent once more, whole.
 - A story that changes back to what it once said is news, and is sent again, wherever it has moved.
+  It's only a repeat if another sender's copy has been taken since this sender's last issue.
 
 ### The digest
 - Requests come first, and then the priorities in order. Within one, a match in the title beats a

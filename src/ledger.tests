@@ -367,6 +367,14 @@ test "a road that closes again is news, though it was under the masthead while i
   expect texts_held_after(issues).last() == "Dempster\nclosed."
 }
 
+test "a road that closes again is news, though its name looked like part of the header" {
+  (closed, open) = ("the Dempster:|closed.", "the Dempster:|open.")
+  second = each("{closed}|---|owl.", "owl.|---|{closed}")
+  weeks = ["fox.|---|{closed}", second, "{open}|---|cat.", "dog.|---|{closed}"]
+  frame = "{each("# Times", "hello.")}|STORIES|---|box 12."
+  expect taken_last(frame, weeks.map(week => week[..])).last() == "the Dempster:\n\nclosed."
+}
+
 data RoadWeek { is_open: Bool, news: Count, road_at: Position }
 type RoadWeeks = List<RoadWeek> where it.size <= 8
 

@@ -4,6 +4,7 @@
 // first. They can't always be taken off, so a story's text depends on where it is.
 import ./boilerplate { is_about_subscribing, is_report }
 import ./habits { Marked }
+import ./topics
 import ./wording { Fingerprint }
 
 // This is what a section is recognized by when it has moved.
@@ -11,6 +12,9 @@ pub data Trace {
   whole: Fingerprint,       // This is the section as it stands, with any header and footer.
   forms: Set<Fingerprint>,  // These are the section with and without them.
   is_carried_over: Bool,    // The sender's last issue had one of those forms.
+
+  // Its story may be about one of these, though they're taken off with the header.
+  header_topics: List<Fingerprint>,
 }
 
 // These blocks share a section with the story that's at that end of the issue.
@@ -118,8 +122,9 @@ fn trace_of(
   }
 
   whole = wording.fingerprint(wording.of(texts(section).join(" ")))
+  header_topics = topics.in_header(section)
   if section.any(marked => marked.history is :new | :changed) {
-    return Trace { whole, forms: Set(), is_carried_over: false }
+    return Trace { whole, forms: Set(), is_carried_over: false, header_topics }
   }
 
   forms = if last_sections.has(whole) {
@@ -128,7 +133,7 @@ fn trace_of(
     forms_of(section, frame, department, last_sections)
   }
 
-  Trace { whole, is_carried_over: forms.has_any(last_sections), forms }
+  Trace { whole, is_carried_over: forms.has_any(last_sections), forms, header_topics }
 }
 
 // `last_sections` has the `whole` of each section in the sender's last issue.

@@ -3,10 +3,8 @@ import bytes { Bytes }
 import ./habits { Marked, MarkedSection }
 import ./moves
 import ./sections
+import ./topics { topic_of, topics_of }
 import ./wording { Fingerprint, fingerprint }
-
-// With no headline, this many words say what a story is about, as in "Dempster Highway: open".
-const topic_words = 2
 
 data SenderRecord {
   last_issue: Size? = none,
@@ -24,41 +22,6 @@ pub type Told {
 pub Told is Bytes
 
 pub fn Told.new() -> Told { Told {} }
-
-// Returns the words that say what a story is about, and the whole of the blocks that they're from.
-fn lead_of(story: [Marked]) -> (Text, Text) {
-  text_start = story.find_where(marked => marked.block.kind is :paragraph) else story.size
-  if text_start > 0 {
-    headlines = wording.of(story[..text_start].map(marked => marked.block.text).join(" "))
-    return (headlines, headlines)
-  }
-
-  var words = List<Text>()
-  for marked in story {
-    if words.size >= topic_words { break }
-    for word in wording.of(marked.block.text).words() { words.push(word) }
-  }
-
-  (words.first_items(topic_words).join(" "), words.join(" "))
-}
-
-fn topic_of(story: [Marked]) -> Fingerprint { fingerprint(lead_of(story).0) }
-
-// A topic such as "15 cm" changes with its report, so that's also known without its numbers.
-fn lead_topics(story: [Marked]) -> List<Fingerprint> {
-  (topic, lead) = lead_of(story)
-  if not wording.shape(topic).has('#') { return [fingerprint(topic)] }
-  [fingerprint(topic), fingerprint(wording.shape(lead))]
-}
-
-// A story has other topics where it doesn't have the header, the masthead, or the first `above` of
-// its headings.
-fn topics_of(story: [Marked], above: Int) -> List<Fingerprint> {
-  header_end = story.find_where(marked => not marked.is_in_header) else 0
-  Set.of([0, header_end, min(above, 1), above])
-    .keys()
-    .flat_map(start => lead_topics(story[start..]))
-}
 
 // Returns how many of a story's headings are the newsletter's own. If they don't recur, they may
 // be its real headline, above a byline that other stories share.
@@ -140,7 +103,8 @@ pub fn Told.keep_new(
 
     whole = story.trace.whole
     if not @issue_by_story.has(whole) { record.sections.add(whole) }
-    for topic in topics_of(story.blocks, moves.above_headline(story.blocks).size) {
+    own_topics = topics_of(story.blocks, moves.above_headline(story.blocks).size)
+    for topic in Set.of(own_topics + story.trace.header_topics) {
       edit said = by_topic.get_or_insert(topic, [])
       said.push(key)
       if whole != key { said.push(whole) }

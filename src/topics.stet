@@ -1,0 +1,53 @@
+// Says what a story is about, so that it can be compared with its sender's last word on that.
+import ./habits { Marked }
+import ./wording { Fingerprint, fingerprint }
+
+// With no headline, this many words say what a story is about, as in "Dempster Highway: open".
+const topic_words = 2
+
+// Returns the words that say what a story is about, and the whole of the blocks that they're from.
+fn lead_of(story: [Marked]) -> (Text, Text) {
+  text_start = story.find_where(marked => marked.block.kind is :paragraph) else story.size
+  if text_start > 0 {
+    headlines = wording.of(story[..text_start].map(marked => marked.block.text).join(" "))
+    return (headlines, headlines)
+  }
+
+  var words = List<Text>()
+  for marked in story {
+    if words.size >= topic_words { break }
+    for word in wording.of(marked.block.text).words() { words.push(word) }
+  }
+
+  (words.first_items(topic_words).join(" "), words.join(" "))
+}
+
+pub fn topic_of(story: [Marked]) -> Fingerprint { fingerprint(lead_of(story).0) }
+
+// A topic such as "15 cm" changes with its report, so that's also known without its numbers.
+fn lead_topics(story: [Marked]) -> List<Fingerprint> {
+  (topic, lead) = lead_of(story)
+  if not wording.shape(topic).has('#') { return [fingerprint(topic)] }
+  [fingerprint(topic), fingerprint(wording.shape(lead))]
+}
+
+// A story has other topics where it doesn't have the header, the masthead, or the first `above` of
+// its headings.
+pub fn topics_of(story: [Marked], above: Int) -> List<Fingerprint> {
+  header_end = story.find_where(marked => not marked.is_in_header) else 0
+  Set.of([0, header_end, min(above, 1), above])
+    .keys()
+    .flat_map(start => lead_topics(story[start..]))
+}
+
+// A story's usual first lines can look like part of the header, so it may really start at any
+// paragraph there.
+pub fn in_header(section: [Marked]) -> List<Fingerprint> {
+  var topics = List<Fingerprint>()
+  for start, marked in section {
+    if not (marked.is_in_header or marked.history is :standing) { break }
+    if marked.block.kind is :paragraph { topics.extend(lead_topics(section[start..])) }
+  }
+
+  topics
+}
