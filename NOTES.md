@@ -22,7 +22,8 @@
   story may be sent again if it's the top one just before a gap or just after it.
 - **Is an unchanging first line part of the top story, if that has no headline?** "The Dempster:"
   above "Closed." looks just like "Dear reader," above a letter, so it goes with the header, unless
-  the story is a report. That's against rule 2 if its sender meant it as part of the story.
+  the story is a report. That's against rule 2 if its sender meant it as part of the story. What's
+  left is compared without that line, so "Closed." can be taken for a repeat of an earlier "Closed."
 - **Has a report changed if only a line like one of its own has, in another story?** Such lines are
   compared together, so that two towns can't swap readings unnoticed. An unchanged one is still a
   repeat, but may be sent again if it gains or loses the header or the footer in that issue.
