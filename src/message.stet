@@ -5,6 +5,7 @@
 import smtp
 import time
 import unicode
+import ./quoted_printable { decoded }
 import ./story { Number, Story }
 
 pub type Budget = Int where it >= 1
@@ -47,7 +48,12 @@ fn byline(story: Story) -> Text {
 
 // Returns the bytes that carry a story in the message.
 pub fn in_full(story: Story) -> Text {
-  smtp.quoted_printable("# {byline(story)}\n{story.text}\n\n")
+  // The reader sees the byline and then the whole story, whatever follows it.
+  claim every rest: List<u8> {
+    decoded(result.bytes + rest) == "# {byline(story)}\n{story.text}\n\n".bytes + decoded(rest)
+  }
+
+  quoted_printable.encode("# {byline(story)}\n{story.text}\n\n")
 }
 
 // Returns a story's line in the list, which tells the reader what it would cost.
@@ -56,7 +62,7 @@ pub fn summary(story: Story) -> Text {
   "{story.number}. {title} ({byline(story)}, {in_full(story).size} B)"
 }
 
-fn list_entry(story: Story) -> Text { smtp.quoted_printable("{summary(story)}\n") }
+fn list_entry(story: Story) -> Text { quoted_printable.encode("{summary(story)}\n") }
 
 fn list_ending(unlisted: Int) -> Text { "And {unlisted} more. Reply MORE to see them.\r\n" }
 
