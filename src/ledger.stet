@@ -8,7 +8,7 @@ import ./message { Digest }
 import ./newsletters { Issue, Posted }
 import ./repeats { Told }
 import ./sections
-import ./story { Number, Story }
+import ./story { Number, Story, has_distinct_numbers }
 
 data Sender { habits: Habits, newest: Moment }
 
@@ -124,6 +124,10 @@ pub fn Ledger.request(edit self, number: Number) {
 
 // Returns the stories for the next digest. One that has been listed waits until it's requested.
 pub fn Ledger.candidates(self) -> List<Story> {
+  claim every _, story in @held { result.has(story) == (story.status is not :listed) }
+  claim every story in result { @held.get(story.number) == story }
+  claim has_distinct_numbers(result)
+
   @held.values().filter(story => story.status is not :listed)
 }
 

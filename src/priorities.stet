@@ -1,6 +1,6 @@
 // Puts stories in the order that the reader wants them.
 import unicode
-import ./story { Story }
+import ./story { Story, has_distinct_numbers }
 
 const sender_prefix = "from:"
 
@@ -41,6 +41,7 @@ fn best_match(story: Story, priorities: [Priority]) -> (Int, Int) {
 // Requested stories come first. Among stories of equal priority, those of the newest issue do.
 pub fn rank(stories: [Story], priorities: [Priority]) -> List<Story> {
   claim is_permutation(result, stories)
+  claim if has_distinct_numbers(stories) { has_distinct_numbers(result) }
 
   var keyed = stories.map(story => {
     ((story.status is not :requested, best_match(story, priorities), -story.issue), story)

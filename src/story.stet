@@ -16,3 +16,9 @@ pub data Story {
 
 // What the reader knows of a story that hasn't been sent yet.
 pub type Status = unlisted | listed | requested
+
+pub spec fn has_distinct_numbers(stories: [Story]) -> Bool {
+  every later in 0..stories.size {
+    every earlier in 0..later { stories[earlier].number != stories[later].number }
+  }
+}
