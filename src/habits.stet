@@ -46,6 +46,8 @@ fn history(sighting: Sighting?, content: Fingerprint, issue: Size) -> History {
     (result is :standing) == (seen.issue_count >= 2 and seen.last_issue + 1 == issue)
   }
 
+  claim (result is :changed) == (sighting is some(seen) and seen.content != content)
+
   seen = sighting else return :new
   if seen.content != content { return :changed }
   if seen.has_varied { return :variable }
@@ -70,6 +72,8 @@ fn seen_again(sighting: Sighting?, content: Fingerprint, issue: Size) -> Sightin
 // Blocks of one shape are compared as a list, in order. Otherwise two towns could swap their
 // temperatures unnoticed. A line such as "Read more" is the same however often it appears.
 fn content_of(wordings: [Text]) -> Fingerprint {
+  claim if wordings is [only] { result == fingerprint(only) }
+
   are_same = wordings.all(other => other == wordings[0])
   if are_same { fingerprint(wordings[0]) } else { fingerprint(wordings.join("\n")) }
 }
@@ -93,25 +97,101 @@ fn common_start(one: [Fingerprint], other: [Fingerprint]) -> Size {
   size
 }
 
-// Compares an issue with the sender's earlier ones, and then learns from it.
-pub fn Habits.read(edit self, issue: [Section]) -> List<MarkedSection> {
-  var by_shape = Map<Fingerprint, List<Text>>(), shapes = List<Fingerprint>()
-  for section in issue {
-    for block in section {
-      shape = shape_of(block)
-      shapes.push(shape)
-      by_shape.get_or_insert(shape, []).push(wording.of(block.text))
+// These are the wordings of all the blocks that have one shape.
+spec fn alike(blocks: [Block], shape: Fingerprint) -> [Text] {
+  blocks.filter(block => shape_of(block) == shape).map(block => wording.of(block.text))
+}
+
+// Returns each block's shape, and the wordings that have each shape.
+fn group(blocks: [Block]) -> (List<Fingerprint>, Map<Fingerprint, List<Text>>) {
+  claim result.0.size == blocks.size
+  claim every at, block in blocks { result.0[at] == shape_of(block) }
+  claim every shape: Fingerprint { result.1.has(shape) == result.0.has(shape) }
+  claim every shape, wordings in result.1 { wordings == alike(blocks, shape) }
+
+  var shapes = List<Fingerprint>(), by_shape = Map<Fingerprint, List<Text>>()
+  for at, block in blocks {
+    invariant shapes.size == at
+    invariant every done in 0..at { shapes[done] == shape_of(blocks[done]) }
+    invariant every other: Fingerprint { by_shape.has(other) == shapes.has(other) }
+    invariant every other: Fingerprint {
+      (by_shape.get(other) else []) == alike(blocks[..at], other)
     }
+
+    shape = shape_of(block)
+    shapes.push(shape)
+    by_shape.get_or_insert(shape, []).push(wording.of(block.text))
+  }
+
+  (shapes, by_shape)
+}
+
+// Returns each shape's history and whether just one block has it, and notes that it has been seen.
+fn compare(
+  edit sightings: Map<Fingerprint, Sighting>,
+  by_shape: Map<Fingerprint, List<Text>>,
+  issue: Size,
+) -> Map<Fingerprint, (History, Bool)> {
+  claim every shape, wordings in by_shape {
+    result.get(shape)
+        == (history((old sightings).get(shape), content_of(wordings), issue), wordings.size == 1)
+      and sightings.get(shape)
+        == seen_again((old sightings).get(shape), content_of(wordings), issue)
+  }
+
+  claim every shape: Fingerprint {
+    by_shape.has(shape) or sightings.get(shape) == (old sightings).get(shape)
+  }
+
+  claim every shape, seen in old sightings {
+    if seen.has_varied { sightings.get(shape)?.has_varied == true }
   }
 
   var histories = Map<Fingerprint, (History, Bool)>()
   for shape, wordings in by_shape {
     content = content_of(wordings)
-    sighting = @sightings.get(shape)
-    histories[shape] = (history(sighting, content, @issue_count), wordings.size == 1)
-    @sightings[shape] = seen_again(sighting, content, @issue_count)
+    sighting = sightings.get(shape)
+    histories[shape] = (history(sighting, content, issue), wordings.size == 1)
+    sightings[shape] = seen_again(sighting, content, issue)
   }
 
+  histories
+}
+
+// Compares an issue with the sender's earlier ones, and then learns from it.
+pub fn Habits.read(edit self, issue: [Section]) -> List<MarkedSection> {
+  spec blocks = issue.flat_map(section => section)
+  claim result.size == issue.size and @issue_count == old @issue_count + 1
+  claim every at, section in result { section.blocks.map(marked => marked.block) == issue[at] }
+
+  // Each block is judged by the sighting of its own shape, and is then that shape's last sighting.
+  claim every section in result {
+    every marked in section.blocks {
+      if shape_of(marked.block) returns shape
+          and content_of(alike(blocks, shape)) returns content
+          and seen_again((old @sightings).get(shape), content, old @issue_count) returns sighting {
+        marked.history == history((old @sightings).get(shape), content, old @issue_count)
+          and marked.is_only_one == (alike(blocks, shape).size == 1)
+          and @sightings.get(shape) == sighting
+      }
+    }
+  }
+
+  // A change of numbers is never forgotten.
+  claim every shape, seen in old @sightings {
+    if seen.has_varied { @sightings.get(shape)?.has_varied == true }
+  }
+
+  // A block isn't forgotten while it's away.
+  claim every shape: Fingerprint {
+    (any block in blocks { shape_of(block) == shape })
+      or @sightings.get(shape) == (old @sightings).get(shape)
+  }
+
+  claim every section in result { moves.is_safe_for(section.trace, section.blocks) }
+
+  (shapes, by_shape) = group(issue.flat_map(section => section))
+  histories = compare(edit @sightings, by_shape, @issue_count)
   found = shapes.map(shape => histories.get(shape) else panic("every shape has a history"))
   header_end = common_start(shapes, @last_shapes)
 
@@ -123,7 +203,17 @@ pub fn Habits.read(edit self, issue: [Section]) -> List<MarkedSection> {
   }
 
   var marked = List<List<Marked>>(), start = 0
-  for section in issue {
+  for done, section in issue {
+    invariant start == issue[..done].flat_map(earlier => earlier).size and marked.size == done
+    invariant every at, earlier in marked { earlier.map(one => one.block) == issue[at] }
+    invariant every earlier in marked {
+      every one in earlier {
+        by_shape.has(shape_of(one.block))
+          and histories.get(shape_of(one.block)) == (one.history, one.is_only_one)
+      }
+    }
+
+    prove blocks[start..start + section.size] == section
     marked.push(List.filled_by(section.size, offset => {
       at = start + offset
       Marked {

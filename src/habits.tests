@@ -53,3 +53,23 @@ test "a reading is standing just when a plain model says so" (earlier: List<Dept
   all_texts = texts + ["snow {last} cm."]
   expect (last_histories(all_texts.map(text => text[..])) == [:standing]) == is_standing
 }
+
+// Returns a reading in one of the ways that a number is written.
+fn written(number: Int, decimals: u8?) -> Text {
+  if decimals is some(places) { "{number}.{places}" } else { "{number}" }
+}
+
+test "a change of numbers is noticed, whatever text is around them" (
+  before: Text,
+  after: Text,
+  one: (Int, u8?),
+  other: (Int, u8?),
+) {
+  var habits = Habits.new(), marked = List<MarkedSection>()
+  for (number, decimals) in [one, one, other] {
+    text = "{before} {written(number, decimals)}{after}"
+    marked = habits.read([[Block { kind: :paragraph, text }]])
+  }
+
+  expect marked[0].blocks[0].history == if one == other { :standing } else { :changed }
+}

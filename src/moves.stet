@@ -17,6 +17,13 @@ pub data Trace {
   header_topics: List<Fingerprint>,
 }
 
+// A section with a new block, or with numbers that have just changed, hasn't only moved.
+pub spec fn is_safe_for(trace: Trace, section: [Marked]) -> Bool {
+  if any marked in section { marked.history is :new | :changed } {
+    trace.forms.is_empty() and not trace.is_carried_over
+  }
+}
+
 // These blocks share a section with the story that's at that end of the issue.
 data Frame {
   header: List<Marked>,
@@ -116,10 +123,7 @@ fn trace_of(
   department: [Marked],
   last_sections: Set<Fingerprint>,
 ) -> Trace {
-  // A section with a new block, or with numbers that have just changed, hasn't only moved.
-  claim if any marked in section { marked.history is :new | :changed } {
-    result.forms.is_empty() and not result.is_carried_over
-  }
+  claim is_safe_for(result, section)
 
   whole = wording.fingerprint(wording.of(texts(section).join(" ")))
   header_topics = topics.in_header(section)
@@ -138,6 +142,9 @@ fn trace_of(
 
 // `last_sections` has the `whole` of each section in the sender's last issue.
 pub fn traces(issue: [List<Marked>], last_sections: Set<Fingerprint>) -> List<Trace> {
+  claim result.size == issue.size
+  claim every at, section in issue { is_safe_for(result[at], section) }
+
   frame = frame_of(issue)
   var traces = List<Trace>(), department = List<Marked>()
   for section in issue {
