@@ -3,6 +3,7 @@
 // Only standing blocks at either end go. One that's further in is part of a story. A report is kept
 // whole, since its unchanged lines can't be told from a header or a footer.
 import ./habits { Marked, MarkedSection }
+import ./moves
 import ./sections
 
 // A longer text before a colon is a sentence and not a label.
@@ -119,6 +120,10 @@ pub fn strip(issue: [MarkedSection]) -> List<MarkedSection> {
     if any marked in issue[at].blocks { marked.history is :changed | :variable } {
       any story in result { is_whole_report(story.blocks, issue, at) }
     }
+  }
+
+  claim if every section in issue { moves.is_safe_for(section.trace, section.blocks) } {
+    every story in result { moves.is_safe_for(story.trace, story.blocks) }
   }
 
   first = issue.find_where(section => not is_all_boilerplate(section)) else return []

@@ -59,10 +59,21 @@ type LastWord = nothing | same | different
 
 // Two roads may both say "Closed". So another topic than a story's own only shows that it's the
 // same if that has its whole section.
-fn SenderRecord.last_word(self, story: MarkedSection, key: Fingerprint) -> LastWord {
-  var is_same = @by_topic.has(topic_of(story.blocks))
+fn last_word(
+  by_topic: Map<Fingerprint, List<Fingerprint>>,
+  story: MarkedSection,
+  key: Fingerprint,
+) -> LastWord {
+  // A sender that has said nothing on a story's topics hasn't said something else.
+  claim if result is :different {
+    any topic in topics_of(story.blocks, regular_headings(story.blocks)) {
+      by_topic.get(topic) is some(said) and not said.has(key)
+    }
+  }
+
+  var is_same = by_topic.has(topic_of(story.blocks))
   for topic in topics_of(story.blocks, regular_headings(story.blocks)) {
-    said = @by_topic.get(topic) else continue
+    said = by_topic.get(topic) else continue
     if not said.any(form => form == key or story.trace.forms.has(form)) { return :different }
     if said.has(story.trace.whole) { is_same = true }
   }
@@ -81,6 +92,61 @@ fn told_form(
   if said.any(other => story.trace.forms.has(other)) { form } else { none }
 }
 
+// A story is known by what the reader would be sent.
+pub fn key_of(story: MarkedSection) -> Fingerprint {
+  fingerprint(wording.of(sections.text(story.blocks.map(marked => marked.block))))
+}
+
+pub spec fn Told.has(self, key: Fingerprint) -> Bool { @issue_by_story.has(key) }
+
+// Says whether a story was told in this form, or had it in one of this sender's issues.
+spec fn Told.has_form(self, sender: Str, form: Fingerprint) -> Bool {
+  @has(form) or (@senders.get(sender) is some(record) and record.sections.has(form))
+}
+
+// Says whether a story has been taken from someone else since this sender's last issue.
+spec fn Told.has_just_had(self, sender: Str, key: Fingerprint) -> Bool {
+  @issue_by_story.get(key) is some(told)
+    and not (@senders.get(sender)?.last_issue is some(last) and told <= last)
+}
+
+// Says whether a story came before in another form, in an earlier issue or higher up in its own.
+spec fn Told.had_other_form(
+  self,
+  sender: Str,
+  story: MarkedSection,
+  above: [MarkedSection],
+) -> Bool {
+  any form in story.trace.forms {
+    @has_form(sender, form)
+      or any earlier in above { form == earlier.trace.whole or form == key_of(earlier) }
+  }
+}
+
+spec fn is_changed_report(story: MarkedSection) -> Bool {
+  any marked in story.blocks { marked.history is :changed and marked.is_only_one }
+}
+
+// Adds a story to what its issue says on each topic. `before` is what its sender last said.
+fn add_to_topics(
+  edit by_topic: Map<Fingerprint, List<Fingerprint>>,
+  story: MarkedSection,
+  key: Fingerprint,
+  has_only_moved: Bool,
+  before: Map<Fingerprint, List<Fingerprint>>,
+  told: Map<Fingerprint, Size>,
+) {
+  own_topics = topics_of(story.blocks, moves.above_headline(story.blocks).size)
+  for topic in Set.of(own_topics + story.trace.header_topics) {
+    edit said = by_topic.get_or_insert(topic, [])
+    said.push(key)
+    if story.trace.whole != key { said.push(story.trace.whole) }
+    if has_only_moved and before.get(topic) is some(said_before) {
+      if told_form(story, said_before, told) is some(form) { said.push_unique(form) }
+    }
+  }
+}
+
 // Returns the stories that aren't repeats, and remembers them. `issue` rises with each call.
 pub fn Told.keep_new(
   edit self,
@@ -88,30 +154,97 @@ pub fn Told.keep_new(
   issue: Size,
   stories: [MarkedSection],
 ) -> List<MarkedSection> {
+  proved require every story in stories { moves.is_safe_for(story.trace, story.blocks) }
+  claim every story in result { stories.has(story) }
+
+  // A story counts as told just when it has been kept.
+  claim every key: Fingerprint {
+    is_kept = any story in result { key_of(story) == key }
+    @issue_by_story.get(key) == if is_kept { issue } else { (old @issue_by_story).get(key) }
+  }
+
+  claim @senders.get(sender)?.last_issue == issue
+  claim every form in @senders.get(sender)?.sections else Set() {
+    (old self).has_form(sender, form) or any story in stories { form == story.trace.whole }
+  }
+
+  // A story is only dropped if its words have been told, or it has come before in another form.
+  claim every at, story in stories {
+    @has(key_of(story)) or (old self).had_other_form(sender, story, stories[..at])
+  }
+
+  // A report whose numbers have changed is kept, even if they've changed back.
+  claim every story in stories {
+    if is_changed_report(story)
+        and key_of(story) returns key
+        and not (old self).has_just_had(sender, key) {
+      any other in result { key_of(other) == key }
+    }
+  }
+
+  // A story that has been told is only kept again if its sender has said something else since.
+  spec said_before = (old @senders).get(sender)?.by_topic else Map()
+  claim every story in result {
+    if (old self).has(key_of(story)) and not is_changed_report(story) {
+      last_word(said_before, story, key_of(story)) is :different
+    }
+  }
+
+  // One that has only moved since the last issue isn't kept again.
+  claim every story in result {
+    not (story.trace.is_carried_over
+      and any form in story.trace.forms { (old self).has_form(sender, form) })
+  }
+
   edit record = @senders.get_or_insert(sender, SenderRecord {})
   var kept = List<MarkedSection>(), by_topic = Map<Fingerprint, List<Fingerprint>>()
-  for story in stories {
-    key = fingerprint(wording.of(sections.text(story.blocks.map(marked => marked.block))))
-    last_word = record.last_word(story, key)
-    has_only_moved = (story.trace.is_carried_over or last_word is :same)
+  for at, story in stories {
+    invariant record.last_issue == (old @senders).get(sender)?.last_issue
+    invariant identical(record.by_topic, said_before)
+    invariant every other in kept { stories[..at].has(other) }
+    invariant every form: Fingerprint {
+      is_kept = any other in kept { key_of(other) == form }
+      @issue_by_story.get(form) == if is_kept { issue } else { (old @issue_by_story).get(form) }
+    }
+
+    invariant every form in (old @senders).get(sender)?.sections else Set() {
+      record.sections.has(form)
+    }
+
+    invariant every form in record.sections {
+      (old self).has_form(sender, form) or any done in stories[..at] { form == done.trace.whole }
+    }
+
+    invariant every done in 0..at {
+      @issue_by_story.has(key_of(stories[done]))
+        or (old self).had_other_form(sender, stories[done], stories[..done])
+    }
+
+    invariant every done in stories[..at] {
+      if is_changed_report(done)
+          and key_of(done) returns form
+          and not (old self).has_just_had(sender, form) {
+        any other in kept { key_of(other) == form }
+      }
+    }
+
+    key = key_of(story)
+    word = last_word(record.by_topic, story, key)
+    has_only_moved = (story.trace.is_carried_over or word is :same)
       and story.trace.forms.any(form => @issue_by_story.has(form) or record.sections.has(form))
-    is_update = has_new_numbers(story.blocks) or last_word is :different
+    is_update = has_new_numbers(story.blocks) or word is :different
+    prove if is_changed_report(story) { is_update and not has_only_moved }
     if not (has_only_moved or is_repeat(@issue_by_story.get(key), is_update, record.last_issue)) {
       @issue_by_story[key] = issue
       kept.push(story)
     }
 
-    whole = story.trace.whole
-    if not @issue_by_story.has(whole) { record.sections.add(whole) }
-    own_topics = topics_of(story.blocks, moves.above_headline(story.blocks).size)
-    for topic in Set.of(own_topics + story.trace.header_topics) {
-      edit said = by_topic.get_or_insert(topic, [])
-      said.push(key)
-      if whole != key { said.push(whole) }
-      if has_only_moved and record.by_topic.get(topic) is some(before) {
-        if told_form(story, before, @issue_by_story) is some(form) { said.push_unique(form) }
-      }
+    prove if is_changed_report(story) and not (old self).has_just_had(sender, key) {
+      any other in kept { key_of(other) == key }
     }
+
+    if not @issue_by_story.has(story.trace.whole) { record.sections.add(story.trace.whole) }
+    add_to_topics(edit by_topic, story, key, has_only_moved, record.by_topic, @issue_by_story)
   }
 
   for topic, said in by_topic { record.by_topic[topic] = said }
