@@ -122,6 +122,7 @@ pub fn strip(issue: [MarkedSection]) -> List<MarkedSection> {
     }
   }
 
+  claim result.size <= issue.size
   claim if every section in issue { moves.is_safe_for(section.trace, section.blocks) } {
     every story in result { moves.is_safe_for(story.trace, story.blocks) }
   }

@@ -3,12 +3,13 @@ import bytes { Bytes }
 import time
 import ./blocks { Block }
 import ./boilerplate
-import ./habits { Habits }
+import ./habits { Habits, MarkedSection }
 import ./message { Digest }
 import ./newsletters { Issue, Posted }
-import ./repeats { Told }
+import ./repeats { Told, is_changed_report, key_of }
 import ./sections
 import ./story { Number, Story, has_distinct_numbers }
+import ./wording { Fingerprint }
 
 data Sender { habits: Habits, newest: Moment }
 
@@ -44,56 +45,153 @@ pub fn Ledger.take_in(edit self, issues: [Issue], since: time.Date, now: Moment)
   // What was held stays held, under the same numbers.
   claim every number, story in old @held { @held.get(number) == story }
 
+  // Each issue gets its turn, and no other counts as read. `take_issue` says what's held of it.
+  claim every id in @issue_ids {
+    (old @issue_ids).has(id) or any issue in issues { issue.id == id }
+  }
+
+  claim every issue in issues {
+    any Ledger.take_issue(_, taken, posted, first_day, _) returned _ {
+      taken == issue
+        and first_day == since
+        and posted.day == (issue.posted?.day else time.date(now))
+    }
+  }
+
   undated = Posted { at: now, day: time.date(now) }
   var intake = Intake {}
   for issue in issues.sorted_by(issue => (issue.posted else undated).at) {
-    if @issue_ids.has(issue.id) { continue }
-    @issue_ids.add(issue.id)
-
-    posted = issue.posted else undated
-    divided = sections.divide(issue.blocks())
-    if divided.is_empty() {
-      intake.without_text.push("{issue.source}: {issue.subject}")
-      continue
-    }
-
-    // If an old issue turned up late and were taken for the last one, a report could seem
-    // unchanged.
-    is_past = posted.day.is_before(since)
-    edit sender =
-      @senders.get_or_insert(issue.sender, Sender { habits: Habits.new(), newest: posted.at })
-    if is_past and posted.at < sender.newest { continue }
-
-    if posted.at > sender.newest { sender.newest = posted.at }
-    marked = sender.habits.read(divided)
-    if is_past {
-      intake.past_issues += 1
-      continue
-    }
-
-    found = boilerplate.strip(marked)
-    fresh = @told.keep_new(issue.sender, @issue_ids.size, found)
-    intake.issues += 1
-    intake.stories += fresh.size
-    intake.repeats += found.size - fresh.size
-    for story in fresh {
-      story_blocks = story.blocks.map(kept => kept.block)
-      @hold(
-        issue,
-        posted.day,
-        if found.size == 1 { headed(story_blocks, issue) } else { story_blocks },
-      )
-    }
+    @take_issue(issue, issue.posted else undated, since, edit intake)
   }
 
   intake
 }
 
+// Returns what reading an issue next would teach, and the stories that it would find. This is only
+// for claims.
+fn Ledger.preview(self, issue: Issue) -> (Habits, List<MarkedSection>) {
+  var habits = @senders.get(issue.sender)?.habits else Habits.new()
+  found = boilerplate.strip(habits.read(sections.divide(issue.blocks())))
+  (habits, found)
+}
+
+// Says whether all of a story is held, under a higher number than `last`.
+spec fn Ledger.holds_after(self, last: Size, story: MarkedSection) -> Bool {
+  any number, held in @held {
+    number > last and held.status is :unlisted and held.text.ends_with(repeats.text_of(story))
+  }
+}
+
+fn Ledger.take_issue(
+  edit self,
+  issue: Issue,
+  posted: Posted,
+  since: time.Date,
+  edit intake: Intake,
+) {
+  claim every number, story in old @held { @held.get(number) == story }
+  claim every id: Text {
+    @issue_ids.has(id) == ((old @issue_ids).has(id) or id == issue.id)
+  }
+
+  // An issue teaches its own sender's habits, and no one else's.
+  claim every other: Text {
+    other == issue.sender or identical(@senders.get(other), (old @senders).get(other))
+  }
+
+  spec is_wanted = not (old @issue_ids).has(issue.id) and not posted.day.is_before(since)
+  claim if is_wanted
+      and (old self).preview(issue) returns (learned, found)
+      and not found.is_empty() {
+    @senders.get(issue.sender) is some(known) and identical(known.habits, learned)
+  }
+
+  // Each of its stories has come before in another form, or else counts as told from now on.
+  claim if is_wanted and (old self).preview(issue) returns (_, found) {
+    every at, story in found {
+      @told.has(key_of(story)) or (old @told).had_other_form(issue.sender, story, found[..at])
+    }
+  }
+
+  // A story doesn't count as told until it's held.
+  claim if (old self).preview(issue) returns (_, found) {
+    every key: Fingerprint {
+      if @told.has(key) and not (old @told).has(key) {
+        any story in found {
+          key_of(story) == key and @holds_after(old @story_count, story)
+        }
+      }
+    }
+  }
+
+  // A report whose numbers have changed is held, even if it was told before.
+  claim if is_wanted and (old self).preview(issue) returns (_, found) {
+    every report in found {
+      if is_changed_report(report)
+          and key_of(report) returns key
+          and not (old @told).has_just_had(issue.sender, key) {
+        any story in found {
+          key_of(story) == key and @holds_after(old @story_count, story)
+        }
+      }
+    }
+  }
+
+  if @issue_ids.has(issue.id) { return }
+  @issue_ids.add(issue.id)
+
+  divided = sections.divide(issue.blocks())
+  if divided.is_empty() {
+    return intake.without_text.push("{issue.source}: {issue.subject}")
+  }
+
+  // If an old issue turned up late and were taken for the last one, a report could seem unchanged.
+  is_past = posted.day.is_before(since)
+  edit sender =
+    @senders.get_or_insert(issue.sender, Sender { habits: Habits.new(), newest: posted.at })
+  if is_past and posted.at < sender.newest { return }
+
+  if posted.at > sender.newest { sender.newest = posted.at }
+  marked = sender.habits.read(divided)
+  if is_past {
+    intake.past_issues += 1
+    return
+  }
+
+  found = boilerplate.strip(marked)
+  fresh = @told.keep_new(issue.sender, @issue_ids.size, found)
+  intake.issues += 1
+  intake.stories += fresh.size
+  intake.repeats += found.size - fresh.size
+  @hold_all(fresh, issue, posted.day, found.size == 1)
+}
+
+fn Ledger.hold_all(
+  edit self,
+  stories: [MarkedSection],
+  issue: Issue,
+  day: time.Date,
+  is_letter: Bool,
+) {
+  claim every number, story in old @held { @held.get(number) == story }
+  claim every story in stories { @holds_after(old @story_count, story) }
+  claim identical(@told, old @told)
+
+  for story in stories {
+    story_blocks = story.blocks.map(marked => marked.block)
+    @hold(issue, day, if is_letter { headed(story_blocks, issue) } else { story_blocks })
+  }
+}
+
 // A letter's subject is its headline, if it has no other.
 fn headed(letter: [Block], issue: Issue) -> List<Block> {
+  claim sections.text(result).ends_with(sections.text(letter))
+
   subject = blocks.tidy_line(issue.subject)
   if subject.is_empty() or not sections.headlines(letter).is_empty() { return copy letter }
-  [Block { kind: :heading(1), text: subject }] + letter
+  headline = Block { kind: :heading(1), text: subject }
+  proof sections.heading_keeps_text(headline, letter)
+  [headline] + letter
 }
 
 fn Ledger.hold(edit self, issue: Issue, day: time.Date, section: [Block]) {

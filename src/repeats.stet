@@ -92,10 +92,12 @@ fn told_form(
   if said.any(other => story.trace.forms.has(other)) { form } else { none }
 }
 
-// A story is known by what the reader would be sent.
-pub fn key_of(story: MarkedSection) -> Fingerprint {
-  fingerprint(wording.of(sections.text(story.blocks.map(marked => marked.block))))
+pub fn text_of(story: MarkedSection) -> Text {
+  sections.text(story.blocks.map(marked => marked.block))
 }
+
+// A story is known by what the reader would be sent.
+pub fn key_of(story: MarkedSection) -> Fingerprint { fingerprint(wording.of(text_of(story))) }
 
 pub spec fn Told.has(self, key: Fingerprint) -> Bool { @issue_by_story.has(key) }
 
@@ -105,13 +107,13 @@ spec fn Told.has_form(self, sender: Str, form: Fingerprint) -> Bool {
 }
 
 // Says whether a story has been taken from someone else since this sender's last issue.
-spec fn Told.has_just_had(self, sender: Str, key: Fingerprint) -> Bool {
+pub spec fn Told.has_just_had(self, sender: Str, key: Fingerprint) -> Bool {
   @issue_by_story.get(key) is some(told)
     and not (@senders.get(sender)?.last_issue is some(last) and told <= last)
 }
 
 // Says whether a story came before in another form, in an earlier issue or higher up in its own.
-spec fn Told.had_other_form(
+pub spec fn Told.had_other_form(
   self,
   sender: Str,
   story: MarkedSection,
@@ -123,7 +125,7 @@ spec fn Told.had_other_form(
   }
 }
 
-spec fn is_changed_report(story: MarkedSection) -> Bool {
+pub spec fn is_changed_report(story: MarkedSection) -> Bool {
   any marked in story.blocks { marked.history is :changed and marked.is_only_one }
 }
 

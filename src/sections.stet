@@ -62,9 +62,28 @@ pub fn title(section: [Block]) -> Text {
 }
 
 // There's a blank line between paragraphs, and none below a heading.
+pub spec fn laid_out(section: [Block]) -> [u8] {
+  last = section.last() else return []
+  above = section[..section.size - 1]
+  before = above.last() else return last.text.bytes
+  laid_out(above)
+    + (if before.kind is :paragraph { ['\n', '\n'] } else { ['\n'] })
+    + last.text.bytes
+}
+
+pub proof fn heading_keeps_text(heading: Block, section: [Block]) {
+  claim laid_out([heading] + section).ends_with(laid_out(section))
+
+  if not section.is_empty() { heading_keeps_text(heading, section[..section.size - 1]) }
+}
+
 pub fn text(section: [Block]) -> Text {
+  claim result == laid_out(section)
+
   var joined = ""
   for at, block in section {
+    invariant joined == laid_out(section[..at])
+
     if at > 0 {
       joined.add(if section[at - 1].kind is :paragraph { "\n\n" } else { "\n" })
     }
