@@ -16,10 +16,16 @@ pub fn find_masthead(issue: [Block]) -> Int? {
 // A section ends at a divider, or at a heading that isn't one of its own subheadings. Headings
 // that have no text below them yet stay with what follows.
 pub fn divide(issue: [Block]) -> List<Section> {
+  // Every block with text is in exactly one section, in order.
+  claim result.flat_map(section => section) == issue.filter(block => block.kind is not :divider)
+
   masthead = find_masthead(issue)
   var sections = List<Section>(), section = List<Block>(), has_text = false
   var headline_level: Level? = none
   for at, block in issue {
+    invariant sections.flat_map(done => done) + section
+      == issue[..at].filter(done => done.kind is not :divider)
+
     ends_section = match block.kind {
       :paragraph => false
       :divider => true
@@ -63,6 +69,8 @@ pub fn title(section: [Block]) -> Text {
 
 // There's a blank line between paragraphs, and none below a heading.
 pub spec fn laid_out(section: [Block]) -> [u8] {
+  claim every block in section { result.contains(block.text) }
+
   last = section.last() else return []
   above = section[..section.size - 1]
   before = above.last() else return last.text.bytes
