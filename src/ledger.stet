@@ -39,11 +39,17 @@ pub data Intake {
   without_text: List<Text> = [],  // Each is an issue's sender and subject.
 }
 
+spec fn Ledger.adds_to(self, before: Ledger) -> Bool {
+  @story_count >= before.story_count
+    and (every number, story in before.held { @held.get(number) == story })
+    and every number, _ in @held { before.held.has(number) or number > before.story_count }
+}
+
 // Learns from the issues that are new, and holds their stories. One that's dated before `since` is
 // only learned from.
 pub fn Ledger.take_in(edit self, issues: [Issue], since: time.Date, now: Moment) -> Intake {
-  // What was held stays held, under the same numbers.
-  claim every number, story in old @held { @held.get(number) == story }
+  // What was held stays held, under the same numbers, and the other stories get new ones.
+  claim @adds_to(old self)
 
   // Each issue gets its turn, and no other counts as read. `take_issue` says what's held of it.
   claim every id in @issue_ids {
@@ -89,7 +95,7 @@ fn Ledger.take_issue(
   since: time.Date,
   edit intake: Intake,
 ) {
-  claim every number, story in old @held { @held.get(number) == story }
+  claim @adds_to(old self)
   claim every id: Text {
     @issue_ids.has(id) == ((old @issue_ids).has(id) or id == issue.id)
   }
@@ -173,7 +179,7 @@ fn Ledger.hold_all(
   day: time.Date,
   is_letter: Bool,
 ) {
-  claim every number, story in old @held { @held.get(number) == story }
+  claim @adds_to(old self)
   claim every story in stories { @holds_after(old @story_count, story) }
   claim identical(@told, old @told)
 
@@ -212,6 +218,7 @@ pub data NotHeld { number: Number }
 // A request lasts until its story has been sent.
 pub fn Ledger.request(edit self, number: Number) {
   claim succeeds == (old @held).has(number)
+  claim identical(self, Ledger { ..old self, held: @held })
   claim every other, story in old @held {
     @held.get(other) == if other == number { Story { ..story, status: :requested } } else { story }
   }
@@ -236,6 +243,20 @@ pub fn Ledger.record(edit self, digest: Digest) {
   }
 
   claim every number in digest.sent { not @held.has(number) }
+
+  // A story isn't left to wait for a request unless the reader has been shown its number.
+  claim every number, story in @held {
+    (old @held).get(number) is some(before)
+      and story
+        == if before.status is :unlisted and digest.listed.has(number) {
+          Story { ..before, status: :listed }
+        } else {
+          before
+        }
+  }
+
+  // A sent story is still known as told, and its number isn't free again.
+  claim identical(self, Ledger { ..old self, held: @held, digest_count: old @digest_count + 1 })
 
   @digest_count += 1
   sent = Set.of(digest.sent)

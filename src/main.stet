@@ -11,6 +11,9 @@ import ./newsletters { Newsletters }
 import ./priorities
 import ./story { Number }
 
+// Only a delivery can count a story as sent.
+claim never uses Ledger.record except [folder.deliver]
+
 // Condenses newsletters into one small plain-text email.
 type Command =
   | digest(folder: cli.File, DigestOptions)  // write the next digest to FOLDER/outbox
@@ -57,6 +60,20 @@ fn report_digest(name: Str, digest: Digest, budget: Budget, ledger: Ledger) {
 fn write_digest(place: Path, options: DigestOptions) {
   // A dry run changes nothing.
   claim if options.dry_run { io.save never called }
+
+  // What's delivered fits the reader's budget, and has all of each story that it counts as sent.
+  claim before folder.deliver(_, _, delivered) {
+    any folder.read_settings(_) returned chosen {
+      delivered.message.size <= (options.budget else chosen.budget)
+    }
+  }
+
+  claim before folder.deliver(_, unsaved, delivered) {
+    every number in delivered.sent {
+      unsaved.held.get(number) is some(story)
+        and if message.in_full(story) returns text { delivered.message.contains(text) }
+    }
+  }
 
   _lock = io.lock("{place}/")
   settings = folder.read_settings(place)
