@@ -7,6 +7,15 @@ fn outline(text: Str) -> List<Text> {
 expect tidy_line(" \u{a0}It’s\t “−30”\u{200b}…\0é ") == `It's "-30"... é`
 expect tidy_line("1\u{202f}000\u{2028}m") == "1 000 m"
 
+test "an HTML block with nothing to show goes, and one that's a line of stars is a rule" {
+  kind: Kind = each(:paragraph, :heading(2))
+  expect Block { kind, text: "\u{a0}\n\u{200b}" }.tidied() is none
+  expect Block { kind, text: " * * * " }.tidied() == Block { kind: :divider, text: "" }
+
+  // A table may show a missing reading like this.
+  expect Block { kind, text: "--" }.tidied() == Block { kind, text: "--" }
+}
+
 test "blank lines and rules separate paragraphs" {
   expect outline("one\r\ntwo\r\n \r\nthree.\n* * *\nfour\n-- \nfive")
     == ["one/two", "three.", "---", "four", "---", "five"]

@@ -48,6 +48,14 @@ test "a budget with no room for a story or its title is refused" {
   expect compose(envelope(), stories_of([500]), each(1, 240, 280, 300)) fails BudgetTooSmall {}
 }
 
+test "a message that could only count the held stories isn't written" {
+  stories = stories_of([500])
+  smallest = compose(envelope(), stories, 400)
+  expect smallest.sent == [] and smallest.listed == [1]
+  expect compose(envelope(), stories, smallest.message.size) == smallest
+  expect compose(envelope(), stories, smallest.message.size - 1) fails BudgetTooSmall {}
+}
+
 // Most of these grow when they're encoded.
 table Fragment | text: Str {
   word         | "snow "

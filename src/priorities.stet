@@ -42,6 +42,11 @@ fn best_match(story: Story, priorities: [Priority]) -> (Int, Int) {
 pub fn rank(stories: [Story], priorities: [Priority]) -> List<Story> {
   claim is_permutation(result, stories)
   claim if has_distinct_numbers(stories) { has_distinct_numbers(result) }
+  claim every later, story in result {
+    if story.status is :requested {
+      every earlier in result[..later] { earlier.status is :requested }
+    }
+  }
 
   var keyed = stories.map(story => {
     ((story.status is not :requested, best_match(story, priorities), -story.issue), story)

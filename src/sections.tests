@@ -23,6 +23,11 @@ test "a rule doesn't part a headline from its story" {
   expect divided("## Ferry|---|one.|---|---") == ["Ferry|one."]
 }
 
+test "a headline with nothing below it is a story" {
+  expect divided("## Ferry|one.|## Dempster closed") == ["Ferry|one.", "Dempster closed"]
+  expect title(blocks_of("## Dempster closed")) == "Dempster closed"
+}
+
 test "a letter with no headlines is one story" { expect divided("one.|two.") == ["one.|two."] }
 
 expect title(blocks_of("# Times|## Local|### Ferry|one.|### Fares|two.")) == "Local / Ferry"
