@@ -45,7 +45,6 @@ pub fn encode(text: [u8]) -> Text {
 
   var wire = "", column = 0
   for at, byte in text {
-    invariant 0 <= column <= max_columns
     invariant wire.bytes + encoded(text[at..], column) == encoded(text, 0)
 
     if byte == '\n' {

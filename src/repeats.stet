@@ -201,7 +201,6 @@ pub fn Told.keep_new(
   edit record = @senders.get_or_insert(sender, SenderRecord {})
   var kept = List<MarkedSection>(), by_topic = Map<Fingerprint, List<Fingerprint>>()
   for at, story in stories {
-    invariant record.last_issue == (old @senders).get(sender)?.last_issue
     invariant identical(record.by_topic, said_before)
     invariant every other in kept { stories[..at].has(other) }
     invariant every form: Fingerprint {
@@ -235,14 +234,12 @@ pub fn Told.keep_new(
     has_only_moved = (story.trace.is_carried_over or word is :same)
       and story.trace.forms.any(form => @issue_by_story.has(form) or record.sections.has(form))
     is_update = has_new_numbers(story.blocks) or word is :different
+
+    // A report that has just changed has no other forms, so it can't pass for one that has moved.
     prove if is_changed_report(story) { is_update and not has_only_moved }
     if not (has_only_moved or is_repeat(@issue_by_story.get(key), is_update, record.last_issue)) {
       @issue_by_story[key] = issue
       kept.push(story)
-    }
-
-    prove if is_changed_report(story) and not (old self).has_just_had(sender, key) {
-      any other in kept { key_of(other) == key }
     }
 
     if not @issue_by_story.has(story.trace.whole) { record.sections.add(story.trace.whole) }

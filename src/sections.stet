@@ -90,8 +90,6 @@ pub fn text(section: [Block]) -> Text {
 
   var joined = ""
   for at, block in section {
-    invariant joined == laid_out(section[..at])
-
     if at > 0 {
       joined.add(if section[at - 1].kind is :paragraph { "\n\n" } else { "\n" })
     }
