@@ -81,10 +81,14 @@ fn Ledger.preview(self, issue: Issue) -> (Habits, List<MarkedSection>) {
   (habits, found)
 }
 
-// Says whether all of a story is held, under a higher number than `last`.
+spec fn has_all_of(held: Story, story: MarkedSection) -> Bool {
+  held.text.bytes.ends_with(sections.laid_out(story.blocks.map(marked => marked.block)))
+}
+
+// Says whether a story is held for the next digest, under a higher number than `last`.
 spec fn Ledger.holds_after(self, last: Size, story: MarkedSection) -> Bool {
   any number, held in @held {
-    number > last and held.status is :unlisted and held.text.ends_with(repeats.text_of(story))
+    number > last and held.status is :unlisted and has_all_of(held, story)
   }
 }
 
@@ -105,11 +109,26 @@ fn Ledger.take_issue(
     other == issue.sender or identical(@senders.get(other), (old @senders).get(other))
   }
 
-  spec is_wanted = not (old @issue_ids).has(issue.id) and not posted.day.is_before(since)
-  claim if is_wanted
-      and (old self).preview(issue) returns (learned, found)
-      and not found.is_empty() {
-    @senders.get(issue.sender) is some(known) and identical(known.habits, learned)
+  spec is_unread = not (old @issue_ids).has(issue.id)
+  spec is_wanted = is_unread and not posted.day.is_before(since)
+  spec is_late = (old @senders).get(issue.sender) is some(before) and posted.at < before.newest
+  claim if (old self).preview(issue) returns (learned, _) {
+    if (is_wanted or (is_unread and not is_late))
+        and not sections.divide(issue.blocks()).is_empty() {
+      @senders.get(issue.sender) is some(known) and identical(known.habits, learned)
+    } else {
+      identical(@senders.get(issue.sender), (old @senders).get(issue.sender))
+    }
+  }
+
+  // Only its stories are added, and none of them that's a plain repeat.
+  claim if (old self).preview(issue) returns (_, found) {
+    every number, added in @held {
+      (old @held).has(number)
+        or (is_wanted and any story in found {
+          has_all_of(added, story) and (old @told).may_tell(issue.sender, story)
+        })
+    }
   }
 
   // Each of its stories has come before in another form, or else counts as told from now on.
@@ -170,6 +189,19 @@ fn Ledger.take_issue(
   intake.stories += fresh.size
   intake.repeats += found.size - fresh.size
   @hold_all(fresh, issue, posted.day, found.size == 1)
+  prove every story in fresh {
+    found.has(story) and (old @told).may_tell(issue.sender, story)
+  }
+
+  prove every number, added in @held {
+    (old @held).has(number) or any story in fresh { has_all_of(added, story) }
+  }
+
+  prove every number, added in @held {
+    (old @held).has(number) or any story in found {
+      has_all_of(added, story) and (old @told).may_tell(issue.sender, story)
+    }
+  }
 }
 
 fn Ledger.hold_all(
@@ -181,6 +213,10 @@ fn Ledger.hold_all(
 ) {
   claim @adds_to(old self)
   claim every story in stories { @holds_after(old @story_count, story) }
+  claim every number, added in @held {
+    (old @held).has(number) or any story in stories { has_all_of(added, story) }
+  }
+
   claim identical(@told, old @told)
 
   for story in stories {

@@ -75,6 +75,19 @@ fn write_digest(place: Path, options: DigestOptions) {
     }
   }
 
+  // All of the mail is taken in, and each story that isn't waiting for a request gets its chance.
+  claim before Ledger.take_in(_, taken, since, _) {
+    (any Newsletters.read(_, _) returned mail { mail == taken })
+      and any folder.read_settings(_) returned chosen { chosen.since == since }
+  }
+
+  claim before folder.deliver(_, unsaved, delivered) {
+    any message.compose(_, offered, _) returned composed {
+      composed == delivered
+        and every _, story in unsaved.held { offered.has(story) == (story.status is not :listed) }
+    }
+  }
+
   _lock = io.lock("{place}/")
   settings = folder.read_settings(place)
   var ledger = folder.read_ledger(place)

@@ -92,12 +92,10 @@ fn told_form(
   if said.any(other => story.trace.forms.has(other)) { form } else { none }
 }
 
-pub fn text_of(story: MarkedSection) -> Text {
-  sections.text(story.blocks.map(marked => marked.block))
-}
-
 // A story is known by what the reader would be sent.
-pub fn key_of(story: MarkedSection) -> Fingerprint { fingerprint(wording.of(text_of(story))) }
+pub fn key_of(story: MarkedSection) -> Fingerprint {
+  fingerprint(wording.of(sections.text(story.blocks.map(marked => marked.block))))
+}
 
 pub spec fn Told.has(self, key: Fingerprint) -> Bool { @issue_by_story.has(key) }
 
@@ -129,6 +127,17 @@ pub spec fn is_changed_report(story: MarkedSection) -> Bool {
   any marked in story.blocks { marked.history is :changed and marked.is_only_one }
 }
 
+spec fn Told.said_by(self, sender: Str) -> Map<Fingerprint, List<Fingerprint>> {
+  @senders.get(sender)?.by_topic else Map()
+}
+
+// A story that has been told is only told again if its sender has said something else since.
+pub spec fn Told.may_tell(self, sender: Str, story: MarkedSection) -> Bool {
+  not @has(key_of(story))
+    or is_changed_report(story)
+    or last_word(@said_by(sender), story, key_of(story)) is :different
+}
+
 // Adds a story to what its issue says on each topic. `before` is what its sender last said.
 fn add_to_topics(
   edit by_topic: Map<Fingerprint, List<Fingerprint>>,
@@ -157,7 +166,9 @@ pub fn Told.keep_new(
   stories: [MarkedSection],
 ) -> List<MarkedSection> {
   proved require every story in stories { moves.is_safe_for(story.trace, story.blocks) }
-  claim every story in result { stories.has(story) }
+  claim every story in result {
+    any given in stories { identical(given, story) }
+  }
 
   // A story counts as told just when it has been kept.
   claim every key: Fingerprint {
@@ -184,15 +195,9 @@ pub fn Told.keep_new(
     }
   }
 
-  // A story that has been told is only kept again if its sender has said something else since.
-  spec said_before = (old @senders).get(sender)?.by_topic else Map()
-  claim every story in result {
-    if (old self).has(key_of(story)) and not is_changed_report(story) {
-      last_word(said_before, story, key_of(story)) is :different
-    }
-  }
+  claim every story in result { (old self).may_tell(sender, story) }
 
-  // One that has only moved since the last issue isn't kept again.
+  // A story that has only moved since the last issue isn't kept again.
   claim every story in result {
     not (story.trace.is_carried_over
       and any form in story.trace.forms { (old self).has_form(sender, form) })
@@ -201,8 +206,11 @@ pub fn Told.keep_new(
   edit record = @senders.get_or_insert(sender, SenderRecord {})
   var kept = List<MarkedSection>(), by_topic = Map<Fingerprint, List<Fingerprint>>()
   for at, story in stories {
-    invariant identical(record.by_topic, said_before)
-    invariant every other in kept { stories[..at].has(other) }
+    invariant identical(record.by_topic, (old self).said_by(sender))
+    invariant every other in kept {
+      any given in stories[..at] { identical(given, other) }
+    }
+
     invariant every form: Fingerprint {
       is_kept = any other in kept { key_of(other) == form }
       @issue_by_story.get(form) == if is_kept { issue } else { (old @issue_by_story).get(form) }
