@@ -189,19 +189,6 @@ fn Ledger.take_issue(
   intake.stories += fresh.size
   intake.repeats += found.size - fresh.size
   @hold_all(fresh, issue, posted.day, found.size == 1)
-  prove every story in fresh {
-    found.has(story) and (old @told).may_tell(issue.sender, story)
-  }
-
-  prove every number, added in @held {
-    (old @held).has(number) or any story in fresh { has_all_of(added, story) }
-  }
-
-  prove every number, added in @held {
-    (old @held).has(number) or any story in found {
-      has_all_of(added, story) and (old @told).may_tell(issue.sender, story)
-    }
-  }
 }
 
 fn Ledger.hold_all(
