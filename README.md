@@ -59,26 +59,59 @@ no such paragraph, the footer is sent with the report, and is part of it when st
 
 ## What's proved, and what's tested
 
-**Proved**
-- The finished message, with its headers and encoding, is never over the budget.
-- A story only counts as sent if its encoded text is in the message in one piece. The encoding
-  itself is only tested, as is that no part of a held story is sent, apart from its title.
-- Reading mail, making a request and recording a digest leave every unsent story held, whole and
-  under its number. Recording a digest takes its sent stories out. No two held stories share a number.
-- A digest's stories aren't saved as sent until its message has been written.
-- A block isn't called boilerplate if it differs from its last sighting or has ever been seen to
-  change, and taking off a header and a footer drops no other kind of block. Matching a block with
-  its earlier sightings, whatever its numbers, is only tested.
+The proofs cover the runs that finish. They compare texts by 128-bit fingerprints, so below, "the
+same words" means the same fingerprint. A story is "told" once it's held or has been sent.
+
+**Proved of reading mail**
+- Dividing an issue into sections loses no heading or paragraph, and a story's text has all of its
+  blocks. Where the cuts fall is only tested.
+- A block is compared with its own sender's last one of the same shape, however long ago that was.
+  It isn't called boilerplate if it differs from that or has ever been seen to change, and taking
+  off a header and a footer drops no other kind of block. That two blocks have the same shape when
+  only their numbers differ is only tested.
 - Taking off a header and a footer leaves a report in one piece. It can only lose the issue's top
   heading, if another comes straight after, and an end that starts at a paragraph with "subscribe"
   in it. Finding where a report starts and ends is only tested.
+- Each story in an unread issue from `since` on is held whole, unless the same words have been told,
+  or one of its other forms has been told or has come from that sender before. Nothing else counts
+  as told. Working out those forms, such as the story without the footer, is only tested.
+- A story with a new block, or with numbers that have just changed, is never dropped for having
+  another form. If the changed block is the only one of its shape in the issue, the report is held
+  even if it has changed back, unless the same words were taken since its sender's last issue.
+- A story whose words were told before this issue is only held again if its numbers have changed, or
+  its sender's last word on one of its topics was different. What its topics are is only tested.
+
+**Proved of the digest**
+- The message that's written, with its headers and encoding, is never over the budget in `--budget`
+  or else in `reader.json`.
+- It has just its headers, the sent stories, a line for each listed one, and a count of the rest of
+  those that it was offered. Those are all of the held stories but the ones that wait for a request,
+  with the requested ones first. What the headers and a story's line say is only tested.
+- A story only counts as sent if its encoded text is in the message in one piece, and that decodes
+  to its byline and its whole text. The decoder is a model of quoted-printable, written for the
+  proof. That Python's decoder reads the digests too is only tested.
+- If there's room for all of the stories, they're all sent. A budget with room to list the first
+  and count the rest isn't refused.
+
+**Proved of the ledger**
+- Reading mail, making a request and recording a digest leave every unsent story held, whole and
+  under its number. No number is given to two stories.
+- Recording a digest takes its sent stories out, and they stay told. A story only waits for a
+  request once it has been listed.
+- A digest's stories aren't saved as sent until its message has been written.
+
+**Checked at run time**
+- The settings in `reader.json`, and that the saved ledger's held stories have valid numbers.
 
 **Only tested**
-- Reading mail and HTML in Python, and dividing an issue into stories. The dividing goes by
-  headlines and rules, so an unusual layout can be cut in the wrong place.
-- Finding repeats, including stories that have moved, the order of priorities, which stories are
-  chosen and listed, and that a usable budget isn't refused.
-- That crashes, failing disks and two commands at once lose no story, in simulation.
+- Reading mail and HTML in Python, turning them into blocks, and where an issue is divided. The
+  dividing goes by headlines and rules, so an unusual layout can be cut in the wrong place.
+- That a story isn't sent again when it moves or comes back after a gap, or sent twice if an issue
+  has it twice. That a story which changes back is sent, if it has no numbers or another line has
+  the same shape as its own.
+- The order of priorities, and which stories are sent and listed when they don't all fit.
+- That the ledger is read back as it was saved, and that crashes, failing disks and two commands at
+  once lose no story, in simulation.
 - That over a winter of mail from twelve senders, each story arrives once, whole and with no
   boilerplate, and the road report arrives whenever it has changed (`test/winter.py`).
 
