@@ -447,3 +447,20 @@ test "another story under the same byline doesn't make an old one news" {
   weeks = [ferry, dogs, ferry].map(story => "## Hello|hello.|{story}")
   expect taken_last(times, weeks.map(week => week[..])) == []
 }
+
+fn letter(day: Int, subject: Str, text: Str) -> Issue {
+  Issue { ..sample_issue(day, text), subject }
+}
+
+test "a letter with another subject is another story" {
+  roads = ["Dempster", "Klondike", "Top of the World"]
+  issues = List.filled_by(3, at => letter(10 + at, roads[at], "closed until further notice."))
+  expect texts_held_after(issues) == roads.map(road => "{road}\nclosed until further notice.")
+}
+
+test "a report whose numbers are in its subject isn't boilerplate" {
+  issues = [(8, 4), (9, 4), (10, 15), (11, 15)].map(
+    ((day, cm)) => letter(day, "Klondike: {cm} cm", "call the depot.")
+  )
+  expect texts_held_after(issues) == ["Klondike: 15 cm\ncall the depot."]
+}
