@@ -464,3 +464,38 @@ test "a report whose numbers are in its subject isn't boilerplate" {
   )
   expect texts_held_after(issues) == ["Klondike: 15 cm\ncall the depot."]
 }
+
+type Road = dempster | klondike | alaska
+type State = open | icy | closed
+type Alerts = List<(Road, State)> where it.size <= 12
+
+// An alert names its road in its subject. Its state is in the text, or else in the subject too.
+test "each change in a sender's alerts is taken, and one that only repeats the last isn't" (
+  drawn: Alerts,
+  footer: Footer,
+  is_all_in_subject: Bool,
+) {
+  var ledger = Ledger.new(), last_said = Map<Road, State>()
+  _ = ledger.add([
+    letter(1, "Welcome", "hello.{footer.text}"),
+    letter(2, "Fall", "hi.{footer.text}"),
+  ])
+  for at, (road, state) in drawn {
+    (subject, text) = if is_all_in_subject {
+      ("{road.name} {state.name}", "call the depot.")
+    } else {
+      ("{road.name}", "{state.name}.")
+    }
+
+    before = ledger.held.size
+    _ = ledger.add([letter(10 + at, subject, "{text}{footer.text}")])
+    taken = ledger.held.values()[before..].map(story => story.text)
+    if last_said.get(road) != state {
+      expect taken is [story] and story.starts_with("{subject}\n{text}")
+    } else if drawn[at - 1] == (road, state) {
+      expect taken == []
+    }
+
+    last_said[road] = state
+  }
+}
