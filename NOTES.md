@@ -27,6 +27,9 @@
 - **Has a report changed if only a line like one of its own has, in another story?** Such lines are
   compared together, so that two towns can't swap readings unnoticed. An unchanged one is still a
   repeat, but may be sent again if it gains or loses the header or the footer in that issue.
+- **Is a letter news if only its subject is?** "Dempster" and then "Klondike" above "Closed." look
+  just like "Week 1" and "Week 2" above an unchanged notice. Losing a closure is worse, so an issue
+  with no headline is sent again, with its header and footer, if its subject has changed.
 - **What if the list of held stories is itself over the budget?** The budget wins. The message lists
   as many as fit and counts the rest, which stay held and are offered in later digests.
 
@@ -38,7 +41,8 @@
    boilerplate, even if they've changed back to what they once were.
 5. When a report's numbers have changed, I get all of it, including the lines that didn't change.
 6. I don't pay for the same story twice, or again just because it moved within the newsletter, apart
-   from README.md's limit on reports and the open questions on stories that move or come back.
+   from README.md's limit on reports and the open questions on subjects and on stories that move or
+   come back.
 7. A story only counts as delivered once the message that has it is safely written.
 
 ## Other rules
@@ -80,6 +84,8 @@
 - A story that has moved is a repeat, even if it has gained or lost the header, the footer or its
   department's name. Here the header and the footer are what the issue begins and ends with in
   common with the sender's last one.
+- An issue with no headline is news if its sender last sent that text under another subject. If
+  they use several subjects, it's also news if their last text under this one was different.
 - A report that an earlier version sent with lines missing is sent once more, whole.
 - A story that changes back to what it once said is news, and is sent again, wherever it has moved.
   It's only a repeat if another sender's copy has been taken since this sender's last issue.

@@ -78,8 +78,9 @@ same words" means the same fingerprint. A story is "told" once it's held or has 
 - A story with a new block, or with numbers that have just changed, is never dropped for having
   another form. If the changed block is the only one of its shape in the issue, the report is held
   even if it has changed back, unless the same words were taken since its sender's last issue.
-- A story whose words were told before this issue is only held again if its numbers have changed, or
-  its sender's last word on one of its topics was different. What its topics are is only tested.
+- A story whose words were told before this issue is only held again if its numbers have changed, its
+  subject makes it news, or its sender's last word on one of its topics was different. When a subject
+  does that, and what a story's topics are, is only tested.
 
 **Proved of the digest**
 - The message that's written, with its headers and encoding, is never over the budget in `--budget`

@@ -4,6 +4,7 @@ import time
 import ./blocks { Block }
 import ./boilerplate
 import ./habits { Habits, MarkedSection }
+import ./letters { Letters }
 import ./message { Digest }
 import ./newsletters { Issue, Posted }
 import ./repeats { Told, is_changed_report, key_of }
@@ -11,7 +12,7 @@ import ./sections
 import ./story { Number, Story, has_distinct_numbers }
 import ./wording { Fingerprint }
 
-data Sender { habits: Habits, newest: Moment }
+data Sender { habits: Habits, newest: Moment, letters: Letters = Letters.new() }
 
 pub type Ledger {
   pub readonly held: Map<Number, Story> = Map(),
@@ -77,8 +78,10 @@ pub fn Ledger.take_in(edit self, issues: [Issue], since: time.Date, now: Moment)
 // for claims.
 fn Ledger.preview(self, issue: Issue) -> (Habits, List<MarkedSection>) {
   var habits = @senders.get(issue.sender)?.habits else Habits.new()
-  found = boilerplate.strip(habits.read(sections.divide(issue.blocks())))
-  (habits, found)
+  var past_letters = @senders.get(issue.sender)?.letters else Letters.new()
+  marked = habits.read(sections.divide(issue.blocks()))
+  update = past_letters.read(issue.subject, marked)
+  (habits, if update is some(letter) { [letter] } else { boilerplate.strip(marked) })
 }
 
 spec fn has_all_of(held: Story, story: MarkedSection) -> Bool {
@@ -178,12 +181,13 @@ fn Ledger.take_issue(
 
   if posted.at > sender.newest { sender.newest = posted.at }
   marked = sender.habits.read(divided)
+  update = sender.letters.read(issue.subject, marked)
   if is_past {
     intake.past_issues += 1
     return
   }
 
-  found = boilerplate.strip(marked)
+  found = if update is some(letter) { [letter] } else { boilerplate.strip(marked) }
   fresh = @told.keep_new(issue.sender, @issue_ids.size, found)
   intake.issues += 1
   intake.stories += fresh.size

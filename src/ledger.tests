@@ -499,3 +499,16 @@ test "each change in a sender's alerts is taken, and one that only repeats the l
     last_said[road] = state
   }
 }
+
+test "a letter that comes again under its own subject is a repeat" {
+  issues = [
+    letter(10, "Race", "it is on."),
+    letter(11, "Sale", "bring cash."),
+    letter(12, "Race", "it is on."),
+  ]
+  expect texts_held_after(issues) == ["Race\nit is on.", "Sale\nbring cash."]
+}
+
+test "an issue that has headlines is a repeat under any subject" {
+  expect texts_held_after([letter(10, "Week 1", notice), letter(11, "Week 2", notice)]).size == 1
+}
