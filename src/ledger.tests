@@ -512,3 +512,10 @@ test "a letter that comes again under its own subject is a repeat" {
 test "an issue that has headlines is a repeat under any subject" {
   expect texts_held_after([letter(10, "Week 1", notice), letter(11, "Week 2", notice)]).size == 1
 }
+
+test "a report isn't boilerplate if its numbers come straight after a link" {
+  line = each("Klondike (https://511.example/k):NUMcm.", "see https://511.example/k—NUM cm.")
+  reports = ["4", "4", "15"].map(cm => "## Roads|{line.replace("NUM", cm)}")
+  issues = List.filled_by(3, at => sample_issue(8 + at, reports[at]))
+  expect texts_held_after(issues) is [report] and report.contains("15")
+}
