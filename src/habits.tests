@@ -73,3 +73,37 @@ test "a change of numbers is noticed, whatever text is around them" (
 
   expect marked[0].blocks[0].history == if one == other { :standing } else { :changed }
 }
+
+// These are ways to write a link that show where it ends.
+table Link | text: Str {
+  spaced   | "URL "
+  angled   | "<URL>"
+  in_aside | "(URL):"
+  squared  | "[URL]"
+  quoted   | "“URL”"
+  markdown | "[URL](URL)"
+  in_cell  | "|URL|"
+  dashed   | "URL—"
+}
+
+table LinkPath | text: Str {
+  bare         | ""
+  tracked      | "/c/CODE"
+  with_query   | "?u=CODE&e=a--CODE"
+}
+
+test "numbers after a link always count, and its tracking code never does" (
+  links: List<(Link, LinkPath)>,
+  one: Int,
+  other: Int,
+) {
+  var habits = Habits.new(), marked = List<MarkedSection>()
+  written_links =
+    links.map(((link, path)) => link.text.replace("URL", "https://t.example{path.text}"))
+  for code, number in [one, one, other] {
+    text = "{written_links.join("").replace("CODE", "{code}")}{number}cm."
+    marked = habits.read([blocks.from_plain_text(text)])
+  }
+
+  expect marked[0].blocks[0].history == if one == other { :standing } else { :changed }
+}
