@@ -65,7 +65,8 @@
 - A story that isn't a report keeps its usual headline, and lines such as "Dempster: closed" stay
   with their neighbors. Any other unchanging line that runs straight into the footer is taken for
   part of it.
-- Case, line breaks and the paths of links don't count when texts are compared.
+- Case, line breaks and the paths of links don't count when texts are compared. A link ends at a
+  space, an em dash, a closing bracket, a double quote or a `|`.
 
 ### Reports
 - A report is a story with a recurring block whose numbers have changed, in this issue or an earlier

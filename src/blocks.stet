@@ -29,14 +29,20 @@ table plain_form(char: Char) -> Str? {
 
 // Returns a line with plain punctuation, single spaces and no invisible characters.
 pub fn tidy_line(line: Str) -> Text {
-  var tidied = "", has_gap = false
+  var tidied = "", has_gap = false, is_in_link = false
   for char in line.chars {
     if char.is_space() or char is '\0'..='\x1f' | '\x7f'..='\u{a0}' {
       has_gap = not tidied.is_empty()
     } else if not unicode.is_default_ignorable(char) {
-      if has_gap { tidied.push(' ') }
+      // A dash ends a link, but "--" could be more of its path.
+      if has_gap or (is_in_link and char == '—') {
+        tidied.push(' ')
+        is_in_link = false
+      }
+
       has_gap = false
       if plain_form(char) is some(plain) { tidied.add(plain) } else { tidied.push_char(char) }
+      if tidied.ends_with("://") { is_in_link = true }
     }
   }
 

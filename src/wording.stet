@@ -13,16 +13,27 @@ fn shortened(hash: [u8; 32]) -> Fingerprint {
   start
 }
 
+const link_ends = ascii_set(`)]>"|`)
+
 // A link's path often has a tracking code that's new in each issue, so only its site counts.
-fn without_link_path(word: Str) -> Str {
-  (scheme, some(rest)) = word.cut_text("://") else return word
-  site = rest.cut('/').0.cut('?').0
-  word[..scheme.size + "://".size + site.size]
+fn without_link_paths(word: Str) -> Text {
+  var kept = "", rest = word, had_path = false
+  loop {
+    (scheme, some(after)) = rest.cut_text("://") else break
+    link = after[..after.find_in(link_ends) else after.size]
+    site = link.cut('/').0.cut('?').0
+    kept.add("{scheme}://{site}")
+    had_path = site.size < link.size
+    rest = after[link.size..]
+  }
+
+  // Mere punctuation goes with the path, as it has in the fingerprints that ledgers hold.
+  if had_path and shape(rest).is_empty() { kept } else { kept + rest }
 }
 
 // Returns what a text says, whatever its case, its line breaks and the paths of its links.
 pub fn of(text: Str) -> Text {
-  unicode.lower(text).words().map(word => without_link_path(word)).join(" ")
+  unicode.lower(text).words().map(word => without_link_paths(word)).join(" ")
 }
 
 // Returns the fingerprint of what some texts say, and then of that with one more ending each time.
