@@ -10,3 +10,10 @@ check(
     ["It's icy.", "We won."],
     priorities=["from:news@times.example"],
 )
+
+# Whatever headers a newsletter has, each way to name it finds it, and finds no other.
+for sender, names in [("news@times.example", []), ("Dawson Daily <News@Times.example>", ["dawson daily"])]:
+    for header, list_names in [("", []), ("List-Id: 4f2\n", []), ("List-Id: Ours <roads.mailer.example>\n", ["roads"])]:
+        for name in ["news@times.example", "times.example", *names, *list_names]:
+            mail = [HOCKEY, message("It's icy.", header, sender), message("Elk.", sender="jo@town.example")]
+            check(mail, ["It's icy.", "Elk.", "We won."], priorities=[f"from:{name}"])
