@@ -48,7 +48,7 @@ which you write:
 - `since` is the first day whose issues the reader wants. Earlier ones only teach the boilerplate,
   so keep at least two from each sender in the mailbox.
 - `priorities` has the most wanted first. Each is a word or a phrase to find in a story, or `from:`
-  and a sender's name or address.
+  and a sender's name, address or `List-Id`.
 
 ## Reports
 

@@ -234,6 +234,7 @@ fn Ledger.hold(edit self, issue: Issue, day: time.Date, section: [Block]) {
     issue: @issue_ids.size,
     sender: issue.sender,
     source: blocks.tidy_line(issue.source),
+    address: issue.address,
     day,
     title: sections.title(section),
     text: sections.text(section),

@@ -21,9 +21,9 @@ def read(path, known_ids):
         issue_id = identify(message)
         if issue_id not in known:
             known.add(issue_id)
-            sender, source = sender_of(message)
+            sender, source, address = sender_of(message)
             subject = decode_header(header(message, "subject"))
-            issues.append(Issue(issue_id, sender, source, subject, posted(message), parts_of(message)))
+            issues.append(Issue(issue_id, sender, source, address, subject, posted(message), parts_of(message)))
     return issues
 
 
@@ -83,7 +83,7 @@ def sender_of(message):
     name, address = email.utils.parseaddr(header(message, "from"))
     list_id = re.search(r"<([^<>]+)>", header(message, "list-id"))
     sender = (list_id[1] if list_id else address).lower()
-    return sender, decode_header(name) or address or "unknown"
+    return sender, decode_header(name) or address or "unknown", address
 
 
 def posted(message):

@@ -10,9 +10,10 @@ pub data Posted { at: Moment, day: time.Date }
 pub type Part = plain(Text) | html(List<Block>)
 
 pub data Issue {
-  id: Text,      // Two copies of one issue have the same id.
-  sender: Text,  // This is its List-Id, or else the address that it's from, in lower case.
-  source: Text,  // This is the sender's name.
+  id: Text,       // Two copies of one issue have the same id.
+  sender: Text,   // This is its List-Id, or else the address that it's from, in lower case.
+  source: Text,   // This is the sender's name.
+  address: Text,  // This is the address that it's from, even if it has a List-Id.
   subject: Text,
   posted: Posted?,    // This is none if the Date header is missing or invalid.
   parts: List<Part>,  // This leaves out attachments, and is empty if there's no text.

@@ -26,7 +26,7 @@ fn searchable(text: Str) -> Text {
 fn best_match(story: Story, priorities: [Priority]) -> (Int, Int) {
   title = searchable(story.title)
   text = searchable(story.text)
-  origins = [searchable(story.sender), searchable(story.source)]
+  origins = [searchable(story.sender), searchable(story.source), searchable(story.address)]
   for at, priority in priorities {
     if priority.strip_prefix(sender_prefix) is some(name) {
       if origins.any(origin => origin.contains(searchable(name))) { return (at, 0) }

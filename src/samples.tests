@@ -51,6 +51,7 @@ pub fn sample_issue(day: Int, text: Str, sender: Str = "Times") -> Issue {
     id: "{sender} {day} {text}",
     sender,
     source: sender,
+    address: "news@times.example",
     subject: "News",
     posted: Posted { at: january(day).start_of_day(), day: january(day) },
     parts: [:plain(text.replace("|", "\n\n"))],

@@ -12,6 +12,7 @@ pub data Story {
   title: Text,
   text: Text,  // This has all of the story, including its headline.
   status: Status = :unlisted,
+  address: Text = "",  // It came from this. An older ledger's stories have none.
 }
 
 // What the reader knows of a story that hasn't been sent yet.
