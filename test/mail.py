@@ -1,6 +1,6 @@
 #!/usr/bin/env python3
 """Checks how the built program reads mailboxes, and the headers and encodings of their messages."""
-from harness import check, message
+from harness import check, digest, message
 
 HOCKEY = message("We won.", sender="Post <sports@post.example>")
 
@@ -17,3 +17,19 @@ for sender, names in [("news@times.example", []), ("Dawson Daily <News@Times.exa
         for name in ["news@times.example", "times.example", *names, *list_names]:
             mail = [HOCKEY, message("It's icy.", header, sender), message("Elk.", sender="jo@town.example")]
             check(mail, ["It's icy.", "Elk.", "We won."], priorities=[f"from:{name}"])
+
+
+def nested(depth):
+    parts = "".join(f"--{at}\nContent-Type: multipart/mixed; boundary={at + 1}\n\n" for at in range(depth))
+    return message(f"{parts}--{depth}\n\nBuy now.", "Content-Type: multipart/mixed; boundary=0\n")
+
+
+# A message that can't be read is reported, and doesn't stop the others.
+for broken in [
+    message("Buy now.", "Content-Type: text/plain; charset*=a; charset*0=b\n"),
+    message("Buy now.", sender="(" * 2000),
+    nested(600),
+    nested(2000),
+]:
+    stories, errors = digest([broken, HOCKEY])
+    assert stories == ["We won."] and errors.count("no text could be read") == 1, (stories, errors)
