@@ -1,7 +1,10 @@
 #!/usr/bin/env python3
 """Checks how the built program reads mailboxes, and the headers and encodings of their messages."""
+import random
+
 from harness import check, digest, message
 
+rng = random.Random(1)
 HOCKEY = message("We won.", sender="Post <sports@post.example>")
 
 # A priority finds a newsletter by its address, though it has a List-Id too.
@@ -33,3 +36,24 @@ for broken in [
 ]:
     stories, errors = digest([broken, HOCKEY])
     assert stories == ["We won."] and errors.count("no text could be read") == 1, (stories, errors)
+
+# Whatever a message's headers hold, its text arrives or it's reported.
+STARTS = {
+    "From": ["", "Jo <jo@town.example>", "("],
+    "Subject": ["", "=?utf-8?q?", "=?x?b?"],
+    "Date": ["5 Jan 2027 08:00 ", "31 Dec 9999 23:59 ", "31 Feb 2027 "],
+    "List-Id": ["", "<"],
+    "Content-Type": ["text/plain", "text/html", "multipart/mixed", "message/rfc822"],
+    "Content-Disposition": ["inline", "attachment"],
+}
+PIECES = "; charset=|; charset*=|; charset*0=|; boundary*=|; boundary*0=|idna|utf-8|''|%00|\0|?=|=FF|é|\"|-2359".split("|")
+
+
+def damaged(number):
+    pieces = PIECES + ["(" * 1000, "9" * 5000]
+    headers = [f"{name}: {rng.choice(starts)}{''.join(rng.choices(pieces, k=rng.randint(0, 3)))}" for name, starts in STARTS.items()]
+    return "\n".join(headers) + f"\n\nThis is number {number}.\n"
+
+
+stories, errors = digest([damaged(number) for number in range(2000)] + [HOCKEY])
+assert "We won." in stories and len(stories) + errors.count("no text could be read") == 2001
