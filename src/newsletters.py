@@ -17,14 +17,34 @@ from stet import Issue, Part, Posted
 def read(path, known_ids):
     known, issues = set(known_ids), []
     for raw in raw_messages(path):
-        message = parse(raw)
-        issue_id = identify(message)
-        if issue_id not in known:
-            known.add(issue_id)
-            sender, source, address = sender_of(message)
-            subject = decode_header(header(message, "subject"))
-            issues.append(Issue(issue_id, sender, source, address, subject, posted(message), parts_of(message)))
+        try:
+            issue = read_issue(raw, known)
+        except Exception:
+            # email raises all sorts on malformed mail, and one message mustn't stop the others.
+            issue = unreadable(raw)
+        if issue and issue.id not in known:
+            known.add(issue.id)
+            issues.append(issue)
     return issues
+
+
+def read_issue(raw, known):
+    """Returns None if it's known, so that its HTML isn't parsed again."""
+    # This uses email's older policy, since the default one raises on more malformed headers.
+    message = email.message_from_bytes(raw)
+    issue_id = identify(message)
+    if issue_id in known:
+        return None
+    sender, source, address = sender_of(message)
+    subject = decode_header(header(message, "subject"))
+    return Issue(issue_id, sender, source, address, subject, posted(message), parts_of(message))
+
+
+def unreadable(raw):
+    """Returns an issue with no text. Its id isn't the usual one, so a later version may yet read it."""
+    headers = email.parser.BytesHeaderParser().parsebytes(raw)
+    issue_id = hashlib.sha256(raw).hexdigest()[:32]
+    return Issue(issue_id, "", header(headers, "from"), "", header(headers, "subject"), None, [])
 
 
 def raw_messages(path):
@@ -44,17 +64,6 @@ def raw_messages(path):
     with closing(mailbox.mbox(path, create=False)) as box:
         for key in box.keys():
             yield re.sub(rb"\n>(>*From )", rb"\n\1", box.get_bytes(key))
-
-
-def parse(raw):
-    """Uses email's older policy, since the default one raises on some malformed headers."""
-    try:
-        return email.message_from_bytes(raw)
-    except RecursionError:
-        # Parts that nest this deep are left unread, so that they can't stop the other issues.
-        message = email.parser.BytesHeaderParser().parsebytes(raw)
-        message.set_payload([])
-        return message
 
 
 def identify(message):

@@ -40,7 +40,7 @@ for broken in [
 # Whatever a message's headers hold, its text arrives or it's reported.
 STARTS = {
     "From": ["", "Jo <jo@town.example>", "("],
-    "Subject": ["", "=?utf-8?q?", "=?x?b?"],
+    "Subject": ["No. {} ", "No. {} =?utf-8?q?", "No. {} =?x?b?"],
     "Date": ["5 Jan 2027 08:00 ", "31 Dec 9999 23:59 ", "31 Feb 2027 "],
     "List-Id": ["", "<"],
     "Content-Type": ["text/plain", "text/html", "multipart/mixed", "message/rfc822"],
@@ -50,9 +50,12 @@ PIECES = "; charset=|; charset*=|; charset*0=|; boundary*=|; boundary*0=|idna|ut
 
 
 def damaged(number):
-    pieces = PIECES + ["(" * 1000, "9" * 5000]
-    headers = [f"{name}: {rng.choice(starts)}{''.join(rng.choices(pieces, k=rng.randint(0, 3)))}" for name, starts in STARTS.items()]
-    return "\n".join(headers) + f"\n\nThis is number {number}.\n"
+    headers = ""
+    for name, starts in STARTS.items():
+        start = rng.choice(starts).format(number)
+        pieces = rng.choices(PIECES + ["(" * 1000, "9" * 5000], k=rng.randint(0, 3))
+        headers += f"{name}: {start}{''.join(pieces)}\n"
+    return f"{headers}\nThis is number {number}.\n"
 
 
 stories, errors = digest([damaged(number) for number in range(2000)] + [HOCKEY])
