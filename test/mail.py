@@ -60,3 +60,13 @@ def damaged(number):
 
 stories, errors = digest([damaged(number) for number in range(2000)] + [HOCKEY])
 assert "We won." in stories and len(stories) + errors.count("no text could be read") == 2001
+
+# Some mail programs don't escape a line that starts with "From " in an mbox.
+EDITORIAL = "It's icy.\n\nFrom km 12 on, it's worse.\nDempster: closed\n\nStay home."
+check([HOCKEY, message(EDITORIAL)], [EDITORIAL, "We won."])
+
+# A header may have spaces or a line break around its value.
+check([message("SXQncyBpY3ku", "Content-Transfer-Encoding: base64 \n")], ["It's icy."])
+
+# A file in a Maildir whose name starts with a dot isn't mail.
+check({"new/1": HOCKEY, "cur/.DS_Store": "\0\0\0\1Bud1"}, ["We won."])
