@@ -1,5 +1,7 @@
 #!/usr/bin/env python3
 """Checks how the built program reads mailboxes, and the headers and encodings of their messages."""
+import base64
+import quopri
 import random
 
 from harness import check, digest, message
@@ -70,3 +72,26 @@ check([message("SXQncyBpY3ku", "Content-Transfer-Encoding: base64 \n")], ["It's 
 
 # A file in a Maildir whose name starts with a dot isn't mail.
 check({"new/1": HOCKEY, "cur/.DS_Store": "\0\0\0\1Bud1"}, ["We won."])
+
+# Each text arrives as it was written, however it's encoded and stored.
+ENCODERS = {"8bit": bytes, "base64": base64.encodebytes, "quoted-printable": quopri.encodestring}
+PARAGRAPHS = ["From the editor.", "From 10:00 on,\nDate: to be set.", "From: Jo.", "The café = shut.", "--b."]
+
+
+def encoded(text):
+    name, encode = rng.choice(list(ENCODERS.items()))
+    value = rng.choice([" {}", "{}", " {} \t", "\n {}", " {} (as usual)"]).format(rng.choice([name, name.upper()]))
+    headers, body = f"Content-Transfer-Encoding:{value}\n", encode(text.encode()).decode()
+    if rng.random() < 0.5:
+        headers, body = "Content-Type: multipart/mixed; boundary=b\n", f"--b\n{headers}\n{body}\n--b--"
+    return message(body, headers).replace("\n", rng.choice(["\n", "\r\n"]))
+
+
+texts = ["\n\n".join([f"It's {number} C."] + rng.choices(PARAGRAPHS, k=rng.randint(0, 4))) for number in range(300)]
+messages = [encoded(text) for text in texts]
+for mail in [
+    messages,
+    [text.replace("\nFrom ", "\n>From ") for text in messages],
+    {f"{rng.choice(['cur', 'new'])}/{at:03}": text for at, text in enumerate(messages)} | {"new/._001": "Junk."},
+]:
+    check(mail, texts[::-1])
