@@ -51,6 +51,8 @@
 - A sender is a `List-Id`, or else a `From` address.
 - An issue with no valid date is today's. One with no text, or that's too malformed to read, is
   reported once, and then skipped.
+- In an mbox, a line that starts with "From " only starts a message if a `From`, `Message-ID` or
+  `Received` header follows it.
 - An issue is read once, so moving `since` back doesn't bring back those that were only learned from.
 - An issue from before `since` is ignored if it turns up after a newer one from its sender.
 - HTML is preferred to plain text. Its pictures and its links' addresses are left out, as are

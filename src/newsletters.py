@@ -53,7 +53,8 @@ def raw_messages(path):
             raise ValueError("it isn't a Maildir folder")
         box = mailbox.Maildir(path, create=False)
         for key in sorted(box.keys()):
-            yield box.get_bytes(key)
+            if not key.startswith("."):
+                yield box.get_bytes(key)
         return
 
     # mailbox.mbox would take any other file for an empty mailbox.
@@ -62,8 +63,22 @@ def raw_messages(path):
     if start and not start.startswith(b"From "):
         raise ValueError("it isn't an mbox file")
     with closing(mailbox.mbox(path, create=False)) as box:
-        for key in box.keys():
-            yield re.sub(rb"\n>(>*From )", rb"\n\1", box.get_bytes(key))
+        for raw in rejoined(box.get_bytes(key, from_=True) for key in box.keys()):
+            yield re.sub(rb"\n>(>*From )", rb"\n\1", raw.partition(b"\n")[2])
+
+
+def rejoined(pieces):
+    """mailbox.mbox also cuts at a line such as "From the editor", which some programs don't escape."""
+    message = []
+    for piece in pieces:
+        headers = re.split(rb"\n\r?\n", piece, maxsplit=1)[0]
+        if message and re.search(rb"(?im)^(from|message-id|received):", headers):
+            yield b"".join(message)
+            message = []
+        # It drops a blank line above each cut, unless that ends with CRLF.
+        message += [piece] if not message or message[-1].endswith(b"\r\n") else [b"\n", piece]
+    if message:
+        yield b"".join(message)
 
 
 def identify(message):
@@ -127,6 +142,9 @@ def parts_of(part):
 
 
 def text_of(part):
+    # email doesn't know an encoding that has so much as a space beside its name.
+    if encoding := re.match(r"[\w-]+", header(part, "content-transfer-encoding"), re.ASCII):
+        part.replace_header("content-transfer-encoding", encoding[0])
     return decode(part.get_payload(decode=True), part.get_content_charset())
 
 
