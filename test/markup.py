@@ -1,6 +1,11 @@
 #!/usr/bin/env python3
 """Checks that the built program reads HTML as a browser shows it."""
-from harness import check, message
+import random
+import re
+
+from harness import check, digest, message
+
+rng = random.Random(1)
 
 
 def page(html):
@@ -24,3 +29,36 @@ for html, text in [
     ("<blockquote>No.<footer>The mayor.</footer></blockquote>She left.", "No.\n\nThe mayor.\n\nShe left."),
 ]:
     check([page(html)], [text])
+
+# A browser shows each of these apart from its neighbors. N is a number to show, and 0 is hidden.
+APART = [
+    *(f"<{tag}>N</{tag}>" for tag in "p div center pre address fieldset form details summary legend".split()),
+    *(f'<span style="display:{value}">N</span>' for value in "block flex table-row list-item".split()),
+    *(f"{end}N{end}" for end in ["<br>", "<br/>", "</br>", "</p>"]),
+    "<table><tr><td>N<td hidden><font>0<td>N<tr hidden><td><i>0<tr><td>N</table>",
+    "<ul><li hidden><span>0<li>N</ul>",
+    "<dl><dt hidden>0<dd>N<dd hidden>0<dt>N</dl>",
+    '<p style="display: none"><span>0<p>N</p>',
+    "<div>N<sup>N</sup></div>",
+    "<div><!-->N<!-- 0 --></div>",
+    "<div><!-- 0 --!>N<!-- 0 --></div>",
+    "<blockquote>N<footer>N</footer></blockquote>",
+    '<figure>N<figcaption class="photo-footer">N</figcaption></figure>',
+]
+
+
+def drawn(numbers):
+    """Returns one story, with no headline or rule in it, and the numbers that it shows."""
+    pieces = ["N"] + [rng.choice(APART) + rng.choice(["", "N"]) for _ in range(rng.randint(1, 5))]
+    html = "".join(pieces)
+    shown = [str(next(numbers)) for _ in range(html.count("N"))]
+    return html.replace("N", "{}").format(*shown), shown
+
+
+# Each story arrives in one piece, with just the numbers that a browser shows, in their order.
+numbers = iter(range(1, 10**6))
+pages = [drawn(numbers) for _ in range(500)]
+stories, errors = digest([page(html) for html, _ in pages])
+found = [re.findall(r"\d+", story) for story in stories]
+wrong = [html for html, shown in pages if shown not in found]
+assert not wrong and len(stories) == len(pages) and not errors, (len(wrong), min(wrong, key=len, default=errors))
