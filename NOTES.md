@@ -57,6 +57,7 @@
 - An issue from before `since` is ignored if it turns up after a newer one from its sender.
 - HTML is preferred to plain text. Its pictures and its links' addresses are left out, as are
   attachments.
+- A raised number that follows another has a `^` before it, so that a footnote can't pass for a digit.
 - Curly quotes, dashes and the like become ASCII, and invisible characters are dropped.
 
 ### Boilerplate

@@ -13,19 +13,26 @@ MAX_BOLD_HEADLINE_CHARS = 100
 EMPTY_TAGS = set("area base br col embed hr img input link meta source track wbr".split())
 HIDDEN_TAGS = {"script", "style", "template", "title"}
 BLOCK_TAGS = set(HEADING_LEVELS) | set(
-    "address article aside blockquote body caption center dd div dl dt figcaption figure footer"
-    " header hr li main nav ol p pre section table tr ul".split()
+    "address article aside blockquote body caption center dd details div dl dt fieldset figcaption"
+    " figure footer form header hr legend li main nav ol p pre section summary table tr ul".split()
 )
+CELL_TAGS = {"td", "th"}
 
-# Mail often leaves out end tags. A start tag closes these, if they're the innermost open ones.
+# A footer inside one of these is its own, and not the issue's.
+TAGS_WITH_FOOTERS = ("article", "blockquote", "figure")
+
+# Mail often leaves out end tags. A start tag closes these, if they're the innermost blocks or cells.
 IMPLIED_ENDS = {tag: {"p"} for tag in BLOCK_TAGS} | {
     "li": {"p", "li"},
+    "dd": {"p", "dd", "dt"},
+    "dt": {"p", "dd", "dt"},
     "td": {"p", "td", "th"},
     "th": {"p", "td", "th"},
     "tr": {"p", "td", "th", "tr"},
 }
 
 HIDDEN_STYLE = re.compile(r"(?<![\w-])display\s*:\s*none", re.IGNORECASE)
+BLOCK_STYLE = re.compile(r"(?<![\w-])display\s*:\s*(block|flex|grid|list-item|table)", re.IGNORECASE)
 BOLD_STYLE = re.compile(r"font-weight\s*:\s*(bold|[6-9]00)", re.IGNORECASE)
 
 
@@ -34,6 +41,8 @@ class Element:
     """An open element, with what it inherits from those around it."""
 
     tag: str = ""
+    container: str = ""  # The tag of the innermost block or cell, which may be this element.
+    has_own_line: bool = False  # Only its style makes it a block.
     is_hidden: bool = False
     is_bold: bool = False
     keeps_lines: bool = False
@@ -50,41 +59,61 @@ class BlockParser(HTMLParser):
         self.cells = [[]]  # The text since the last block ended, which is split where a cell starts.
         self.is_all_bold = True
         self.bullet = ""
+        self.digit_gap = ""  # This parts the next text from the last, if two digits would meet.
         self.last_group = None
 
     def handle_starttag(self, tag, attrs):
-        while self.stack[-1].tag in IMPLIED_ENDS.get(tag, ()):
+        while self.stack[-1].container in IMPLIED_ENDS.get(tag, ()):
             self.close_element()
 
         attributes = {name: value or "" for name, value in attrs}
         parent, style = self.stack[-1], attributes.get("style", "")
         element = replace(parent, tag=tag, level=HEADING_LEVELS.get(tag, parent.level), next_item=1)
+        is_container = tag in BLOCK_TAGS or tag in CELL_TAGS
+        element.container = tag if is_container else parent.container
+        element.has_own_line = not is_container and tag not in EMPTY_TAGS and bool(BLOCK_STYLE.search(style))
         element.is_hidden |= tag in HIDDEN_TAGS or "hidden" in attributes or bool(HIDDEN_STYLE.search(style))
         element.is_bold |= tag in ("b", "strong") or bool(BOLD_STYLE.search(style))
         element.keeps_lines |= tag == "pre"
         if not element.is_hidden:
-            self.start_visible(tag, attributes, parent)
+            self.start_visible(element, attributes, parent)
         if tag not in EMPTY_TAGS:
             self.stack.append(element)
             self.open_tags[tag] += 1
 
-    def start_visible(self, tag, attributes, parent):
+    def start_visible(self, element, attributes, parent):
+        tag = element.tag
         names = f"{tag} {attributes.get('id', '')} {attributes.get('class', '')}".lower()
-        is_footer = "footer" in names and not self.open_tags["article"]
+        is_footer = "footer" in names and not any(self.open_tags[outer] for outer in TAGS_WITH_FOOTERS)
         if tag in ("hr", "article") or (is_footer and (tag in BLOCK_TAGS or tag == "td")):
             self.add_divider()
         elif tag in BLOCK_TAGS:
             self.end_block()
 
-        if tag == "br":
+        if tag == "br" or element.has_own_line:
             self.cells[-1].append("\n")
-        elif tag in ("td", "th"):
+        elif tag in CELL_TAGS:
             self.cells.append([])
+        elif tag == "sup":
+            self.digit_gap = "^"
+        elif tag == "ol":
+            element.next_item = item_number(attributes.get("start", ""), 1)
         elif tag == "li":
-            self.bullet = f"{parent.next_item}. " if parent.tag == "ol" else "- "
-            parent.next_item += 1
+            number = item_number(attributes.get("value", ""), parent.next_item)
+            self.bullet = f"{number}. " if parent.tag == "ol" else "- "
+            parent.next_item = number + 1
+
+    def handle_startendtag(self, tag, attrs):
+        self.handle_starttag(tag, attrs)
+        if tag not in EMPTY_TAGS:
+            self.handle_endtag(tag)
 
     def handle_endtag(self, tag):
+        """As in a browser, a stray </br> or </p> has its start tag too, and </h3> ends an <h2>."""
+        if tag in ("br", "p") and not self.open_tags[tag]:
+            self.handle_starttag(tag, [])
+        if tag in HEADING_LEVELS and not self.open_tags[tag] and self.stack[-1].level:
+            tag = f"h{self.stack[-1].level}"
         if self.open_tags[tag]:
             while self.close_element() != tag:
                 pass
@@ -96,6 +125,10 @@ class BlockParser(HTMLParser):
                 self.add_divider()
             elif element.tag in BLOCK_TAGS:
                 self.end_block()
+            elif element.has_own_line:
+                self.cells[-1].append("\n")
+            elif element.tag == "sup":
+                self.digit_gap = " "
             if element.tag == "li":
                 self.bullet = ""
             elif element.tag == "table" and self.last_group == "table":
@@ -106,6 +139,9 @@ class BlockParser(HTMLParser):
     def handle_data(self, data):
         element = self.stack[-1]
         if not element.is_hidden:
+            if data[:1].isdigit() and self.cells[-1] and self.cells[-1][-1][-1:].isdigit():
+                self.cells[-1].append(self.digit_gap)
+            self.digit_gap = ""
             self.cells[-1].append(data if element.keeps_lines else re.sub(r"\s+", " ", data))
             self.is_all_bold &= element.is_bold or data.isspace()
 
@@ -150,6 +186,10 @@ class BlockParser(HTMLParser):
         self.last_group = group
 
 
+def item_number(attribute, default):
+    return int(attribute) if re.fullmatch(r"\s*-?[0-9]{1,9}\s*", attribute, re.ASCII) else default
+
+
 def could_be_headline(text):
     is_one_short_line = len(text) <= MAX_BOLD_HEADLINE_CHARS and "\n" not in text
     return is_one_short_line and text[0].isalpha() and not text.endswith((".", ",", ":"))
@@ -158,7 +198,10 @@ def could_be_headline(text):
 def blocks_of(html):
     parser = BlockParser()
     # int() refuses a character reference that has thousands of digits.
-    parser.feed(re.sub(r"&#\d{20,};?", "\ufffd", html))
+    html = re.sub(r"&#\d{20,};?", "\ufffd", html)
+    # A browser ends a comment at each of these, but the parser would read on.
+    html = re.sub(r"<!---?>", "<!---->", html).replace("--!>", "-->")
+    parser.feed(html)
     parser.close()
     parser.end_block()
     return [Block(kind, "\n".join(lines)) for kind, lines in parser.blocks]
