@@ -65,3 +65,6 @@ stories, errors = digest([page(html) for html, _ in pages])
 found = [re.findall(r"\d+", story) for story in stories]
 wrong = [html for html, shown in pages if shown not in found]
 assert not wrong and len(stories) == len(pages) and not errors, (len(wrong), min(wrong, key=len, default=errors))
+
+# A page that ends in unfinished tags doesn't hold up the run. The harness allows 30 seconds.
+check([page("<p>Icy." + "<a " * 40_000)], ["Icy."])
