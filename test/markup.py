@@ -68,3 +68,10 @@ assert not wrong and len(stories) == len(pages) and not errors, (len(wrong), min
 
 # A page that ends in unfinished tags doesn't hold up the run. The harness allows 30 seconds.
 check([page("<p>Icy." + "<a " * 40_000)], ["Icy."])
+
+# Nor does a long run of any other piece of markup.
+PIECES = "<|<a|<a |</|</a |<!|<!--|<![|<?|<a b='>' |<a b=\"|&#|&a|<b>|<p>|</p>|<td>|<ol><li>|<h1>|</h2>|<sup>1|<pre>\n ".split("|")
+for first in PIECES:
+    run = first + rng.choice(PIECES)
+    stories, _ = digest([page("<p>Icy.<hr>" + piece * (200_000 // len(piece))) for piece in (first, run)])
+    assert "Icy." in stories, run
