@@ -201,7 +201,8 @@ def blocks_of(html):
     html = re.sub(r"&#\d{20,};?", "\ufffd", html)
     # A browser ends a comment at each of these, but the parser would read on.
     html = re.sub(r"<!---?>", "<!---->", html).replace("--!>", "-->")
-    parser.feed(html)
-    parser.close()
+    # The <br> flushes the last text. A tag that never ends is dropped, as it is in a browser, since
+    # close() would search all the rest of the page again from each "<" in it.
+    parser.feed(html + "<br>")
     parser.end_block()
     return [Block(kind, "\n".join(lines)) for kind, lines in parser.blocks]
