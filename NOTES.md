@@ -1,15 +1,26 @@
 # Notes
 
 ## Open questions
+- **Has a story changed back, if its headline or its first two words changed too?** "Dempster
+  closed", "Dempster open" and "Dempster closed" look just like a notice that takes a week off, so
+  the second closure is dropped as a repeat. So is the third of "Closed.", "Open." and "Closed."
+  from a sender that only has one subject. Sending them would mean paying again for any story that
+  returns.
+- **Should an issue that turns up late be sent, if a newer one has been read?** It's sent with its
+  own date, and taken for the sender's last word. So last week's "open" can be the latest that the
+  reader has, after this week's "closed" was dropped as a repeat, until the next issue puts it
+  right.
 - **Is a masthead such as "Issue 42" boilerplate?** Nothing tells it from a road report, and the
   spec says that a recurring block whose numbers have changed is never discarded. So it's kept as a
-  report, with the lines around it, and costs a few bytes each issue.
+  report, with the lines around it, and costs a few bytes each issue. So is a copyright line from
+  the new year on, along with the footer above it.
 - **Is a smaller heading below the issue's top one a subheading, or the next story?** If no other
   heading is of the top one's size, "# Roads" above "## Dempster" looks just like "# Times" above
   "## Ferry", so each smaller heading starts a story. An unchanging one at either end of the issue
   is then taken for boilerplate, even if its sender meant it as part of a report.
 - **Is a story still a report in a week when it has no line with changing numbers?** It isn't taken
-  for one. So if "15 cm of snow" gives way to "closed", it's trimmed as any other story is.
+  for one. So if "15 cm of snow" gives way to "closed", or even to "20 cm of wet snow", it's trimmed
+  as any other story is. At the end of an issue, that loses the unchanged lines below the new one.
 - **Has a story only moved, if a department's name above it is gone or different?** Not always, as
   "Dempster / Closed" and "Klondike / Closed" must both be sent. So a department's first story is
   sent again if it leaves that department, and so may a story be that comes back after a gap with
@@ -24,12 +35,23 @@
   above "Closed." looks just like "Dear reader," above a letter, so it goes with the header, unless
   the story is a report. That's against rule 2 if its sender meant it as part of the story. What's
   left is compared without that line, so "Closed." can be taken for a repeat of an earlier "Closed."
+- **Is an unchanging top heading a masthead, or the top story's headline?** Unless the story is a
+  report, it goes with the header if a new heading follows it, or if an unchanging line does and no
+  other heading is of its size. So "Dempster / From the depot. / It's shut." arrives as "It's shut."
+- **Is a short line straight above a rule a heading?** In plain text it's taken for an underlined
+  one, as in Markdown. So a report's last line, such as "Dempster: closed", joins what's below the
+  rule, and goes with the footer if it never changes. That's against rule 5.
+- **Should layout that has a meaning be paid for?** Struck-out text is sent as any other, so "closed
+  open" doesn't show which is true. Runs of spaces become one, so a plain-text table doesn't show
+  which cell is empty. A change in just those is taken for a repeat.
 - **Has a report changed if only a line like one of its own has, in another story?** Such lines are
   compared together, so that two towns can't swap readings unnoticed. An unchanged one is still a
   repeat, but may be sent again if it gains or loses the header or the footer in that issue.
 - **Is a letter news if only its subject is?** "Dempster" and then "Klondike" above "Closed." look
   just like "Week 1" and "Week 2" above an unchanged notice. Losing a closure is worse, so an issue
-  with no headline is sent again, with its header and footer, if its subject has changed.
+  with no headline is sent again, with its header and footer, if its subject has changed. Otherwise
+  a subject isn't compared, so another sender's "Closed." is a repeat under any subject. Nor is it
+  sent if an issue has several stories, as a letter does until its signature has been learned.
 - **What if the list of held stories is itself over the budget?** The budget wins. The message lists
   as many as fit and counts the rest, which stay held and are offered in later digests.
 
@@ -53,11 +75,13 @@
   reported once, and then skipped.
 - In an mbox, a line that starts with "From " only starts a message if a `From`, `Message-ID` or
   `Received` header follows it.
-- An issue is read once, so moving `since` back doesn't bring back those that were only learned from.
+- An issue is read once, so moving `since` back doesn't bring back those that were only learned
+  from.
 - An issue from before `since` is ignored if it turns up after a newer one from its sender.
 - HTML is preferred to plain text. Its pictures and its links' addresses are left out, as are
   attachments.
-- A raised number that follows another has a `^` before it, so that a footnote can't pass for a digit.
+- A raised number that follows another has a `^` before it, so that a footnote can't pass for a
+  digit.
 - Curly quotes, dashes and the like become ASCII, and invisible characters are dropped.
 
 ### Boilerplate
@@ -66,9 +90,9 @@
   is sent once, and is a repeat after that.
 - Once a block's numbers have changed, it's never boilerplate again. So a copyright line is kept
   from the new year on, and makes a report of the story that it's in.
-- A story that isn't a report keeps its usual headline, and lines such as "Dempster: closed" stay
-  with their neighbors. Any other unchanging line that runs straight into the footer is taken for
-  part of it.
+- A story that isn't a report keeps its usual headline, unless that's taken for the masthead, and
+  lines such as "Dempster: closed" stay with their neighbors. Any other unchanging line that runs
+  straight into the footer is taken for part of it.
 - Case, line breaks and the paths of links don't count when texts are compared. A link ends at a
   space, an em dash, a closing bracket, a double quote or a `|`.
 

@@ -60,7 +60,8 @@ no such paragraph, the footer is sent with the report, and is part of it when st
 ## What's proved, and what's tested
 
 The proofs cover the runs that finish. They compare texts by 128-bit fingerprints, so below, "the
-same words" means the same fingerprint. A story is "told" once it's held or has been sent.
+same words" means the same fingerprint. What a fingerprint ignores, such as case and the paths of
+links, is only tested. A story is "told" once it's held or has been sent.
 
 **Proved of reading mail**
 - Dividing an issue into sections loses no heading or paragraph, and a story's text has all of its
@@ -78,9 +79,9 @@ same words" means the same fingerprint. A story is "told" once it's held or has 
 - A story with a new block, or with numbers that have just changed, is never dropped for having
   another form. If the changed block is the only one of its shape in the issue, the report is held
   even if it has changed back, unless the same words were taken since its sender's last issue.
-- A story whose words were told before this issue is only held again if its numbers have changed, its
-  subject makes it news, or its sender's last word on one of its topics was different. When a subject
-  does that, and what a story's topics are, is only tested.
+- A story whose words were told before this issue is only held again if its numbers have changed,
+  its subject makes it news, or its sender's last word on one of its topics was different. When a
+  subject does that, and what a story's topics are, is only tested.
 
 **Proved of the digest**
 - The message that's written, with its headers and encoding, is never over the budget in `--budget`
@@ -111,6 +112,7 @@ same words" means the same fingerprint. A story is "told" once it's held or has 
   has it twice. That a story which changes back is sent, if it has no numbers or another line has
   the same shape as its own.
 - The order of priorities, and which stories are sent and listed when they don't all fit.
+- That a digest is written at all when there's a new story, a request or `--more`.
 - That the ledger is read back as it was saved, and that crashes, failing disks and two commands at
   once lose no story, in simulation.
 - That over a winter of mail from twelve senders, each story arrives once, whole and with no
