@@ -519,3 +519,9 @@ test "a report isn't boilerplate if its numbers come straight after a link" {
   issues = List.filled_by(3, at => sample_issue(8 + at, reports[at]))
   expect texts_held_after(issues) is [report] and report.contains("15")
 }
+
+test "an alert that changes back is news" {
+  (closed, open) =
+    each(("## Dempster closed|it snows.", "## Dempster open|drive on."), ("closed.", "open."))
+  expect taken_last("STORIES", [closed, open, closed]).size == 1
+}

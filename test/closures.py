@@ -1,0 +1,55 @@
+#!/usr/bin/env python3
+"""Runs mail in which a closed road could look open through the built program, and checks all that it sends."""
+import json
+import os
+import subprocess
+import tempfile
+from pathlib import Path
+
+SETTINGS = {"from": "jo@town.example", "to": "sam@cabin.example", "budget": 2000, "since": "2026-12-15"}
+
+
+def weekly(sender, first_day, texts, subject="Your update"):
+    """Returns issues a week apart in December. In their texts, "|" stands for a blank line."""
+    return "".join(
+        f"From x\nFrom: {sender} <news@{sender.lower()}.example>\nSubject: {subject}\n"
+        + f"Date: {first_day + 7 * week:02} Dec 2026 08:00 -0700\n"
+        + ("Content-Type: text/html\n" if text.startswith("<") else "")
+        + f"\n{text}|".replace("|", "\n\n")
+        for week, text in enumerate(texts)
+    )
+
+
+def check(mail, read, size, stories, folder=None):
+    """Each story is its byline and its text. Returns the reader's folder, for a later run."""
+    folder = folder or Path(tempfile.mkdtemp(dir="."))
+    (folder / "reader.json").write_text(json.dumps(SETTINGS))
+    (folder / "mail").write_text(mail)
+    name = f"outbox/{len(list(folder.glob('outbox/*'))) + 1}.eml"
+    command = [os.environ["PROGRAM"], "digest", folder, "--mail", folder / "mail"]
+    printed = subprocess.run(command, check=True, capture_output=True, text=True).stdout
+
+    body = (folder / name).read_text().partition("\n\n")[2].replace("\n\n", "|")
+    assert body == "".join(f"# {byline}\n{text}|" for byline, text in stories), body
+    wrote = f"Wrote {name}: {size} of 2000 bytes, {len(stories)} sent, 0 listed, 0 held in all."
+    assert printed == f"Read {read} dropped.\n{wrote}\n", printed
+    return folder
+
+
+# A second closure arrives, whether it's in a headline or is all of a letter.
+CLOSED, OPEN = ("Dempster closed", "Snow is blowing."), ("Dempster open", "The wind has dropped.")
+ALERTS = [("Grading", "Crews are out."), ("Caribou", "Watch for herds."), CLOSED, OPEN, CLOSED]
+check(
+    weekly("Highways", 1, ["<h1>Yukon 511</h1><h2>{}</h2><p>{}</p><hr><p>Unsubscribe</p>".format(*alert) for alert in ALERTS])
+    + weekly("Ferry", 2, ["Slow.", "Busy.", "Closed.", "Open.", "Closed."], "Crossing"),
+    "6 new issues and 4 past ones: 6 stories, and 0 repeats",
+    538,
+    [
+        ("Ferry, Dec 30", "Crossing\nClosed."),
+        ("Highways, Dec 29", "\n".join(CLOSED)),
+        ("Ferry, Dec 23", "Crossing\nOpen."),
+        ("Highways, Dec 22", "\n".join(OPEN)),
+        ("Ferry, Dec 16", "Crossing\nClosed."),
+        ("Highways, Dec 15", "\n".join(CLOSED)),
+    ],
+)
