@@ -525,3 +525,79 @@ test "an alert that changes back is news" {
     each(("## Dempster closed|it snows.", "## Dempster open|drive on."), ("closed.", "open."))
   expect taken_last("STORIES", [closed, open, closed]).size == 1
 }
+
+type Spelling = plain | capitals | labeled | dashed | possessive
+
+data Bulletin { road: Road, state: State, spelling: Spelling }
+type Bulletins = List<(Count, Bool)> where it.size <= 12
+
+fn Bulletin.headline(self) -> Text {
+  (road, state) = (@road.name, @state.name)
+  match @spelling {
+    :plain => "{road} {state}"
+    :capitals => "{road.upper_ascii()} {state.upper_ascii()}!"
+    :labeled => "\"{road}\": {state}"
+    :dashed => "{road}—{state}"
+    :possessive => "{road}'s {state}"
+  }
+}
+
+// Each issue has one of three bulletins, and may have another story too, so that it isn't an alert.
+test "a bulletin is taken again just when it's an alert that has changed back" (
+  bulletins: [Bulletin; 3],
+  drawn: Bulletins,
+  header: Header,
+  footer: Footer,
+  is_in_subject: Bool,
+) {
+  frame = "{if is_in_subject { "" } else { header.text }}STORIES{footer.text}"
+  var ledger = Ledger.new(), sent = List<(Bulletin, Bool)>()
+  for day, word in ["ice", "elk"] {
+    story = if is_in_subject { "{word}." } else { "## {word}|{word} came." }
+    _ = ledger.add([letter(1 + day, word, frame.replace("STORIES", story))])
+  }
+
+  for at, (choice, is_alert) in drawn {
+    bulletin = bulletins[choice]
+    text = "{bulletin.road.name}{bulletin.state.name}{bulletin.spelling.name} today."
+    story = if is_in_subject { text + "" } else { "## {bulletin.headline()}|{text}" }
+    stories = if is_alert {
+      story
+    } else {
+      "{story}|## On {"n".repeat(at + 1)}|{"w".repeat(at + 1)}."
+    }
+
+    subject = if is_in_subject { bulletin.headline() } else { "News" }
+    before = ledger.held.size
+    _ = ledger.add([letter(10 + at, subject, frame.replace("STORIES", stories))])
+
+    is_news = sent
+        .find_last_where(((earlier, _)) => earlier == bulletin)
+        .map(last => sent[last + 1..].any(((other, was_alert)) => {
+          was_alert and is_alert and (other.road == bulletin.road or other.state == bulletin.state)
+        }))
+      else true
+
+    expect ledger.held.values()[before..].any(held => held.text.contains(text)) == is_news
+    sent.push((bulletin, is_alert))
+  }
+}
+
+test "an alert changes back, though its last copy turned up after the one in between" {
+  (closed, open) = ("## Dempster closed|it snows.", "## Dempster open|drive on.")
+  var ledger = Ledger.new()
+  _ = ledger.add([sample_issue(10, each(closed, notice)), sample_issue(12, open)])
+  _ = ledger.add([sample_issue(11, closed)])
+  expect ledger.add([sample_issue(13, closed)]).stories == 1
+  expect ledger.add([sample_issue(14, closed)]).stories == 0
+}
+
+test "an alert that changes back is a repeat if another sender's copy has just been taken" {
+  (closed, open) = ("## Dempster closed|it snows.", "## Dempster open|drive on.")
+  issues = [(10, closed), (12, open), (14, closed)].flat_map(((day, text)) => [
+    sample_issue(day, text),
+    sample_issue(day + 1, text, "Post"),
+  ])
+
+  expect texts_held_after(issues).map(text => text.contains("open")) == [false, true, false]
+}
