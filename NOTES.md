@@ -1,11 +1,6 @@
 # Notes
 
 ## Open questions
-- **Has a story changed back, if its headline or its first two words changed too?** "Dempster
-  closed", "Dempster open" and "Dempster closed" look just like a notice that takes a week off, so
-  the second closure is dropped as a repeat. So is the third of "Closed.", "Open." and "Closed."
-  from a sender that only has one subject. Sending them would mean paying again for any story that
-  returns.
 - **Should an issue that turns up late be sent, if a newer one has been read?** It's sent with its
   own date, and taken for the sender's last word. So last week's "open" can be the latest that the
   reader has, after this week's "closed" was dropped as a repeat, until the next issue puts it
@@ -66,6 +61,7 @@
    from README.md's limit on reports and the open questions on subjects and on stories that move or
    come back.
 7. A story only counts as delivered once the message that has it is safely written.
+8. An alert that has changed back reaches me or is held.
 
 ## Other rules
 
@@ -118,6 +114,11 @@
 - A report that an earlier version sent with lines missing is sent once more, whole.
 - A story that changes back to what it once said is news, and is sent again, wherever it has moved.
   It's only a repeat if another sender's copy has been taken since this sender's last issue.
+- An alert is the only story of its issue. In a sender's second issue, whose boilerplate isn't known
+  yet, the sections that the first one had too aren't counted.
+- An alert has changed back if, since its sender last sent it, they've sent a different alert whose
+  headline shares a word with its own. Case and punctuation don't count, and the subject stands in
+  for a missing headline. The other alert may have come between by its date, or by when it was read.
 
 ### The digest
 - Requests come first, and then the priorities in order. Within one, a match in the title beats a

@@ -1,18 +1,24 @@
 // All that's remembered from one digest to the next.
 import bytes { Bytes }
 import time
+import ./alerts { Alerts }
 import ./blocks { Block }
 import ./boilerplate
 import ./habits { Habits, MarkedSection }
 import ./letters { Letters }
 import ./message { Digest }
 import ./newsletters { Issue, Posted }
-import ./repeats { Told, is_changed_report, key_of }
+import ./repeats { Told, has_changed, key_of }
 import ./sections
 import ./story { Number, Story, has_distinct_numbers }
 import ./wording { Fingerprint }
 
-data Sender { habits: Habits, newest: Moment, letters: Letters = Letters.new() }
+data Sender {
+  habits: Habits,
+  newest: Moment,
+  letters: Letters = Letters.new(),
+  alerts: Alerts = Alerts.new(),
+}
 
 pub type Ledger {
   pub readonly held: Map<Number, Story> = Map(),
@@ -76,12 +82,14 @@ pub fn Ledger.take_in(edit self, issues: [Issue], since: time.Date, now: Moment)
 
 // Returns what reading an issue next would teach, and the stories that it would find. This is only
 // for claims.
-fn Ledger.preview(self, issue: Issue) -> (Habits, List<MarkedSection>) {
+fn Ledger.preview(self, issue: Issue, posted: Posted) -> (Habits, List<MarkedSection>) {
   var habits = @senders.get(issue.sender)?.habits else Habits.new()
   var past_letters = @senders.get(issue.sender)?.letters else Letters.new()
+  var past_alerts = @senders.get(issue.sender)?.alerts else Alerts.new()
   marked = habits.read(sections.divide(issue.blocks()))
   update = past_letters.read(issue.subject, marked)
-  (habits, if update is some(letter) { [letter] } else { boilerplate.strip(marked) })
+  stories = if update is some(letter) { [letter] } else { boilerplate.strip(marked) }
+  (habits, past_alerts.read(issue.subject, posted.at, marked, stories))
 }
 
 spec fn has_all_of(held: Story, story: MarkedSection) -> Bool {
@@ -115,7 +123,7 @@ fn Ledger.take_issue(
   spec is_unread = not (old @issue_ids).has(issue.id)
   spec is_wanted = is_unread and not posted.day.is_before(since)
   spec is_late = (old @senders).get(issue.sender) is some(before) and posted.at < before.newest
-  claim if (old self).preview(issue) returns (learned, _) {
+  claim if (old self).preview(issue, posted) returns (learned, _) {
     if (is_wanted or (is_unread and not is_late))
         and not sections.divide(issue.blocks()).is_empty() {
       @senders.get(issue.sender) is some(known) and identical(known.habits, learned)
@@ -125,7 +133,7 @@ fn Ledger.take_issue(
   }
 
   // Only its stories are added, and none of them that's a plain repeat.
-  claim if (old self).preview(issue) returns (_, found) {
+  claim if (old self).preview(issue, posted) returns (_, found) {
     every number, added in @held {
       (old @held).has(number)
         or (is_wanted and any story in found {
@@ -135,14 +143,14 @@ fn Ledger.take_issue(
   }
 
   // Each of its stories has come before in another form, or else counts as told from now on.
-  claim if is_wanted and (old self).preview(issue) returns (_, found) {
+  claim if is_wanted and (old self).preview(issue, posted) returns (_, found) {
     every at, story in found {
       @told.has(key_of(story)) or (old @told).had_other_form(issue.sender, story, found[..at])
     }
   }
 
   // A story doesn't count as told until it's held.
-  claim if (old self).preview(issue) returns (_, found) {
+  claim if (old self).preview(issue, posted) returns (_, found) {
     every key: Fingerprint {
       if @told.has(key) and not (old @told).has(key) {
         any story in found {
@@ -152,11 +160,12 @@ fn Ledger.take_issue(
     }
   }
 
-  // A report whose numbers have changed is held, even if it was told before.
-  claim if is_wanted and (old self).preview(issue) returns (_, found) {
-    every report in found {
-      if is_changed_report(report)
-          and key_of(report) returns key
+  // A report whose numbers have changed is held, even if it was told before. So is an alert that
+  // has changed back.
+  claim if is_wanted and (old self).preview(issue, posted) returns (_, found) {
+    every changed in found {
+      if has_changed(changed)
+          and key_of(changed) returns key
           and not (old @told).has_just_had(issue.sender, key) {
         any story in found {
           key_of(story) == key and @holds_after(old @story_count, story)
@@ -182,12 +191,13 @@ fn Ledger.take_issue(
   if posted.at > sender.newest { sender.newest = posted.at }
   marked = sender.habits.read(divided)
   update = sender.letters.read(issue.subject, marked)
+  stories = if update is some(letter) { [letter] } else { boilerplate.strip(marked) }
+  found = sender.alerts.read(issue.subject, posted.at, marked, stories)
   if is_past {
     intake.past_issues += 1
     return
   }
 
-  found = if update is some(letter) { [letter] } else { boilerplate.strip(marked) }
   fresh = @told.keep_new(issue.sender, @issue_ids.size, found)
   intake.issues += 1
   intake.stories += fresh.size

@@ -147,22 +147,41 @@ fn put_in(edit stories: List<Text>, story: Str, position: Position?) {
   if position is some(at) { stories.insert(at % (stories.size + 1), story) }
 }
 
-// Counts the times that NOTES.md's open questions let a story be sent again. It has come back after
-// a gap with other headings above it, or it has no headline to part it from the header.
+// Says which weeks have just one story. One that's in its third week may have become boilerplate.
+fn alert_weeks(weeks: [List<Text>]) -> List<Bool> {
+  List.filled_by(weeks.size, number => {
+    earlier = weeks[..number]
+    regulars = weeks[number].count(story => {
+      earlier.last()?.has(story) == true
+        and earlier.count(week => week.has(story)) >= min(number, 2)
+    })
+
+    weeks[number].size - regulars <= 1
+  })
+}
+
+// Counts the times that NOTES.md lets a story be sent again. It has come back after a gap with
+// other headings above it. Or it has no headline, and so runs into the header, or is an alert with
+// the same subject as the others.
 fn Newsletter.doubtful_returns(self, story: Str, weeks: [List<Text>]) -> Int {
   has_heading_above = @header is :masthead or @style is :in_a_department
   runs_on = @style is :rules and @header is not :bare
-  var count = 0, last_at: Int? = none
+  is_alert = alert_weeks(weeks)
+  var count = 0, last_seen: (Int, Int)? = none
   for number, stories in weeks {
     at = stories.find(story) else continue
-    if last_at is some(before) and not weeks[number - 1].has(story) {
+    if last_seen is some((last_week, before)) and not weeks[number - 1].has(story) {
       (was_top, is_top) = (before == 0, at == 0)
-      if (has_heading_above and was_top != is_top) or (runs_on and (was_top or is_top)) {
+      has_changed_back =
+        @style is :rules and is_alert[number] and is_alert[last_week + 1..number].has(true)
+      if has_changed_back
+          or (has_heading_above and was_top != is_top)
+          or (runs_on and (was_top or is_top)) {
         count += 1
       }
     }
 
-    last_at = at
+    last_seen = (number, at)
   }
 
   count
@@ -467,11 +486,11 @@ test "a report whose numbers are in its subject isn't boilerplate" {
 
 type Road = dempster | klondike | alaska
 type State = open | icy | closed
-type Alerts = List<(Road, State)> where it.size <= 12
+type RoadStates = List<(Road, State)> where it.size <= 12
 
 // An alert names its road in its subject. Its state is in the text, or else in the subject too.
 test "each change in a sender's alerts is taken, and one that only repeats the last isn't" (
-  drawn: Alerts,
+  drawn: RoadStates,
   footer: Footer,
   is_all_in_subject: Bool,
 ) {
@@ -558,7 +577,10 @@ test "a bulletin is taken again just when it's an alert that has changed back" (
   }
 
   for at, (choice, is_alert) in drawn {
-    bulletin = bulletins[choice]
+    // A headline keeps one spelling, since a change in just its punctuation counts as a new number.
+    bulletin = bulletins.filter(
+      other => other.road == bulletins[choice].road and other.state == bulletins[choice].state
+    )[0]
     text = "{bulletin.road.name}{bulletin.state.name}{bulletin.spelling.name} today."
     story = if is_in_subject { text + "" } else { "## {bulletin.headline()}|{text}" }
     stories = if is_alert {

@@ -15,11 +15,13 @@ pub data Trace {
 
   // Its story may be about one of these, though they're taken off with the header.
   header_topics: List<Fingerprint>,
+
+  has_changed_back: Bool = false,  // It's an alert, and a related one has come since it last did.
 }
 
-// A section with a new block, or with numbers that have just changed, hasn't only moved.
+// A section hasn't only moved if it has changed back, or has a new block or new numbers.
 pub spec fn is_safe_for(trace: Trace, section: [Marked]) -> Bool {
-  if any marked in section { marked.history is :new | :changed } {
+  if trace.has_changed_back or any marked in section { marked.history is :new | :changed } {
     trace.forms.is_empty() and not trace.is_carried_over
   }
 }

@@ -123,8 +123,10 @@ pub spec fn Told.had_other_form(
   }
 }
 
-pub spec fn is_changed_report(story: MarkedSection) -> Bool {
-  any marked in story.blocks { marked.history is :changed and marked.is_only_one }
+// This covers an alert that has changed back, and a report whose numbers have changed.
+pub spec fn has_changed(story: MarkedSection) -> Bool {
+  story.trace.has_changed_back
+    or any marked in story.blocks { marked.history is :changed and marked.is_only_one }
 }
 
 spec fn Told.said_by(self, sender: Str) -> Map<Fingerprint, List<Fingerprint>> {
@@ -134,7 +136,7 @@ spec fn Told.said_by(self, sender: Str) -> Map<Fingerprint, List<Fingerprint>> {
 // A story that has been told is only told again if its sender has said something else since.
 pub spec fn Told.may_tell(self, sender: Str, story: MarkedSection) -> Bool {
   not @has(key_of(story))
-    or is_changed_report(story)
+    or has_changed(story)
     or last_word(@said_by(sender), story, key_of(story)) is :different
 }
 
@@ -186,9 +188,10 @@ pub fn Told.keep_new(
     @has(key_of(story)) or (old self).had_other_form(sender, story, stories[..at])
   }
 
-  // A report whose numbers have changed is kept, even if they've changed back.
+  // A report whose numbers have changed is kept, even if they've changed back. So is an alert that
+  // has changed back.
   claim every story in stories {
-    if is_changed_report(story)
+    if has_changed(story)
         and key_of(story) returns key
         and not (old self).has_just_had(sender, key) {
       any other in result { key_of(other) == key }
@@ -230,7 +233,7 @@ pub fn Told.keep_new(
     }
 
     invariant every done in stories[..at] {
-      if is_changed_report(done)
+      if has_changed(done)
           and key_of(done) returns form
           and not (old self).has_just_had(sender, form) {
         any other in kept { key_of(other) == form }
@@ -241,10 +244,10 @@ pub fn Told.keep_new(
     word = last_word(record.by_topic, story, key)
     has_only_moved = (story.trace.is_carried_over or word is :same)
       and story.trace.forms.any(form => @issue_by_story.has(form) or record.sections.has(form))
-    is_update = has_new_numbers(story.blocks) or word is :different
+    is_update = story.trace.has_changed_back or has_new_numbers(story.blocks) or word is :different
 
-    // A report that has just changed has no other forms, so it can't pass for one that has moved.
-    prove if is_changed_report(story) { is_update and not has_only_moved }
+    // A story that has just changed has no other forms, so it can't pass for one that has moved.
+    prove if has_changed(story) { is_update and not has_only_moved }
     if not (has_only_moved or is_repeat(@issue_by_story.get(key), is_update, record.last_issue)) {
       @issue_by_story[key] = issue
       kept.push(story)

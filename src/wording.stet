@@ -36,6 +36,25 @@ pub fn of(text: Str) -> Text {
   unicode.lower(text).words().map(word => without_link_paths(word)).join(" ")
 }
 
+// Returns a text's words, whatever their case and punctuation. A word such as "re-opened" counts
+// both whole and in its parts, but the "s" of "Mayo's" isn't one.
+pub fn words(text: Str) -> List<Text> {
+  unicode.fold_full(text).words().list().flat_map(word => {
+    stem = word.trim_chars("'").trim_suffix("'s")
+    parts_of(stem) + parts_of(parts_of(word).join(""))
+  })
+}
+
+// Returns a word's runs of letters and digits.
+fn parts_of(word: Str) -> List<Text> {
+  var spaced = ""
+  for char in word.chars {
+    spaced.push_char(if unicode.is_letter(char) or unicode.is_digit(char) { char } else { ' ' })
+  }
+
+  spaced.words().map(part => copy part)
+}
+
 // Returns the fingerprint of what some texts say, and then of that with one more ending each time.
 pub fn with_each_ending(texts: [Text], endings: [Text]) -> List<Fingerprint> {
   var hash = sha256.Sha256.new()
@@ -71,6 +90,9 @@ expect of("See <https://t.example/c/81?u=2> or http://t.example?id=9 now")
 
 expect with_each_ending(["A", "b"], ["C\nd", "e"])
   == ["a b", "a b c d", "a b c d e"].map(said => fingerprint(said))
+
+expect Set.of(words("MAYO's ice-road: 'shut' -- 72!"))
+  == Set.of<Text>(["mayo", "mayos", "ice", "road", "iceroad", "shut", "72"])
 
 expect of("Low: -30") != of("Low: 30") and of("1.5 km") != of("15 km")
 expect shape(of(each("Low: -30.5 °C", "Low: 4 °C", "Low: 1,000°C", "Low: ٣ °C"))) == "low#c"
