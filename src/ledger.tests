@@ -623,3 +623,13 @@ test "an alert that changes back is a repeat if another sender's copy has just b
 
   expect texts_held_after(issues).map(text => text.contains("open")) == [false, true, false]
 }
+
+test "a report is whole when its wording changes" {
+  report = "## Roads|the Dempster is closed.|the Klondike STATE.|the Canol is closed."
+  issues = [(1, "has 2 cm"), (2, "has 4 cm"), (10, "is closed")].map(
+    ((day, state)) => sample_issue(day, report.replace("STATE", state))
+  )
+
+  expect texts_held_after(issues)
+    == ["Roads\nthe Dempster is closed.\n\nthe Klondike is closed.\n\nthe Canol is closed."]
+}

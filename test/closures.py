@@ -53,3 +53,16 @@ check(
         ("Highways, Dec 15", "\n".join(CLOSED)),
     ],
 )
+
+# A report stays whole when its wording changes.
+ROADS = "The Dempster is closed at km 72.|The Klondike {}.|The Canol is closed."
+KLONDIKE = ["has 2 cm of snow", "has 4 cm of snow", "has 15 cm of wet snow", "is closed", "is closed"]
+check(
+    weekly("Highways", 1, ["Road report|" + ROADS.format(state) for state in KLONDIKE]),
+    "3 new issues and 2 past ones: 2 stories, and 1 repeat",
+    504,
+    [
+        ("Highways, Dec 22", "Road report\n" + ROADS.format("is closed")),
+        ("Highways, Dec 15", "Road report\n" + ROADS.format("has 15 cm of wet snow")),
+    ],
+)
