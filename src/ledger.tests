@@ -633,3 +633,67 @@ test "a report is whole when its wording changes" {
   expect texts_held_after(issues)
     == ["Roads\nthe Dempster is closed.\n\nthe Klondike is closed.\n\nthe Canol is closed."]
 }
+
+table Edition | text: Str {
+  shallow     | "expect 4 cm."
+  deep        | "expect 15 cm."
+  wet         | "expect 15 cm of slush."
+  closed      | "it is closed."
+  longer      | "it is closed.|### Detour|go by Faro."
+}
+
+table Headline | text: Str {
+  usual        | "Road report"
+  capitals     | "ROAD REPORT"
+  numbered     | "Road report 12"
+}
+
+data ReportWeek { edition: Edition, headline: Headline, news: Count, report_at: Position }
+type ReportWeeks = List<ReportWeek> where it.size <= 8
+
+// Only the past issues show that its numbers change.
+test "each new edition of a report is taken whole, however it's worded" (
+  weeks: ReportWeeks,
+  header: Header,
+  footer: Footer,
+) {
+  lines = "the Dempster is shut.|EDITION|the Canol is shut."
+  frame =
+    "{header.text}{if header is :bare | :greeting { "# Times|" } else { "" }}STORIES{footer.text}"
+  var ledger = Ledger.new()
+  for day in 1..=2 {
+    report = "## Road report|{lines.replace("EDITION", "expect {day} cm.")}"
+    _ = ledger.add([sample_issue(day, frame.replace("STORIES", report))])
+  }
+
+  for number, week in weeks {
+    body = lines.replace("EDITION", week.edition.text)
+    var stories = news_of_week(number, week.news).map(news => "## {news}|about {news}.")
+    put_in(edit stories, "## {week.headline.text}|{body}", week.report_at)
+    before = ledger.held.size
+    _ = ledger.add([sample_issue(10 + number, frame.replace("STORIES", stories.join("|")))])
+
+    whole = "{week.headline.text}\n{body.replace("### Detour|", "Detour\n").replace("|", "\n\n")}"
+    taken = ledger.held.values()[before..].filter(story => not story.text.contains("about n"))
+    expect taken.all(story => story.text.contains(whole))
+    if weeks[..number].last()?.edition != week.edition { expect taken.size == 1 }
+  }
+}
+
+test "a report's headline doesn't make a report of another sender's story, nor its masthead of any" {
+  past = [1, 2].map(day => sample_issue(day, "# Times|## Roads|{day} cm.|box 12."))
+  (sender, headline) = each(("Post", "Roads"), ("Times", "Ferry"))
+  later = [(3, "icy"), (4, "bare"), (10, "shut")].map(
+    ((day, state)) => sample_issue(day, "# Times|## {headline}|{state}.|box 12.", sender)
+  )
+
+  expect texts_held_after(past + later) == ["{headline}\nshut."]
+}
+
+test "a report that was reworded before the reader left is still sent once" {
+  issues = [(1, "2 cm"), (2, "4 cm"), (3, "shut"), (4, "shut"), (10, "shut"), (11, "shut")].map(
+    ((day, state)) => sample_issue(day, "# Times|## Roads|{state}.|the Canol is shut.|unsubscribe.")
+  )
+
+  expect texts_held_after(issues) == ["Roads\nshut.\n\nthe Canol is shut."]
+}
