@@ -13,9 +13,6 @@
   heading is of the top one's size, "# Roads" above "## Dempster" looks just like "# Times" above
   "## Ferry", so each smaller heading starts a story. An unchanging one at either end of the issue
   is then taken for boilerplate, even if its sender meant it as part of a report.
-- **Is a story still a report in a week when it has no line with changing numbers?** It isn't taken
-  for one. So if "15 cm of snow" gives way to "closed", or even to "20 cm of wet snow", it's trimmed
-  as any other story is. At the end of an issue, that loses the unchanged lines below the new one.
 - **Has a story only moved, if a department's name above it is gone or different?** Not always, as
   "Dempster / Closed" and "Klondike / Closed" must both be sent. So a department's first story is
   sent again if it leaves that department, and so may a story be that comes back after a gap with
@@ -62,6 +59,7 @@
    come back.
 7. A story only counts as delivered once the message that has it is safely written.
 8. An alert that has changed back reaches me or is held.
+9. A report stays whole when its wording changes.
 
 ## Other rules
 
@@ -94,13 +92,17 @@
 
 ### Reports
 - A report is a story with a recurring block whose numbers have changed, in this issue or an earlier
-  one.
+  one. So is a story under the headline of one of its sender's earlier reports, even one that was
+  only learned from. Case and numbers in the headline don't count.
+- If a report starts with several headings, each counts as its headline for that, apart from the
+  issue's top one.
 - It's kept whole, with its subheadings, from its headline to the next story, a rule or the end of
   the issue. With no headline, it starts at the rule above it, or at the top of the issue.
 - The issue's top heading is its headline, unless it has another below that. Then the top heading
   is left off, if it's boilerplate and no other story comes before it.
 - If it runs to the end of the issue, its footer goes from the first paragraph that has "subscribe"
   in it, in any case and even inside a word. Only the boilerplate that ends the issue is searched.
+  If all of the report's own paragraphs look like boilerplate too, the footer stays.
 
 ### Stories and repeats
 - A story starts at a headline or a rule. An issue with neither is one story, headed by its subject.

@@ -11,9 +11,10 @@ const max_label_bytes = 40
 
 fn is_standing(marked: Marked) -> Bool { marked.history is :standing }
 
-// A report has a block whose numbers have changed, in this issue or an earlier one.
+// A report has a block whose numbers have changed, in this issue or an earlier one. Or it has the
+// headline of an earlier report, whatever its wording is now.
 pub fn is_report(section: [Marked]) -> Bool {
-  section.any(marked => marked.history is :changed | :variable)
+  section.any(marked => marked.heads_report or marked.history is :changed | :variable)
 }
 
 // Only such a paragraph shows where a report ends and a footer starts.
@@ -23,7 +24,8 @@ pub fn is_about_subscribing(marked: Marked) -> Bool {
 
 // Standing blocks that have been rearranged may say something new.
 fn is_all_boilerplate(section: MarkedSection) -> Bool {
-  section.was_in_last_issue and section.blocks.all(marked => is_standing(marked))
+  section.was_in_last_issue
+    and section.blocks.all(marked => is_standing(marked) and not marked.heads_report)
 }
 
 // A reading is a line such as "Dempster: closed". A run of them stays together.
@@ -38,12 +40,15 @@ fn header_end(section: [Marked], has_masthead: Bool) -> Size {
   claim result <= section.size
   claim every at in 0..result { section[at].history is :standing }
 
-  first = section.find_where(marked => not is_standing(marked)) else return 0
   if is_report(section) {
-    has_own_headline = first > 0 and section[..2].all(marked => marked.block.kind is :heading(_))
+    has_own_headline = section is [top, next, ..]
+      and is_standing(top)
+      and top.block.kind is :heading(_)
+      and next.block.kind is :heading(_)
     return if has_own_headline { 1 } else { 0 }
   }
 
+  first = section.find_where(marked => not is_standing(marked)) else return 0
   if section[first].block.kind is :heading(_) { return first }
 
   var start = first
@@ -115,9 +120,12 @@ pub fn strip(issue: [MarkedSection]) -> List<MarkedSection> {
     }
   }
 
-  // If any of a section's numbers have ever changed, its unchanged lines are kept too.
+  // If any of a section's numbers have ever changed, or it has a report's headline, its unchanged
+  // lines are kept too.
   claim every at in 0..issue.size {
-    if any marked in issue[at].blocks { marked.history is :changed | :variable } {
+    if any marked in issue[at].blocks {
+      marked.heads_report or marked.history is :changed | :variable
+    } {
       any story in result { is_whole_report(story.blocks, issue, at) }
     }
   }

@@ -22,6 +22,7 @@ pub type Habits {
   last_sections: Set<Fingerprint> = Set(),
   last_shapes: List<Fingerprint> = [],      // The last issue's blocks had these, in this order.
   footer_starts: Set<Fingerprint> = Set(),  // Some issue's footer began with each of these shapes.
+  report_headlines: Set<Fingerprint> = Set(),
 }
 
 pub Habits is Bytes
@@ -80,6 +81,39 @@ fn content_of(wordings: [Text]) -> Fingerprint {
 
 fn shape_of(block: Block) -> Fingerprint { fingerprint(wording.shape(wording.of(block.text))) }
 
+// Returns a fingerprint for each block that's a headline, without its case or its numbers. Any
+// heading that starts a section may be one, apart from the issue's top heading above another.
+fn headlines_of(issue: [Section]) -> List<Fingerprint?> {
+  var headlines = List<Fingerprint?>(), is_at_top = true
+  for section in issue {
+    end = sections.headlines(section).size
+    start = if is_at_top and end > 1 { 1 } else { 0 }
+    for at, block in section {
+      headlines.push(
+        if start <= at < end { fingerprint(wording.letters_of(block.text)) } else { none }
+      )
+    }
+
+    if end > 0 { is_at_top = false }
+  }
+
+  headlines
+}
+
+// Returns the headlines of the sections whose numbers have ever changed.
+fn report_headlines(issue: [List<Marked>], headlines: [Fingerprint?]) -> List<Fingerprint> {
+  var found = List<Fingerprint>(), start = 0
+  for section in issue {
+    if section.any(marked => marked.history is :changed | :variable) {
+      found.extend(headlines[start..start + section.size].filter_map(headline => headline))
+    }
+
+    start += section.size
+  }
+
+  found
+}
+
 pub data Marked {
   block: Block,
   history: History,
@@ -87,6 +121,7 @@ pub data Marked {
   is_in_header: Bool,        // The last issue began the same way, as far as this block.
   is_in_footer: Bool,        // It ended the same way, from this block on.
   has_started_footer: Bool,  // An earlier issue's footer began with it.
+  heads_report: Bool,        // It's a headline that an earlier issue's report had.
 }
 
 pub data MarkedSection { blocks: List<Marked>, was_in_last_issue: Bool, trace: Trace }
@@ -193,6 +228,7 @@ pub fn Habits.read(edit self, issue: [Section]) -> List<MarkedSection> {
   (shapes, by_shape) = group(issue.flat_map(section => section))
   histories = compare(edit @sightings, by_shape, @issue_count)
   found = shapes.map(shape => histories.get(shape) else panic("every shape has a history"))
+  headlines = headlines_of(issue)
   header_end = common_start(shapes, @last_shapes)
 
   // An older ledger doesn't have the last issue's order, so any standing blocks may be the footer.
@@ -223,6 +259,7 @@ pub fn Habits.read(edit self, issue: [Section]) -> List<MarkedSection> {
         is_in_header: at < header_end,
         is_in_footer: at >= footer_start,
         has_started_footer: @footer_starts.has(shapes[at]),
+        heads_report: headlines[at] is some(headline) and @report_headlines.has(headline),
       }
     }))
 
@@ -238,6 +275,7 @@ pub fn Habits.read(edit self, issue: [Section]) -> List<MarkedSection> {
 
   @last_sections = Set.of(traces.map(trace => trace.whole))
   if shapes.get(footer_start) is some(shape) { @footer_starts.add(shape) }
+  @report_headlines.extend(report_headlines(marked, headlines))
   @last_shapes = shapes
   @issue_count += 1
   marked_sections

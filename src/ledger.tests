@@ -695,5 +695,6 @@ test "a report that was reworded before the reader left is still sent once" {
     ((day, state)) => sample_issue(day, "# Times|## Roads|{state}.|the Canol is shut.|unsubscribe.")
   )
 
-  expect texts_held_after(issues) == ["Roads\nshut.\n\nthe Canol is shut."]
+  // With no new line, nothing shows where the report ends.
+  expect texts_held_after(issues) == ["Roads\nshut.\n\nthe Canol is shut.\n\nunsubscribe."]
 }

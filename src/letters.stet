@@ -61,6 +61,7 @@ pub fn Letters.read(edit self, subject: Str, issue: [MarkedSection]) -> MarkedSe
     is_in_header: false,
     is_in_footer: false,
     has_started_footer: false,
+    heads_report: false,
   }
 
   trace = Trace {

@@ -24,11 +24,14 @@ fn lead_of(story: [Marked]) -> (Text, Text) {
 
 pub fn topic_of(story: [Marked]) -> Fingerprint { fingerprint(lead_of(story).0) }
 
-// A topic such as "15 cm" changes with its report, so that's also known without its numbers.
+// A topic such as "15 cm" changes with its report, so that's also known without its numbers. A
+// report's headline is the same even if it gains or loses one.
 fn lead_topics(story: [Marked]) -> List<Fingerprint> {
   (topic, lead) = lead_of(story)
-  if not wording.shape(topic).has('#') { return [fingerprint(topic)] }
-  [fingerprint(topic), fingerprint(wording.shape(lead))]
+  var found: List<Fingerprint> = [fingerprint(topic)]
+  if wording.shape(topic).has('#') { found.push(fingerprint(wording.shape(lead))) }
+  if story.any(marked => marked.heads_report) { found.push(fingerprint(wording.letters_of(lead))) }
+  found
 }
 
 // A story has other topics where it doesn't have the header, the masthead, or the first `above` of

@@ -83,6 +83,9 @@ pub fn shape(wording: Str) -> Text {
   letters
 }
 
+// Returns just a text's letters, in lower case.
+pub fn letters_of(text: Str) -> Text { shape(of(text)).replace("#", "") }
+
 expect of("The  Ferry\nSTOPS") == "the ferry stops"
 
 expect of("See <https://t.example/c/81?u=2> or http://t.example?id=9 now")
