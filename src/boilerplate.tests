@@ -158,3 +158,9 @@ test "a report is whole, whatever its lines and whatever is around it" (layout: 
   expect third_issue(issue.join("|")).filter(story => story.contains("expect"))
     == [expected.join("|").replace("NUM", "12").replace("### ", "")]
 }
+
+test "a top story keeps its road's name" {
+  expect third_issue("the Dempster:|NEWS.|box 12.") == ["the Dempster:|wolves."]
+  expect third_issue("view online.|# Canol|from the depot.|NEWS.|box 12.")
+    == ["Canol|from the depot.|wolves."]
+}

@@ -66,3 +66,18 @@ check(
         ("Highways, Dec 15", "Road report\n" + ROADS.format("has 15 cm of wet snow")),
     ],
 )
+
+# A top story keeps its road's name.
+STOP = "To unsubscribe, reply STOP."
+check(
+    weekly("North", 1, [f"The Dempster:|{state}.|{STOP}" for state in ("Open", "Rough", "Closed")], "Alert")
+    + weekly("South", 2, [f"The Klondike:|{state}.|{STOP}" for state in ("Icy", "Bare", "Closed")], "Alert")
+    + weekly("Depot", 3, [f"View online.|# Canol|From the depot.|It's {state}.|{STOP}" for state in ("fine", "soft", "shut")]),
+    "3 new issues and 6 past ones: 3 stories, and 0 repeats",
+    413,
+    [
+        ("Depot, Dec 17", "Canol\nFrom the depot.|It's shut."),
+        ("South, Dec 16", "Alert\nThe Klondike:|Closed."),
+        ("North, Dec 15", "Alert\nThe Dempster:|Closed."),
+    ],
+)
