@@ -164,3 +164,28 @@ test "a top story keeps its road's name" {
   expect third_issue("view online.|# Canol|from the depot.|NEWS.|box 12.")
     == ["Canol|from the depot.|wolves."]
 }
+
+// These are ways to start an issue, and how much of each belongs to the top story.
+table Opening     | text: Str                                 | kept: Str {
+  bare            | ""                                        | ""
+  top_heading     | "# Canol|"                                | "Canol|"
+  below_a_link    | "view online.|# Canol|"                   | "Canol|"
+  headline        | "# Times|## Canol|"                       | "Canol|"
+  department      | "view online.|# Times|## Roads|## Canol|" | "Roads|Canol|"
+  below_a_tagline | "# Times|since 1900.|## Canol|"           | "Canol|"
+  below_a_rule    | "# Times|since 1900.|---|"                | ""
+}
+
+test "a top story is whole from its start to its news, whatever lines are between" (
+  opening: Opening,
+  above: List<Line>,
+  news: Line,
+  has_news_below: Bool,
+) {
+  has_headline = opening.text.contains("##")
+  lines =
+    ["from the depot."] + written(above, "a", has_headline) + written([news], "NEWS", has_headline)
+  below = if has_news_below { "|## Of NEWS|NEWS left." } else { "" }
+  expect third_issue("{opening.text}{lines.join("|")}{below}|box 12.")[0]
+    == opening.kept + lines.join("|").replace("NEWS", "wolves").replace("### ", "")
+}
