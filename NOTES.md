@@ -23,13 +23,6 @@
   "Dempster / open" and "Dempster / closed", and the same goes for a greeting. Rule 6 says to drop
   the third, and the rule on changing back says to send it. Losing a closure is worse, so such a
   story may be sent again if it's the top one just before a gap or just after it.
-- **Is an unchanging first line part of the top story, if that has no headline?** "The Dempster:"
-  above "Closed." looks just like "Dear reader," above a letter, so it goes with the header, unless
-  the story is a report. That's against rule 2 if its sender meant it as part of the story. What's
-  left is compared without that line, so "Closed." can be taken for a repeat of an earlier "Closed."
-- **Is an unchanging top heading a masthead, or the top story's headline?** Unless the story is a
-  report, it goes with the header if a new heading follows it, or if an unchanging line does and no
-  other heading is of its size. So "Dempster / From the depot. / It's shut." arrives as "It's shut."
 - **Is a short line straight above a rule a heading?** In plain text it's taken for an underlined
   one, as in Markdown. So a report's last line, such as "Dempster: closed", joins what's below the
   rule, and goes with the footer if it never changes. That's against rule 5.
@@ -84,9 +77,11 @@
   is sent once, and is a repeat after that.
 - Once a block's numbers have changed, it's never boilerplate again. So a copyright line is kept
   from the new year on, and makes a report of the story that it's in.
-- A story that isn't a report keeps its usual headline, unless that's taken for the masthead, and
-  lines such as "Dempster: closed" stay with their neighbors. Any other unchanging line that runs
-  straight into the footer is taken for part of it.
+- A top story with no new headline starts where a report would, so a letter may keep its greeting or
+  its masthead. A new subheading isn't a new headline. If nothing in the story is new, the issue's
+  top heading is only left off if no other heading is of its size.
+- In a story that isn't a report, lines such as "Dempster: closed" stay with their neighbors. Any
+  other unchanging line that runs straight into the footer is taken for part of it.
 - Case, line breaks and the paths of links don't count when texts are compared. A link ends at a
   space, an em dash, a closing bracket, a double quote or a `|`.
 
@@ -116,6 +111,9 @@
 - A report that an earlier version sent with lines missing is sent once more, whole.
 - A story that changes back to what it once said is news, and is sent again, wherever it has moved.
   It's only a repeat if another sender's copy has been taken since this sender's last issue.
+- A story is known to have changed back by its headline, or else by its first two words. Those come
+  after any unchanging first lines that start an alert or end with a comma, unless one of the lines
+  is a label, such as "The Dempster:".
 - An alert is the only story of its issue. In a sender's second issue, whose boilerplate isn't known
   yet, the sections that the first one had too aren't counted.
 - An alert has changed back if, since its sender last sent it, they've sent a different alert whose

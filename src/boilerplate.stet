@@ -10,6 +10,7 @@ import ./sections
 const max_label_bytes = 40
 
 fn is_standing(marked: Marked) -> Bool { marked.history is :standing }
+fn is_heading(marked: Marked) -> Bool { marked.block.kind is :heading(_) }
 
 // A report has a block whose numbers have changed, in this issue or an earlier one. Or it has the
 // headline of an earlier report, whatever its wording is now.
@@ -34,31 +35,38 @@ fn is_reading(marked: Marked) -> Bool {
   label.size <= max_label_bytes and not value.contains("://") and not value.has('@')
 }
 
-// Returns where the header ends in an issue's first story. A story keeps its headline, even if
-// that's the same each week.
+// Returns where the header ends in an issue's first story. Unless the story has a new headline, its
+// unchanging first lines may say which road it's about, so it only loses the issue's top heading.
 fn header_end(section: [Marked], has_masthead: Bool) -> Size {
   claim result <= section.size
   claim every at in 0..result { section[at].history is :standing }
 
-  if is_report(section) {
-    has_own_headline = section is [top, next, ..]
-      and is_standing(top)
-      and top.block.kind is :heading(_)
-      and next.block.kind is :heading(_)
-    return if has_own_headline { 1 } else { 0 }
+  if not is_report(section) {
+    match section.find_where(marked => not is_standing(marked)) {
+      some(first) => if section[..first + 1].all(marked => is_heading(marked)) { return first }
+
+      // Two roads may have swapped their headlines, and then the top heading is the news.
+      none => if not has_masthead { return 0 }
+    }
   }
 
-  first = section.find_where(marked => not is_standing(marked)) else return 0
-  if section[first].block.kind is :heading(_) { return first }
+  has_own_headline =
+    section is [top, next, ..] and is_standing(top) and is_heading(top) and is_heading(next)
+  if has_own_headline { 1 } else { 0 }
+}
 
-  var start = first
-  while start > 0 and is_reading(section[start]) and is_reading(section[start - 1]) { start -= 1 }
+// Counts the unchanging paragraphs that start a top story, if they don't say what it's about. In an
+// alert the subject says that. Elsewhere only a comma, as in "Dear reader,", shows a greeting.
+fn greeting_size(story: [Marked], is_alert: Bool) -> Size {
+  size = story.find_where(marked => not is_standing(marked)) else return 0
+  last = story[..size].last() else return 0
+  has_label = story[..size].any(
+    marked => is_heading(marked) or is_reading(marked) or marked.block.text.ends_with(":")
+  )
 
-  above = section[..start]
-  heading = above.find_last_where(marked => marked.block.kind is :heading(_)) else return start
-  is_top = not above[..heading].any(marked => marked.block.kind is :heading(_))
-  has_tagline = heading < start - 1
-  if has_masthead and is_top and has_tagline { start } else { heading }
+  is_greeting =
+    not has_label and not is_report(story) and (is_alert or last.block.text.ends_with(","))
+  if is_greeting { size } else { 0 }
 }
 
 // Returns where the footer starts in an issue's last story. If only the headline is new, there's no
@@ -149,10 +157,12 @@ pub fn strip(issue: [MarkedSection]) -> List<MarkedSection> {
   for at in first..last + 1 {
     section = issue[at].blocks
     has_footer = at == last and (at == issue.size - 1 or not is_regular_feature(section))
-    start = if at == first and is_at_top { header_end(section, has_masthead) } else { 0 }
+    has_header = at == first and is_at_top
+    start = if has_header { header_end(section, has_masthead) } else { 0 }
     end = if has_footer { footer_start(section) } else { section.size }
     prove if is_report(section) { is_whole_report(section[start..end], issue, at) }
-    stories.push(MarkedSection { ..issue[at], blocks: copy section[start..end] })
+    greeting = if has_header { greeting_size(section[start..end], first == last) } else { 0 }
+    stories.push(MarkedSection { ..issue[at], blocks: copy section[start..end], greeting })
   }
 
   stories

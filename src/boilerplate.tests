@@ -24,8 +24,8 @@ test "a header and a footer go, whether or not rules set them off" {
   expect third_issue(pattern) == ["On wolves|wolves came."]
 }
 
-test "a letter loses its masthead and its signature, unless it's a report" {
-  expect third_issue("TIMES|since 1900.|NEWS came.|box 12.") == ["wolves came."]
+test "a letter keeps its masthead, and loses its signature unless it's a report" {
+  expect third_issue("TIMES|since 1900.|NEWS came.|box 12.") == ["TIMES|since 1900.|wolves came."]
   expect third_issue("TIMES|since 1900.|NEWS came.|roads: NUM cm.|box 12.")
     == ["TIMES|since 1900.|wolves came.|roads: 12 cm.|box 12."]
 }
@@ -72,7 +72,7 @@ test "a report in words keeps its headline at the top of an issue" {
 
 test "readings with no headline stay together" {
   expect third_issue("hello.|Mayo: -30.|Dawson: NEWS.|Faro: -25.|box 12.")
-    == ["Mayo: -30.|Dawson: wolves.|Faro: -25."]
+    == ["hello.|Mayo: -30.|Dawson: wolves.|Faro: -25."]
   expect third_issue("hello.|Mayo: -30.|Dawson: NUM.|Faro: -25.|box 12.")
     == ["hello.|Mayo: -30.|Dawson: 12.|Faro: -25.|box 12."]
 }

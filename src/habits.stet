@@ -124,7 +124,14 @@ pub data Marked {
   heads_report: Bool,        // It's a headline that an earlier issue's report had.
 }
 
-pub data MarkedSection { blocks: List<Marked>, was_in_last_issue: Bool, trace: Trace }
+pub data MarkedSection {
+  blocks: List<Marked>,
+  was_in_last_issue: Bool,
+  trace: Trace,
+  greeting: Size = 0,  // This many of its first blocks don't say what it's about.
+}
+
+pub fn MarkedSection.body(self) -> [Marked] { @blocks[@greeting..] }
 
 fn common_start(one: [Fingerprint], other: [Fingerprint]) -> Size {
   var size: Size = 0

@@ -337,7 +337,8 @@ test "two roads that swap their headlines are new" {
   (open, closed) = ("### Open|drive on.", "### Closed|stay home.")
   usual = "## Klondike|{open}|## Dempster|{closed}"
   swapped = "## Klondike|{closed}|## Dempster|{open}"
-  expect taken_last("STORIES", [usual, usual, swapped]).size == 2
+  expect taken_last("STORIES", [usual, usual, swapped])
+    == ["Klondike\nClosed\nstay home.", "Dempster\nOpen\ndrive on."]
 }
 
 test "one road's closure doesn't hide another's in the same words" {
@@ -697,4 +698,26 @@ test "a report that was reworded before the reader left is still sent once" {
 
   // With no new line, nothing shows where the report ends.
   expect texts_held_after(issues) == ["Roads\nshut.\n\nthe Canol is shut.\n\nunsubscribe."]
+}
+
+test "a greeting doesn't make a story news when it comes back after an unrelated one" {
+  frame = each("hello.|STORY", "dear reader,|STORY", "dear reader,|STORY|---|NEWS.")
+  weeks = [(1, "ice"), (2, "elk"), (10, "water"), (11, "sale"), (12, "water")]
+  issues = weeks.map(((day, word)) => {
+    letter(
+      day,
+      word,
+      frame.replace("STORY", "the {word} is here.").replace("NEWS", "n".repeat(day)),
+    )
+  })
+
+  expect texts_held_after(issues).count(text => text.contains("water")) == 1
+}
+
+test "a top story that changes back below its road's name is news" {
+  name = each("the Dempster:", "about the Dempster.", "# Dempster|from the depot.")
+  weeks = [
+    "closed.|---|fox.", "icy.|---|owl.", "closed.|---|cat.", "open.|---|bat.", "closed.|---|dog.",
+  ]
+  expect taken_last("{name}|STORIES", weeks) is [road, _] and road.contains("Dempster")
 }

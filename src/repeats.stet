@@ -66,13 +66,13 @@ fn last_word(
 ) -> LastWord {
   // A sender that has said nothing on a story's topics hasn't said something else.
   claim if result is :different {
-    any topic in topics_of(story.blocks, regular_headings(story.blocks)) {
+    any topic in topics_of(story.body(), regular_headings(story.blocks)) {
       by_topic.get(topic) is some(said) and not said.has(key)
     }
   }
 
-  var is_same = by_topic.has(topic_of(story.blocks))
-  for topic in topics_of(story.blocks, regular_headings(story.blocks)) {
+  var is_same = by_topic.has(topic_of(story.body()))
+  for topic in topics_of(story.body(), regular_headings(story.blocks)) {
     said = by_topic.get(topic) else continue
     if not said.any(form => form == key or story.trace.forms.has(form)) { return :different }
     if said.has(story.trace.whole) { is_same = true }
@@ -149,7 +149,7 @@ fn add_to_topics(
   before: Map<Fingerprint, List<Fingerprint>>,
   told: Map<Fingerprint, Size>,
 ) {
-  own_topics = topics_of(story.blocks, moves.above_headline(story.blocks).size)
+  own_topics = topics_of(story.body(), moves.above_headline(story.blocks).size)
   for topic in Set.of(own_topics + story.trace.header_topics) {
     edit said = by_topic.get_or_insert(topic, [])
     said.push(key)
