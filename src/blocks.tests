@@ -65,3 +65,8 @@ test "no word is lost or moved" (lines: List<Line>) {
 }
 
 test "any text can be split" (text: Text) { _ = outline(text) }
+
+test "a report's last line isn't underlined by the rule below it" {
+  expect outline("Klondike: 4 cm.\n\nDempster: closed\n-----\nBox 12.")
+    == ["Klondike: 4 cm.", "Dempster: closed", "---", "Box 12."]
+}

@@ -81,3 +81,11 @@ check(
         ("North, Dec 15", "Alert\nThe Dempster:|Closed."),
     ],
 )
+
+# A report's last line is straight above a rule.
+check(
+    weekly("Highways", 1, [f"Road report|Klondike: {cm} cm of snow.|Dempster: closed\n-----\nBox 12." for cm in (4, 4, 15)]),
+    "1 new issue and 2 past ones: 1 story, and 0 repeats",
+    333,
+    [("Highways, Dec 15", "Road report\nKlondike: 15 cm of snow.|Dempster: closed")],
+)
