@@ -70,3 +70,30 @@ test "a report's last line isn't underlined by the rule below it" {
   expect outline("Klondike: 4 cm.\n\nDempster: closed\n-----\nBox 12.")
     == ["Klondike: 4 cm.", "Dempster: closed", "---", "Box 12."]
 }
+
+table Short  | text: Str                                | is_labeled: Bool {
+  words      | "ferry stops"                            | false
+  time       | "ferry at 10:30"                         | false
+  name       | "the Dempster:"                          | false
+  state      | "Dempster: closed"                       | true
+  long_label | "Top of the World from Dawson to the border: closed" | true
+  with_link  | "Canol: closed, see https://511.example" | true
+}
+
+test "a short line above a rule is a heading, unless it and the line before it have labels" {
+  (previous, last) = (each(Short.all), each(Short.all))
+  above = each("", "it snows.\n", "it snows.\n\n")
+  gap = each("\n\n", "\r\n \r\n\r\n")
+  rule = each("-----", "===", "* * *")
+  found = outline("{above}{previous.text}{gap}{last.text}\n{rule}\nbox 12.")
+  if previous.is_labeled and last.is_labeled {
+    expect found.last_items(3) == [last.text, "---", "box 12."]
+  } else {
+    expect found.last_items(2) == ["h{if rule == "===" { 1 } else { 2 }} {last.text}", "box 12."]
+  }
+}
+
+test "a line with a label is a heading at the top, or after a rule or another line" {
+  above = each("", "Mayo: -30.\n---\n", "Mayo: -30.\nit snows.\n\n", "Mayo: -30.\n# Times\n")
+  expect outline("{above}Review: a book\n---").last() == "h2 Review: a book"
+}
