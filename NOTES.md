@@ -23,9 +23,6 @@
   "Dempster / open" and "Dempster / closed", and the same goes for a greeting. Rule 6 says to drop
   the third, and the rule on changing back says to send it. Losing a closure is worse, so such a
   story may be sent again if it's the top one just before a gap or just after it.
-- **Is a short line straight above a rule a heading?** In plain text it's taken for an underlined
-  one, as in Markdown. So a report's last line, such as "Dempster: closed", joins what's below the
-  rule, and goes with the footer if it never changes. That's against rule 5.
 - **Should layout that has a meaning be paid for?** Struck-out text is sent as any other, so "closed
   open" doesn't show which is true. Runs of spaces become one, so a plain-text table doesn't show
   which cell is empty. A change in just those is taken for a repeat.
@@ -101,6 +98,8 @@
 
 ### Stories and repeats
 - A story starts at a headline or a rule. An issue with neither is one story, headed by its subject.
+- In plain text, a short line straight above a rule is a heading. But one of the form "label: value"
+  isn't, if the previous nonblank line has that form too. The rule then ends the story.
 - A repeat has the same words as a story that was sent or is held, from any sender. A reworded
   story is new.
 - A story that has moved is a repeat, even if it has gained or lost the header, the footer or its

@@ -79,6 +79,15 @@ fn end_paragraph(edit blocks: List<Block>, edit lines: List<Text>) {
   lines.clear()
 }
 
+fn has_label(line: Str) -> Bool {
+  line.cut_text(": ") is (label, some(_)) and not label.is_empty()
+}
+
+// A line such as "Dempster: closed" belongs with one like it above, even if a rule follows.
+fn continues_readings(above: [Block], line: Str) -> Bool {
+  has_label(line) and above.last()?.text.lines().last() is some(previous) and has_label(previous)
+}
+
 // Splits plain text at its blank lines and rules, and finds the headings that it marks.
 pub fn from_plain_text(text: Str) -> List<Block> {
   var blocks = List<Block>(), lines = List<Text>()
@@ -92,7 +101,10 @@ pub fn from_plain_text(text: Str) -> List<Block> {
       } else {
         lines.push(line)
       }
-    } else if lines is [title] and line != "--" and is_short(title) {
+    } else if lines is [title]
+        and line != "--"
+        and is_short(title)
+        and not continues_readings(blocks, title) {
       blocks.push(Block { kind: :heading(if line.starts_with("=") { 1 } else { 2 }), text: title })
       lines.clear()
     } else {
