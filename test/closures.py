@@ -89,3 +89,17 @@ check(
     333,
     [("Highways, Dec 15", "Road report\nKlondike: 15 cm of snow.|Dempster: closed")],
 )
+
+# Struck-out text is marked, and striking it out is news.
+BRIDGE = ["Crews are flooding it.", "Tests are under way.", "It takes cars and trucks."]
+BRIDGE += ["It takes cars <s>and trucks</s>.", "It is <del>open</del> closed."]
+check(
+    weekly("Highways", 1, [f"<h1>Highways</h1><h2>Ice bridge</h2><p>{text}</p>" for text in BRIDGE]),
+    "3 new issues and 2 past ones: 3 stories, and 0 repeats",
+    456,
+    [
+        ("Highways, Dec 29", "Ice bridge\nIt is [struck out: open] closed."),
+        ("Highways, Dec 22", "Ice bridge\nIt takes cars [struck out: and trucks]."),
+        ("Highways, Dec 15", "Ice bridge\nIt takes cars and trucks."),
+    ],
+)
