@@ -66,11 +66,52 @@ found = [re.findall(r"\d+", story) for story in stories]
 wrong = [html for html, shown in pages if shown not in found]
 assert not wrong and len(stories) == len(pages) and not errors, (len(wrong), min(wrong, key=len, default=errors))
 
+for html, text in [
+    # Each line of struck-out text has its own mark, and so has each cell.
+    ("<pre>It's <s>open\n\n all day</s>.</pre>", "It's [open]\n\n[all day]."),
+    ("<del><ol><li>Fuel<li>Tea</ol></del>", "1. [Fuel]\n2. [Tea]"),
+    ("<s><table><tr><td>Mayo<td><td>-30</table></s>", "[Mayo] | | [-30]"),
+    ("<p>Take <s>12<sup>1</sup></s> or <s>12</s><sup>1</sup>.", "Take [12^1] or [12]^1."),
+    # A mark doesn't make or unmake a headline.
+    ("<p><b><s>Open</s> closed</b><p>Stay home.", "[Open] closed\nStay home."),
+    ("<p><b>It is <s>open.</s></b><p>Stay home.", "It is [open.]\n\nStay home."),
+    ("<p>Dempster <s>open</s> closed<p>Stay home.", "Dempster [open] closed\nStay home."),
+    ("<p>It is <s>open.</s><p>Stay home.", "It is [open.]\n\nStay home."),
+]:
+    check([page(html)], [text.replace("[", "[struck out: ")])
+
+
+def struck(depth, is_struck=False):
+    """Returns some markup, and its text with "{" and "}" around each outermost struck-out element."""
+    html, text = "", ""
+    for _ in range(rng.randint(0, 4)):
+        if depth and rng.random() < 0.5:
+            tag = rng.choice(["s", "del", "strike", "STRIKE", "i", "ins"])
+            starts_mark = not is_struck and tag not in ("i", "ins")
+            inner_html, inner_text = struck(depth - 1, is_struck or starts_mark)
+            piece = f"<{tag}>{inner_html}</{tag}>", "{" + inner_text + "}" if starts_mark else inner_text
+        else:
+            piece = rng.choice([("open", "open"), (" ", " "), ("&nbsp;", " "), ("&zwnj;", ""), ("<br>shut", "\nshut")])
+        html, text = html + piece[0], text + piece[1]
+    return html, text
+
+
+def as_sent(text):
+    text = re.sub(r"\{([^}]*)\}", lambda run: re.sub(r"\w+( +\w+)*", r"[struck out: \g<0>]", run[1]), text)
+    return "\n".join(" ".join(line.split()) for line in text.split("\n"))
+
+
+# Just the words that a browser strikes out are marked, however the tags are nested.
+pages = [[f"at km {number} {part}." for part in struck(3)] for number in range(500)]
+stories, errors = digest([page(html) for html, _ in pages])
+wrong = [html for html, text in pages if as_sent(text) not in stories]
+assert not wrong and len(stories) == len(pages) and not errors, (len(wrong), min(wrong, key=len, default=errors))
+
 # A page that ends in unfinished tags doesn't hold up the run. The harness allows 30 seconds.
 check([page("<p>Icy." + "<a " * 40_000)], ["Icy."])
 
 # Nor does a long run of any other piece of markup.
-PIECES = "<|<a|<a |</|</a |<!|<!--|<![|<?|<a b='>' |<a b=\"|&#|&a|<b>|<p>|</p>|<td>|<ol><li>|<h1>|</h2>|<sup>1|<pre>\n ".split("|")
+PIECES = "<|<a|<a |</|</a |<!|<!--|<![|<?|<a b='>' |<a b=\"|&#|&a|<b>|<p>|</p>|<td>|<ol><li>|<h1>|</h2>|<sup>1|<s>|<s>a</s>|<s>a&zwnj;|<pre>\n ".split("|")
 for first in PIECES:
     run = first + rng.choice(PIECES)
     stories, _ = digest([page("<p>Icy.<hr>" + piece * (200_000 // len(piece))) for piece in (first, run)])
