@@ -23,9 +23,8 @@
   "Dempster / open" and "Dempster / closed", and the same goes for a greeting. Rule 6 says to drop
   the third, and the rule on changing back says to send it. Losing a closure is worse, so such a
   story may be sent again if it's the top one just before a gap or just after it.
-- **Should layout that has a meaning be paid for?** Struck-out text is sent as any other, so "closed
-  open" doesn't show which is true. Runs of spaces become one, so a plain-text table doesn't show
-  which cell is empty. A change in just those is taken for a repeat.
+- **Should layout that has a meaning be paid for?** Runs of spaces become one, so a plain-text table
+  doesn't show which cell is empty. A change in just those is taken for a repeat.
 - **Has a report changed if only a line like one of its own has, in another story?** Such lines are
   compared together, so that two towns can't swap readings unnoticed. An unchanged one is still a
   repeat, but may be sent again if it gains or loses the header or the footer in that issue.
@@ -64,6 +63,9 @@
 - An issue from before `since` is ignored if it turns up after a newer one from its sender.
 - HTML is preferred to plain text. Its pictures and its links' addresses are left out, as are
   attachments.
+- Text in HTML's `s`, `del` or `strike` is marked, as in "It is [struck out: open] closed." Each line
+  or table cell has its own mark, nested ones make one, and blank ones make none. The mark counts
+  when stories are compared, but not when a headline is looked for.
 - A raised number that follows another has a `^` before it, so that a footnote can't pass for a
   digit.
 - Curly quotes, dashes and the like become ASCII, and invisible characters are dropped.

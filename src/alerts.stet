@@ -38,7 +38,7 @@ fn headline_words(alert: [Marked], subject: Str) -> List<Fingerprint> {
   masthead = moves.above_headline(alert).count(marked => marked.is_in_header)
   headlines = sections.headlines(alert[masthead..].map(marked => marked.block))
   headline = if headlines.is_empty() { blocks.tidy_line(subject) } else { headlines.join(" ") }
-  wording.words(headline).map(word => fingerprint(word))
+  wording.words(blocks.unmarked(headline)).map(word => fingerprint(word))
 }
 
 fn Alerts.alert_in(self, issue: [MarkedSection], stories: [MarkedSection]) -> MarkedSection? {

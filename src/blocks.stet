@@ -123,8 +123,22 @@ fn is_short(text: Str) -> Bool {
   not ".,;!".has(last) and not text.has('\n') and text.char_count() <= max_headline_chars
 }
 
+// Takes out the marks that html_blocks.py puts around struck-out text. They aren't the sender's, so
+// they mustn't decide what kind of line it is.
+pub fn unmarked(text: Str) -> Text {
+  var plain = "", rest = text
+  while rest.cut_text("[struck out: ") is (before, some(marked))
+      and marked.cut(']') is (struck, some(after)) {
+    plain.add("{before}{struck}")
+    rest = after
+  }
+
+  plain + rest
+}
+
 // A reading such as "Dawson -30" or "Dempster: closed" is short too, but belongs to its report.
-fn looks_like_headline(text: Str) -> Bool {
+fn looks_like_headline(line: Str) -> Bool {
+  text = unmarked(line)
   if not is_short(text) or text.has(':') { return false }
   first = text.char_list()[0]
   ending = text.words().list().last_items(2).join(" ")
@@ -132,19 +146,19 @@ fn looks_like_headline(text: Str) -> Bool {
 }
 
 fn guessed_heading(text: Str) -> Block {
-  is_in_capitals = text == unicode.upper(text)
+  is_in_capitals = unmarked(text) == unicode.upper(unmarked(text))
   Block { kind: :heading(if is_in_capitals { capitals_level } else { guessed_level }), text }
 }
 
 // Returns the headline and the rest, if there's no blank line between them.
 fn split_lead_line(text: Str) -> (Str, Str)? {
   (lead, some(rest)) = text.cut('\n') else return none
-  next_line = rest.cut('\n').0
+  next_line = unmarked(rest.cut('\n').0)
   is_headline = looks_like_headline(lead)
-    and lead.char_count() <= max_lead_line_chars
+    and unmarked(lead).char_count() <= max_lead_line_chars
     and not looks_like_headline(next_line)
     and not unicode.is_lower(try next_line.char_list().first())
-    and rest.words().count() >= 4
+    and unmarked(rest).words().count() >= 4
 
   if is_headline { (lead, rest) } else { none }
 }

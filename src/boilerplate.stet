@@ -2,6 +2,7 @@
 //
 // Only standing blocks at either end go. One that's further in is part of a story. A report is kept
 // whole, since its unchanged lines can't be told from a header or a footer.
+import ./blocks { unmarked }
 import ./habits { Marked, MarkedSection }
 import ./moves
 import ./sections
@@ -31,7 +32,8 @@ fn is_all_boilerplate(section: MarkedSection) -> Bool {
 
 // A reading is a line such as "Dempster: closed". A run of them stays together.
 fn is_reading(marked: Marked) -> Bool {
-  (label, some(value)) = marked.block.text.cut_text(": ") else return false
+  text = unmarked(marked.block.text)
+  (label, some(value)) = text.cut_text(": ") else return false
   label.size <= max_label_bytes and not value.contains("://") and not value.has('@')
 }
 

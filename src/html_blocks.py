@@ -3,6 +3,7 @@ import re
 from collections import Counter
 from dataclasses import dataclass, replace
 from html.parser import HTMLParser
+from itertools import groupby
 
 from stet import Block, Kind
 
@@ -17,6 +18,7 @@ BLOCK_TAGS = set(HEADING_LEVELS) | set(
     " figure footer form header hr legend li main nav ol p pre section summary table tr ul".split()
 )
 CELL_TAGS = {"td", "th"}
+STRIKE_TAGS = {"s", "del", "strike"}
 
 # A footer inside one of these is its own, and not the issue's.
 TAGS_WITH_FOOTERS = ("article", "blockquote", "figure")
@@ -35,6 +37,20 @@ HIDDEN_STYLE = re.compile(r"(?<![\w-])display\s*:\s*none", re.IGNORECASE)
 BLOCK_STYLE = re.compile(r"(?<![\w-])display\s*:\s*(block|flex|grid|list-item|table)", re.IGNORECASE)
 BOLD_STYLE = re.compile(r"font-weight\s*:\s*(bold|[6-9]00)", re.IGNORECASE)
 
+# This is any character that blocks.tidy_line keeps: not a space, a control or a default ignorable.
+VISIBLE = (
+    r"[^\s\x00-\x1f\x7f-\xa0\xad\u034f\u061c\u115f\u1160\u17b4\u17b5\u180b-\u180f\u200b-\u200f\u202a-\u202e"
+    r"\u2060-\u206f\u3164\ufe00-\ufe0f\ufeff\uffa0\ufff0-\ufff8\U0001bca0-\U0001bca3\U0001d173-\U0001d17a"
+    r"\U000e0000-\U000e0fff]"
+)
+TRIMMED_LINE = re.compile(f"{VISIBLE}(.*{VISIBLE})?")
+
+
+@dataclass
+class Run:
+    text: str
+    strike: int = 0  # This numbers the outermost element that strikes it out, if there is one.
+
 
 @dataclass
 class Element:
@@ -46,6 +62,7 @@ class Element:
     is_hidden: bool = False
     is_bold: bool = False
     keeps_lines: bool = False
+    strike: int = 0
     level: int = 0
     next_item: int = 1
 
@@ -56,11 +73,12 @@ class BlockParser(HTMLParser):
         self.blocks = []
         self.stack = [Element()]
         self.open_tags = Counter()
-        self.cells = [[]]  # The text since the last block ended, which is split where a cell starts.
+        self.cells = [[]]  # The runs since the last block ended, which are split where a cell starts.
         self.is_all_bold = True
         self.bullet = ""
         self.digit_gap = ""  # This parts the next text from the last, if two digits would meet.
         self.last_group = None
+        self.strike_count = 0
 
     def handle_starttag(self, tag, attrs):
         while self.stack[-1].container in IMPLIED_ENDS.get(tag, ()):
@@ -75,6 +93,9 @@ class BlockParser(HTMLParser):
         element.is_hidden |= tag in HIDDEN_TAGS or "hidden" in attributes or bool(HIDDEN_STYLE.search(style))
         element.is_bold |= tag in ("b", "strong") or bool(BOLD_STYLE.search(style))
         element.keeps_lines |= tag == "pre"
+        if tag in STRIKE_TAGS and not element.strike:
+            self.strike_count += 1
+            element.strike = self.strike_count
         if not element.is_hidden:
             self.start_visible(element, attributes, parent)
         if tag not in EMPTY_TAGS:
@@ -91,7 +112,7 @@ class BlockParser(HTMLParser):
             self.end_block()
 
         if tag == "br" or element.has_own_line:
-            self.cells[-1].append("\n")
+            self.cells[-1].append(Run("\n"))
         elif tag in CELL_TAGS:
             self.cells.append([])
         elif tag == "sup":
@@ -126,7 +147,7 @@ class BlockParser(HTMLParser):
             elif element.tag in BLOCK_TAGS:
                 self.end_block()
             elif element.has_own_line:
-                self.cells[-1].append("\n")
+                self.cells[-1].append(Run("\n"))
             elif element.tag == "sup":
                 self.digit_gap = " "
             if element.tag == "li":
@@ -139,10 +160,10 @@ class BlockParser(HTMLParser):
     def handle_data(self, data):
         element = self.stack[-1]
         if not element.is_hidden:
-            if data[:1].isdigit() and self.cells[-1] and self.cells[-1][-1][-1:].isdigit():
-                self.cells[-1].append(self.digit_gap)
+            if data[:1].isdigit() and self.cells[-1] and self.cells[-1][-1].text[-1:].isdigit():
+                self.cells[-1].append(Run(self.digit_gap, element.strike))
             self.digit_gap = ""
-            self.cells[-1].append(data if element.keeps_lines else re.sub(r"\s+", " ", data))
+            self.cells[-1].append(Run(data if element.keeps_lines else re.sub(r"\s+", " ", data), element.strike))
             self.is_all_bold &= element.is_bold or data.isspace()
 
     def parse_marked_section(self, start, report=1):
@@ -155,8 +176,8 @@ class BlockParser(HTMLParser):
         self.last_group = None
 
     def end_block(self):
-        cells = ["".join(cell).strip() for cell in self.cells]
-        is_bold, level = self.is_all_bold, self.stack[-1].level
+        cells = [with_marks(cell).strip() for cell in self.cells]
+        runs, is_bold, level = self.cells, self.is_all_bold, self.stack[-1].level
         self.cells, self.is_all_bold = [[]], True
         filled = [cell for cell in cells if cell]
         if not filled:
@@ -170,7 +191,7 @@ class BlockParser(HTMLParser):
             self.add(Kind.paragraph, " | ".join(cells if cells[0] else cells[1:]), group="table")
         elif self.bullet:
             self.add(Kind.paragraph, self.bullet + text, group="list")
-        elif is_bold and could_be_headline(text):
+        elif is_bold and could_be_headline("".join(run.text for cell in runs for run in cell).strip()):
             self.add(Kind.heading(BOLD_LEVEL), text)
         else:
             for paragraph in re.split(r"\n\s*\n", text):
@@ -184,6 +205,15 @@ class BlockParser(HTMLParser):
         else:
             self.blocks.append((kind, [text]))
         self.last_group = group
+
+
+def with_marks(runs):
+    """Joins some runs, and marks each line of those that are struck out."""
+    pieces = []
+    for strike, group in groupby(runs, key=lambda run: run.strike):
+        text = "".join(run.text for run in group)
+        pieces.append(TRIMMED_LINE.sub(r"[struck out: \g<0>]", text) if strike else text)
+    return "".join(pieces)
 
 
 def item_number(attribute, default):

@@ -68,7 +68,7 @@ assert not wrong and len(stories) == len(pages) and not errors, (len(wrong), min
 
 for html, text in [
     # Each line of struck-out text has its own mark, and so has each cell.
-    ("<pre>It's <s>open\n\n all day</s>.</pre>", "It's [open]\n\n[all day]."),
+    ("<pre>it's <s>open\n\n all day</s>.</pre>", "it's [open]\n\n[all day]."),
     ("<del><ol><li>Fuel<li>Tea</ol></del>", "1. [Fuel]\n2. [Tea]"),
     ("<s><table><tr><td>Mayo<td><td>-30</table></s>", "[Mayo] | | [-30]"),
     ("<p>Take <s>12<sup>1</sup></s> or <s>12</s><sup>1</sup>.", "Take [12^1] or [12]^1."),
