@@ -103,3 +103,19 @@ check(
         ("Highways, Dec 15", "Ice bridge\nIt takes cars and trucks."),
     ],
 )
+
+# An issue turns up after a newer one has been read.
+DEMPSTER = "# Highways|## Dempster|It is {}."
+sam = check(
+    weekly("Highways", 1, map(DEMPSTER.format, ["icy", "rough", "closed"])) + weekly("Highways", 29, [DEMPSTER.format("closed")]),
+    "2 new issues and 2 past ones: 1 story, and 1 repeat",
+    299,
+    [("Highways, Dec 15", "Dempster\nIt is closed.")],
+)
+check(
+    weekly("Highways", 22, [DEMPSTER.format("open")]),
+    "1 new issue and 0 past ones: 1 story, and 0 repeats",
+    313,
+    [("Highways, Dec 22, not the latest", "Dempster\nIt is open.")],
+    sam,
+)
