@@ -205,3 +205,38 @@ test "a dry run prints the message and saves nothing" with scenarios {
     expect printed.cut_text("\r\n\r\n").1?.replace("\r\n", "|") == body_of(1)
   })
 }
+
+type Day = Int where 10 <= it <= 13
+type Paper = post | star
+type Arrivals = List<(Paper, Day)> where 1 <= it.size <= 3
+
+// Each story is too long for the budget, so it's listed and held before it's sent.
+test "a story says that it's not the latest just when an earlier run read a newer issue" (
+  runs: [Arrivals; 3],
+) with scenarios {
+  with_tool(() => {
+    var arrived = List<(Paper, Day)>(), bylines = Map<Text, Text>()
+    for number, arrivals in runs {
+      first = bylines.size
+      for (paper, day) in arrivals {
+        title = "On {"x".repeat(bylines.size + 1)}"
+        Newsletters.receive(sample_issue(day, "## {title}|{"so on. ".repeat(300)}", paper.name))
+        is_late = arrived.any(((other, newer)) => other == paper and newer > day)
+        bylines[title] = "{paper.name}, Jan {day}{if is_late { ", not the latest" } else { "" }}"
+      }
+
+      _ = run_command("{digest} --budget 2000")
+      for list in [body_of(number + 1)?.replace("=|", "") else "", run_command("held sam").stdout] {
+        for entry in bylines.entry_list()[first..] {
+          expect list.contains("{entry.key} ({entry.value}, 2")
+        }
+      }
+
+      arrived.extend(arrivals)
+    }
+
+    requests = run_command("held sam").stdout.lines().map(line => "-r {line.cut('.').0}")
+    _ = run_command("{digest} --budget 99999 {requests.join(" ")}")
+    for title, byline in bylines { expect body_of(4)?.contains("# {byline}|{title}|") == true }
+  })
+}
