@@ -1,10 +1,6 @@
 # Notes
 
 ## Open questions
-- **Should an issue that turns up late be sent, if a newer one has been read?** It's sent with its
-  own date, and taken for the sender's last word. So last week's "open" can be the latest that the
-  reader has, after this week's "closed" was dropped as a repeat, until the next issue puts it
-  right.
 - **Is a masthead such as "Issue 42" boilerplate?** Nothing tells it from a road report, and the
   spec says that a recurring block whose numbers have changed is never discarded. So it's kept as a
   report, with the lines around it, and costs a few bytes each issue. So is a copyright line from
@@ -61,6 +57,8 @@
 - An issue is read once, so moving `since` back doesn't bring back those that were only learned
   from.
 - An issue from before `since` is ignored if it turns up after a newer one from its sender.
+- If a newer issue from its sender was read in an earlier run than its own, a story's date is
+  followed by ", not the latest" wherever it's shown. It's still taken for the sender's last word.
 - HTML is preferred to plain text. Its pictures and its links' addresses are left out, as are
   attachments.
 - Text in HTML's `s`, `del` or `strike` is marked, as in "It is [struck out: open] closed." Each line

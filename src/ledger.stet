@@ -122,9 +122,9 @@ fn Ledger.take_issue(
 
   spec is_unread = not (old @issue_ids).has(issue.id)
   spec is_wanted = is_unread and not posted.day.is_before(since)
-  spec is_late = (old @senders).get(issue.sender) is some(before) and posted.at < before.newest
+  spec has_newer = (old @senders).get(issue.sender) is some(before) and posted.at < before.newest
   claim if (old self).preview(issue, posted) returns (learned, _) {
-    if (is_wanted or (is_unread and not is_late))
+    if (is_wanted or (is_unread and not has_newer))
         and not sections.divide(issue.blocks()).is_empty() {
       @senders.get(issue.sender) is some(known) and identical(known.habits, learned)
     } else {
@@ -141,6 +141,9 @@ fn Ledger.take_issue(
         })
     }
   }
+
+  // They're marked as late just when a newer issue came first.
+  claim every number, added in @held { (old @held).has(number) or added.is_late == has_newer }
 
   // Each of its stories has come before in another form, or else counts as told from now on.
   claim if is_wanted and (old self).preview(issue, posted) returns (_, found) {
@@ -186,9 +189,10 @@ fn Ledger.take_issue(
   is_past = posted.day.is_before(since)
   edit sender =
     @senders.get_or_insert(issue.sender, Sender { habits: Habits.new(), newest: posted.at })
-  if is_past and posted.at < sender.newest { return }
+  is_late = posted.at < sender.newest
+  if is_past and is_late { return }
 
-  if posted.at > sender.newest { sender.newest = posted.at }
+  if not is_late { sender.newest = posted.at }
   marked = sender.habits.read(divided)
   update = sender.letters.read(issue.subject, marked)
   stories = if update is some(letter) { [letter] } else { boilerplate.strip(marked) }
@@ -202,7 +206,7 @@ fn Ledger.take_issue(
   intake.issues += 1
   intake.stories += fresh.size
   intake.repeats += found.size - fresh.size
-  @hold_all(fresh, issue, posted.day, found.size == 1)
+  @hold_all(fresh, issue, posted.day, is_late, found.size == 1)
 }
 
 fn Ledger.hold_all(
@@ -210,6 +214,7 @@ fn Ledger.hold_all(
   stories: [MarkedSection],
   issue: Issue,
   day: time.Date,
+  is_late: Bool,
   is_letter: Bool,
 ) {
   claim @adds_to(old self)
@@ -218,11 +223,12 @@ fn Ledger.hold_all(
     (old @held).has(number) or any story in stories { has_all_of(added, story) }
   }
 
+  claim every number, added in @held { (old @held).has(number) or added.is_late == is_late }
   claim identical(@told, old @told)
 
   for story in stories {
     story_blocks = story.blocks.map(marked => marked.block)
-    @hold(issue, day, if is_letter { headed(story_blocks, issue) } else { story_blocks })
+    @hold(issue, day, is_late, if is_letter { headed(story_blocks, issue) } else { story_blocks })
   }
 }
 
@@ -237,7 +243,7 @@ fn headed(letter: [Block], issue: Issue) -> List<Block> {
   [headline] + letter
 }
 
-fn Ledger.hold(edit self, issue: Issue, day: time.Date, section: [Block]) {
+fn Ledger.hold(edit self, issue: Issue, day: time.Date, is_late: Bool, section: [Block]) {
   @story_count += 1
   @held[@story_count] = Story {
     number: @story_count,
@@ -246,6 +252,7 @@ fn Ledger.hold(edit self, issue: Issue, day: time.Date, section: [Block]) {
     source: blocks.tidy_line(issue.source),
     address: issue.address,
     day,
+    is_late,
     title: sections.title(section),
     text: sections.text(section),
   }

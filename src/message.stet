@@ -43,7 +43,8 @@ fn headers(envelope: Envelope) -> Text {
 
 fn byline(story: Story) -> Text {
   month = time.month_names[story.day.month - 1].first_bytes(3)
-  "{unicode.truncate(story.source, source_columns, "...")}, {month} {story.day.day}"
+  warning = if story.is_late { ", not the latest" } else { "" }
+  "{unicode.truncate(story.source, source_columns, "...")}, {month} {story.day.day}{warning}"
 }
 
 // Returns the bytes that carry a story in the message.

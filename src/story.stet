@@ -12,7 +12,8 @@ pub data Story {
   title: Text,
   text: Text,  // This has all of the story, including its headline.
   status: Status = :unlisted,
-  address: Text = "",  // It came from this. An older ledger's stories have none.
+  address: Text = "",     // It came from this. An older ledger's stories have none.
+  is_late: Bool = false,  // A newer issue from its sender was read before its own.
 }
 
 // What the reader knows of a story that hasn't been sent yet.
