@@ -721,3 +721,33 @@ test "a top story that changes back below its road's name is news" {
   ]
   expect taken_last("{name}|STORIES", weeks) is [road, _] and road.contains("Dempster")
 }
+
+const mayo = "### Mayo|low of -30."
+
+test "an unchanged report is a repeat when it swaps places with a changed one like it" {
+  frame = each("# Times|STORIES|unsubscribe.", "# Times|## Weather|STORIES")
+  weeks = [
+    (1, "### Ice|ice."),
+    (2, "### Elk|elk."),
+    (10, "### Dawson|low of -20.|{mayo}"),
+    (11, "{mayo}|### Dawson|low of -25."),
+  ]
+
+  issues = weeks[each(0, 2)..].map(
+    ((day, stories)) => sample_issue(day, frame.replace("STORIES", stories))
+  )
+  expect texts_held_after(issues).map(text => text.contains("Mayo")) == [false, true, false]
+}
+
+test "an unchanged report is a repeat when one like it leaves" {
+  expect taken_last("STORIES", ["### Dawson|low of -20.|{mayo}", mayo]) == []
+}
+
+test "a story is a repeat when it comes back to the top of its department" {
+  weeks = ["### Fox|fox.|### Water|boil it.", "### Owl|owl.", "### Water|boil it.|### Dog|dog."]
+  issues = List.filled_by(
+    3,
+    at => sample_issue(10 + at, "## News|{"n".repeat(at + 1)}.|## Local|{weeks[at]}"),
+  )
+  expect texts_held_after(issues).count(text => text.contains("boil")) == 1
+}

@@ -119,3 +119,22 @@ check(
     [("Highways, Dec 22, not the latest", "Dempster\nIt is open.")],
     sam,
 )
+
+# Mayo's report isn't sent again for swapping with Dawson's, nor a notice for an unrelated alert.
+MAYO, WATER = "## Mayo|Low of -30 tonight.", "## Water notice|Boil it."
+TIMES = ["## On ice|The ice came.", "## On elk|The elk came."]
+TIMES += [f"## Dawson|Low of -20 tonight.|{MAYO}", f"{MAYO}|## Dawson|Low of -25 tonight."]
+VILLAGE = ["## Rink|Bring skates.", "## Dump|Shut the gate.", WATER, "## Bake sale|Come early.", WATER]
+check(
+    weekly("Times", 1, [f"# Times|{stories}|{STOP}" for stories in TIMES])
+    + weekly("Village", 2, [f"# Village|{story}" for story in VILLAGE]),
+    "5 new issues and 4 past ones: 5 stories, and 2 repeats",
+    484,
+    [
+        ("Village, Dec 23", "Bake sale\nCome early."),
+        ("Times, Dec 22", "Dawson\nLow of -25 tonight."),
+        ("Village, Dec 16", "Water notice\nBoil it."),
+        ("Times, Dec 15", "Dawson\nLow of -20 tonight."),
+        ("Times, Dec 15", "Mayo\nLow of -30 tonight."),
+    ],
+)
