@@ -160,25 +160,18 @@ fn alert_weeks(weeks: [List<Text>]) -> List<Bool> {
   })
 }
 
-// Counts the times that NOTES.md lets a story be sent again. It has come back after a gap with
-// other headings above it. Or it has no headline, and so runs into the header, or is an alert with
-// the same subject as the others.
+// Counts the times that README.md lets a story be sent again after a gap. It has no headline, and
+// so runs into the header, or is an alert with the same subject as the others.
 fn Newsletter.doubtful_returns(self, story: Str, weeks: [List<Text>]) -> Int {
-  has_heading_above = @header is :masthead or @style is :in_a_department
-  runs_on = @style is :rules and @header is not :bare
+  if @style is not :rules { return 0 }
   is_alert = alert_weeks(weeks)
   var count = 0, last_seen: (Int, Int)? = none
   for number, stories in weeks {
     at = stories.find(story) else continue
-    if last_seen is some((last_week, before)) and not weeks[number - 1].has(story) {
-      (was_top, is_top) = (before == 0, at == 0)
-      has_changed_back =
-        @style is :rules and is_alert[number] and is_alert[last_week + 1..number].has(true)
-      if has_changed_back
-          or (has_heading_above and was_top != is_top)
-          or (runs_on and (was_top or is_top)) {
-        count += 1
-      }
+    if last_seen is some((last_week, before)) and last_week < number - 1 {
+      runs_on = @header is not :bare and (at == 0 or before == 0)
+      has_changed_back = is_alert[number] and is_alert[last_week + 1..number].has(true)
+      if runs_on or has_changed_back { count += 1 }
     }
 
     last_seen = (number, at)
@@ -750,4 +743,76 @@ test "a story is a repeat when it comes back to the top of its department" {
     at => sample_issue(10 + at, "## News|{"n".repeat(at + 1)}.|## Local|{weeks[at]}"),
   )
   expect texts_held_after(issues).count(text => text.contains("boil")) == 1
+}
+
+// A town with no reading takes the week off.
+data TownWeek { dawson: (Depth, Position)?, mayo: (Depth, Position)?, news: Count }
+type TownWeeks = List<TownWeek> where it.size <= 8
+
+test "each of two reports that look alike is taken just when it changes, wherever they move" (
+  newsletter: Newsletter,
+  weeks: TownWeeks,
+) {
+  // Any other footer is part of a report (README.md).
+  footer = if newsletter.footer is :running_on | :both { :unsubscribe } else { newsletter.footer }
+  paper = Newsletter { ..newsletter, footer }
+  var ledger = Ledger.new(), by_week = List<List<Text>>(), last_lows = Map<Text, Depth>()
+  _ = ledger.add(paper.past() + [paper.issue(3, ["faro tonight.|low of 9"])])
+  for number, week in weeks {
+    towns = [("dawson", week.dawson), ("mayo", week.mayo)]
+    var stories = news_of_week(number, week.news)
+    for (town, reading) in towns {
+      if reading is some((low, at)) { put_in(edit stories, "{town} tonight.|low of {low}", at) }
+    }
+
+    before = ledger.held.size
+    _ = ledger.add([paper.issue(10 + number, stories)])
+    for (town, reading) in towns {
+      (low, _) = reading else continue
+      story = "{town} tonight.|low of {low}"
+      taken =
+        ledger.held.values()[before..].count(held => held.text.contains(story.replace("|", "\n\n")))
+      if last_lows.get(town) != low {
+        expect taken == 1
+      } else if by_week[number - 1].has(story)
+          or (paper.style is not :rules and towns.all(((_, other)) => other is not none)) {
+        expect taken == 0
+      }
+
+      last_lows[town] = low
+    }
+
+    by_week.push(stories)
+  }
+}
+
+test "a report changes back, though one like it that shared its headline has moved" {
+  weeks = [
+    "### 1|1 cm at km 90.|### 1|1 cm at km 72.",
+    "### Fox|fox.|### 1|1 cm at km 90.|### 1|1 cm at km 72.",
+    "### 0|0 cm at km 72.|### 1|1 cm at km 90.",
+    "### 0|0 cm at km 90.|### 1|1 cm at km 72.",
+  ]
+
+  issues =
+    List.filled_by(4, at => sample_issue(10 + at, "# Times|since 1900.|## Local|{weeks[at]}"))
+  expect texts_held_after(issues).last() == "1\n1 cm at km 72."
+}
+
+test "a town that takes another's reading has changed, and not moved" {
+  (before, after, changed) = each(
+    ("north:|-20|---|-30", "north:|-30|---|-25", "north:\n\n-30"),
+    (
+      "# Times|## Dawson|### Today|-20|### Tonight|-25|## Mayo|### Today|-30|### Tonight|-35",
+      "# Times|## Dawson|### Tonight|-22|## Mayo|### Tonight|-25",
+      "Mayo\nTonight\n-25",
+    ),
+    (
+      "## Mayo|cold.|## Dawson|mild.|subscribe.|-20|-25",
+      "## Dawson|mild.|## Mayo|cold.|subscribe.|-30|-35",
+      "Mayo\ncold.\n\nsubscribe.\n\n-30\n\n-35",
+    ),
+  )
+
+  expect taken_last("STORIES", [before, after]).has(changed)
 }
