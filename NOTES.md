@@ -9,26 +9,8 @@
   heading is of the top one's size, "# Roads" above "## Dempster" looks just like "# Times" above
   "## Ferry", so each smaller heading starts a story. An unchanging one at either end of the issue
   is then taken for boilerplate, even if its sender meant it as part of a report.
-- **Has a story only moved, if a department's name above it is gone or different?** Not always, as
-  "Dempster / Closed" and "Klondike / Closed" must both be sent. So a department's first story is
-  sent again if it leaves that department, and so may a story be that comes back after a gap with
-  other headings above it. So is one that leaves or joins a masthead or a footer whose text is new
-  in each issue, if that runs straight into it.
-- **Is a story with no headline a repeat when it comes back, if the header runs straight into it?**
-  "Times / notice", "Times / news" and "Times / notice" look just like "Dempster / closed",
-  "Dempster / open" and "Dempster / closed", and the same goes for a greeting. Rule 6 says to drop
-  the third, and the rule on changing back says to send it. Losing a closure is worse, so such a
-  story may be sent again if it's the top one just before a gap or just after it.
 - **Should layout that has a meaning be paid for?** Runs of spaces become one, so a plain-text table
   doesn't show which cell is empty. A change in just those is taken for a repeat.
-- **Has a report changed if only a line like one of its own has, in another story?** Such lines are
-  compared together, so that two towns can't swap readings unnoticed. An unchanged one is still a
-  repeat, but may be sent again if it gains or loses the header or the footer in that issue.
-- **Is a letter news if only its subject is?** "Dempster" and then "Klondike" above "Closed." look
-  just like "Week 1" and "Week 2" above an unchanged notice. Losing a closure is worse, so an issue
-  with no headline is sent again, with its header and footer, if its subject has changed. Otherwise
-  a subject isn't compared, so another sender's "Closed." is a repeat under any subject. Nor is it
-  sent if an issue has several stories, as a letter does until its signature has been learned.
 - **What if the list of held stories is itself over the budget?** The budget wins. The message lists
   as many as fit and counts the rest, which stay held and are offered in later digests.
 
@@ -39,9 +21,8 @@
 4. A recurring block whose numbers have changed, such as a road report, is never discarded as
    boilerplate, even if they've changed back to what they once were.
 5. When a report's numbers have changed, I get all of it, including the lines that didn't change.
-6. I don't pay for the same story twice, or again just because it moved within the newsletter, apart
-   from README.md's limit on reports and the open questions on subjects and on stories that move or
-   come back.
+6. I don't pay for the same story twice, or again just because it moved within the newsletter,
+   wherever the mail tells a repeat from news. README.md lists each exception.
 7. A story only counts as delivered once the message that has it is safely written.
 8. An alert that has changed back reaches me or is held.
 9. A report stays whole when its wording changes.
@@ -105,9 +86,9 @@
 - A story that has moved is a repeat, even if it has gained or lost the header, the footer or its
   department's name. Here the header and the footer are what the issue begins and ends with in
   common with the sender's last one.
+- An unchanged report is a repeat, though one like it has changed, moved or gone.
 - An issue with no headline is news if its sender last sent that text under another subject. If
   they use several subjects, it's also news if their last text under this one was different.
-- A report that an earlier version sent with lines missing is sent once more, whole.
 - A story that changes back to what it once said is news, and is sent again, wherever it has moved.
   It's only a repeat if another sender's copy has been taken since this sender's last issue.
 - A story is known to have changed back by its headline, or else by its first two words. Those come

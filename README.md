@@ -57,6 +57,29 @@ with the lines that didn't change. A footer can't always be told from its last l
 runs straight on from a report only goes from its first paragraph that has "subscribe" in it. With
 no such paragraph, the footer is sent with the report, and is part of it when stories are compared.
 
+## When a story is sent twice
+
+A story is paid for once, wherever it moves, unless its sender has changed it and then changed it
+back. These are the exceptions. Each looks just like some news, and losing a closure is worse.
+
+- **An alert** comes back after another whose headline shares any word with its own, even "the". An
+  alert is the only story of its issue. With no headline, sharing a subject or a masthead is enough.
+- **A story comes back** after another with the same headline, or with none, the same first two
+  words. Or it has a line whose numbers were different in between, even under another headline.
+- **A story with no headline** is the top one just before or after a gap, and the header runs into
+  it. "Times / notice" looks like "Dempster / closed". So it's also sent again below another
+  greeting or masthead, such as another sender's.
+- **A story changes departments,** and is first in one of them. "Local / Ferry" looks like
+  "Dempster / Closed".
+- **A story gains or loses a header or a footer** that runs into it, and whose text has changed, such
+  as "Issue 42". Or another sender's copy has one that hasn't been learned yet.
+- **A report gains or loses a footer** with no "subscribe" in it, as above.
+- **A report gains or loses what's above it** as one like it moves or changes, if their first lines
+  only differ in numbers. "Hello. / -30" looks like "Mayo: / -30".
+- **An issue with no headline** comes under a new subject, with its header and footer. "Week 2"
+  looks like "Klondike". So it is after other text under its own subject, if its sender has several.
+- **A report that an earlier version sent with lines missing** is sent once more, whole.
+
 ## What's proved, and what's tested
 
 The proofs cover the runs that finish. They compare texts by 128-bit fingerprints, so below, "the

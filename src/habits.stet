@@ -118,6 +118,7 @@ pub data Marked {
   block: Block,
   history: History,
   is_only_one: Bool,         // No other block in the issue has its shape.
+  had_look_alike: Bool,      // Several blocks in the last issue had its shape.
   is_in_header: Bool,        // The last issue began the same way, as far as this block.
   is_in_footer: Bool,        // It ended the same way, from this block on.
   has_started_footer: Bool,  // An earlier issue's footer began with it.
@@ -137,6 +138,19 @@ fn common_start(one: [Fingerprint], other: [Fingerprint]) -> Size {
   var size: Size = 0
   while size < min(one.size, other.size) and one[size] == other[size] { size += 1 }
   size
+}
+
+fn repeated(shapes: [Fingerprint]) -> Set<Fingerprint> {
+  claim every shape: Fingerprint {
+    result.has(shape) == (shapes.count(other => other == shape) > 1)
+  }
+
+  var seen = Set<Fingerprint>(), again = Set<Fingerprint>()
+  for shape in shapes {
+    if seen.has(shape) { again.add(shape) } else { seen.add(shape) }
+  }
+
+  again
 }
 
 // These are the wordings of all the blocks that have one shape.
@@ -236,6 +250,7 @@ pub fn Habits.read(edit self, issue: [Section]) -> List<MarkedSection> {
   histories = compare(edit @sightings, by_shape, @issue_count)
   found = shapes.map(shape => histories.get(shape) else panic("every shape has a history"))
   headlines = headlines_of(issue)
+  look_alikes = repeated(@last_shapes)
   header_end = common_start(shapes, @last_shapes)
 
   // An older ledger doesn't have the last issue's order, so any standing blocks may be the footer.
@@ -263,6 +278,7 @@ pub fn Habits.read(edit self, issue: [Section]) -> List<MarkedSection> {
         block: section[offset],
         history: found[at].0,
         is_only_one: found[at].1,
+        had_look_alike: look_alikes.has(shapes[at]),
         is_in_header: at < header_end,
         is_in_footer: at >= footer_start,
         has_started_footer: @footer_starts.has(shapes[at]),

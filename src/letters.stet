@@ -58,6 +58,7 @@ pub fn Letters.read(edit self, subject: Str, issue: [MarkedSection]) -> MarkedSe
     block: Block { kind: :heading(1), text: subject_line },
     history: :changed,
     is_only_one: true,
+    had_look_alike: false,
     is_in_header: false,
     is_in_footer: false,
     has_started_footer: false,

@@ -13,18 +13,25 @@ pub data Trace {
   forms: Set<Fingerprint>,  // These are the section with and without them.
   is_carried_over: Bool,    // The sender's last issue had one of those forms.
 
-  // Its story may be about one of these, though they're taken off with the header.
+  // Its story may be about one of these, though the header or its department's name isn't in it.
   header_topics: List<Fingerprint>,
 
   has_changed_back: Bool = false,  // It's an alert, and a related one has come since it last did.
 }
 
-// A section hasn't only moved if it has changed back, or has a new block or new numbers.
+// A section hasn't only moved if it has changed back, or has a new block or new numbers. But blocks
+// of one shape are compared together, so if there were several, the new numbers may be another's.
 pub spec fn is_safe_for(trace: Trace, section: [Marked]) -> Bool {
-  if trace.has_changed_back or any marked in section { marked.history is :new | :changed } {
+  if trace.has_changed_back or any marked in section {
+    marked.history is :new
+      or (marked.history is :changed and marked.is_only_one and not marked.had_look_alike)
+  } {
     trace.forms.is_empty() and not trace.is_carried_over
   }
 }
+
+fn is_changed(marked: Marked) -> Bool { marked.history is :changed }
+fn is_unique(marked: Marked) -> Bool { marked.is_only_one and not marked.had_look_alike }
 
 // These blocks share a section with the story that's at that end of the issue.
 data Frame {
@@ -89,8 +96,27 @@ fn with_footer(story: [Marked], footer: [Marked]) -> List<Fingerprint> {
 fn with_endings(story: [Marked], footer: [Marked]) -> List<Fingerprint> {
   text_start = story.find_where(marked => marked.block.kind is :paragraph) else return []
   if not story[story.size - 1].is_in_footer { return with_footer(story, footer) }
-  end = max(footer_start(story, is_report(story)), text_start + 1)
+  news_end = story.find_last_where(marked => is_changed(marked)).map(at => at + 1) else 0
+  end = max(news_end + footer_start(story[news_end..], is_report(story)), text_start + 1)
   wording.with_each_ending(texts(story[..end]), texts(story[end..]))
+}
+
+// Returns a section with and without the header and the headings above its headline.
+fn beginnings_of(section: [Marked], header: [Marked], department: [Marked]) -> List<List<Marked>> {
+  shorter = [
+    section.filter(marked => not marked.is_in_header),
+    copy section[above_headline(section).size..],
+  ]
+  longer: List<List<Marked>> = [header + section, department + section]
+  changes = section.count(marked => is_changed(marked))
+  if changes == 0 { return [copy section] + shorter + longer }
+
+  // Two towns may have swapped readings. So a report keeps its numbers, and is only known apart
+  // from what's above it if its first block tells it from the others.
+  named = shorter.filter(
+    story => story.count(marked => is_changed(marked)) == changes and is_unique(story[0])
+  )
+  [copy section] + named + if is_unique(section[0]) { longer } else { [] }
 }
 
 fn forms_of(
@@ -99,14 +125,7 @@ fn forms_of(
   department: [Marked],
   last_sections: Set<Fingerprint>,
 ) -> Set<Fingerprint> {
-  beginnings = [
-    copy section,
-    section.filter(marked => not marked.is_in_header),
-    copy section[above_headline(section).size..],
-    frame.header + section,
-    department + section,
-  ]
-
+  beginnings = beginnings_of(section, frame.header, department)
   var forms = Set.of(beginnings.flat_map(story => with_endings(story, frame.footer)))
   for footer in frame.earlier_footers {
     // If the story had ended the last issue, the footer wouldn't be hidden now. So if it had such
@@ -128,8 +147,8 @@ fn trace_of(
   claim is_safe_for(result, section)
 
   whole = wording.fingerprint(wording.of(texts(section).join(" ")))
-  header_topics = topics.in_header(section)
-  if section.any(marked => marked.history is :new | :changed) {
+  header_topics = topics.in_header(section) + topics.in_department(section, department)
+  if section.any(marked => marked.history is :new or (is_changed(marked) and is_unique(marked))) {
     return Trace { whole, forms: Set(), is_carried_over: false, header_topics }
   }
 

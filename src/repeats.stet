@@ -89,6 +89,10 @@ fn told_form(
   told: Map<Fingerprint, Size>,
 ) -> Fingerprint? {
   [form] = said.filter(form => told.has(form)) else return none
+
+  // A report may have shared its topic with one like it, whose old numbers mustn't be kept.
+  is_in_doubt = story.blocks.any(marked => marked.history is :changed)
+  if is_in_doubt and not story.trace.forms.has(form) { return none }
   if said.any(other => story.trace.forms.has(other)) { form } else { none }
 }
 
@@ -123,10 +127,14 @@ pub spec fn Told.had_other_form(
   }
 }
 
-// This covers an alert that has changed back, and a report whose numbers have changed.
+// This covers an alert that has changed back, and a report whose numbers have changed. They may
+// only seem to have, if the last issue had the same report and another like it.
 pub spec fn has_changed(story: MarkedSection) -> Bool {
-  story.trace.has_changed_back
-    or any marked in story.blocks { marked.history is :changed and marked.is_only_one }
+  story.trace.has_changed_back or any marked in story.blocks {
+    marked.history is :changed
+      and marked.is_only_one
+      and not (marked.had_look_alike and story.trace.is_carried_over)
+  }
 }
 
 spec fn Told.said_by(self, sender: Str) -> Map<Fingerprint, List<Fingerprint>> {
@@ -136,7 +144,8 @@ spec fn Told.said_by(self, sender: Str) -> Map<Fingerprint, List<Fingerprint>> {
 // A story that has been told is only told again if its sender has said something else since.
 pub spec fn Told.may_tell(self, sender: Str, story: MarkedSection) -> Bool {
   not @has(key_of(story))
-    or has_changed(story)
+    or story.trace.has_changed_back
+    or (any marked in story.blocks { marked.history is :changed and marked.is_only_one })
     or last_word(@said_by(sender), story, key_of(story)) is :different
 }
 
@@ -242,7 +251,8 @@ pub fn Told.keep_new(
 
     key = key_of(story)
     word = last_word(record.by_topic, story, key)
-    has_only_moved = (story.trace.is_carried_over or word is :same)
+    is_as_last_time = word is :same and not has_new_numbers(story.blocks)
+    has_only_moved = (story.trace.is_carried_over or is_as_last_time)
       and story.trace.forms.any(form => @issue_by_story.has(form) or record.sections.has(form))
     is_update = story.trace.has_changed_back or has_new_numbers(story.blocks) or word is :different
 

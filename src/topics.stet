@@ -1,5 +1,6 @@
 // Says what a story is about, so that it can be compared with its sender's last word on that.
 import ./habits { Marked }
+import ./moves
 import ./wording { Fingerprint, fingerprint }
 
 // With no headline, this many words say what a story is about, as in "Dempster Highway: open".
@@ -53,4 +54,14 @@ pub fn in_header(section: [Marked]) -> List<Fingerprint> {
   }
 
   topics
+}
+
+// Returns the topics that a section has if it comes first in its department, and keeps that name.
+// `department` has the last headings that were above a headline, earlier in the issue.
+pub fn in_department(section: [Marked], department: [Marked]) -> List<Fingerprint> {
+  own = moves.above_headline(section)
+  above = if own.is_empty() { department } else { own }
+  headline = section.get(own.size) else return []
+  if above.is_empty() or headline.block.kind is :paragraph { return [] }
+  topics_of(above + [headline], above.size)
 }
