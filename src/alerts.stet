@@ -86,6 +86,8 @@ pub fn Alerts.read(
     every story in result { moves.is_safe_for(story.trace, story.blocks) }
   }
 
+  claim if issue.is_empty() and (old stories).is_empty() { result.is_empty() }
+
   // No story is lost or cut.
   claim every at, story in old stories { result.get(at)?.blocks == story.blocks }
 

@@ -43,6 +43,11 @@ fn header_end(section: [Marked], has_masthead: Bool) -> Size {
   claim result <= section.size
   claim every at in 0..result { section[at].history is :standing }
 
+  // A story never loses a paragraph from its top, or the last heading above its text.
+  claim if result > 0 {
+    every marked in section[..result + 1] { marked.block.kind is :heading(_) }
+  }
+
   if not is_report(section) {
     match section.find_where(marked => not is_standing(marked)) {
       some(first) => if section[..first + 1].all(marked => is_heading(marked)) { return first }

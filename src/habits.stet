@@ -146,7 +146,12 @@ fn repeated(shapes: [Fingerprint]) -> Set<Fingerprint> {
   }
 
   var seen = Set<Fingerprint>(), again = Set<Fingerprint>()
-  for shape in shapes {
+  for at, shape in shapes {
+    invariant every one: Fingerprint {
+      count = shapes[..at].count(other => other == one)
+      seen.has(one) == (count > 0) and again.has(one) == (count > 1)
+    }
+
     if seen.has(shape) { again.add(shape) } else { seen.add(shape) }
   }
 
@@ -233,6 +238,17 @@ pub fn Habits.read(edit self, issue: [Section]) -> List<MarkedSection> {
     }
   }
 
+  claim every section in result {
+    every marked in section.blocks {
+      if shape_of(marked.block) returns shape {
+        marked.had_look_alike == ((old @last_shapes).count(other => other == shape) > 1)
+      }
+    }
+  }
+
+  claim @last_shapes.size == blocks.size
+  claim every at, block in blocks { @last_shapes[at] == shape_of(block) }
+
   // A change of numbers is never forgotten.
   claim every shape, seen in old @sightings {
     if seen.has_varied { @sightings.get(shape)?.has_varied == true }
@@ -268,6 +284,7 @@ pub fn Habits.read(edit self, issue: [Section]) -> List<MarkedSection> {
       every one in earlier {
         by_shape.has(shape_of(one.block))
           and histories.get(shape_of(one.block)) == (one.history, one.is_only_one)
+          and one.had_look_alike == look_alikes.has(shape_of(one.block))
       }
     }
 
