@@ -107,7 +107,9 @@ pub fn Alerts.read(
     stories = [MarkedSection { ..alert, trace }]
   }
 
-  for form in wholes + stories.map(story => key_of(story)) {
+  // Only the stories at either end can be less than their whole sections.
+  for form in wholes
+      + (stories.first_items(1) + stories.last_items(1)).map(story => key_of(story)) {
     @by_story.get_or_insert(form, now).note(now)
   }
 

@@ -80,6 +80,14 @@ fn footer_start(blocks: [Marked], ends_report: Bool) -> Size {
   ) else blocks.size
 }
 
+// Leaves out what can't be a report's footer. A table whose numbers change looks like many footers,
+// and trying each of those on each of an issue's reports would take minutes.
+fn Frame.for_reports(self) -> Frame {
+  var earlier_footers = @earlier_footers.map(footer => copy footer[footer_start(footer, true)..])
+  earlier_footers.dedup()
+  Frame { header: @header, footer: copy @footer[footer_start(@footer, true)..], earlier_footers }
+}
+
 fn texts(blocks: [Marked]) -> List<Text> { blocks.map(marked => marked.block.text) }
 
 // Returns a story's fingerprints with none, some and all of a footer added. The footer's first
@@ -167,9 +175,13 @@ pub fn traces(issue: [List<Marked>], last_sections: Set<Fingerprint>) -> List<Tr
   claim every at, section in issue { is_safe_for(result[at], section) }
 
   frame = frame_of(issue)
+  report_frame = frame.for_reports()
   var traces = List<Trace>(), department = List<Marked>()
   for section in issue {
-    traces.push(trace_of(section, frame, department, last_sections))
+    has_changed = section.any(marked => is_changed(marked))
+    traces.push(
+      trace_of(section, if has_changed { report_frame } else { frame }, department, last_sections)
+    )
     if not above_headline(section).is_empty() { department = copy above_headline(section) }
   }
 

@@ -2,6 +2,7 @@
 """Checks that the built program reads HTML as a browser shows it."""
 import random
 import re
+from itertools import product
 
 from harness import check, digest, message
 
@@ -106,6 +107,14 @@ pages = [[f"at km {number} {part}." for part in struck(3)] for number in range(5
 stories, errors = digest([page(html) for html, _ in pages])
 wrong = [html for html, text in pages if as_sent(text) not in stories]
 assert not wrong and len(stories) == len(pages) and not errors, (len(wrong), min(wrong, key=len, default=errors))
+
+def forecast(week):
+    towns = "".join(f"<h2>{''.join(name)}</h2><p>Low {rng.randint(0, 99)}." for name in product("abcdefghij", repeat=3))
+    return f"<h1>Times</h1>{towns}<h2>Depths</h2><p>Week {week}." + "".join(f"<p>{rng.randint(0, 99)}" for _ in range(1000))
+
+
+# A thousand reports that look alike, above a table of as many numbers, don't hold up the run.
+assert len(digest([page(forecast(week)) for week in "abcde"])[0]) > 4000
 
 # A page that ends in unfinished tags doesn't hold up the run. The harness allows 30 seconds.
 check([page("<p>Icy." + "<a " * 40_000)], ["Icy."])
