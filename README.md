@@ -75,7 +75,8 @@ back. These are the exceptions. Each looks just like some news, and losing a clo
   as "Issue 42". Or another sender's copy has one that hasn't been learned yet.
 - **A report gains or loses a footer** with no "subscribe" in it, as above.
 - **A report gains or loses what's above it** as one like it moves or changes, if their first lines
-  only differ in numbers. "Hello. / -30" looks like "Mayo: / -30".
+  only differ in numbers. "Hello. / -30" looks like "Mayo: / -30". One with no headline is also sent
+  again if it comes back after a gap, beside one like it, with another header or footer.
 - **An issue with no headline** comes under a new subject, with its header and footer. "Week 2"
   looks like "Klondike". So it is after other text under its own subject, if its sender has several.
 - **A report that an earlier version sent with lines missing** is sent once more, whole.

@@ -816,3 +816,12 @@ test "a town that takes another's reading has changed, and not moved" {
 
   expect taken_last("STORIES", [before, after]).has(changed)
 }
+
+test "a report with no headline doesn't pass for one that has moved when its numbers come back" {
+  weeks = [
+    "faro:|low 3.|---|mayo:|low 2.",
+    "mayo:|low 1.|---|faro:|shut.",
+    "mayo:|low 4.|---|faro:|low 3.",
+  ]
+  expect taken_last("hello.|STORIES", weeks).last() == "faro:\n\nlow 3."
+}

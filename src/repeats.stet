@@ -35,6 +35,12 @@ fn has_new_numbers(story: [Marked]) -> Bool {
   story.any(marked => marked.history is :changed and marked.is_only_one)
 }
 
+// With no headline, a report's topic may change with its wording, and so miss an edition.
+fn may_have_changed_back(story: [Marked]) -> Bool {
+  has_new_numbers(story)
+    or (story.any(marked => marked.history is :changed) and story[0].block.kind is :paragraph)
+}
+
 // A report that has changed back, as when a road closes a second time, is news although its text is
 // old. It's only a repeat if it has been taken from some issue since the sender's last one.
 fn is_repeat(told_in: Size?, is_update: Bool, senders_last_issue: Size?) -> Bool {
@@ -251,7 +257,7 @@ pub fn Told.keep_new(
 
     key = key_of(story)
     word = last_word(record.by_topic, story, key)
-    is_as_last_time = word is :same and not has_new_numbers(story.blocks)
+    is_as_last_time = word is :same and not may_have_changed_back(story.blocks)
     has_only_moved = (story.trace.is_carried_over or is_as_last_time)
       and story.trace.forms.any(form => @issue_by_story.has(form) or record.sections.has(form))
     is_update = story.trace.has_changed_back or has_new_numbers(story.blocks) or word is :different
