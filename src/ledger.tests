@@ -825,3 +825,28 @@ test "a report with no headline doesn't pass for one that has moved when its num
   ]
   expect taken_last("hello.|STORIES", weeks).last() == "faro:\n\nlow 3."
 }
+
+// This has sent the Times's closure, learned the Post's report, and holds the Star's of the 12th.
+const before_alerts: [u8] = embed "../testdata/before_alerts.ledger"
+
+test "a ledger from before alerts opens, and learns about alerts, reports and late issues" {
+  var ledger = bytes.try_decode<Ledger>(before_alerts) else panic("it has to open")
+  _ = ledger.add([
+    sample_issue(11, "## Curling|they swept.", "news@star.example"),
+    sample_issue(12, "## Dempster open|drive on.", "news@times.example"),
+    sample_issue(13, "## Dempster closed|it snows.", "news@times.example"),
+    sample_issue(14, "## Roads|4 cm.|the Canol is shut.", "news@post.example"),
+    sample_issue(15, "## Roads|closed.|the Canol is shut.", "news@post.example"),
+  ])
+
+  expect ledger.held.values().map(story => (story.title, story.is_late)) == [
+    ("Hockey", false),
+    ("Curling", true),
+    ("Dempster open", false),
+    ("Dempster closed", false),
+    ("Roads", false),
+    ("Roads", false),
+  ]
+
+  expect ledger.held.values().last()?.text == "Roads\nclosed.\n\nthe Canol is shut."
+}
