@@ -820,10 +820,11 @@ test "a town that takes another's reading has changed, and not moved" {
 test "a report with no headline doesn't pass for one that has moved when its numbers come back" {
   weeks = [
     "faro:|low 3.|---|mayo:|low 2.",
-    "mayo:|low 1.|---|faro:|shut.",
-    "mayo:|low 4.|---|faro:|low 3.",
+    "mayo:|low 1.|---|faro:|shut.|---|fox.",
+    "owl.|---|mayo:|low 4.|---|faro:|low 3.",
   ]
-  expect taken_last("hello.|STORIES", weeks).last() == "faro:\n\nlow 3."
+
+  expect taken_last("# Times|STORIES", weeks).last() == "faro:\n\nlow 3."
 }
 
 // This has sent the Times's closure, learned the Post's report, and holds the Star's of the 12th.
