@@ -1,18 +1,11 @@
 # Notes
 
 ## Open questions
-- **Is a masthead such as "Issue 42" boilerplate?** Nothing tells it from a road report, and the
-  spec says that a recurring block whose numbers have changed is never discarded. So it's kept as a
-  report, with the lines around it, and costs a few bytes each issue. So is a copyright line from
-  the new year on, along with the footer above it.
-- **Is a smaller heading below the issue's top one a subheading, or the next story?** If no other
-  heading is of the top one's size, "# Roads" above "## Dempster" looks just like "# Times" above
-  "## Ferry", so each smaller heading starts a story. An unchanging one at either end of the issue
-  is then taken for boilerplate, even if its sender meant it as part of a report.
-- **Should layout that has a meaning be paid for?** Runs of spaces become one, so a plain-text table
-  doesn't show which cell is empty. A change in just those is taken for a repeat.
-- **What if the list of held stories is itself over the budget?** The budget wins. The message lists
-  as many as fit and counts the rest, which stay held and are offered in later digests.
+- **Should a subject stand in for a report's missing headline, as it does for an alert's?** It
+  doesn't, since every letter from a sender with one subject would then keep its footer. So rule 9
+  only holds for a report that keeps a headline. Any other can lose its last lines with the footer.
+- **Should a held story say "not the latest" once a newer issue is read?** It doesn't. Only a story
+  whose own issue turned up late does.
 
 ## Rules that must always hold
 1. I'm never sent more bytes than my budget, counting the headers and the encoding.
@@ -95,7 +88,8 @@
   after any unchanging first lines that start an alert or end with a comma, unless one of the lines
   is a label, such as "The Dempster:".
 - An alert is the only story of its issue. In a sender's second issue, whose boilerplate isn't known
-  yet, the sections that the first one had too aren't counted.
+  yet, the sections that the first one had too aren't counted. One that has run for so long that
+  it's boilerplate is still an alert, if its issue has no story.
 - An alert has changed back if, since its sender last sent it, they've sent a different alert whose
   headline shares a word with its own. Case and punctuation don't count, and the subject stands in
   for a missing headline. The other alert may have come between by its date, or by when it was read.

@@ -53,17 +53,47 @@ which you write:
 ## Reports
 
 A story with a recurring block whose numbers have changed, such as a road report, is sent whole,
-with the lines that didn't change. A footer can't always be told from its last line. So one that
-runs straight on from a report only goes from its first paragraph that has "subscribe" in it. With
-no such paragraph, the footer is sent with the report, and is part of it when stories are compared.
+with the lines that didn't change. So is any later story from that sender under the same headline,
+however it's worded. A footer can't always be told from a report's last line. So one that runs
+straight on from a report only goes from its first paragraph that has "subscribe" in it. With no
+such paragraph, the footer is sent with the report, and is part of it when stories are compared.
+
+## Limits
+
+These can lose news:
+- A second closure is dropped if the opening in between had another headline, or other first two
+  words, unless both are alerts whose headlines share a word. An alert is the only story of its
+  issue, so "Dempster closed" beside a bake sale isn't one.
+- A reworded report with no headline, a new one, or numbers that have never changed is trimmed as
+  any story is. Unchanging lines that run into the footer go with it.
+- Unchanging headings above a top story's new headline go with the header, so "Dempster / Closed"
+  can arrive as "Closed". A department's name is only sent or compared with its first story.
+- If no other heading is of the top one's size, each smaller one starts a story. An unchanging one
+  at either end of the issue is then boilerplate, even if it was meant as part of a report.
+- A subject is only sent above an issue's only story, if that has no headline or masthead. Another
+  sender's same text is a repeat under any subject.
+- In plain text, a short last line straight above a rule is taken for a heading, unless it and the
+  line before are both "label: value". Runs of spaces become one, so a table's empty cells don't show.
+- Text that's only struck out by a style isn't marked, nor is any past the end of an unclosed tag's
+  paragraph.
+- A late issue is marked "not the latest", but the newer story that was dropped isn't sent after it.
+  The next issue is compared with the late one, so only an alert is sent if it says the same.
+- An older ledger learns alerts and reports' headlines from now on, so it can miss the first change.
+
+These cost bytes:
+- A top story with no new headline keeps its greeting or its masthead.
+- "Issue 42" in a masthead, or a copyright line from the new year on, makes a report of the lines
+  around it. A department's name or a byline that has headed a report makes reports of later stories.
+- After an issue that's dated in the future, its sender's others all say "not the latest".
+- If the list of held stories doesn't fit, the rest are only counted, and wait for later digests.
 
 ## When a story is sent twice
 
 A story is paid for once, wherever it moves, unless its sender has changed it and then changed it
 back. These are the exceptions. Each looks just like some news, and losing a closure is worse.
 
-- **An alert** comes back after another whose headline shares any word with its own, even "the". An
-  alert is the only story of its issue. With no headline, sharing a subject or a masthead is enough.
+- **An alert** comes back after another whose headline shares any word with its own, even "the".
+  With no headline of its own, sharing a subject or a masthead is enough.
 - **A story comes back** after another with the same headline, or with none, the same first two
   words. Or it has a line whose numbers were different in between, even under another headline.
 - **A story with no headline** is the top one just before or after a gap, and the header runs into
@@ -96,16 +126,23 @@ links, is only tested. A story is "told" once it's held or has been sent.
   only their numbers differ is only tested.
 - Taking off a header and a footer leaves a report in one piece. It can only lose the issue's top
   heading, if another comes straight after, and an end that starts at a paragraph with "subscribe"
-  in it. Finding where a report starts and ends is only tested.
+  in it. Finding where a report starts and ends, and knowing it by its headline, is only tested.
+- The header that's cut from a top story has only headings, and leaves one above the story's text.
 - Each story in an unread issue from `since` on is held whole, unless the same words have been told,
   or one of its other forms has been told or has come from that sender before. Nothing else counts
   as told. Working out those forms, such as the story without the footer, is only tested.
-- A story with a new block, or with numbers that have just changed, is never dropped for having
-  another form. If the changed block is the only one of its shape in the issue, the report is held
-  even if it has changed back, unless the same words were taken since its sender's last issue.
+- A story with a new block is never dropped for having another form.
+- A report whose changed block is the only one of its shape in the issue is held, even if it has
+  changed back. That's unless the same words were taken since its sender's last issue, or that issue
+  had a form of this very report and a second block of that shape.
+- An alert that's found to have changed back is held, unless the same words were taken since its
+  sender's last issue. Finding that it has is only tested.
+- A story is marked as late just when it's older than the newest date that's kept for its sender.
+  Keeping that date, and showing the mark, is only tested.
 - A story whose words were told before this issue is only held again if its numbers have changed,
-  its subject makes it news, or its sender's last word on one of its topics was different. When a
-  subject does that, and what a story's topics are, is only tested.
+  its subject makes it news, it's an alert that has changed back, or its sender's last word on one of
+  its topics was different. A change in a line like one of its own, in the same issue, isn't enough.
+  When a subject makes news, and what a story's topics are, is only tested.
 
 **Proved of the digest**
 - The message that's written, with its headers and encoding, is never over the budget in `--budget`
@@ -132,9 +169,9 @@ links, is only tested. A story is "told" once it's held or has been sent.
 **Only tested**
 - Reading mail and HTML in Python, turning them into blocks, and where an issue is divided. The
   dividing goes by headlines and rules, so an unusual layout can be cut in the wrong place.
-- That a story isn't sent again when it moves or comes back after a gap, or sent twice if an issue
-  has it twice. That a story which changes back is sent, if it has no numbers or another line has
-  the same shape as its own.
+- That a story isn't sent again when it moves, comes back after a gap or is beside a report like it,
+  or sent twice if an issue has it twice. That a story which changes back is sent if it has no
+  numbers, and that a changed report is sent if another line has the same shape as its own.
 - The order of priorities, and which stories are sent and listed when they don't all fit.
 - That a digest is written at all when there's a new story, a request or `--more`.
 - That the ledger is read back as it was saved, and that crashes, failing disks and two commands at

@@ -149,7 +149,7 @@ test "a report is whole, whatever its lines and whatever is around it" (layout: 
     expected.push(if layout.can_unsubscribe { "thanks." } else { "box 12." })
   }
 
-  // A top heading with no other of its size has stories below it, and not subheadings (NOTES.md).
+  // A top heading with no other of its size has stories below it, and not subheadings (README.md).
   is_alone = not (layout.has_masthead or layout.has_news_above or layout.has_news_below)
   if is_alone and layout.has_headline and (layout.above + layout.below).has(:subheading) {
     issue.insert(0, "# Highways")
