@@ -35,9 +35,9 @@
   followed by ", not the latest" wherever it's shown. It's still taken for the sender's last word.
 - HTML is preferred to plain text. Its pictures and its links' addresses are left out, as are
   attachments.
-- Text in HTML's `s`, `del` or `strike` is marked, as in "It is [struck out: open] closed." Each line
-  or table cell has its own mark, nested ones make one, and blank ones make none. The mark counts
-  when stories are compared, but not when a headline is looked for.
+- Text in HTML's `s`, `del` or `strike` is marked, as in "It is [struck out: open] closed." Each
+  line or table cell has its own mark, nested ones make one, and blank ones make none. The mark
+  counts when stories are compared, but not when a headline is looked for.
 - A raised number that follows another has a `^` before it, so that a footnote can't pass for a
   digit.
 - Curly quotes, dashes and the like become ASCII, and invisible characters are dropped.

@@ -73,7 +73,8 @@ These can lose news:
 - A subject is only sent above an issue's only story, if that has no headline or masthead. Another
   sender's same text is a repeat under any subject.
 - In plain text, a short last line straight above a rule is taken for a heading, unless it and the
-  line before are both "label: value". Runs of spaces become one, so a table's empty cells don't show.
+  line before are both "label: value". Runs of spaces become one, so a table's empty cells don't
+  show.
 - Text that's only struck out by a style isn't marked, nor is any past the end of an unclosed tag's
   paragraph.
 - A late issue is marked "not the latest", but the newer story that was dropped isn't sent after it.
@@ -83,7 +84,8 @@ These can lose news:
 These cost bytes:
 - A top story with no new headline keeps its greeting or its masthead.
 - "Issue 42" in a masthead, or a copyright line from the new year on, makes a report of the lines
-  around it. A department's name or a byline that has headed a report makes reports of later stories.
+  around it. A department's name or a byline that has headed a report makes reports of later
+  stories.
 - After an issue that's dated in the future, its sender's others all say "not the latest".
 - If the list of held stories doesn't fit, the rest are only counted, and wait for later digests.
 
@@ -101,8 +103,8 @@ back. These are the exceptions. Each looks just like some news, and losing a clo
   greeting or masthead, such as another sender's.
 - **A story changes departments,** and is first in one of them. "Local / Ferry" looks like
   "Dempster / Closed".
-- **A story gains or loses a header or a footer** that runs into it, and whose text has changed, such
-  as "Issue 42". Or another sender's copy has one that hasn't been learned yet.
+- **A story gains or loses a header or a footer** that runs into it, and whose text has changed,
+  such as "Issue 42". Or another sender's copy has one that hasn't been learned yet.
 - **A report gains or loses a footer** with no "subscribe" in it, as above.
 - **A report gains or loses what's above it** as one like it moves or changes, if their first lines
   only differ in numbers. "Hello. / -30" looks like "Mayo: / -30". One with no headline is also sent
@@ -140,9 +142,9 @@ links, is only tested. A story is "told" once it's held or has been sent.
 - A story is marked as late just when it's older than the newest date that's kept for its sender.
   Keeping that date, and showing the mark, is only tested.
 - A story whose words were told before this issue is only held again if its numbers have changed,
-  its subject makes it news, it's an alert that has changed back, or its sender's last word on one of
-  its topics was different. A change in a line like one of its own, in the same issue, isn't enough.
-  When a subject makes news, and what a story's topics are, is only tested.
+  its subject makes it news, it's an alert that has changed back, or its sender's last word on one
+  of its topics was different. A change in a line like one of its own, in the same issue, isn't
+  enough. When a subject makes news, and what a story's topics are, is only tested.
 
 **Proved of the digest**
 - The message that's written, with its headers and encoding, is never over the budget in `--budget`

@@ -81,6 +81,7 @@ fn greeting_size(story: [Marked], is_alert: Bool) -> Size {
 fn footer_start(section: [Marked]) -> Size {
   claim result <= section.size
   claim every at in result..section.size { section[at].history is :standing }
+  claim result == section.size or any at in 0..result { section[at].history is not :standing }
 
   last = section.find_last_where(marked => not is_standing(marked)) else return section.size
   if section[last].block.kind is :heading(_) { return section.size }
@@ -167,6 +168,7 @@ pub fn strip(issue: [MarkedSection]) -> List<MarkedSection> {
     has_header = at == first and is_at_top
     start = if has_header { header_end(section, has_masthead) } else { 0 }
     end = if has_footer { footer_start(section) } else { section.size }
+    prove start <= end  // Without this, the next step takes a long search.
     prove if is_report(section) { is_whole_report(section[start..end], issue, at) }
     greeting = if has_header { greeting_size(section[start..end], first == last) } else { 0 }
     stories.push(MarkedSection { ..issue[at], blocks: copy section[start..end], greeting })

@@ -674,7 +674,7 @@ test "each new edition of a report is taken whole, however it's worded" (
   }
 }
 
-test "a report's headline doesn't make a report of another sender's story, nor its masthead of any" {
+test "neither another sender's headline nor a report's masthead makes a story a report" {
   past = [1, 2].map(day => sample_issue(day, "# Times|## Roads|{day} cm.|box 12."))
   (sender, headline) = each(("Post", "Roads"), ("Times", "Ferry"))
   later = [(3, "icy"), (4, "bare"), (10, "shut")].map(
