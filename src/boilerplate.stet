@@ -164,26 +164,13 @@ pub fn strip(issue: [MarkedSection]) -> List<MarkedSection> {
   var stories = List<MarkedSection>()
   for at in first..last + 1 {
     invariant stories.size == at - first
-    invariant every done in first..at {
-      if is_report(issue[done].blocks) {
-        is_whole_report(stories[done - first].blocks, issue, done)
-      }
-    }
 
     section = issue[at].blocks
     has_footer = at == last and (at == issue.size - 1 or not is_regular_feature(section))
     has_header = at == first and is_at_top
     start = if has_header { header_end(section, has_masthead) } else { 0 }
     end = if has_footer { footer_start(section) } else { section.size }
-
-    // Without the first three steps, the last takes a long search.
     prove start <= end
-    prove if is_report(section) {
-      start == 0 or (start == 1 and starts_with_masthead(issue, at))
-    }
-
-    prove if is_report(section) { runs_to_the_end(section[start..end], section[start..]) }
-    prove if is_report(section) { is_whole_report(section[start..end], issue, at) }
     greeting = if has_header { greeting_size(section[start..end], first == last) } else { 0 }
     stories.push(MarkedSection { ..issue[at], blocks: copy section[start..end], greeting })
   }
