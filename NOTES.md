@@ -1,11 +1,11 @@
 # Notes
 
 ## Open questions
-- **Should a subject stand in for a report's missing headline, as it does for an alert's?** It
-  doesn't, since every letter from a sender with one subject would then keep its footer. So rule 9
-  only holds for a report that keeps a headline. Any other can lose its last lines with the footer.
-- **Should a held story say "not the latest" once a newer issue is read?** It doesn't. Only a story
-  whose own issue turned up late does.
+- **Should a series' newest issue keep another series' edition current?** It does if it repeats it,
+  since "any series' newest issue" counts. So a forecast that was repeated beside the last road
+  report is still sent after a newer forecast has come.
+- **Should a listed edition be offered again when it becomes current again?** It is, as a new story
+  would be. If it went on waiting for a request, the reader's last word on it could be "Outdated".
 
 ## Rules that must always hold
 1. I'm never sent more bytes than my budget, counting the headers and the encoding.
@@ -19,6 +19,8 @@
 7. A story only counts as delivered once the message that has it is safely written.
 8. An alert that has changed back reaches me or is held.
 9. A report stays whole when its wording changes.
+10. I never pay for an outdated edition unless I ask for it.
+11. What a series' newest issue says is never kept from me as outdated.
 
 ## Other rules
 
@@ -32,7 +34,8 @@
   from.
 - An issue from before `since` is ignored if it turns up after a newer one from its sender.
 - If a newer issue from its sender was read in an earlier run than its own, a story's date is
-  followed by ", not the latest" wherever it's shown. It's still taken for the sender's last word.
+  followed by ", not the latest" wherever it's shown, unless it's an edition that has become
+  current again. It's still taken for the sender's last word when stories are compared.
 - HTML is preferred to plain text. Its pictures and its links' addresses are left out, as are
   attachments.
 - Text in HTML's `s`, `del` or `strike` is marked, as in "It is [struck out: open] closed." Each
@@ -94,6 +97,29 @@
   headline shares a word with its own. Case and punctuation don't count, and the subject stands in
   for a missing headline. The other alert may have come between by its date, or by when it was read.
 
+### Editions
+- A story is an edition if its title, before it's shortened for the list, has the whole words of an
+  entry in `editions`, in a row. Case doesn't count, and punctuation only parts words. The first
+  entry that matches counts, and one sender's editions of one entry are a series.
+- A series' newest issue is the latest, by date and time, that had an edition of it, even one that
+  was dropped as a repeat. Issues that tie are all newest. One that's dated in the future counts as
+  dated when it was read, and one that was only learned from doesn't count.
+- An edition is current if it came in its series' newest issue, or is the last copy of a story that
+  any series' newest issue repeats. The last copy is the one that was read last. Any other edition
+  is outdated.
+- Boilerplate doesn't make an issue a series' newest. But a story that has run for so long that it's
+  boilerplate still counts as repeated. It's also current if its own sender has repeated it since
+  its series' newest issue.
+- An outdated edition stays held, and says ", not the latest". Unless it's requested, it isn't sent,
+  listed or counted in "And 3 more", and `held` calls it "outdated".
+- One that a newest issue repeats is current again, and is offered as a new story is, even if it was
+  listed. It loses ", not the latest", even if it came late. A late edition that every later issue
+  of its series has repeated was never outdated, so it keeps that, as any late story does.
+- A digest's last line names each outdated edition once, unless it's requested. The line only uses
+  room that's left over. If it doesn't fit whole, its numbers wait for a later digest.
+- The entries apply afresh at each run, to all the mail that has been read. A story that stops being
+  an edition is as it would otherwise have been.
+
 ### The digest
 - Requests come first, and then the priorities in order. Within one, a match in the title beats a
   match in the text, and then the newer issue wins.
@@ -103,7 +129,8 @@
 - A listed story waits until it's requested. One that was only counted competes again next time.
 - A request that doesn't fit is reported, and stands for later digests. One for a story that isn't
   held is refused, and nothing is written.
-- No message is written without a new story, a request or `--more`.
+- No message is written without a request, `--more`, a new story that isn't outdated, or an edition
+  that this run's mail has made current again. Changing `editions` is no reason for one.
 - A budget with no room for the headers and a story or its title is refused, and nothing is saved.
 - The budget counts the file as it's written, with CRLF line ends. It can't count the headers that
   a relay adds later, so leave room for those.

@@ -65,7 +65,8 @@ These can lose news:
   words, unless both are alerts whose headlines share a word. An alert is the only story of its
   issue, so "Dempster closed" beside a bake sale isn't one.
 - A reworded report with no headline, a new one, or numbers that have never changed is trimmed as
-  any story is. Unchanging lines that run into the footer go with it.
+  any story is. Unchanging lines that run into the footer go with it. A subject doesn't stand in for
+  a report's headline.
 - Unchanging headings above a top story's new headline go with the header, so "Dempster / Closed"
   can arrive as "Closed". A department's name is only sent or compared with its first story.
 - If no other heading is of the top one's size, each smaller one starts a story. An unchanging one
@@ -79,6 +80,7 @@ These can lose news:
   paragraph.
 - A late issue is marked "not the latest", but the newer story that was dropped isn't sent after it.
   The next issue is compared with the late one, so only an alert is sent if it says the same.
+- A held story that isn't an edition doesn't gain "not the latest" when a newer issue is read.
 - An older ledger learns alerts and reports' headlines from now on, so it can miss the first change.
 
 These cost bytes:
