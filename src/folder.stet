@@ -5,6 +5,7 @@ import io
 import json { Json }
 import smtp
 import time
+import ./editions { Entry }
 import ./ledger { Ledger }
 import ./message { Budget, Digest, Envelope }
 import ./priorities { Priority }
@@ -18,6 +19,7 @@ pub data Settings {
   budget: Budget,
   since: time.Date,  // Earlier issues are only learned from.
   priorities: List<Priority> = [],
+  editions: List<Entry> = [],
 }
 
 pub Settings is Json {

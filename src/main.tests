@@ -96,6 +96,7 @@ test "wrong settings are refused" with scenarios {
     ("600", "-1", `"budget"`),
     ("priorities", "prioritees", "line 1: prioritees"),
     (`"road"`, `""`, `"priorities[0]"`),
+    (`["road"]`, `["road"], "editions": ["forecast", "--"]`, `"editions[1]"`),
   )
 
   with_tool(() => {

@@ -1,25 +1,12 @@
 // Puts stories in the order that the reader wants them.
-import unicode
 import ./story { Story, has_distinct_numbers }
+import ./wording { searchable }
 
 const sender_prefix = "from:"
 
 // A priority is a word or a phrase, or "from:" and the start of a sender's name or address.
 pub type Priority = Text
   where searchable(it.trim_prefix(sender_prefix)) != "", "needs a letter or a digit"
-
-// Puts a space before each word, so that "road" is found in "Roads:" and not in "abroad".
-fn searchable(text: Str) -> Text {
-  var words = "", is_in_word = false
-  for char in unicode.fold_full(text).chars {
-    is_word_char = unicode.is_letter(char) or unicode.is_digit(char)
-    if is_word_char and not is_in_word { words.push(' ') }
-    if is_word_char { words.push_char(char) }
-    is_in_word = is_word_char
-  }
-
-  words
-}
 
 // Returns the position of the first priority that a story matches, or their count if there's none.
 // The second number is lower if the match is in the title.

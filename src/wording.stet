@@ -55,6 +55,19 @@ fn parts_of(word: Str) -> List<Text> {
   spaced.words().map(part => copy part)
 }
 
+// Puts a space before each word, so that "road" is found in "Roads:" and not in "abroad".
+pub fn searchable(text: Str) -> Text {
+  var words = "", is_in_word = false
+  for char in unicode.fold_full(text).chars {
+    is_word_char = unicode.is_letter(char) or unicode.is_digit(char)
+    if is_word_char and not is_in_word { words.push(' ') }
+    if is_word_char { words.push_char(char) }
+    is_in_word = is_word_char
+  }
+
+  words
+}
+
 // Returns the fingerprint of what some texts say, and then of that with one more ending each time.
 pub fn with_each_ending(texts: [Text], endings: [Text]) -> List<Fingerprint> {
   var hash = sha256.Sha256.new()
