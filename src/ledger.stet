@@ -4,6 +4,7 @@ import time
 import ./alerts { Alerts }
 import ./blocks { Block }
 import ./boilerplate
+import ./editions { Catalog, Contents, Entry }
 import ./habits { Habits, MarkedSection }
 import ./letters { Letters }
 import ./message { Digest }
@@ -27,6 +28,7 @@ pub type Ledger {
   issue_ids: Set<Text> = Set(),
   senders: Map<Text, Sender> = Map(),
   told: Told,
+  catalog: Catalog = Catalog.new(),
 }
   // No two stories have the same number, and no number is given out again.
   claim every number, story in @held { story.number == number and number <= @story_count }
@@ -64,7 +66,7 @@ pub fn Ledger.take_in(edit self, issues: [Issue], since: time.Date, now: Moment)
   }
 
   claim every issue in issues {
-    any Ledger.take_issue(_, taken, posted, first_day, _) returned _ {
+    any Ledger.take_issue(_, taken, posted, first_day, _, _) returned _ {
       taken == issue
         and first_day == since
         and posted.day == (issue.posted?.day else time.date(now))
@@ -74,7 +76,7 @@ pub fn Ledger.take_in(edit self, issues: [Issue], since: time.Date, now: Moment)
   undated = Posted { at: now, day: time.date(now) }
   var intake = Intake {}
   for issue in issues.sorted_by(issue => (issue.posted else undated).at) {
-    @take_issue(issue, issue.posted else undated, since, edit intake)
+    @take_issue(issue, issue.posted else undated, since, now, edit intake)
   }
 
   intake
@@ -108,6 +110,7 @@ fn Ledger.take_issue(
   issue: Issue,
   posted: Posted,
   since: time.Date,
+  now: Moment,
   edit intake: Intake,
 ) {
   claim @adds_to(old self)
@@ -206,7 +209,13 @@ fn Ledger.take_issue(
   intake.issues += 1
   intake.stories += fresh.size
   intake.repeats += found.size - fresh.size
-  @hold_all(fresh, issue, posted.day, is_late, found.size == 1)
+  is_letter = found.size == 1
+  @hold_all(fresh, issue, posted.day, is_late, is_letter)
+
+  // An issue that's dated in the future would outdate all that its sender has yet to send.
+  date = min(posted.at, now)
+  titles = found.map(story => sections.title(as_held(story, issue, is_letter)))
+  @catalog.add(@issue_ids.size, Contents { sender: issue.sender, date, titles })
 }
 
 fn Ledger.hold_all(
@@ -226,10 +235,12 @@ fn Ledger.hold_all(
   claim every number, added in @held { (old @held).has(number) or added.is_late == is_late }
   claim identical(@told, old @told)
 
-  for story in stories {
-    story_blocks = story.blocks.map(marked => marked.block)
-    @hold(issue, day, is_late, if is_letter { headed(story_blocks, issue) } else { story_blocks })
-  }
+  for story in stories { @hold(issue, day, is_late, as_held(story, issue, is_letter)) }
+}
+
+fn as_held(story: MarkedSection, issue: Issue, is_letter: Bool) -> List<Block> {
+  story_blocks = story.blocks.map(marked => marked.block)
+  if is_letter { headed(story_blocks, issue) } else { story_blocks }
 }
 
 // A letter's subject is its headline, if it has no other.
@@ -255,6 +266,17 @@ fn Ledger.hold(edit self, issue: Issue, day: time.Date, is_late: Bool, section: 
     is_late,
     title: sections.title(section),
     text: sections.text(section),
+  }
+}
+
+// Works out which of the held stories are outdated editions of these entries.
+pub fn Ledger.judge_editions(edit self, entries: [Entry]) {
+  survey = @catalog.survey(entries)
+  for _, edit story in @held {
+    story.currency = match editions.entry_of(story.title, entries) {
+      some(entry) => survey.currency_of(story, entry)
+      none => :current
+    }
   }
 }
 

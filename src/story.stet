@@ -14,10 +14,16 @@ pub data Story {
   status: Status = :unlisted,
   address: Text = "",     // It came from this. An older ledger's stories have none.
   is_late: Bool = false,  // A newer issue from its sender was read before its own.
+
+  // This depends on the reader's settings, so each run works it out afresh.
+  currency: Currency = :current,
 }
 
 // What the reader knows of a story that hasn't been sent yet.
 pub type Status = unlisted | listed | requested
+
+// A story that isn't an edition is always current.
+pub type Currency = current | outdated
 
 pub spec fn has_distinct_numbers(stories: [Story]) -> Bool {
   every later in 0..stories.size {
