@@ -1,8 +1,9 @@
 // An edition is a story that a later one replaces, such as a daily road report. The reader says
 // which stories those are, by some words of their titles.
 import bytes { Bytes }
+import ./repeats { Told }
 import ./story { Currency, Story }
-import ./wording { searchable }
+import ./wording { Fingerprint, searchable }
 
 pub type Entry = Text where searchable(it) != "", "needs a letter or a digit"
 
@@ -15,13 +16,25 @@ pub fn entry_of(title: Str, entries: [Entry]) -> Int? {
 pub data Contents { sender: Text, date: Moment, titles: List<Text> }
 
 // The entries may change, so this keeps what any of them would need to know of the mail.
-pub type Catalog { issues: Map<Size, Contents> = Map() }
+pub type Catalog {
+  issues: Map<Size, Contents> = Map(),
+  repeats: Map<Fingerprint, List<Size>> = Map(),  // These issues repeated each story.
+}
 
 pub Catalog is Bytes
 
 pub fn Catalog.new() -> Catalog { Catalog {} }
 
-pub fn Catalog.add(edit self, issue: Size, take contents: Contents) { @issues[issue] = contents }
+pub fn Catalog.add(edit self, issue: Size, take contents: Contents, repeated: [Fingerprint]) {
+  @issues[issue] = contents
+  for key in repeated { @repeats.get_or_insert(key, []).push(issue) }
+}
+
+// Returns the issues that repeat a story, if this is its last copy.
+pub fn Catalog.repeats_of(self, story: Story, told: Told) -> List<Size> {
+  key = story.key else return []
+  if told.taken_from(key) == story.issue { @repeats.get(key) else [] } else { [] }
+}
 
 // A series is a sender and the position of an entry.
 type Series = (Text, Int)
@@ -59,9 +72,22 @@ fn Survey.has_newer(self, sender: Str, entry: Int, date: Moment) -> Bool {
   @newest.get((sender, entry)) is some(newest) and newest > date
 }
 
-// Judges a story that's an edition of this entry.
-pub fn Survey.currency_of(self, story: Story, entry: Int) -> Currency {
+// Says whether a repeat in this issue keeps an edition of this series current. One that has become
+// boilerplate isn't among its issue's entries, so its own sender's issue only has to be new enough.
+fn Survey.confirms(self, issue: Surveyed, sender: Str, entry: Int) -> Bool {
+  issue.entries.any(own => not @has_newer(issue.sender, own, issue.date))
+    or (issue.sender == sender and not @has_newer(sender, entry, issue.date))
+}
+
+// Judges a story that's an edition of this entry, and that these issues repeat.
+pub fn Survey.currency_of(self, story: Story, entry: Int, repeats: [Size]) -> Currency {
   // An older ledger didn't keep its issues' times.
   own = @issues.get(story.issue) else return :current
-  if @has_newer(story.sender, entry, own.date) { :outdated } else { :current }
+  if not @has_newer(story.sender, entry, own.date) { return :current }
+
+  is_confirmed = repeats.any(
+    number => @issues.get(number) is some(issue) and @confirms(issue, story.sender, entry)
+  )
+
+  if is_confirmed { :current } else { :outdated }
 }

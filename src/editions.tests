@@ -46,6 +46,10 @@ fn roads(day: Int, snow: Int, sender: Str = "Times") -> Issue {
   sample_issue(day, "## Road report|{snow} cm.", sender)
 }
 
+fn letter(day: Int, subject: Str, text: Str) -> Issue {
+  Issue { ..sample_issue(day, text), subject }
+}
+
 fn timed(issue: Issue, day: Int, time: Duration) -> Issue {
   Issue { ..issue, posted: Posted { at: january(day).start_of_day() + time, day: january(day) } }
 }
@@ -69,11 +73,7 @@ test "an issue is the newest of a series though its edition was dropped as a rep
 }
 
 test "a letter is an edition by its subject" {
-  letters = [(11, "snow."), (12, "sun.")].map(((day, text)) => Issue {
-    ..sample_issue(day, text),
-    subject: "Forecast",
-  })
-
+  letters = [letter(11, "Forecast", "snow."), letter(12, "Forecast", "sun.")]
   expect outdated_after(letters) == ["Forecast snow."]
 }
 
@@ -98,4 +98,83 @@ test "the entries apply afresh, to all the mail that has been read" {
 
   ledger.judge_editions(["report"])
   expect outdated_in(ledger) == ["Road report 1 cm."]
+}
+
+// Returns issues of the Times from the 10th on, after two past ones with other news. In each,
+// STORIES stands for its stories in `frame`.
+fn daily(frame: Str, days: [Text]) -> List<Issue> {
+  all_days: List<Text> = ["## Ice|ice.", "## Elk|elk."] + days
+  List.filled_by(all_days.size, at => sample_issue(8 + at, frame.replace("STORIES", all_days[at])))
+}
+
+const mayo = "## Mayo forecast|clear."
+
+fn dawson(wind: Int) -> Text { "## Dawson forecast|wind {wind}." }
+
+test "an unchanged edition stays current, though it moves or has become boilerplate" {
+  frame = each("STORIES", "# Times|STORIES|unsubscribe.", "hello.|STORIES|---|box 12.")
+  days = List.filled_by(5, at => {
+    if each(true, false) { "{mayo}|{dawson(at)}" } else { "{dawson(at)}|{mayo}" }
+  })
+
+  ledger = ledger_after([daily(frame, days)])
+  current = ledger.held.values().filter(story => story.currency is :current)
+  expect current.count(story => story.title == "Mayo forecast") == 1
+  expect outdated_in(ledger).size == 4 and outdated_in(ledger).all(text => text.contains("Dawson"))
+}
+
+test "an edition that was held with its department's name stays current without it" {
+  (first, second) = ("#{mayo}|#{dawson(1)}", "#{dawson(1)}|#{mayo}")
+  issues = daily("# Times|## Fox|fox.|## North|STORIES", [first, second, second, second])
+  expect outdated_after(issues) == []
+}
+
+test "an edition stays current while another sender's newest issue repeats it" {
+  issues = [roads(11, 1), roads(12, 1, "Post"), roads(13, 2)]
+  expect outdated_after(issues) == []
+  expect outdated_after(issues + [roads(14, 2, "Post")]) == ["Road report 1 cm."]
+}
+
+test "the newest issue of any series keeps what it repeats current" {
+  issues = daily("STORIES", [dawson(1), "{dawson(1)}|## Road report|icy.", dawson(2)])
+  expect outdated_after(issues) == []
+}
+
+test "only the last copy of an edition that changed back is current" {
+  ledger = ledger_after([[roads(11, 1), roads(12, 2), roads(13, 1), roads(14, 1)]])
+  expect ledger.held.values().map(story => story.currency) == [:outdated, :outdated, :current]
+}
+
+test "the last copy is current, though the newest issue has an earlier one's very words" {
+  (calm, windy) = ("### Forecast|calm.", "### Forecast|windy.")
+  days = ["{calm}|### Fox|fox.", "### Owl|owl.|{windy}", "### Cat|cat.|{calm}"]
+  issues = daily("# Times|## Bat|bat.|## North|STORIES", days + ["{calm}|### Dog|dog."])
+  expect outdated_after(issues) == ["North Forecast calm.", "Forecast windy."]
+}
+
+test "a letter that was news for its subject stays current while it's repeated, and no longer" {
+  frame = each("TEXT", "hello.|---|TEXT|---|box 12.")
+  issues = [
+    (8, "News", "ice."),
+    (9, "News", "elk."),
+    (11, "Dempster road report", "closed."),
+    (12, "Canol road report", "closed."),
+    (13, "Canol road report", "closed."),
+    (14, "Canol road report", "open."),
+  ]
+
+  letters = issues.map(((day, subject, text)) => letter(day, subject, frame.replace("TEXT", text)))
+  expect outdated_after(letters[..5]) == ["Dempster road report closed."]
+  expect outdated_after(letters).size == 2
+}
+
+test "a late issue doesn't outdate an edition that has run on as boilerplate" {
+  days = ["fox", "owl", "cat", "dog"].map(word => "{mayo}|## On {word}|{word}.")
+  late = timed(sample_issue(12, "## Mayo forecast|snow."), 12, 1h)
+  expect outdated_after(daily("STORIES", days) + [late]) == []
+}
+
+test "a footer that mentions an entry doesn't make its issue the newest" {
+  days: List<Text> = ["## Road report|icy.", "## Fox|fox."]
+  expect outdated_after(daily("STORIES|---|call for the road report.", days)) == []
 }

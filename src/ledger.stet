@@ -4,6 +4,7 @@ import time
 import ./alerts { Alerts }
 import ./blocks { Block }
 import ./boilerplate
+import ./copies { Copies }
 import ./editions { Catalog, Contents, Entry }
 import ./habits { Habits, MarkedSection }
 import ./letters { Letters }
@@ -19,6 +20,7 @@ data Sender {
   newest: Moment,
   letters: Letters = Letters.new(),
   alerts: Alerts = Alerts.new(),
+  copies: Copies = Copies.new(),
 }
 
 pub type Ledger {
@@ -209,13 +211,14 @@ fn Ledger.take_issue(
   intake.issues += 1
   intake.stories += fresh.size
   intake.repeats += found.size - fresh.size
+  repeated = sender.copies.read(@issue_ids.size, issue.subject, marked, found, @told)
   is_letter = found.size == 1
   @hold_all(fresh, issue, posted.day, is_late, is_letter)
 
   // An issue that's dated in the future would outdate all that its sender has yet to send.
   date = min(posted.at, now)
   titles = found.map(story => sections.title(as_held(story, issue, is_letter)))
-  @catalog.add(@issue_ids.size, Contents { sender: issue.sender, date, titles })
+  @catalog.add(@issue_ids.size, Contents { sender: issue.sender, date, titles }, repeated)
 }
 
 fn Ledger.hold_all(
@@ -235,7 +238,9 @@ fn Ledger.hold_all(
   claim every number, added in @held { (old @held).has(number) or added.is_late == is_late }
   claim identical(@told, old @told)
 
-  for story in stories { @hold(issue, day, is_late, as_held(story, issue, is_letter)) }
+  for story in stories {
+    @hold(issue, day, is_late, key_of(story), as_held(story, issue, is_letter))
+  }
 }
 
 fn as_held(story: MarkedSection, issue: Issue, is_letter: Bool) -> List<Block> {
@@ -254,7 +259,14 @@ fn headed(letter: [Block], issue: Issue) -> List<Block> {
   [headline] + letter
 }
 
-fn Ledger.hold(edit self, issue: Issue, day: time.Date, is_late: Bool, section: [Block]) {
+fn Ledger.hold(
+  edit self,
+  issue: Issue,
+  day: time.Date,
+  is_late: Bool,
+  key: Fingerprint,
+  section: [Block],
+) {
   @story_count += 1
   @held[@story_count] = Story {
     number: @story_count,
@@ -264,6 +276,7 @@ fn Ledger.hold(edit self, issue: Issue, day: time.Date, is_late: Bool, section: 
     address: issue.address,
     day,
     is_late,
+    key,
     title: sections.title(section),
     text: sections.text(section),
   }
@@ -274,7 +287,7 @@ pub fn Ledger.judge_editions(edit self, entries: [Entry]) {
   survey = @catalog.survey(entries)
   for _, edit story in @held {
     story.currency = match editions.entry_of(story.title, entries) {
-      some(entry) => survey.currency_of(story, entry)
+      some(entry) => survey.currency_of(story, entry, @catalog.repeats_of(story, @told))
       none => :current
     }
   }

@@ -18,12 +18,8 @@ pub Letters is Bytes
 
 pub fn Letters.new() -> Letters { Letters {} }
 
-// Says whether an issue is a letter whose old text is news under this subject, and remembers it.
+// Says whether a letter's old text is news under this subject, and remembers it.
 fn Letters.note(edit self, subject_line: Str, issue: [Marked]) -> Bool {
-  if subject_line.is_empty() or issue.any(marked => marked.block.kind is :heading(_)) {
-    return false
-  }
-
   subject = fingerprint(wording.of(subject_line))
   text = fingerprint(wording.of(sections.text(issue.map(marked => marked.block))))
 
@@ -37,8 +33,7 @@ fn Letters.note(edit self, subject_line: Str, issue: [Marked]) -> Bool {
   is_news
 }
 
-// Learns from an issue. If only its subject makes it news, returns it as one story, whose headline
-// has changed as a report's numbers do. There's no telling what's boilerplate, so all of it stays.
+// Learns from an issue. If only its subject makes it news, returns it as one story.
 pub fn Letters.read(edit self, subject: Str, issue: [MarkedSection]) -> MarkedSection? {
   claim if issue.is_empty() { result is none }
   claim if result is some(story) {
@@ -49,10 +44,17 @@ pub fn Letters.read(edit self, subject: Str, issue: [MarkedSection]) -> MarkedSe
       and story.blocks[1..] == issue.flat_map(section => section.blocks)
   }
 
+  letter = try with_subject(subject, issue)
+  if @note(letter.blocks[0].block.text, letter.blocks[1..]) { letter } else { none }
+}
+
+// Returns a letter as one story, whose headline has changed as a report's numbers do. There's no
+// telling what's boilerplate, so all of it stays.
+pub fn with_subject(subject: Str, issue: [MarkedSection]) -> MarkedSection? {
   top = try issue.first()
   subject_line = blocks.tidy_line(subject)
   body = issue.flat_map(section => section.blocks)
-  if not @note(subject_line, body) { return none }
+  if subject_line.is_empty() or body.any(marked => marked.block.kind is :heading(_)) { return none }
 
   headline = Marked {
     block: Block { kind: :heading(1), text: subject_line },

@@ -107,6 +107,9 @@ pub fn key_of(story: MarkedSection) -> Fingerprint {
   fingerprint(wording.of(sections.text(story.blocks.map(marked => marked.block))))
 }
 
+// Returns the issue that a story's last copy came in.
+pub fn Told.taken_from(self, key: Fingerprint) -> Size? { @issue_by_story.get(key) }
+
 pub spec fn Told.has(self, key: Fingerprint) -> Bool { @issue_by_story.has(key) }
 
 // Says whether a story was told in this form, or had it in one of this sender's issues.

@@ -1,5 +1,6 @@
 // A story is the unit that's sent or held. It's never cut up.
 import time
+import ./wording { Fingerprint }
 
 pub type Number = Int where it >= 1
 
@@ -12,8 +13,9 @@ pub data Story {
   title: Text,
   text: Text,  // This has all of the story, including its headline.
   status: Status = :unlisted,
-  address: Text = "",     // It came from this. An older ledger's stories have none.
-  is_late: Bool = false,  // A newer issue from its sender was read before its own.
+  address: Text = "",        // It came from this. An older ledger's stories have none.
+  is_late: Bool = false,     // A newer issue from its sender was read before its own.
+  key: Fingerprint? = none,  // It was told in these words. An older ledger's stories have none.
 
   // This depends on the reader's settings, so each run works it out afresh.
   currency: Currency = :current,
