@@ -293,6 +293,15 @@ pub fn Ledger.judge_editions(edit self, entries: [Entry]) {
   }
 }
 
+// Returns the numbers of the held stories that aren't outdated.
+pub fn Ledger.current_numbers(self) -> Set<Number> {
+  Set.of(@held.filter_map((number, story) => if story.currency is :outdated {
+    none
+  } else {
+    number
+  }))
+}
+
 pub data NotHeld { number: Number }
 
 // A request lasts until its story has been sent.
@@ -307,13 +316,18 @@ pub fn Ledger.request(edit self, number: Number) {
   story.status = :requested
 }
 
-// Returns the stories for the next digest. One that has been listed waits until it's requested.
+// Returns the stories for the next digest. One that has been listed, or is outdated, waits until
+// it's requested.
 pub fn Ledger.candidates(self) -> List<Story> {
-  claim every _, story in @held { result.has(story) == (story.status is not :listed) }
+  claim every _, story in @held {
+    result.has(story)
+      == (story.status is :requested or (story.status is :unlisted and story.currency != :outdated))
+  }
+
   claim every story in result { @held.get(story.number) == story }
   claim has_distinct_numbers(result)
 
-  @held.values().filter(story => story.status is not :listed)
+  @held.values().filter(story => story.status is not :listed and not story.is_withheld())
 }
 
 pub fn Ledger.record(edit self, digest: Digest) {

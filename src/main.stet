@@ -83,8 +83,9 @@ fn write_digest(place: Path, options: DigestOptions) {
 
   claim before folder.deliver(_, unsaved, delivered) {
     any message.compose(_, offered, _) returned composed {
-      composed == delivered
-        and every _, story in unsaved.held { offered.has(story) == (story.status is not :listed) }
+      composed == delivered and every _, story in unsaved.held {
+        offered.has(story) == (story.status is not :listed and not story.is_withheld())
+      }
     }
   }
 
@@ -99,12 +100,17 @@ fn write_digest(place: Path, options: DigestOptions) {
     fail error.other("can't read {options.mail}: {e}")
   }
 
+  // The editions are judged before the mail too, so that a change of entries isn't taken for news.
   now = Clock.now()
+  ledger.judge_editions(settings.editions)
+  were_current = ledger.current_numbers()
   intake = ledger.take_in(issues, settings.since, now)
+  ledger.judge_editions(settings.editions)
+  news = ledger.current_numbers().difference(were_current)
   ranked = priorities.rank(ledger.candidates(), settings.priorities)
 
   // Running the command twice by mistake mustn't cost the reader a second message.
-  is_wanted = intake.stories > 0 or not options.requests.is_empty() or options.more
+  is_wanted = not news.is_empty() or not options.requests.is_empty() or options.more
   if not is_wanted or ranked.is_empty() {
     if not options.dry_run { folder.save_ledger(place, ledger) }
     report_intake(intake)
@@ -125,9 +131,12 @@ fn write_digest(place: Path, options: DigestOptions) {
 
 fn list_held(place: Path) {
   // A mistyped folder has no ledger either, and mustn't look like one with nothing held.
-  _ = folder.read_settings(place)
-  for _, story in folder.read_ledger(place).held {
-    Console.print("{message.summary(story)} {story.status.name}")
+  settings = folder.read_settings(place)
+  var ledger = folder.read_ledger(place)
+  ledger.judge_editions(settings.editions)
+  for _, story in ledger.held {
+    status = if story.is_withheld() { "outdated" } else { story.status.name }
+    Console.print("{message.summary(story)} {status}")
   }
 }
 

@@ -241,3 +241,79 @@ test "a story says that it's not the latest just when an earlier run read a newe
     for title, byline in bylines { expect body_of(4)?.contains("# {byline}|{title}|") == true }
   })
 }
+
+fn set_editions(entries: Str) {
+  write_file("sam/reader.json", settings.replace("600,", "600, \"editions\": [{entries}],"))
+}
+
+fn held_lines() -> List<Text> {
+  run_command("held sam").stdout.lines().map(line => copy line)
+}
+
+fn writes_nothing(command: Str) -> Bool {
+  run_command(command).stdout.ends_with("There's nothing to send.\n")
+}
+
+test "an outdated edition is held, and only sent if it's requested" with scenarios {
+  Newsletters.receive(times(11, "## Roads|snow 20 cm."))
+  with_tool(() => {
+    set_editions(`"roads"`)
+    printed = run_command("{digest} --budget 9000").stdout
+    expect printed.contains("4 stories") and printed.ends_with("3 sent, 0 listed, 1 held in all.\n")
+    expect body_of(1)?.contains("15 cm") == false
+    expect held_lines() == ["3. Roads (Times, Jan 10, not the latest, 55 B) outdated"]
+    expect writes_nothing("{digest} --more")
+
+    _ = run_command("{digest} -r 3")
+    expect body_of(2) == "# Times, Jan 10, not the latest|Roads|snow 15 cm.||"
+  })
+}
+
+test "a request stands when its edition becomes outdated" with scenarios {
+  with_tool(() => {
+    set_editions(`"hockey"`)
+    _ = run_command(digest)
+    _ = run_command("{digest} -r 2")
+    Newsletters.receive(times(11, "## Hockey|they lost."))
+    _ = run_command(digest)
+    expect held_lines() == ["2. Hockey (Times, Jan 10, not the latest, 718 B) requested"]
+
+    _ = run_command("{digest} --more --budget 1000")
+    expect body_of(4)?.starts_with("# Times, Jan 10, not the latest|Hockey|they scored.") == true
+  })
+}
+
+test "an edition that's outdated when it arrives is no reason for a message" with scenarios {
+  Newsletters.receive(times(12, "## Roads|snow 20 cm."))
+  with_tool(() => {
+    set_editions(`"roads"`)
+    expect run_command("{digest} --budget 370").exit_code == 0
+    expect held_lines().any(line => line.ends_with(" unlisted"))
+
+    Newsletters.receive(times(11, "## Roads|snow 18 cm."))
+    expect run_command(digest).stdout
+      == "Read 1 new issue and 0 past ones: 1 story, and 0 repeats dropped.\n"
+        + "There's nothing to send.\n"
+    expect held_lines().last() == "5. Roads (Times, Jan 11, not the latest, 55 B) outdated"
+  })
+}
+
+test "changing the entries applies to the held stories, and is no reason for a message"
+    with scenarios {
+  with_tool(() => {
+    _ = run_command(digest)
+    Newsletters.receive(times(11, "## Hockey|they lost.|## Owls|one."))
+    _ = run_command(digest)
+
+    set_editions(`"hockey", "owls"`)
+    expect held_lines() == ["2. Hockey (Times, Jan 10, not the latest, 718 B) outdated"]
+    Newsletters.receive(times(12, "## Owls|two."))
+    Newsletters.receive(times(13, "## Owls|three."))
+    _ = run_command(digest)
+
+    set_editions("")
+    expect writes_nothing(digest)
+    expect held_lines()
+      == ["2. Hockey (Times, Jan 10, 702 B) listed", "6. Owls (Times, Jan 12, 31 B) unlisted"]
+  })
+}

@@ -27,6 +27,9 @@ pub type Status = unlisted | listed | requested
 // A story that isn't an edition is always current.
 pub type Currency = current | outdated
 
+// The reader only pays for an outdated edition if they ask for it.
+pub fn Story.is_withheld(self) -> Bool { @currency is :outdated and @status is not :requested }
+
 pub spec fn has_distinct_numbers(stories: [Story]) -> Bool {
   every later in 0..stories.size {
     every earlier in 0..later { stories[earlier].number != stories[later].number }
