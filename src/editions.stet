@@ -89,5 +89,14 @@ pub fn Survey.currency_of(self, story: Story, entry: Int, repeats: [Size]) -> Cu
     number => @issues.get(number) is some(issue) and @confirms(issue, story.sender, entry)
   )
 
-  if is_confirmed { :current } else { :outdated }
+  if not is_confirmed { return :outdated }
+
+  // It's never been outdated if each later issue of its series has repeated it.
+  repeating = Set.of(repeats)
+  had_lapsed = @issues.any((number, issue) => {
+    is_in_series = issue.sender == story.sender and issue.entries.has(entry)
+    is_in_series and issue.date > own.date and not repeating.has(number)
+  })
+
+  if had_lapsed { :restored } else { :current }
 }

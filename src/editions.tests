@@ -118,7 +118,7 @@ test "an unchanged edition stays current, though it moves or has become boilerpl
   })
 
   ledger = ledger_after([daily(frame, days)])
-  current = ledger.held.values().filter(story => story.currency is :current)
+  current = ledger.held.values().filter(story => story.currency is not :outdated)
   expect current.count(story => story.title == "Mayo forecast") == 1
   expect outdated_in(ledger).size == 4 and outdated_in(ledger).all(text => text.contains("Dawson"))
 }
@@ -177,4 +177,15 @@ test "a late issue doesn't outdate an edition that has run on as boilerplate" {
 test "a footer that mentions an entry doesn't make its issue the newest" {
   days: List<Text> = ["## Road report|icy.", "## Fox|fox."]
   expect outdated_after(daily("STORIES|---|call for the road report.", days)) == []
+}
+
+test "a late edition only loses its mark if it has been outdated" {
+  (late, repeat) = (sample_issue(11, mayo), sample_issue(13, mayo))
+  (newer, is_behind) = each(("## Fox|fox.", true), ("## Dawson forecast|calm.", false))
+  first = sample_issue(12, "{newer}|## Owl|owl.")
+  var ledger = ledger_after(each([[first], [late], [repeat]], [[first], [late, repeat]]))
+  expect ledger.held.get(3)?.is_behind() == is_behind
+
+  ledger.judge_editions([])
+  expect ledger.held.get(3)?.is_behind() == true
 }

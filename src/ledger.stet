@@ -302,6 +302,14 @@ pub fn Ledger.current_numbers(self) -> Set<Number> {
   }))
 }
 
+// The reader may have been told that a listed story was outdated, so one that's current again can't
+// go on waiting for a request.
+pub fn Ledger.offer_again(edit self, numbers: Set<Number>) {
+  for number, edit story in @held {
+    if numbers.has(number) and story.status is :listed { story.status = :unlisted }
+  }
+}
+
 pub data NotHeld { number: Number }
 
 // A request lasts until its story has been sent.

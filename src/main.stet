@@ -107,6 +107,7 @@ fn write_digest(place: Path, options: DigestOptions) {
   intake = ledger.take_in(issues, settings.since, now)
   ledger.judge_editions(settings.editions)
   news = ledger.current_numbers().difference(were_current)
+  ledger.offer_again(news)
   ranked = priorities.rank(ledger.candidates(), settings.priorities)
 
   // Running the command twice by mistake mustn't cost the reader a second message.

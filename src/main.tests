@@ -317,3 +317,35 @@ test "changing the entries applies to the held stories, and is no reason for a m
       == ["2. Hockey (Times, Jan 10, 702 B) listed", "6. Owls (Times, Jan 12, 31 B) unlisted"]
   })
 }
+
+test "an outdated edition that a newest issue repeats is news again" with scenarios {
+  Newsletters.receive(times(12, "## Ferry|it froze.|## Hockey news|none."))
+  with_tool(() => {
+    set_editions(`"hockey"`)
+    _ = run_command(digest)
+    Newsletters.receive(times(11, "## Ferry|it froze.|## Hockey club|it met."))
+    expect writes_nothing(digest)
+
+    Newsletters.receive(times(13, "## Hockey club|it met.|## Ferry|it froze."))
+    expect run_command(digest).stdout.contains("0 stories, and 2 repeats")
+    expect body_of(2) == "# Times, Jan 11|Hockey club|it met.||"
+    expect writes_nothing(digest)
+  })
+}
+
+test "a listed edition that's current again is offered again, once" with scenarios {
+  with_tool(() => {
+    set_editions(`"hockey"`)
+    _ = run_command(digest)
+    Newsletters.receive(times(11, "## Ferry|it froze.|## Hockey news|none."))
+    _ = run_command(digest)
+
+    Newsletters.receive(times(12, "## Ferry|it froze.|{hockey}"))
+    _ = run_command(digest)
+    expect body_of(3) == "Held. Reply with the numbers you want:|2. Hockey (Times, Jan 10, 702 B)|"
+
+    Newsletters.receive(times(13, "## Ferry|it froze.|{hockey}"))
+    expect writes_nothing(digest)
+    expect held_lines() == ["2. Hockey (Times, Jan 10, 702 B) listed"]
+  })
+}

@@ -43,7 +43,7 @@ fn headers(envelope: Envelope) -> Text {
 
 fn byline(story: Story) -> Text {
   month = time.month_names[story.day.month - 1].first_bytes(3)
-  warning = if story.is_late or story.currency is :outdated { ", not the latest" } else { "" }
+  warning = if story.is_behind() { ", not the latest" } else { "" }
   "{unicode.truncate(story.source, source_columns, "...")}, {month} {story.day.day}{warning}"
 }
 

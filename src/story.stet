@@ -24,8 +24,18 @@ pub data Story {
 // What the reader knows of a story that hasn't been sent yet.
 pub type Status = unlisted | listed | requested
 
-// A story that isn't an edition is always current.
-pub type Currency = current | outdated
+pub type Currency =
+  | current  // A story that isn't an edition always is.
+  | outdated
+  | restored  // It's current again, since a newest issue repeats it.
+
+pub fn Story.is_behind(self) -> Bool {
+  match @currency {
+    :current => @is_late
+    :outdated => true
+    :restored => false
+  }
+}
 
 // The reader only pays for an outdated edition if they ask for it.
 pub fn Story.is_withheld(self) -> Bool { @currency is :outdated and @status is not :requested }
