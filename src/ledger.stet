@@ -338,6 +338,12 @@ pub fn Ledger.candidates(self) -> List<Story> {
   @held.values().filter(story => story.status is not :listed and not story.is_withheld())
 }
 
+// Returns the outdated editions that the reader hasn't asked for or been told of, in rising order.
+pub fn Ledger.unnamed(self) -> List<Number> {
+  stories = @held.values().filter(story => story.is_withheld() and not story.was_named)
+  stories.map(story => story.number).sorted()
+}
+
 pub fn Ledger.record(edit self, digest: Digest) {
   // Every story that wasn't sent is still held, whole, and none that was sent is.
   claim every number, story in old @held {
@@ -346,15 +352,18 @@ pub fn Ledger.record(edit self, digest: Digest) {
 
   claim every number in digest.sent { not @held.has(number) }
 
-  // A story isn't left to wait for a request unless the reader has been shown its number.
+  // A story isn't left to wait for a request unless the reader has been shown its number. Nor does
+  // it count as named until then.
   claim every number, story in @held {
     (old @held).get(number) is some(before)
-      and story
+      and story == Story { ..before, status: story.status, was_named: story.was_named }
+      and story.status
         == if before.status is :unlisted and digest.listed.has(number) {
-          Story { ..before, status: :listed }
+          :listed
         } else {
-          before
+          before.status
         }
+      and story.was_named == (before.was_named or digest.named.has(number))
   }
 
   // A sent story is still known as told, and its number isn't free again.
@@ -367,5 +376,9 @@ pub fn Ledger.record(edit self, digest: Digest) {
     if edit @held.get(number) is some(story) and story.status is :unlisted {
       story.status = :listed
     }
+  }
+
+  for number in digest.named {
+    if edit @held.get(number) is some(story) { story.was_named = true }
   }
 }

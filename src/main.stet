@@ -82,7 +82,7 @@ fn write_digest(place: Path, options: DigestOptions) {
   }
 
   claim before folder.deliver(_, unsaved, delivered) {
-    any message.compose(_, offered, _) returned composed {
+    any message.compose(_, offered, _, _) returned composed {
       composed == delivered and every _, story in unsaved.held {
         offered.has(story) == (story.status is not :listed and not story.is_withheld())
       }
@@ -119,7 +119,8 @@ fn write_digest(place: Path, options: DigestOptions) {
   }
 
   budget = options.budget else settings.budget
-  digest = message.compose(settings.envelope(ledger, now), ranked, budget) catch _ {
+  envelope = settings.envelope(ledger, now)
+  digest = message.compose(envelope, ranked, budget, ledger.unnamed()) catch _ {
     fail error.other("{budget} bytes is too few for the headers and the list of held stories")
   }
 

@@ -349,3 +349,21 @@ test "a listed edition that's current again is offered again, once" with scenari
     expect held_lines() == ["2. Hockey (Times, Jan 10, 702 B) listed"]
   })
 }
+
+test "an outdated edition is named once, by the first digest that has room" with scenarios {
+  with_tool(() => {
+    set_editions(`"roads", "hockey"`)
+    _ = run_command(digest)
+    for day in 11..=13 { Newsletters.receive(times(day, "## Roads|snow {day} cm.")) }
+    _ = run_command("{digest} --budget 300")
+    expect body_of(2) == "# Times, Jan 13|Roads|snow 13 cm.||"
+
+    Newsletters.receive(times(14, "## Hockey|they lost."))
+    expect run_command("{digest} --dry-run").stdout.ends_with("Outdated: 2, 4-5.\r\n")
+    _ = run_command("{digest} -r 2")
+    expect body_of(3)?.ends_with("not the latest, 718 B)|Outdated: 4-5.|") == true
+
+    Newsletters.receive(times(15, "## Owls|they left."))
+    expect run_command(digest).exit_code == 0 and body_of(4)?.contains("Outdated") == false
+  })
+}

@@ -14,8 +14,9 @@ pub data Envelope { sender: smtp.Address, reader: smtp.Address, number: Number, 
 
 pub data Digest {
   message: Text,
-  sent: List<Number>,    // These stories are in the message.
-  listed: List<Number>,  // These are in its list of held stories.
+  sent: List<Number>,        // These stories are in the message.
+  listed: List<Number>,      // These are in its list of held stories.
+  named: List<Number> = [],  // These are in its line of outdated editions.
 }
 
 pub data BudgetTooSmall {}
@@ -66,6 +67,18 @@ pub fn summary(story: Story) -> Text {
 fn list_entry(story: Story) -> Text { quoted_printable.encode("{summary(story)}\n") }
 
 fn list_ending(unlisted: Int) -> Text { "And {unlisted} more. Reply MORE to see them.\r\n" }
+
+// Takes rising numbers, and writes each run of two or more as a range.
+fn outdated_line(numbers: [Number]) -> Text {
+  var ranges = List<Text>(), start = 0
+  for at, last in numbers {
+    if numbers.get(at + 1) == last + 1 { continue }
+    ranges.push(if start == at { "{last}" } else { "{numbers[start]}-{last}" })
+    start = at + 1
+  }
+
+  quoted_printable.encode("Outdated: {ranges.join(", ")}.\n")
+}
 
 spec fn numbered(stories: [Story], numbers: [Number]) -> [Story] {
   stories.filter(story => numbers.has(story.number))
@@ -207,8 +220,13 @@ fn Draft.add_list(edit self, held: [Story]) -> List<Number> {
 }
 
 // Takes the stories in the order that the reader wants them. It fails if the message could neither
-// carry nor list any of them.
-pub fn compose(envelope: Envelope, ranked: [Story], budget: Budget) -> Digest {
+// carry nor list any of them. It names the `outdated` editions if there's room left for that.
+pub fn compose(
+  envelope: Envelope,
+  ranked: [Story],
+  budget: Budget,
+  outdated: [Number] = [],
+) -> Digest {
   proved require has_distinct_numbers(ranked)
 
   // The finished message, with its headers and encoding, fits the budget.
@@ -223,14 +241,22 @@ pub fn compose(envelope: Envelope, ranked: [Story], budget: Budget) -> Digest {
     }
   }
 
-  // The message is just its headers, the sent stories, a line for each listed one and a count of
-  // the rest. So each story is sent, listed or counted, and no more of a held one is sent.
+  // The message is just its headers, the sent stories, a line for each listed one, a count of the
+  // rest and the outdated line. So each story is sent, listed or counted, and no more of a held one
+  // is sent.
   claim if succeeds {
     spec held = ranked.filter(story => not result.sent.has(story.number))
     result.message
       == headers(envelope)
         + stories_text(numbered(ranked, result.sent))
         + list_text(held, result.listed)
+        + if result.named.is_empty() { [] } else { outdated_line(result.named).bytes }
+  }
+
+  // It names all of the outdated editions, or none if their line doesn't fit.
+  claim if succeeds {
+    result.named == outdated
+      or (result.named.is_empty() and result.message.size + outdated_line(outdated).size > budget)
   }
 
   // A listed story waits for a request, so it only counts as listed if it's in that list.
@@ -267,7 +293,8 @@ pub fn compose(envelope: Envelope, ranked: [Story], budget: Budget) -> Digest {
   proof fewer_take_less_room(unsent.size, ranked.size)
   listed = draft.add_list(unsent)
   if sent.is_empty() and listed.is_empty() { fail BudgetTooSmall {} }
-  Digest { message: draft.text, sent, listed }
+  has_line = not outdated.is_empty() and draft.add(outdated_line(outdated))
+  Digest { message: draft.text, sent, listed, named: if has_line { copy outdated } else { [] } }
 }
 
 // A loop that picks stories by their numbers doesn't pick any other by mistake.

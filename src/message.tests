@@ -88,3 +88,33 @@ test "any stories fit any usable budget, and each is sent, listed or counted" (
   if unlisted > 0 { expected += list_ending(unlisted) }
   expect body(digest) == expected
 }
+
+test "the outdated line comes last, and has a range for two or more numbers in a row" {
+  cases: List<(List<Number>, Text)> = [
+    ([2], "2"),
+    ([1, 2, 5], "1-2, 5"),
+    ([1, 3, 4, 5, 9, 10], "1, 3-5, 9-10"),
+  ]
+  for (numbers, written) in cases {
+    digest = compose(envelope(), stories_of([900]), 600, numbers)
+    expect body(digest).ends_with(" B)\r\nOutdated: {written}.\r\n") and digest.named == numbers
+  }
+}
+
+test "the outdated line only uses room that's left, and is whole or left out" (
+  sizes: List<u8>,
+  count: u8,
+  extra: u16,
+) {
+  stories = stories_of(sizes.map(size => Int(size)) + [1])
+  outdated = List<Number>.filled_by(Int(count) % 40 + 1, at => 1000 + 2 * at)
+  line = outdated_line(outdated)
+  expect line.replace("=\r\n", "") == "Outdated: {outdated.map(n => "{n}").join(", ")}.\r\n"
+  expect line.split_text("\r\n").all(part => part.size <= 76)
+
+  budget = 380 + Int(extra) % 2000
+  plain = compose(envelope(), stories, budget)
+  with_line = Digest { ..plain, message: plain.message + line, named: outdated }
+  expect compose(envelope(), stories, budget, outdated)
+    == if with_line.message.size <= budget { with_line } else { plain }
+}

@@ -19,6 +19,7 @@ pub data Story {
 
   // This depends on the reader's settings, so each run works it out afresh.
   currency: Currency = :current,
+  was_named: Bool = false,  // A digest has told the reader that it's outdated.
 }
 
 // What the reader knows of a story that hasn't been sent yet.
