@@ -189,3 +189,90 @@ test "a late edition only loses its mark if it has been outdated" {
   ledger.judge_editions([])
   expect ledger.held.get(3)?.is_behind() == true
 }
+
+table Topic | headline: Str     | entry: Int? {
+  mayo      | "Mayo forecast"   | 1
+  dawson    | "Dawson forecast" | 1
+  roads     | "Road report"     | 0
+  hockey    | "Hockey"          | none
+}
+
+table Outlook | text: Str {
+  clear       | "clear."
+  cold        | "low -30."
+  colder      | "low -40."
+}
+
+type Item = (Topic, Outlook)
+type Items = List<Item> where it.size <= 3
+type Day = Int where 10 <= it <= 15
+type Paper = post | star
+data Drawn { paper: Paper, day: Day, items: Items }
+type Mail = List<Drawn> where it.size <= 8
+
+fn text_of(item: Item) -> Text { "{item.0.headline}\n{item.1.text}" }
+
+// Each issue is read in a run of its own. In `frame`, ITEMS stands for its items, and WORD for a
+// word that no other issue has.
+fn ledger_of(mail: [Drawn], frame: Str) -> Ledger {
+  ledger_after(List.filled_by(mail.size, at => {
+    items = mail[at].items.map(item => "### {text_of(item).replace("\n", "|")}").join("|")
+    word = "w".repeat(at + 1)
+    text = frame.replace("ITEMS", items).replace("WORD", word)
+    issue = sample_issue(mail[at].day, text, mail[at].paper.name)
+    [Issue { ..issue, id: word }]
+  }))
+}
+
+fn Drawn.is_newest_of(self, entry: Int, mail: [Drawn]) -> Bool {
+  series = mail.filter(
+    other => other.paper == @paper and other.items.any(((topic, _)) => topic.entry == entry)
+  )
+
+  series.has(self) and series.all(other => other.day <= @day)
+}
+
+// An issue's number is its place in the mail, from 1.
+fn is_outdated(story: Story, held: [Story], mail: [Drawn]) -> Bool {
+  entry = Topic.all.first_where(topic => topic.headline == story.title)?.entry else return false
+  if mail[story.issue - 1].is_newest_of(entry, mail) { return false }
+
+  copies = held.filter(other => other.text == story.text)
+  if copies.last() != story { return true }
+
+  for at, issue in mail {
+    has_story = issue.items.any(item => text_of(item) == story.text)
+    is_newest = issue.is_newest_of(0, mail) or issue.is_newest_of(1, mail)
+    if has_story and is_newest and not copies.any(other => other.issue == at + 1) { return false }
+  }
+
+  true
+}
+
+// With news at both ends of an issue, no item becomes boilerplate.
+test "an edition is outdated just when a plain model says so" (mail: Mail) {
+  held = ledger_of(mail, "### On WORD|WORD came.|ITEMS|### Of WORD|WORD left.").held.values()
+  for story in held {
+    expect (story.currency is :outdated) == is_outdated(story, held, mail)
+  }
+}
+
+table Frame       | text: Str {
+  bare            | "ITEMS"
+  running_on      | "# Times|ITEMS|unsubscribe."
+  ruled_off       | "hello.|ITEMS|---|box 12."
+  in_a_department | "# Times|## On WORD|WORD came.|## North|ITEMS|---|box 12."
+}
+
+test "what a series' newest issue says has a copy that isn't outdated" (mail: Mail, frame: Frame) {
+  held = ledger_of(mail, frame.text).held.values()
+  for issue in mail {
+    for item in issue.items {
+      if item.0.entry is some(entry) and issue.is_newest_of(entry, mail) {
+        expect held.any(
+          story => story.text.contains(text_of(item)) and story.currency is not :outdated
+        )
+      }
+    }
+  }
+}
