@@ -276,3 +276,14 @@ test "what a series' newest issue says has a copy that isn't outdated" (mail: Ma
     }
   }
 }
+
+// This has listed the Times's road reports of the 10th and the 11th.
+const before_editions: [u8] = embed "../testdata/before_editions.ledger"
+
+test "a ledger from before editions opens, and only the stories that it held stay current" {
+  var ledger = bytes.try_decode<Ledger>(before_editions) else panic("it has to open")
+  issues = [roads(12, 3, "news@times.example"), roads(13, 4, "news@times.example")]
+  _ = ledger.take_in(issues, january(10), january(20).start_of_day())
+  ledger.judge_editions(entries)
+  expect ledger.held.size == 4 and outdated_in(ledger) == ["Road report 3 cm."]
+}
