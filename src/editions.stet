@@ -44,8 +44,41 @@ data Surveyed { sender: Text, date: Moment, entries: List<Int> }
 
 // This is the catalog as some entries see it, with the date of each series' newest issue.
 pub type Survey { issues: Map<Size, Surveyed>, newest: Map<Series, Moment> }
+  claim are_newest(@newest, @issues)
+
+spec fn are_newest(dates: Map<Series, Moment>, issues: Map<Size, Surveyed>) -> Bool {
+  (every _, issue in issues {
+    every entry in issue.entries {
+      dates.get((issue.sender, entry)) is some(date) and issue.date <= date
+    }
+  })
+    and every (sender, entry), date in dates {
+      any _, issue in issues {
+        issue.sender == sender and issue.entries.has(entry) and issue.date == date
+      }
+    }
+}
+
+// Says whether no issue of a series is later than this date.
+spec fn Survey.ends_by(self, sender: Str, entry: Int, date: Moment) -> Bool {
+  every _, issue in @issues {
+    if issue.sender == sender and issue.entries.has(entry) { issue.date <= date }
+  }
+}
+
+spec fn Survey.is_a_newest(self, issue: Surveyed) -> Bool {
+  any entry in issue.entries { @ends_by(issue.sender, entry, issue.date) }
+}
 
 pub fn Catalog.survey(self, entries: [Entry]) -> Survey {
+  claim every number: Size { result.issues.has(number) == @issues.has(number) }
+  claim every number, issue in @issues {
+    result.issues.get(number) is some(seen)
+      and seen.sender == issue.sender
+      and seen.date == issue.date
+      and seen.entries == issue.titles.filter_map(title => entry_of(title, entries))
+  }
+
   var issues = Map<Size, Surveyed>()
   for number, issue in @issues {
     found = issue.titles.filter_map(title => entry_of(title, entries))
@@ -56,6 +89,8 @@ pub fn Catalog.survey(self, entries: [Entry]) -> Survey {
 }
 
 fn newest_dates(issues: Map<Size, Surveyed>) -> Map<Series, Moment> {
+  claim are_newest(result, issues)
+
   var newest = Map<Series, Moment>()
   for _, issue in issues {
     for entry in issue.entries {
@@ -69,6 +104,8 @@ fn newest_dates(issues: Map<Size, Surveyed>) -> Map<Series, Moment> {
 
 // Says whether an issue has an edition of a series that's dated after this.
 fn Survey.has_newer(self, sender: Str, entry: Int, date: Moment) -> Bool {
+  claim result == not @ends_by(sender, entry, date)
+
   @newest.get((sender, entry)) is some(newest) and newest > date
 }
 
@@ -81,6 +118,24 @@ fn Survey.confirms(self, issue: Surveyed, sender: Str, entry: Int) -> Bool {
 
 // Judges a story that's an edition of this entry, and that these issues repeat.
 pub fn Survey.currency_of(self, story: Story, entry: Int, repeats: [Size]) -> Currency {
+  // An edition isn't outdated if it came in its series' newest issue, or a newest one repeats it.
+  claim if @issues.get(story.issue) is some(own) and @ends_by(story.sender, entry, own.date) {
+    result is :current
+  }
+
+  claim every number in repeats {
+    if @issues.get(number) is some(issue) and @is_a_newest(issue) { result is not :outdated }
+  }
+
+  // Any other is, unless its own sender has repeated it since the series' newest issue.
+  claim if @issues.get(story.issue) is some(own) and not @ends_by(story.sender, entry, own.date) {
+    (result is not :outdated) == any number in repeats {
+      @issues.get(number) is some(issue)
+        and (@is_a_newest(issue)
+          or (issue.sender == story.sender and @ends_by(story.sender, entry, issue.date)))
+    }
+  }
+
   // An older ledger didn't keep its issues' times.
   own = @issues.get(story.issue) else return :current
   if not @has_newer(story.sender, entry, own.date) { return :current }

@@ -284,6 +284,21 @@ fn Ledger.hold(
 
 // Works out which of the held stories are outdated editions of these entries.
 pub fn Ledger.judge_editions(edit self, entries: [Entry]) {
+  claim identical(self, Ledger { ..old self, held: @held })
+  claim every number, story in old @held {
+    @held.get(number) is some(judged) and judged == Story { ..story, currency: judged.currency }
+  }
+
+  // The answer doesn't depend on the last one, and with no entries every story is current.
+  claim if @catalog.survey(entries) returns survey {
+    every number, story in old @held {
+      @held.get(number)?.currency == match editions.entry_of(story.title, entries) {
+        some(entry) => survey.currency_of(story, entry, @catalog.repeats_of(story, @told))
+        none => :current
+      }
+    }
+  }
+
   survey = @catalog.survey(entries)
   for _, edit story in @held {
     story.currency = match editions.entry_of(story.title, entries) {
@@ -305,6 +320,12 @@ pub fn Ledger.current_numbers(self) -> Set<Number> {
 // The reader may have been told that a listed story was outdated, so one that's current again can't
 // go on waiting for a request.
 pub fn Ledger.offer_again(edit self, numbers: Set<Number>) {
+  claim identical(self, Ledger { ..old self, held: @held })
+  claim every number, story in old @held {
+    is_offered = numbers.has(number) and story.status is :listed
+    @held.get(number) == if is_offered { Story { ..story, status: :unlisted } } else { story }
+  }
+
   for number, edit story in @held {
     if numbers.has(number) and story.status is :listed { story.status = :unlisted }
   }
@@ -340,6 +361,15 @@ pub fn Ledger.candidates(self) -> List<Story> {
 
 // Returns the outdated editions that the reader hasn't asked for or been told of, in rising order.
 pub fn Ledger.unnamed(self) -> List<Number> {
+  claim result.is_sorted()
+  claim every number: Number {
+    result.has(number)
+      == (@held.get(number) is some(story)
+        and story.currency is :outdated
+        and story.status is not :requested
+        and not story.was_named)
+  }
+
   stories = @held.values().filter(story => story.is_withheld() and not story.was_named)
   stories.map(story => story.number).sorted()
 }
@@ -357,13 +387,17 @@ pub fn Ledger.record(edit self, digest: Digest) {
   claim every number, story in @held {
     (old @held).get(number) is some(before)
       and story == Story { ..before, status: story.status, was_named: story.was_named }
-      and story.status
-        == if before.status is :unlisted and digest.listed.has(number) {
-          :listed
-        } else {
-          before.status
-        }
-      and story.was_named == (before.was_named or digest.named.has(number))
+  }
+
+  claim every number, story in @held {
+    if (old @held).get(number) is some(before) {
+      is_newly_listed = before.status is :unlisted and digest.listed.has(number)
+      story.status == if is_newly_listed { :listed } else { before.status }
+    }
+  }
+
+  claim every number, story in @held {
+    story.was_named == ((old @held).get(number)?.was_named == true or digest.named.has(number))
   }
 
   // A sent story is still known as told, and its number isn't free again.

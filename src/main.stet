@@ -89,6 +89,19 @@ fn write_digest(place: Path, options: DigestOptions) {
     }
   }
 
+  // The reader never pays for an outdated edition, or for its line in the list, unless they ask.
+  claim before folder.deliver(_, unsaved, delivered) {
+    every number, story in unsaved.held {
+      if story.currency is :outdated and story.status is not :requested {
+        not delivered.sent.has(number) and not delivered.listed.has(number)
+      }
+    }
+  }
+
+  claim before Ledger.judge_editions(_, entries) {
+    any folder.read_settings(_) returned chosen { chosen.editions == entries }
+  }
+
   _lock = io.lock("{place}/")
   settings = folder.read_settings(place)
   var ledger = folder.read_ledger(place)

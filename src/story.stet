@@ -13,12 +13,10 @@ pub data Story {
   title: Text,
   text: Text,  // This has all of the story, including its headline.
   status: Status = :unlisted,
-  address: Text = "",        // It came from this. An older ledger's stories have none.
-  is_late: Bool = false,     // A newer issue from its sender was read before its own.
+  address: Text = "",  // It came from this. An older ledger's stories have none.
+  is_late: Bool = false,  // A newer issue from its sender was read before its own.
   key: Fingerprint? = none,  // It was told in these words. An older ledger's stories have none.
-
-  // This depends on the reader's settings, so each run works it out afresh.
-  currency: Currency = :current,
+  currency: Currency = :current,  // This depends on the settings, so each run works it out afresh.
   was_named: Bool = false,  // A digest has told the reader that it's outdated.
 }
 
@@ -26,10 +24,11 @@ pub data Story {
 pub type Status = unlisted | listed | requested
 
 pub type Currency =
-  | current  // A story that isn't an edition always is.
-  | outdated
+  | current   // A story that isn't an edition always is.
+  | outdated  // Its series has a newer issue, and no newest one repeats it.
   | restored  // It's current again, since a newest issue repeats it.
 
+// Says whether a story is shown as "not the latest".
 pub fn Story.is_behind(self) -> Bool {
   match @currency {
     :current => @is_late
