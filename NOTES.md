@@ -108,8 +108,8 @@
   any series' newest issue repeats. The last copy is the one that was read last. Any other edition
   is outdated.
 - Boilerplate doesn't make an issue a series' newest. But a story that has run for so long that it's
-  boilerplate still counts as repeated. It's also current if its own sender has repeated it since
-  its series' newest issue.
+  boilerplate still counts as repeated. It's also current if a sender has repeated it since their
+  newest issue of its entry.
 - An outdated edition stays held, and says ", not the latest". Unless it's requested, it isn't sent,
   listed or counted in "And 3 more", and `held` calls it "outdated".
 - One that a newest issue repeats is current again, and is offered as a new story is, even if it was

@@ -66,6 +66,10 @@ spec fn Survey.ends_by(self, sender: Str, entry: Int, date: Moment) -> Bool {
   }
 }
 
+spec fn Survey.has_series(self, sender: Str, entry: Int) -> Bool {
+  any _, issue in @issues { issue.sender == sender and issue.entries.has(entry) }
+}
+
 spec fn Survey.is_a_newest(self, issue: Surveyed) -> Bool {
   any entry in issue.entries { @ends_by(issue.sender, entry, issue.date) }
 }
@@ -109,11 +113,11 @@ fn Survey.has_newer(self, sender: Str, entry: Int, date: Moment) -> Bool {
   @newest.get((sender, entry)) is some(newest) and newest > date
 }
 
-// Says whether a repeat in this issue keeps an edition of this series current. One that has become
-// boilerplate isn't among its issue's entries, so its own sender's issue only has to be new enough.
-fn Survey.confirms(self, issue: Surveyed, sender: Str, entry: Int) -> Bool {
+// Says whether a repeat in this issue keeps an edition of this entry current. One that has become
+// boilerplate isn't among its issue's entries, so the issue only has to be as new as the newest.
+fn Survey.confirms(self, issue: Surveyed, entry: Int) -> Bool {
   issue.entries.any(own => not @has_newer(issue.sender, own, issue.date))
-    or (issue.sender == sender and not @has_newer(sender, entry, issue.date))
+    or (@newest.has((issue.sender, entry)) and not @has_newer(issue.sender, entry, issue.date))
 }
 
 // Judges a story that's an edition of this entry, and that these issues repeat.
@@ -127,12 +131,12 @@ pub fn Survey.currency_of(self, story: Story, entry: Int, repeats: [Size]) -> Cu
     if @issues.get(number) is some(issue) and @is_a_newest(issue) { result is not :outdated }
   }
 
-  // Any other is, unless its own sender has repeated it since the series' newest issue.
+  // Any other is, unless a sender has repeated it since their newest issue of its entry.
   claim if @issues.get(story.issue) is some(own) and not @ends_by(story.sender, entry, own.date) {
     (result is not :outdated) == any number in repeats {
       @issues.get(number) is some(issue)
         and (@is_a_newest(issue)
-          or (issue.sender == story.sender and @ends_by(story.sender, entry, issue.date)))
+          or (@has_series(issue.sender, entry) and @ends_by(issue.sender, entry, issue.date)))
     }
   }
 
@@ -140,9 +144,8 @@ pub fn Survey.currency_of(self, story: Story, entry: Int, repeats: [Size]) -> Cu
   own = @issues.get(story.issue) else return :current
   if not @has_newer(story.sender, entry, own.date) { return :current }
 
-  is_confirmed = repeats.any(
-    number => @issues.get(number) is some(issue) and @confirms(issue, story.sender, entry)
-  )
+  is_confirmed =
+    repeats.any(number => @issues.get(number) is some(issue) and @confirms(issue, entry))
 
   if not is_confirmed { return :outdated }
 

@@ -174,6 +174,13 @@ test "a late issue doesn't outdate an edition that has run on as boilerplate" {
   expect outdated_after(daily("STORIES", days) + [late]) == []
 }
 
+test "an edition that has run on as boilerplate keeps another sender's last copy current" {
+  running: List<Issue> = [roads(10, 1), roads(11, 1), roads(12, 1)]
+  later = [roads(12, 2, "Post"), roads(11, 1, "Post"), sample_issue(12, "## Road report too|icy.")]
+  ledger = ledger_after((running + later).map(issue => [issue]))
+  expect ledger.held.get(3)?.text == "Road report\n1 cm." and ledger.current_numbers().has(3)
+}
+
 test "a footer that mentions an entry doesn't make its issue the newest" {
   days: List<Text> = ["## Road report|icy.", "## Fox|fox."]
   expect outdated_after(daily("STORIES|---|call for the road report.", days)) == []
