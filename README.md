@@ -33,15 +33,16 @@ When the reader replies, pass on each number that they ask for:
 
 ## The reader's folder
 
-It has the digests in `outbox/`, a `ledger` of what's been learned, held and sent, and `reader.json`,
-which you write:
+It has the digests in `outbox/`, a `ledger` of what's been learned, held and sent, and
+`reader.json`, which you write:
 
     {
       "from": "jo@town.example",
       "to": "sam@cabin.example",
       "budget": 1200,
       "since": "2027-01-01",
-      "priorities": ["road", "forecast", "from:mushers"]
+      "priorities": ["road", "forecast", "from:mushers"],
+      "editions": ["road report", "forecast"]
     }
 
 - `budget` is the most bytes that a message may have.
@@ -49,6 +50,21 @@ which you write:
   so keep at least two from each sender in the mailbox.
 - `priorities` has the most wanted first. Each is a word or a phrase to find in a story, or `from:`
   and a sender's name, address or `List-Id`.
+- `editions` is optional, and names the stories that only matter until the next one comes. Each
+  entry is some whole words of a title, so "road report" finds "Road report for Dec 15" and not
+  "Road reports".
+
+## Editions
+
+One sender's editions of one entry are a series, and only what its newest issue says is sent. That
+includes a story that it repeats, so Mayo's unchanged forecast stays current beside Dawson's new
+one. Any other edition is outdated. It stays held, says "not the latest", and isn't sent or listed
+unless it's requested. The first digest that has room to spare names it, in a last line:
+
+    Outdated: 1-2, 5.
+
+If a newest issue repeats an outdated edition, that's offered again as a new story is. You can
+change the entries at any time, and they apply to the stories that are already held.
 
 ## Reports
 
@@ -81,6 +97,8 @@ These can lose news:
 - A late issue is marked "not the latest", but the newer story that was dropped isn't sent after it.
   The next issue is compared with the late one, so only an alert is sent if it says the same.
 - A held story that isn't an edition doesn't gain "not the latest" when a newer issue is read.
+- An outdated edition stays so if it's repeated in an issue that has no edition, such as another
+  sender's letter under another subject.
 - An older ledger learns alerts and reports' headlines from now on, so it can miss the first change.
 
 These cost bytes:
@@ -89,6 +107,9 @@ These cost bytes:
   around it. A department's name or a byline that has headed a report makes reports of later
   stories.
 - After an issue that's dated in the future, its sender's others all say "not the latest".
+- An edition stays current while any series' newest issue repeats it, even that of a sender who has
+  stopped writing. A story that has become boilerplate doesn't outdate other editions.
+- The stories that an older ledger holds stay current, and the issues that it has read outdate none.
 - If the list of held stories doesn't fit, the rest are only counted, and wait for later digests.
 
 ## When a story is sent twice
@@ -151,20 +172,32 @@ links, is only tested. A story is "told" once it's held or has been sent.
 **Proved of the digest**
 - The message that's written, with its headers and encoding, is never over the budget in `--budget`
   or else in `reader.json`.
-- It has just its headers, the sent stories, a line for each listed one, and a count of the rest of
-  those that it was offered. Those are all of the held stories but the ones that wait for a request,
-  with the requested ones first. What the headers and a story's line say is only tested.
+- It has just its headers, the sent stories, a line for each listed one, a count of the rest of
+  those that it was offered, and perhaps the "Outdated" line. It's offered all of the held stories
+  but the listed and outdated ones that wait for a request, with the requested ones first. What the
+  headers and those lines say is only tested.
 - A story only counts as sent if its encoded text is in the message in one piece, and that decodes
   to its byline and its whole text. The decoder is a model of quoted-printable, written for the
   proof. That Python's decoder reads the digests too is only tested.
 - If there's room for all of the stories, they're all sent. A budget with room to list the first
   and count the rest isn't refused.
 
+**Proved of editions**
+- A story that's been judged outdated is neither sent nor listed unless it's requested. That the
+  stories are judged after the mail is read, and before each digest, is only tested.
+- An edition isn't judged outdated if no issue of its series is later than its own, or if a series'
+  newest issue repeats it. Any other is, unless it's from an older ledger, or a sender has repeated
+  it since their newest issue of its entry. A story that matches no entry never is. Matching a
+  title, keeping each issue's date and titles, and finding which copy of a story it repeats are only
+  tested.
+- An edition only counts as named if it's among the numbers that a digest's line was written from.
+  That line is only left out if it doesn't fit. That it takes no room from a story is only tested.
+
 **Proved of the ledger**
-- Reading mail, making a request and recording a digest leave every unsent story held, whole and
-  under its number. No number is given to two stories.
-- Recording a digest takes its sent stories out, and they stay told. A story only waits for a
-  request once it has been listed.
+- Reading mail, judging editions, making a request and recording a digest leave every unsent story
+  held, whole and under its number. No number is given to two stories.
+- Recording a digest takes its sent stories out, and they stay told. A story that isn't
+  outdated only waits for a request once it has been listed.
 - A digest's stories aren't saved as sent until its message has been written.
 
 **Checked at run time**
@@ -177,7 +210,8 @@ links, is only tested. A story is "told" once it's held or has been sent.
   or sent twice if an issue has it twice. That a story which changes back is sent if it has no
   numbers, and that a changed report is sent if another line has the same shape as its own.
 - The order of priorities, and which stories are sent and listed when they don't all fit.
-- That a digest is written at all when there's a new story, a request or `--more`.
+- That a digest is written just when there's a new story that isn't outdated, an edition that's
+  current again, a request or `--more`. When an edition says "not the latest".
 - That the ledger is read back as it was saved, and that crashes, failing disks and two commands at
   once lose no story, in simulation.
 - That over a winter of mail from twelve senders, each story arrives once, whole and with no
