@@ -1,11 +1,11 @@
 # Notes
 
 ## Open questions
-- **Should a series' newest issue keep another series' edition current?** It does if it repeats it,
-  since "any series' newest issue" counts. So a forecast that was repeated beside the last road
-  report is still sent after a newer forecast has come.
-- **Should a listed edition be offered again when it becomes current again?** It is, as a new story
-  would be. If it went on waiting for a request, the reader's last word on it could be "Outdated".
+- **Should `omit` apply inside a report?** It doesn't, since rules 4, 5 and 9 say that I get all of
+  one. So a road report keeps its photo credit, as does a story with "Read more on page 7" once that
+  number has changed.
+- **Is a story a repeat if only its omitted lines differ?** It is where that can't hide a change
+  back, for rule 6. After a gap it's sent again, as it would be with no entries, for rule 12.
 
 ## Rules that must always hold
 1. I'm never sent more bytes than my budget, counting the headers and the encoding.
@@ -21,6 +21,7 @@
 9. A report stays whole when its wording changes.
 10. I never pay for an outdated edition unless I ask for it.
 11. What a series' newest issue says is never kept from me as outdated.
+12. My entries in `omit` never cost me a heading, or a line that starts with none of them.
 
 ## Other rules
 
@@ -72,6 +73,20 @@
 - If it runs to the end of the issue, its footer goes from the first paragraph that has "subscribe"
   in it, in any case and even inside a word. Only the boilerplate that ends the issue is searched.
   If all of the report's own paragraphs look like boilerplate too, the footer stays.
+
+### Omitted lines
+- A line matches if it starts with the whole words of an entry in `omit`, in a row. Case doesn't
+  count, and punctuation only parts words. A heading never matches.
+- Lines are those that the digest would show, so a list item's number and "struck out" are words.
+- A matching line is boilerplate, wherever it is, and a story is whole without it. A paragraph with
+  no lines left goes. A story that would have no paragraph left keeps its lines.
+- A report keeps its lines. So does a letter that's only news for a subject with a number in it.
+- A story starts and ends where it would with no entries, and has the same title, in which a
+  priority can still match. Sizes, and matches in the text, go by what's left.
+- The entries apply when an issue is read. Changing them doesn't change a held story, or make news
+  of a repeat.
+- A story is also a repeat if what's left of it has the same words as what was left of one that was
+  sent or is held. Those words must have been in its sender's last issue, or have been taken since.
 
 ### Stories and repeats
 - A story starts at a headline or a rule. An issue with neither is one story, headed by its subject.

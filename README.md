@@ -63,8 +63,9 @@ unless it's requested. The first digest that has room to spare names it, in a la
 
     Outdated: 1-2, 5.
 
-If a newest issue repeats an outdated edition, that's offered again as a new story is. You can
-change the entries at any time, and they apply to the stories that are already held.
+If a newest issue repeats an outdated edition, that's offered again as a new story is, even if it
+was listed. You can change the entries at any time, and they apply to the stories that are already
+held.
 
 ## Reports
 
@@ -108,7 +109,9 @@ These cost bytes:
   stories.
 - After an issue that's dated in the future, its sender's others all say "not the latest".
 - An edition stays current while any series' newest issue repeats it, even that of a sender who has
-  stopped writing. A story that has become boilerplate doesn't outdate other editions.
+  stopped writing. So a forecast that was repeated beside the last road report is still sent after a
+  newer forecast has come.
+- A story that has become boilerplate doesn't outdate other editions.
 - The stories that an older ledger holds stay current, and the issues that it has read outdate none.
 - If the list of held stories doesn't fit, the rest are only counted, and wait for later digests.
 
