@@ -3,9 +3,7 @@
 import bytes { Bytes }
 import ./repeats { Told }
 import ./story { Currency, Story }
-import ./wording { Fingerprint, searchable }
-
-pub type Entry = Text where searchable(it) != "", "needs a letter or a digit"
+import ./wording { Entry, Fingerprint, searchable }
 
 // Returns the position of the first entry whose whole words are in a title, in a row.
 pub fn entry_of(title: Str, entries: [Entry]) -> Int? {

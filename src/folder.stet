@@ -5,10 +5,10 @@ import io
 import json { Json }
 import smtp
 import time
-import ./editions { Entry }
 import ./ledger { Ledger }
 import ./message { Budget, Digest, Envelope }
 import ./priorities { Priority }
+import ./wording { Entry }
 
 pub type Address = Text
   where smtp.Address.parse(it) is not none, "must be an address such as sam@example.com"
@@ -20,6 +20,7 @@ pub data Settings {
   since: time.Date,  // Earlier issues are only learned from.
   priorities: List<Priority> = [],
   editions: List<Entry> = [],
+  omit: List<Entry> = [],
 }
 
 pub Settings is Json {

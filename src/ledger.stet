@@ -5,7 +5,7 @@ import ./alerts { Alerts }
 import ./blocks { Block }
 import ./boilerplate
 import ./copies { Copies }
-import ./editions { Catalog, Contents, Entry }
+import ./editions { Catalog, Contents }
 import ./habits { Habits, MarkedSection }
 import ./letters { Letters }
 import ./message { Digest }
@@ -13,7 +13,7 @@ import ./newsletters { Issue, Posted }
 import ./repeats { Told, has_changed, key_of }
 import ./sections
 import ./story { Number, Story, has_distinct_numbers }
-import ./wording { Fingerprint }
+import ./wording { Entry, Fingerprint }
 
 data Sender {
   habits: Habits,

@@ -97,6 +97,7 @@ test "wrong settings are refused" with scenarios {
     ("priorities", "prioritees", "line 1: prioritees"),
     (`"road"`, `""`, `"priorities[0]"`),
     (`["road"]`, `["road"], "editions": ["forecast", "--"]`, `"editions[1]"`),
+    (`["road"]`, `["road"], "omit": ["photo by", "--"]`, `"omit[1]"`),
   )
 
   with_tool(() => {

@@ -68,6 +68,9 @@ pub fn searchable(text: Str) -> Text {
   words
 }
 
+// An entry in the reader's settings is some whole words to look for.
+pub type Entry = Text where searchable(it) != "", "needs a letter or a digit"
+
 // Returns the fingerprint of what some texts say, and then of that with one more ending each time.
 pub fn with_each_ending(texts: [Text], endings: [Text]) -> List<Fingerprint> {
   var hash = sha256.Sha256.new()
