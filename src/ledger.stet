@@ -10,6 +10,7 @@ import ./habits { Habits, MarkedSection }
 import ./letters { Letters }
 import ./message { Digest }
 import ./newsletters { Issue, Posted }
+import ./omissions
 import ./repeats { Told, has_changed, key_of }
 import ./sections
 import ./story { Number, Story, has_distinct_numbers }
@@ -56,9 +57,15 @@ spec fn Ledger.adds_to(self, before: Ledger) -> Bool {
     and every number, _ in @held { before.held.has(number) or number > before.story_count }
 }
 
-// Learns from the issues that are new, and holds their stories. One that's dated before `since` is
-// only learned from.
-pub fn Ledger.take_in(edit self, issues: [Issue], since: time.Date, now: Moment) -> Intake {
+// Learns from the issues that are new, and holds their stories without the lines that `omit` names.
+// One that's dated before `since` is only learned from.
+pub fn Ledger.take_in(
+  edit self,
+  issues: [Issue],
+  since: time.Date,
+  now: Moment,
+  omit: [Entry] = [],
+) -> Intake {
   // What was held stays held, under the same numbers, and the other stories get new ones.
   claim @adds_to(old self)
 
@@ -68,9 +75,10 @@ pub fn Ledger.take_in(edit self, issues: [Issue], since: time.Date, now: Moment)
   }
 
   claim every issue in issues {
-    any Ledger.take_issue(_, taken, posted, first_day, _, _) returned _ {
+    any Ledger.take_issue(_, taken, posted, first_day, _, entries, _) returned _ {
       taken == issue
         and first_day == since
+        and entries == omit
         and posted.day == (issue.posted?.day else time.date(now))
     }
   }
@@ -78,7 +86,7 @@ pub fn Ledger.take_in(edit self, issues: [Issue], since: time.Date, now: Moment)
   undated = Posted { at: now, day: time.date(now) }
   var intake = Intake {}
   for issue in issues.sorted_by(issue => (issue.posted else undated).at) {
-    @take_issue(issue, issue.posted else undated, since, now, edit intake)
+    @take_issue(issue, issue.posted else undated, since, now, omit, edit intake)
   }
 
   intake
@@ -96,14 +104,15 @@ fn Ledger.preview(self, issue: Issue, posted: Posted) -> (Habits, List<MarkedSec
   (habits, past_alerts.read(issue.subject, posted.at, marked, stories))
 }
 
-spec fn has_all_of(held: Story, story: MarkedSection) -> Bool {
-  held.text.bytes.ends_with(sections.laid_out(story.blocks.map(marked => marked.block)))
+// The claims on `left_of` say which lines a story may lose, and with no entries it loses none.
+spec fn has_all_of(held: Story, story: MarkedSection, omit: [Entry]) -> Bool {
+  held.text.bytes.ends_with(sections.laid_out(omissions.left_of(story.blocks, omit)))
 }
 
 // Says whether a story is held for the next digest, under a higher number than `last`.
-spec fn Ledger.holds_after(self, last: Size, story: MarkedSection) -> Bool {
+spec fn Ledger.holds_after(self, last: Size, story: MarkedSection, omit: [Entry]) -> Bool {
   any number, held in @held {
-    number > last and held.status is :unlisted and has_all_of(held, story)
+    number > last and held.status is :unlisted and has_all_of(held, story, omit)
   }
 }
 
@@ -113,6 +122,7 @@ fn Ledger.take_issue(
   posted: Posted,
   since: time.Date,
   now: Moment,
+  omit: [Entry],
   edit intake: Intake,
 ) {
   claim @adds_to(old self)
@@ -142,7 +152,7 @@ fn Ledger.take_issue(
     every number, added in @held {
       (old @held).has(number)
         or (is_wanted and any story in found {
-          has_all_of(added, story) and (old @told).may_tell(issue.sender, story)
+          has_all_of(added, story, omit) and (old @told).may_tell(issue.sender, story)
         })
     }
   }
@@ -162,7 +172,7 @@ fn Ledger.take_issue(
     every key: Fingerprint {
       if @told.has(key) and not (old @told).has(key) {
         any story in found {
-          key_of(story) == key and @holds_after(old @story_count, story)
+          key_of(story) == key and @holds_after(old @story_count, story, omit)
         }
       }
     }
@@ -176,7 +186,7 @@ fn Ledger.take_issue(
           and key_of(changed) returns key
           and not (old @told).has_just_had(issue.sender, key) {
         any story in found {
-          key_of(story) == key and @holds_after(old @story_count, story)
+          key_of(story) == key and @holds_after(old @story_count, story, omit)
         }
       }
     }
@@ -213,11 +223,11 @@ fn Ledger.take_issue(
   intake.repeats += found.size - fresh.size
   repeated = sender.copies.read(@issue_ids.size, issue.subject, marked, found, @told)
   is_letter = found.size == 1
-  @hold_all(fresh, issue, posted.day, is_late, is_letter)
+  @hold_all(fresh, issue, posted.day, is_late, is_letter, omit)
 
   // An issue that's dated in the future would outdate all that its sender has yet to send.
   date = min(posted.at, now)
-  titles = found.map(story => sections.title(as_held(story, issue, is_letter)))
+  titles = found.map(story => title_of(story, issue, is_letter))
   @catalog.add(@issue_ids.size, Contents { sender: issue.sender, date, titles }, repeated)
 }
 
@@ -228,23 +238,30 @@ fn Ledger.hold_all(
   day: time.Date,
   is_late: Bool,
   is_letter: Bool,
+  omit: [Entry],
 ) {
   claim @adds_to(old self)
-  claim every story in stories { @holds_after(old @story_count, story) }
+  claim every story in stories { @holds_after(old @story_count, story, omit) }
   claim every number, added in @held {
-    (old @held).has(number) or any story in stories { has_all_of(added, story) }
+    (old @held).has(number) or any story in stories { has_all_of(added, story, omit) }
   }
 
   claim every number, added in @held { (old @held).has(number) or added.is_late == is_late }
   claim identical(@told, old @told)
 
   for story in stories {
-    @hold(issue, day, is_late, key_of(story), as_held(story, issue, is_letter))
+    text = sections.text(as_held(story, issue, is_letter, omit))
+    @hold(issue, day, is_late, key_of(story), title_of(story, issue, is_letter), text)
   }
 }
 
-fn as_held(story: MarkedSection, issue: Issue, is_letter: Bool) -> List<Block> {
-  story_blocks = story.blocks.map(marked => marked.block)
+// A story with no headline keeps its first words as its title, even if their line is left out.
+fn title_of(story: MarkedSection, issue: Issue, is_letter: Bool) -> Text {
+  sections.title(as_held(story, issue, is_letter, []))
+}
+
+fn as_held(story: MarkedSection, issue: Issue, is_letter: Bool, omit: [Entry]) -> List<Block> {
+  story_blocks = omissions.left_of(story.blocks, omit)
   if is_letter { headed(story_blocks, issue) } else { story_blocks }
 }
 
@@ -265,7 +282,8 @@ fn Ledger.hold(
   day: time.Date,
   is_late: Bool,
   key: Fingerprint,
-  section: [Block],
+  take title: Text,
+  take text: Text,
 ) {
   @story_count += 1
   @held[@story_count] = Story {
@@ -277,8 +295,8 @@ fn Ledger.hold(
     day,
     is_late,
     key,
-    title: sections.title(section),
-    text: sections.text(section),
+    title,
+    text,
   }
 }
 

@@ -76,9 +76,11 @@ fn write_digest(place: Path, options: DigestOptions) {
   }
 
   // All of the mail is taken in, and each story that isn't waiting for a request gets its chance.
-  claim before Ledger.take_in(_, taken, since, _) {
+  claim before Ledger.take_in(_, taken, since, _, omit) {
     (any Newsletters.read(_, _) returned mail { mail == taken })
-      and any folder.read_settings(_) returned chosen { chosen.since == since }
+      and any folder.read_settings(_) returned chosen {
+        chosen.since == since and chosen.omit == omit
+      }
   }
 
   claim before folder.deliver(_, unsaved, delivered) {
@@ -117,7 +119,7 @@ fn write_digest(place: Path, options: DigestOptions) {
   now = Clock.now()
   ledger.judge_editions(settings.editions)
   were_current = ledger.current_numbers()
-  intake = ledger.take_in(issues, settings.since, now)
+  intake = ledger.take_in(issues, settings.since, now, settings.omit)
   ledger.judge_editions(settings.editions)
   news = ledger.current_numbers().difference(were_current)
   ledger.offer_again(news)

@@ -1,3 +1,8 @@
+import ./ledger { Ledger }
+import ./newsletters { Issue }
+import ./samples { january, sample_issue }
+import ./story { Story }
+
 const entries: List<Entry> = ["photo by", "read more"]
 
 test "a line is named if it starts with an entry's whole words, in any case and punctuation" {
@@ -8,4 +13,116 @@ test "a line is named if it starts with an entry's whole words, in any case and 
   other = each("A photo by Ann won", "Photo bylaw talks", "Photoby", "Photo", "1. Read more", "*")
   expect not is_named(other, entries)
   expect is_named("CAFÉ 2.", ["café 2"]) and not is_named("Café 25", ["café 2"])
+}
+
+fn times(day: Int, stories: Str) -> Issue {
+  sample_issue(day, "# Times|hello.|---|{stories}|---|box 12.")
+}
+
+// The reader leaves on the 10th, and today is the 20th.
+fn read(edit ledger: Ledger, issues: [Issue], omit: [Entry] = entries) {
+  past = [times(1, "## Ice|ice."), times(2, "## Elk|elk.")]
+  _ = ledger.take_in(past + issues, january(10), january(20).start_of_day(), omit)
+}
+
+fn held_after(issues: [Issue], omit: [Entry] = entries) -> List<Story> {
+  var ledger = Ledger.new()
+  read(edit ledger, issues, omit)
+  ledger.held.values()
+}
+
+// In each text, "|" stands for a blank line.
+fn texts_after(issues: [Issue], omit: [Entry] = entries) -> List<Text> {
+  held_after(issues, omit).map(story => story.text.replace("\n\n", "|"))
+}
+
+fn letter(day: Int, subject: Str, text: Str) -> Issue {
+  Issue { ..sample_issue(day, text, "Depot"), subject }
+}
+
+test "a named line is left out, and so is a paragraph that has no other" {
+  (story, left) = each(
+    ("## Ferry|it froze.\n(photo by Ann)\nit waits.", "Ferry\nit froze.\nit waits."),
+    ("## Ferry|it froze.|photo by Ann.\nread more.|it waits.", "Ferry\nit froze.|it waits."),
+    ("## Ferry|photo by Ann.|it froze.|read more.", "Ferry\nit froze."),
+    ("## Read more|it froze.|### Photo by Ann|read more.", "Read more\nit froze.|Photo by Ann"),
+    ("photo by Ann.|it froze.", "News\nit froze."),
+  )
+
+  expect texts_after([times(10, story)]) == [left]
+}
+
+test "a story keeps its lines if it would have nothing left but headings" {
+  lines = "photo by Ann.|read more."
+  expect texts_after([times(10, "## Ferry|{lines}|---|{lines}")]) == ["Ferry\n{lines}", lines]
+  expect texts_after([letter(10, "Ferry", lines)]) == ["Ferry\n{lines}"]
+}
+
+test "a letter's subject is a heading, even if it's all that's new" {
+  letters = [(10, "Dempster"), (11, "Read more")].map(
+    ((day, subject)) => letter(day, subject, "closed.|photo by Ann.")
+  )
+  expect texts_after(letters) == ["Dempster\nclosed.", "Read more\nclosed."]
+}
+
+test "a report keeps its lines when its numbers or its wording change" {
+  (headline, state) = each(("Roads", "15 cm"), ("Highways", "4 cm"), ("Roads", "closed"))
+  issues = [
+    times(3, "## Roads|2 cm."),
+    times(4, "## Roads|4 cm."),
+    times(10, "## {headline}|{state}.|photo by Ann.|## Ferry|it froze.|photo by Ann."),
+  ]
+
+  expect texts_after(issues) == ["{headline}\n{state}.|photo by Ann.", "Ferry\nit froze."]
+}
+
+test "a named line whose numbers have changed is kept" {
+  issues = [times(10, "## Fox|fox.|read more, p. 4."), times(11, "## Owl|owl.|read more, p. 7.")]
+  expect texts_after(issues) == ["Fox\nfox.", "Owl\nowl.|read more, p. 7."]
+}
+
+test "a report whose numbers are in its subject keeps its lines" {
+  letters = [10, 11].map(day => letter(day, "{day} cm", "go slow.|read more."))
+  expect texts_after(letters) == ["10 cm\ngo slow.", "11 cm\ngo slow.|read more."]
+}
+
+test "a change in a line's punctuation or in its link's path doesn't keep it" {
+  (before, after) = each((".", "..."), (": https://t.example/1", " (https://t.example/2)"))
+  issues = [times(10, "## Fox|fox.|read more{before}"), times(11, "## Owl|owl.|read more{after}")]
+  expect texts_after(issues) == ["Fox\nfox.", "Owl\nowl."]
+}
+
+table Line | text: Str              | is_named: Bool {
+  prose    | "it froze"             | false
+  mention  | "a photo by Ann won"   | false
+  bylaw    | "photo bylaw talks"    | false
+  credit   | "(photo by Ann)"       | true
+  link     | "read MORE: t.example" | true
+}
+
+type Paragraph = List<Line> where 1 <= it.size <= 3
+type Paragraphs = List<Paragraph> where 1 <= it.size <= 3
+type Drawn = List<(Bool, Paragraphs)> where 2 <= it.size <= 4
+
+// The lines of each story end in a word of its own.
+fn written(paragraphs: [List<Line>], story: Int) -> Text {
+  word = "w".repeat(story + 1)
+  paragraphs.map(lines => lines.map(line => "{line.text} {word}.").join("\n")).join("|")
+}
+
+test "stories lose just their named lines, and are otherwise as with no entries" (drawn: Drawn) {
+  var stories = List<Text>(), expected = List<Text>()
+  for at, (has_headline, paragraphs) in drawn {
+    (marked_up, headline) = if has_headline { ("## Read more|", "Read more\n") } else { ("", "") }
+    whole = paragraphs.map(lines => lines.map(line => line))
+    left =
+      whole.map(lines => lines.filter(line => not line.is_named)).filter(lines => lines.size > 0)
+    stories.push(marked_up + written(whole, at))
+    expected.push(headline + written(if left.is_empty() { whole } else { left }, at))
+  }
+
+  issues = [times(10, stories.join("|---|"))]
+  expect texts_after(issues) == expected
+  expect held_after(issues).map(story => Story { ..story, text: "" })
+    == held_after(issues, []).map(story => Story { ..story, text: "" })
 }

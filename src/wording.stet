@@ -99,6 +99,9 @@ pub fn shape(wording: Str) -> Text {
   letters
 }
 
+// The digits in a link's path don't count.
+pub fn has_number(text: Str) -> Bool { shape(of(text)).has('#') }
+
 // Returns just a text's letters, in lower case.
 pub fn letters_of(text: Str) -> Text { shape(of(text)).replace("#", "") }
 
