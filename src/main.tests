@@ -368,3 +368,14 @@ test "an outdated edition is named once, by the first digest that has room" with
     expect run_command(digest).exit_code == 0 and body_of(4)?.contains("Outdated") == false
   })
 }
+
+test "a priority isn't found in an omitted line, unless that's in the title" with scenarios {
+  stories = "## Owls|they left.|## Cats|they sat.|see: moose.|---|see: moose.|it ran."
+  Newsletters.receive(times(11, stories))
+  with_tool(() => {
+    write_file("sam/reader.json", settings.replace(`["road"]`, `["moose"], "omit": ["see"]`))
+    _ = run_command("{digest} --budget 2000")
+    first = ["it ran.", "Owls|they left.", "Cats|they sat."].map(text => "# Times, Jan 11|{text}||")
+    expect body_of(1)?.starts_with(first.join("")) == true
+  })
+}

@@ -17,8 +17,10 @@ fn best_match(story: Story, priorities: [Priority]) -> (Int, Int) {
   for at, priority in priorities {
     if priority.strip_prefix(sender_prefix) is some(name) {
       if origins.any(origin => origin.contains(searchable(name))) { return (at, 0) }
+    } else if title.contains(searchable(priority)) {
+      return (at, 0)
     } else if text.contains(searchable(priority)) {
-      return (at, if title.contains(searchable(priority)) { 0 } else { 1 })
+      return (at, 1)
     }
   }
 
