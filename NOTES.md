@@ -4,8 +4,9 @@
 - **Should `omit` apply inside a report?** It doesn't, since rules 4, 5 and 9 say that I get all of
   one. So a road report keeps its photo credit, as does a story with "Read more on page 7" once that
   number has changed.
-- **Is a story a repeat if only its omitted lines differ?** It is where that can't hide a change
-  back, for rule 6. After a gap it's sent again, as it would be with no entries, for rule 12.
+- **Is a story a repeat if only its omitted lines differ?** It is, for rule 6, if it ran in its
+  sender's last issue or has just come from another sender. After a gap it may have changed back, so
+  it's sent again for rule 12, as it would be with no entries.
 
 ## Rules that must always hold
 1. I'm never sent more bytes than my budget, counting the headers and the encoding.

@@ -61,7 +61,8 @@ fn Alerts.alert_in(self, issue: [MarkedSection], stories: [MarkedSection]) -> Ma
 
 // Says whether a related alert has come since the sender last sent this one.
 fn Alerts.has_changed_back(self, alert: MarkedSection, words: [Fingerprint], now: Latest) -> Bool {
-  forms = alert.trace.forms.keys() + [key_of(alert), alert.trace.whole]
+  var forms = alert.trace.forms.keys() + [key_of(alert), alert.trace.whole]
+  if alert.remainder is some(remainder) { forms.push(remainder) }
   sendings = forms.filter_map(form => @by_story.get(form))
 
   // An older ledger doesn't say when a story was sent, but it knows the story's blocks.
@@ -108,8 +109,8 @@ pub fn Alerts.read(
   }
 
   // Only the stories at either end can be less than their whole sections.
-  for form in wholes
-      + (stories.first_items(1) + stories.last_items(1)).map(story => key_of(story)) {
+  ends = (stories.first_items(1) + stories.last_items(1)).map(story => key_of(story))
+  for form in wholes + ends + stories.filter_map(story => story.remainder) {
     @by_story.get_or_insert(form, now).note(now)
   }
 

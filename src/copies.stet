@@ -38,8 +38,9 @@ pub fn Copies.read(
 ) -> List<Fingerprint> {
   letter = letters.with_subject(subject, issue).map(story => key_of(story))
   for story in stories {
-    key = key_of(story)
-    if key == letter { continue }
+    own_key = key_of(story)
+    if own_key == letter { continue }
+    key = told.last_copy(own_key, story.remainder)
     is_new = told.taken_from(key) == number
     original = if is_new { key } else { @repeated_by(story, key, told) else key }
     if original != @told_as(story.trace.whole) { @key_by_section[story.trace.whole] = original }

@@ -130,6 +130,9 @@ pub data MarkedSection {
   was_in_last_issue: Bool,
   trace: Trace,
   greeting: Size = 0,  // This many of its first blocks don't say what it's about.
+
+  // This covers the text that it would be held with, if the reader has named any lines to omit.
+  remainder: Fingerprint? = none,
 }
 
 pub fn MarkedSection.body(self) -> [Marked] { @blocks[@greeting..] }

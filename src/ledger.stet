@@ -94,14 +94,22 @@ pub fn Ledger.take_in(
 
 // Returns what reading an issue next would teach, and the stories that it would find. This is only
 // for claims.
-fn Ledger.preview(self, issue: Issue, posted: Posted) -> (Habits, List<MarkedSection>) {
+fn Ledger.preview(
+  self,
+  issue: Issue,
+  posted: Posted,
+  omit: [Entry],
+) -> (Habits, List<MarkedSection>) {
   var habits = @senders.get(issue.sender)?.habits else Habits.new()
   var past_letters = @senders.get(issue.sender)?.letters else Letters.new()
   var past_alerts = @senders.get(issue.sender)?.alerts else Alerts.new()
   marked = habits.read(sections.divide(issue.blocks()))
   update = past_letters.read(issue.subject, marked)
   stories = if update is some(letter) { [letter] } else { boilerplate.strip(marked) }
-  (habits, past_alerts.read(issue.subject, posted.at, marked, stories))
+  (
+    habits,
+    past_alerts.read(issue.subject, posted.at, marked, with_remainders(stories, issue, omit)),
+  )
 }
 
 // The claims on `left_of` say which lines a story may lose, and with no entries it loses none.
@@ -138,7 +146,7 @@ fn Ledger.take_issue(
   spec is_unread = not (old @issue_ids).has(issue.id)
   spec is_wanted = is_unread and not posted.day.is_before(since)
   spec has_newer = (old @senders).get(issue.sender) is some(before) and posted.at < before.newest
-  claim if (old self).preview(issue, posted) returns (learned, _) {
+  claim if (old self).preview(issue, posted, omit) returns (learned, _) {
     if (is_wanted or (is_unread and not has_newer))
         and not sections.divide(issue.blocks()).is_empty() {
       @senders.get(issue.sender) is some(known) and identical(known.habits, learned)
@@ -148,7 +156,7 @@ fn Ledger.take_issue(
   }
 
   // Only its stories are added, and none of them that's a plain repeat.
-  claim if (old self).preview(issue, posted) returns (_, found) {
+  claim if (old self).preview(issue, posted, omit) returns (_, found) {
     every number, added in @held {
       (old @held).has(number)
         or (is_wanted and any story in found {
@@ -161,14 +169,16 @@ fn Ledger.take_issue(
   claim every number, added in @held { (old @held).has(number) or added.is_late == has_newer }
 
   // Each of its stories has come before in another form, or else counts as told from now on.
-  claim if is_wanted and (old self).preview(issue, posted) returns (_, found) {
+  claim if is_wanted and (old self).preview(issue, posted, omit) returns (_, found) {
     every at, story in found {
-      @told.has(key_of(story)) or (old @told).had_other_form(issue.sender, story, found[..at])
+      @told.has(key_of(story))
+        or @told.has_remainder(story.remainder)
+        or (old @told).had_other_form(issue.sender, story, found[..at])
     }
   }
 
   // A story doesn't count as told until it's held.
-  claim if (old self).preview(issue, posted) returns (_, found) {
+  claim if (old self).preview(issue, posted, omit) returns (_, found) {
     every key: Fingerprint {
       if @told.has(key) and not (old @told).has(key) {
         any story in found {
@@ -180,7 +190,7 @@ fn Ledger.take_issue(
 
   // A report whose numbers have changed is held, even if it was told before. So is an alert that
   // has changed back.
-  claim if is_wanted and (old self).preview(issue, posted) returns (_, found) {
+  claim if is_wanted and (old self).preview(issue, posted, omit) returns (_, found) {
     every changed in found {
       if has_changed(changed)
           and key_of(changed) returns key
@@ -211,7 +221,8 @@ fn Ledger.take_issue(
   marked = sender.habits.read(divided)
   update = sender.letters.read(issue.subject, marked)
   stories = if update is some(letter) { [letter] } else { boilerplate.strip(marked) }
-  found = sender.alerts.read(issue.subject, posted.at, marked, stories)
+  found =
+    sender.alerts.read(issue.subject, posted.at, marked, with_remainders(stories, issue, omit))
   if is_past {
     intake.past_issues += 1
     return
@@ -229,6 +240,23 @@ fn Ledger.take_issue(
   date = min(posted.at, now)
   titles = found.map(story => title_of(story, issue, is_letter))
   @catalog.add(@issue_ids.size, Contents { sender: issue.sender, date, titles }, repeated)
+}
+
+// Two stories that only differ in their omitted lines would read the same in a digest.
+fn with_remainders(
+  take stories: List<MarkedSection>,
+  issue: Issue,
+  omit: [Entry],
+) -> List<MarkedSection> {
+  if omit.is_empty() { return stories }
+
+  is_letter = stories.size == 1
+  for edit story in stories {
+    text = sections.text(as_held(story, issue, is_letter, omit))
+    story.remainder = wording.fingerprint(wording.of(text))
+  }
+
+  stories
 }
 
 fn Ledger.hold_all(

@@ -408,6 +408,30 @@ test "each time that a road opens or closes is taken once, wherever it moves" (
   expect about_road.map(text => text.contains("open")) == changes
 }
 
+type CreditedWeeks = List<(RoadWeek, Count)> where it.size <= 8
+
+test "each time that a road opens or closes is taken, whatever its omitted credit says" (
+  newsletter: Newsletter,
+  weeks: CreditedWeeks,
+) {
+  var issues = newsletter.past()
+  for number, (week, credit) in weeks {
+    var stories = news_of_week(number, week.news)
+    state = if week.is_open { "open" } else { "closed" }
+    put_in(edit stories, "road is {state}.|photo by {["al", "bo", "cy"][credit]}", week.road_at)
+    issues.push(newsletter.issue(10 + number, stories))
+  }
+
+  var ledger = Ledger.new()
+  _ = ledger.take_in(issues, january(10), january(20).start_of_day(), ["photo by"])
+  about_road = ledger.held.values().filter(story => story.text.contains("about road"))
+  var taken = about_road.map(story => story.text.contains("open"))
+  var changes = weeks.map(((week, _)) => week.is_open)
+  taken.dedup()
+  changes.dedup()
+  expect taken == changes
+}
+
 type GappedWeeks = List<RoadWeek?> where it.size <= 8
 
 test "each time that a road opens or closes is taken, whatever weeks it takes off" (

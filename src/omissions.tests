@@ -1,3 +1,4 @@
+import bytes
 import ./ledger { Ledger }
 import ./newsletters { Issue }
 import ./samples { january, sample_issue }
@@ -125,4 +126,85 @@ test "stories lose just their named lines, and are otherwise as with no entries"
   expect texts_after(issues) == expected
   expect held_after(issues).map(story => Story { ..story, text: "" })
     == held_after(issues, []).map(story => Story { ..story, text: "" })
+}
+
+table Credit | text: Str {
+  missing    | ""
+  ann        | "|photo by Ann."
+  bo         | "|photo by Bo."
+}
+
+fn ferry(credit: Credit) -> Text { "## Ferry|it froze.{credit.text}" }
+
+fn ferries_in(stories: [Story]) -> Int { stories.count(story => story.text.contains("it froze.")) }
+
+test "changing the entries neither changes a held story nor makes news of it" {
+  settings: List<List<Entry>> = [[], entries, ["read more"]]
+  story = "{ferry(:ann)}|read more."
+  var ledger = Ledger.new()
+  read(edit ledger, [times(10, story)], settings[each(0..3)])
+  before = ledger.held.values()
+
+  later = each(
+    [times(11, story), times(12, "## Owl|owl.")],
+    [times(11, "## Owl|owl."), times(12, story)],
+    [times(11, "## Owl|owl."), sample_issue(12, story, "Post")],
+  )
+
+  read(edit ledger, later, settings[each(0..3)])
+  expect ledger.held.values().filter(held => held.title != "Owl") == before
+}
+
+test "a running story is a repeat though its omitted lines change" {
+  is_alert = each(false, true)
+  credits = [each(Credit.all), each(Credit.all), each(Credit.all)]
+  issues = List.filled_by(3, at => {
+    word = "n".repeat(at + 1)
+    times(10 + at, ferry(credits[at]) + if is_alert { "" } else { "|## On {word}|{word}." })
+  })
+
+  expect ferries_in(held_after(issues)) == 1
+}
+
+test "another sender's copy is a repeat though it has other omitted lines" {
+  issues = [times(10, ferry(each(Credit.all))), sample_issue(11, ferry(each(Credit.all)), "Post")]
+  expect texts_after(issues) == ["Ferry\nit froze."]
+}
+
+test "the entries don't cost a second closure that only its credit tells from the first" {
+  beside = each("", "|## Sale|bring cash.")
+  weeks = [ferry(:ann), "## {each("Ferry", "Thaw")}|it runs.", ferry(each(:missing, :bo))]
+  expect ferries_in(held_after(List.filled_by(3, at => times(10 + at, weeks[at] + beside)))) == 2
+}
+
+test "a letter with other omitted lines is news under another subject" {
+  (subject, count) = each(("Dempster", 1), ("Klondike", 2))
+  letters = [
+    letter(10, "Dempster", "shut.|photo by Ann."),
+    letter(11, subject, "shut.|photo by Bo."),
+  ]
+  expect texts_after(letters).size == count
+}
+
+test "an edition stays current while it's repeated with other omitted lines" {
+  (first, later) = (each(Credit.all), each(Credit.all))
+  var ledger = Ledger.new()
+  for at, credit in [first, later, later, later, first] {
+    read(edit ledger, [times(10 + at, "{ferry(credit)}|## Ferry ramp|{at} cm.")])
+    ledger.judge_editions(["ferry"])
+    expect ferries_in(ledger.candidates()) == 1
+  }
+}
+
+// This has listed the Times's story of the 10th on the ferry, with Ann's credit.
+const before_omit: [u8] = embed "../testdata/before_omit.ledger"
+
+test "a ledger from before omit opens, and its story keeps its lines and stays told" {
+  var ledger = bytes.try_decode<Ledger>(before_omit) else panic("it has to open")
+  text = "{"it froze. ".repeat(20).trim()}|photo by Ann."
+  read(edit ledger, [
+    sample_issue(11, "## Ferry|{text}|## Owl|owl.|read more.", "news@times.example"),
+  ])
+  expect ledger.held.values().map(story => story.text.replace("\n\n", "|"))
+    == ["Ferry\n{text}", "Owl\nowl."]
 }

@@ -12,11 +12,14 @@ data SenderRecord {
 
   // Each of these had a story that was told in another form, such as without the footer.
   sections: Set<Fingerprint> = Set(),
+
+  last_remainders: Set<Fingerprint> = Set(),  // The stories of its last issue had these.
 }
 
 pub type Told {
   issue_by_story: Map<Fingerprint, Size> = Map(),  // The last issue that each was taken from.
   senders: Map<Text, SenderRecord> = Map(),
+  story_by_remainder: Map<Fingerprint, Fingerprint> = Map(),  // The last one taken with each.
 }
 
 pub Told is Bytes
@@ -58,6 +61,19 @@ fn is_repeat(told_in: Size?, is_update: Bool, senders_last_issue: Size?) -> Bool
 
   told = told_in else return false
   not (is_update and senders_last_issue is some(last) and told <= last)
+}
+
+// Says whether the reader has all that's left of a story once its named lines are omitted. Unless
+// its sender's last issue said the same, it may have changed back unnoticed, so it's an update.
+fn repeats_remainder(
+  story: MarkedSection,
+  record: SenderRecord,
+  story_by_remainder: Map<Fingerprint, Fingerprint>,
+  told: Map<Fingerprint, Size>,
+) -> Bool {
+  remainder = story.remainder else return false
+  key = story_by_remainder.get(remainder) else return false
+  is_repeat(told.get(key), not record.last_remainders.has(remainder), record.last_issue)
 }
 
 // How a story compares with what its sender last said.
@@ -110,7 +126,18 @@ pub fn key_of(story: MarkedSection) -> Fingerprint {
 // Returns the issue that a story's last copy came in.
 pub fn Told.taken_from(self, key: Fingerprint) -> Size? { @issue_by_story.get(key) }
 
+// Returns the key of a story's last copy, which may have had other omitted lines.
+pub fn Told.last_copy(self, key: Fingerprint, remainder: Fingerprint?) -> Fingerprint {
+  left = remainder else return key
+  other = @story_by_remainder.get(left) else return key
+  if (@taken_from(other) else 0) > (@taken_from(key) else 0) { other } else { key }
+}
+
 pub spec fn Told.has(self, key: Fingerprint) -> Bool { @issue_by_story.has(key) }
+
+pub spec fn Told.has_remainder(self, remainder: Fingerprint?) -> Bool {
+  remainder is some(left) and @story_by_remainder.has(left)
+}
 
 // Says whether a story was told in this form, or had it in one of this sender's issues.
 spec fn Told.has_form(self, sender: Str, form: Fingerprint) -> Bool {
@@ -201,9 +228,12 @@ pub fn Told.keep_new(
     (old self).has_form(sender, form) or any story in stories { form == story.trace.whole }
   }
 
-  // A story is only dropped if its words have been told, or it has come before in another form.
+  // A story is only dropped if its words have been told, with or without its omitted lines, or it
+  // has come before in another form.
   claim every at, story in stories {
-    @has(key_of(story)) or (old self).had_other_form(sender, story, stories[..at])
+    @has(key_of(story))
+      or @has_remainder(story.remainder)
+      or (old self).had_other_form(sender, story, stories[..at])
   }
 
   // A report whose numbers have changed is kept, even if they've changed back. So is an alert that
@@ -247,6 +277,7 @@ pub fn Told.keep_new(
 
     invariant every done in 0..at {
       @issue_by_story.has(key_of(stories[done]))
+        or (stories[done].remainder is some(left) and @story_by_remainder.has(left))
         or (old self).had_other_form(sender, stories[done], stories[..done])
     }
 
@@ -263,12 +294,16 @@ pub fn Told.keep_new(
     is_as_last_time = word is :same and not may_have_changed_back(story.blocks)
     has_only_moved = (story.trace.is_carried_over or is_as_last_time)
       and story.trace.forms.any(form => @issue_by_story.has(form) or record.sections.has(form))
-    is_update = story.trace.has_changed_back or has_new_numbers(story.blocks) or word is :different
+    is_changed = story.trace.has_changed_back or has_new_numbers(story.blocks)
+    is_update = is_changed or word is :different
+    is_told = is_repeat(@issue_by_story.get(key), is_update, record.last_issue)
+      or (not is_changed and repeats_remainder(story, record, @story_by_remainder, @issue_by_story))
 
     // A story that has just changed has no other forms, so it can't pass for one that has moved.
-    prove if has_changed(story) { is_update and not has_only_moved }
-    if not (has_only_moved or is_repeat(@issue_by_story.get(key), is_update, record.last_issue)) {
+    prove if has_changed(story) { is_changed and not has_only_moved }
+    if not (has_only_moved or is_told) {
       @issue_by_story[key] = issue
+      if story.remainder is some(remainder) { @story_by_remainder[remainder] = key }
       kept.push(story)
     }
 
@@ -278,5 +313,6 @@ pub fn Told.keep_new(
 
   for topic, said in by_topic { record.by_topic[topic] = said }
   record.last_issue = issue
+  record.last_remainders = Set.of(stories.filter_map(story => story.remainder))
   kept
 }
