@@ -188,6 +188,16 @@ fn Ledger.take_issue(
     }
   }
 
+  claim if (old self).preview(issue, posted, omit) returns (_, found) {
+    every left: Fingerprint {
+      if @told.has_remainder(left) and not (old @told).has_remainder(left) {
+        any story in found {
+          story.remainder == left and @holds_after(old @story_count, story, omit)
+        }
+      }
+    }
+  }
+
   // A report whose numbers have changed is held, even if it was told before. So is an alert that
   // has changed back.
   claim if is_wanted and (old self).preview(issue, posted, omit) returns (_, found) {
@@ -289,6 +299,9 @@ fn title_of(story: MarkedSection, issue: Issue, is_letter: Bool) -> Text {
 }
 
 fn as_held(story: MarkedSection, issue: Issue, is_letter: Bool, omit: [Entry]) -> List<Block> {
+  claim sections.laid_out(result)
+    .ends_with(sections.laid_out(omissions.left_of(story.blocks, omit)))
+
   story_blocks = omissions.left_of(story.blocks, omit)
   if is_letter { headed(story_blocks, issue) } else { story_blocks }
 }

@@ -223,6 +223,10 @@ pub fn Told.keep_new(
     @issue_by_story.get(key) == if is_kept { issue } else { (old @issue_by_story).get(key) }
   }
 
+  claim every left, _ in @story_by_remainder {
+    (old @story_by_remainder).has(left) or any story in result { story.remainder == left }
+  }
+
   claim @senders.get(sender)?.last_issue == issue
   claim every form in @senders.get(sender)?.sections else Set() {
     (old self).has_form(sender, form) or any story in stories { form == story.trace.whole }
@@ -265,6 +269,10 @@ pub fn Told.keep_new(
     invariant every form: Fingerprint {
       is_kept = any other in kept { key_of(other) == form }
       @issue_by_story.get(form) == if is_kept { issue } else { (old @issue_by_story).get(form) }
+    }
+
+    invariant every left, _ in @story_by_remainder {
+      (old @story_by_remainder).has(left) or any other in kept { other.remainder == left }
     }
 
     invariant every form in (old @senders).get(sender)?.sections else Set() {
