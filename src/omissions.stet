@@ -31,7 +31,14 @@ fn without_named_lines(block: Block, entries: [Entry]) -> Block? {
 
   if block.kind is not :paragraph { return block }
   lines = block.text.lines().filter(line => not is_named(line, entries))
+  proof joined_has_each(lines)
   if lines.is_empty() { none } else { Block { kind: :paragraph, text: lines.join("\n") } }
+}
+
+proof fn joined_has_each(lines: [Str]) {
+  claim every line in lines { lines.join("\n").contains(line) }
+
+  if not lines.is_empty() { joined_has_each(lines[..lines.size - 1]) }
 }
 
 // A block also counts as changed if only its punctuation has. But "Read more..." in place of
