@@ -42,7 +42,8 @@ It has the digests in `outbox/`, a `ledger` of what's been learned, held and sen
       "budget": 1200,
       "since": "2027-01-01",
       "priorities": ["road", "forecast", "from:mushers"],
-      "editions": ["road report", "forecast"]
+      "editions": ["road report", "forecast"],
+      "omit": ["photo by", "read more"]
     }
 
 - `budget` is the most bytes that a message may have.
@@ -53,6 +54,15 @@ It has the digests in `outbox/`, a `ledger` of what's been learned, held and sen
 - `editions` is optional, and names the stories that only matter until the next one comes. Each
   entry is some whole words of a title, so "road report" finds "Road report for Dec 15" and not
   "Road reports".
+- `omit` is optional, and names the lines to leave out by their first whole words. So "photo by"
+  finds "(Photo by Ann Lee)", and not "A photo by Ann won" or "Photo bylaw talks".
+
+## Omitted lines
+
+A line that `omit` names is left out wherever it is in a story, and sizes go by what's left. A
+heading is never left out. A report keeps all of its lines, and so does a story that would have
+nothing left but headings. The entries apply when an issue is read, so changing them doesn't change
+a story that's already held.
 
 ## Editions
 
@@ -101,6 +111,9 @@ These can lose news:
 - An outdated edition stays so if it's repeated in an issue that has no edition, such as another
   sender's letter under another subject.
 - An older ledger learns alerts and reports' headlines from now on, so it can miss the first change.
+- In plain text, `omit` can match a line that only starts where a sentence was wrapped.
+- A report loses its named lines until its numbers have been seen to change. If one sender's copy
+  has lost them, another's is still a repeat.
 
 These cost bytes:
 - A top story with no new headline keeps its greeting or its masthead.
@@ -114,6 +127,9 @@ These cost bytes:
 - A story that has become boilerplate doesn't outdate other editions.
 - The stories that an older ledger holds stay current, and the issues that it has read outdate none.
 - If the list of held stories doesn't fit, the rest are only counted, and wait for later digests.
+- `omit` doesn't apply to a report, and "Read more on page 7" makes a report of its story once that
+  number has changed. Nor does it apply to a line that's taken for a heading, as "Photo by Ann Lee"
+  can be with no full stop.
 
 ## When a story is sent twice
 
@@ -138,12 +154,16 @@ back. These are the exceptions. Each looks just like some news, and losing a clo
 - **An issue with no headline** comes under a new subject, with its header and footer. "Week 2"
   looks like "Klondike". So it is after other text under its own subject, if its sender has several.
 - **A report that an earlier version sent with lines missing** is sent once more, whole.
+- **A story comes with other omitted lines** after a gap, or from a sender who has written since the
+  first copy was taken, or when either copy is read with other entries. So it is if only the
+  punctuation of those lines changes, which looks like a change of numbers.
 
 ## What's proved, and what's tested
 
 The proofs cover the runs that finish. They compare texts by 128-bit fingerprints, so below, "the
 same words" means the same fingerprint. What a fingerprint ignores, such as case and the paths of
-links, is only tested. A story is "told" once it's held or has been sent.
+links, is only tested. A story is "told" once it's held or has been sent. It's "whole" without
+the lines that `omit` leaves out.
 
 **Proved of reading mail**
 - Dividing an issue into sections loses no heading or paragraph, and a story's text has all of its
@@ -157,9 +177,10 @@ links, is only tested. A story is "told" once it's held or has been sent.
   in it. Finding where a report starts and ends, and knowing it by its headline, is only tested.
 - The header that's cut from a top story has only headings, and leaves one above the story's text.
 - Each story in an unread issue from `since` on is held whole, unless the same words have been told,
-  or one of its other forms has been told or has come from that sender before. Nothing else counts
-  as told. Working out those forms, such as the story without the footer, is only tested.
-- A story with a new block is never dropped for having another form.
+  with or without omitted lines, or one of its other forms has been told or has come from that
+  sender before. Nothing else counts as told. Working out those forms, such as the story without the
+  footer, is only tested. So is when two stories are the same apart from their omitted lines.
+- A story with a new block is never dropped for having one of those other forms.
 - A report whose changed block is the only one of its shape in the issue is held, even if it has
   changed back. That's unless the same words were taken since its sender's last issue, or that issue
   had a form of this very report and a second block of that shape.
@@ -171,6 +192,13 @@ links, is only tested. A story is "told" once it's held or has been sent.
   its subject makes it news, it's an alert that has changed back, or its sender's last word on one
   of its topics was different. A change in a line like one of its own, in the same issue, isn't
   enough. When a subject makes news, and what a story's topics are, is only tested.
+
+**Proved of omitted lines**
+- A story that's held keeps every heading, and every line that starts with no entry. Telling whether
+  a line starts with one is only tested.
+- It loses nothing if there are no entries, if it has a block with a number that's been found to
+  have changed, or if it's known by a report's headline. Finding the number is only tested.
+- Any other story loses all of the named lines in its paragraphs, unless those have no other line.
 
 **Proved of the digest**
 - The message that's written, with its headers and encoding, is never over the budget in `--budget`
@@ -212,6 +240,8 @@ links, is only tested. A story is "told" once it's held or has been sent.
 - That a story isn't sent again when it moves, comes back after a gap or is beside a report like it,
   or sent twice if an issue has it twice. That a story which changes back is sent if it has no
   numbers, and that a changed report is sent if another line has the same shape as its own.
+- That `omit` doesn't change a story's title or where it starts and ends, that changing the entries
+  doesn't make news of a repeat, and that they don't hide a story that changes back.
 - The order of priorities, and which stories are sent and listed when they don't all fit.
 - That a digest is written just when there's a new story that isn't outdated, an edition that's
   current again, a request or `--more`. When an edition says "not the latest".
