@@ -162,12 +162,19 @@ back. These are the exceptions. Each looks just like some news, and losing a clo
 
 The proofs cover the runs that finish. They compare texts by 128-bit fingerprints, so below, "the
 same words" means the same fingerprint. What a fingerprint ignores, such as case and the paths of
-links, is only tested. A story is "told" once it's held or has been sent. It's "whole" without
-the lines that `omit` leaves out.
+links, is only tested.
+
+A "block" is a heading or a paragraph. Two blocks have the same "shape" if only their numbers or
+punctuation differ. A story is "told" once it's held or has been sent.
+
+A "story" here is what's left once an issue has been divided, and its header and footer taken off.
+It's "whole" if it has all of that but the lines that `omit` leaves out. Where those cuts fall is
+only tested. So what the sender wrote as one story can still be cut in two, or lose its end with the
+footer, as [REVIEWS.md](REVIEWS.md) shows.
 
 **Proved of reading mail**
 - Dividing an issue into sections loses no heading or paragraph, and a story's text has all of its
-  blocks. Where the cuts fall is only tested.
+  blocks.
 - A block is compared with its own sender's last one of the same shape, however long ago that was.
   It isn't called boilerplate if it differs from that or has ever been seen to change, and taking
   off a header and a footer drops no other kind of block. That two blocks have the same shape when
@@ -176,10 +183,11 @@ the lines that `omit` leaves out.
   heading, if another comes straight after, and an end that starts at a paragraph with "subscribe"
   in it. Finding where a report starts and ends, and knowing it by its headline, is only tested.
 - The header that's cut from a top story has only headings, and leaves one above the story's text.
-- Each story in an unread issue from `since` on is held whole, unless the same words have been told,
-  with or without omitted lines, or one of its other forms has been told or has come from that
-  sender before. Nothing else counts as told. Working out those forms, such as the story without the
-  footer, is only tested. So is when two stories are the same apart from their omitted lines.
+- Each story in an unread issue from `since` on is held whole, unless it's a repeat. A story doesn't
+  count as told until it's held.
+- A story is only a repeat if the same words have been told, with or without omitted lines, or if
+  another form of it has been told or has come from that sender before. Working out its forms, such
+  as the story without the footer, is only tested.
 - A story with a new block is never dropped for having one of those other forms.
 - A report whose changed block is the only one of its shape in the issue is held, even if it has
   changed back. That's unless the same words were taken since its sender's last issue, or that issue
@@ -188,17 +196,20 @@ the lines that `omit` leaves out.
   sender's last issue. Finding that it has is only tested.
 - A story is marked as late just when it's older than the newest date that's kept for its sender.
   Keeping that date, and showing the mark, is only tested.
-- A story whose words were told before this issue is only held again if its numbers have changed,
-  its subject makes it news, it's an alert that has changed back, or its sender's last word on one
-  of its topics was different. A change in a line like one of its own, in the same issue, isn't
-  enough. When a subject makes news, and what a story's topics are, is only tested.
+- A story that was told before this issue, with the same omitted lines too, is only held again if
+  its numbers have changed, its subject makes it news, it's an alert that has changed back, or its
+  sender last said something else on its topic. Changed numbers only count in a block that's the
+  only one of its shape in the issue. When a subject makes news, and finding a topic from a headline
+  or first words, are only tested.
 
 **Proved of omitted lines**
-- A story that's held keeps every heading, and every line that starts with no entry. Telling whether
-  a line starts with one is only tested.
-- It loses nothing if there are no entries, if it has a block with a number that's been found to
-  have changed, or if it's known by a report's headline. Finding the number is only tested.
-- Any other story loses all of the named lines in its paragraphs, unless those have no other line.
+- A story that's held keeps every heading, and every line that matches no entry. Telling whether a
+  line matches is only tested.
+- A story keeps all of its lines if there are no entries, or if it's known as a report by its
+  changed numbers or its headline. Telling whether a block has a number is only tested.
+- Any other story loses each matching line, unless it would have no paragraph left.
+- Comparing stories without their omitted lines is only tested. So with entries, it isn't proved
+  that no story is lost in that step, or wrongly taken for a repeat.
 
 **Proved of the digest**
 - The message that's written, with its headers and encoding, is never over the budget in `--budget`
@@ -235,6 +246,7 @@ the lines that `omit` leaves out.
 - The settings in `reader.json`, and that the saved ledger's held stories have valid numbers.
 
 **Only tested**
+- That nothing but its issue's subject is added above a story's text when it's held.
 - Reading mail and HTML in Python, turning them into blocks, and where an issue is divided. The
   dividing goes by headlines and rules, so an unusual layout can be cut in the wrong place.
 - That a story isn't sent again when it moves, comes back after a gap or is beside a report like it,
