@@ -16,6 +16,12 @@ def message(text, headers="", sender="Times <news@times.example>"):
     return f"From: {sender}\nDate: 5 Jan 2027 08:00 -0700\n{headers}\n{text}\n"
 
 
+def issue(day, text, subject="Your update"):
+    """Returns an issue from a day in December, which is HTML if it starts with a tag."""
+    headers = f"From: Times <news@times.example>\nSubject: {subject}\nDate: {day} Dec 2026 08:00 -0700\n"
+    return headers + ("Content-Type: text/html\n" if text.startswith("<") else "") + f"\n{text}\n"
+
+
 def digest(mail, **settings):
     """Returns the texts of the stories that are sent, and what's printed to standard error.
 
@@ -40,3 +46,10 @@ def digest(mail, **settings):
 def check(mail, stories, **settings):
     found = digest(mail, **settings)
     assert found == (stories, ""), found
+
+
+def check_times(pages, stories, **settings):
+    """Each page is a day's issue of the Times, whose masthead and footer two past issues have taught."""
+    past = [f"<h2>On {word}</h2><p>The {word} came to town.</p>" for word in ("ice", "elk")]
+    mail = [issue(day, f"<h1>Times</h1>{page}<hr><p>Unsubscribe</p>") for day, page in enumerate(past + pages, 13)]
+    check(mail, stories, since="2026-12-15", **settings)
