@@ -1,6 +1,73 @@
 #!/usr/bin/env python3
 """Checks that the built program keeps each cell of a table in its own column."""
-from harness import check_times
+import random
+from itertools import count, product
+
+from harness import check_times, digest, issue
+
+rng = random.Random(1)
+numbers = count(1)
+
+# A browser shows each of these as a cell with just a number, or with nothing.
+FILLED = [
+    "{}",
+    "<p>{}",
+    "<p>{}</p>",
+    "\n<div>\n<p><b>{}</b></p>\n</div>\n",
+    "<center><font>{}</font></center>",
+    "<p>&nbsp;</p><div><img></div><p>{}</p><p>&zwnj;</p>",
+    "<h2 hidden>0</h2><div>{}</div><p hidden>0</p>",
+]
+EMPTY = ["", "&nbsp;", "<p>&zwnj;</p>", "<p></p>", "<div><img></div>"]
+
+
+def drawn_cell():
+    """Returns a cell's markup and its text."""
+    if rng.random() < 0.2:
+        return rng.choice(EMPTY), ""
+    number = str(next(numbers))
+    return rng.choice(FILLED).format(number), number
+
+
+def drawn_group():
+    """Cuts a grid into rectangles. Returns its rows' markup, and the text that each place shows."""
+    height, width = rng.randint(1, 4), rng.randint(2, 5)
+    rows, grid = ["<tr>"] * height, [[None] * width for _ in range(height)]
+    for top, left in product(range(height), range(width)):
+        if grid[top][left] is not None:
+            continue
+        right, bottom = left + 1, rng.choice([top + 1, rng.randint(top + 1, height)])
+        while right < width and grid[top][right] is None and rng.random() < 0.2:
+            right += 1
+        for row, column in product(range(top, bottom), range(left, right)):
+            grid[row][column] = ""
+        html, grid[top][left] = drawn_cell()
+        rowspan = rng.choice([bottom - top, 0, 99]) if bottom == height else bottom - top
+        tag = rng.choice(["td", "th"])
+        rows[top] += f"<{tag} colspan={right - left} rowspan={rowspan}>{html}"
+        rows[top] += rng.choice(["", f"</{tag}>\n", "<td hidden rowspan=2>0"])
+    return "".join(row + rng.choice(["", "</tr>\n", "<tr hidden><td>0</tr>"]) for row in rows), grid
+
+
+def drawn_table():
+    """Returns a table's markup, and the lines that it should be sent as."""
+    html, lines = "", []
+    for tag in rng.choice([["tbody"], ["thead", "tbody"], ["tbody", "tbody", "tfoot"]]):
+        rows, grid = drawn_group()
+        html += f"<{tag}>{rows}</{tag}>"
+        for row in grid:
+            filled = [text for text in row if text]
+            lines += [" ".join(" | ".join(row).split())] if len(filled) > 1 else filled
+    end = f"{next(numbers)}."
+    return f"<table>{html}</table>{end}", lines + [end]
+
+
+# In a row with several filled cells, each arrives in the column where a browser shows it.
+tables = [drawn_table() for _ in range(1000)]
+stories, errors = digest([issue(15, html, subject="") for html, _ in tables], since="2026-12-15")
+found = [[line for line in story.split("\n") if line] for story in stories]
+wrong = [html for html, lines in tables if lines not in found]
+assert not wrong and len(stories) == len(tables) and not errors, (len(wrong), min(wrong, key=len, default=errors))
 
 # A number that moves to the next column is news, however the cells are written.
 check_times(
