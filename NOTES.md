@@ -23,6 +23,7 @@
 10. I never pay for an outdated edition unless I ask for it.
 11. What a series' newest issue says is never kept from me as outdated.
 12. My entries in `omit` never cost me a heading, or a line that starts with none of them.
+13. In a row that's one line, every cell reaches me in its own column.
 
 ## Other rules
 
@@ -43,6 +44,12 @@
 - Text in HTML's `s`, `del` or `strike` is marked, as in "It is [struck out: open] closed." Each
   line or table cell has its own mark, nested ones make one, and blank ones make none. The mark
   counts when stories are compared, but not when a headline is looked for.
+- A heading is marked if it's in `h1` to `h6`, follows "#" or is underlined. Any other is guessed.
+- An HTML table's row with several filled cells is one line, as in "Mayo | | 30", unless a cell has
+  a marked heading, a list, a table, a rule or several paragraphs. An `article` or a footer counts
+  as a rule, as it does between stories.
+- In such a line, a cell that spans columns or rows leaves an empty cell in each further place that
+  it covers. As in a browser, that ends with its `thead`, `tbody` or `tfoot`.
 - A raised number that follows another has a `^` before it, so that a footnote can't pass for a
   digit.
 - Curly quotes, dashes and the like become ASCII, and invisible characters are dropped.

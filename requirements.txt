@@ -1,2 +1,2 @@
 # Only the standard library is used.
-# files: src/html_blocks.py
+# files: src/html_blocks.py src/html_grid.py

@@ -1,10 +1,11 @@
 """Turns an HTML newsletter into blocks, which have the text that a reader would see."""
 import re
 from collections import Counter
-from dataclasses import dataclass, replace
+from dataclasses import dataclass, field, replace
 from html.parser import HTMLParser
 from itertools import groupby
 
+from html_grid import Grid
 from stet import Block, Kind
 
 HEADING_LEVELS = {f"h{level}": level for level in range(1, 7)}
@@ -18,7 +19,11 @@ BLOCK_TAGS = set(HEADING_LEVELS) | set(
     " figure footer form header hr legend li main nav ol p pre section summary table tr ul".split()
 )
 CELL_TAGS = {"td", "th"}
+ROW_GROUP_TAGS = {"thead", "tbody", "tfoot"}
 STRIKE_TAGS = {"s", "del", "strike"}
+
+# A row that has one of these in a cell, or a divider, only lays out the page.
+LAYOUT_TAGS = set(HEADING_LEVELS) | {"dl", "li", "ol", "table", "ul"}
 
 # A footer inside one of these is its own, and not the issue's.
 TAGS_WITH_FOOTERS = ("article", "blockquote", "figure")
@@ -53,6 +58,21 @@ class Run:
 
 
 @dataclass
+class Row:
+    # Each cell is its column, and the runs of each of its paragraphs. Some of those may be blank.
+    cells: list = field(default_factory=list)
+    is_layout: bool = False
+    first_block: int = 0  # Its cells gave the blocks from this one on.
+    group_above: str | None = None
+
+
+@dataclass
+class Table:
+    grid: Grid = field(default_factory=Grid)
+    row: Row | None = None
+
+
+@dataclass
 class Element:
     """An open element, with what it inherits from those around it."""
 
@@ -65,12 +85,13 @@ class Element:
     strike: int = 0
     level: int = 0
     next_item: int = 1
+    table: Table = field(default_factory=Table)
 
 
 class BlockParser(HTMLParser):
     def __init__(self):
         super().__init__()
-        self.blocks = []
+        self.blocks = []  # Each is a block, and whether it goes on with the list or the table above.
         self.stack = [Element()]
         self.open_tags = Counter()
         self.cells = [[]]  # The runs since the last block ended, which are split where a cell starts.
@@ -103,7 +124,12 @@ class BlockParser(HTMLParser):
             self.open_tags[tag] += 1
 
     def start_visible(self, element, attributes, parent):
-        tag = element.tag
+        tag, table = element.tag, element.table
+        if tag == "tr" or tag in ROW_GROUP_TAGS:
+            self.end_row(tag)
+        elif tag in LAYOUT_TAGS:
+            self.mark_layout()
+
         names = f"{tag} {attributes.get('id', '')} {attributes.get('class', '')}".lower()
         is_footer = "footer" in names and not any(self.open_tags[outer] for outer in TAGS_WITH_FOOTERS)
         if tag in ("hr", "article") or (is_footer and (tag in BLOCK_TAGS or tag == "td")):
@@ -113,8 +139,12 @@ class BlockParser(HTMLParser):
 
         if tag == "br" or element.has_own_line:
             self.cells[-1].append(Run("\n"))
+        elif tag == "table":
+            element.table = Table()
+        elif tag == "tr":
+            table.row = Row()
         elif tag in CELL_TAGS:
-            self.cells.append([])
+            self.start_cell(element, attributes)
         elif tag == "sup":
             self.digit_gap = "^"
         elif tag == "ol":
@@ -123,6 +153,33 @@ class BlockParser(HTMLParser):
             number = item_number(attributes.get("value", ""), parent.next_item)
             self.bullet = f"{number}. " if parent.tag == "ol" else "- "
             parent.next_item = number + 1
+
+    def start_cell(self, element, attributes):
+        table = element.table
+        row = table.row = table.row or Row()
+        if not row.cells:
+            self.end_block()
+            row.first_block, row.group_above = len(self.blocks), self.last_group
+            row.is_layout = bool(element.level)
+        self.cells.append([])
+        row.cells.append((table.grid.place(attributes), [self.cells[-1]]))
+
+    def mark_layout(self):
+        if row := self.stack[-1].table.row:
+            row.is_layout = True
+
+    def end_row(self, tag):
+        """Only a row's end shows that it's one line, which then replaces the blocks that its cells gave."""
+        table = self.stack[-1].table
+        if row := table.row:
+            self.end_block()
+            table.row = None
+            if line := as_one_line(row, table.grid.end_row()):
+                del self.blocks[row.first_block :]
+                self.last_group = row.group_above
+                self.add(Kind.paragraph, line, group="table")
+        if tag in ROW_GROUP_TAGS:
+            table.grid = Grid()
 
     def handle_startendtag(self, tag, attrs):
         self.handle_starttag(tag, attrs)
@@ -142,6 +199,8 @@ class BlockParser(HTMLParser):
     def close_element(self):
         element = self.stack[-1]
         if not element.is_hidden:
+            if element.tag in ("tr", "table") or element.tag in ROW_GROUP_TAGS:
+                self.end_row(element.tag)
             if element.tag == "article":
                 self.add_divider()
             elif element.tag in BLOCK_TAGS:
@@ -172,13 +231,15 @@ class BlockParser(HTMLParser):
 
     def add_divider(self):
         self.end_block()
-        self.blocks.append((Kind.divider, []))
-        self.last_group = None
+        self.mark_layout()
+        self.add(Kind.divider, "")
 
     def end_block(self):
         cells = [with_marks(cell).strip() for cell in self.cells]
         runs, is_bold, level = self.cells, self.is_all_bold, self.stack[-1].level
         self.cells, self.is_all_bold = [[]], True
+        if (row := self.stack[-1].table.row) and row.cells:
+            row.cells[-1][1].append(self.cells[-1])
         filled = [cell for cell in cells if cell]
         if not filled:
             return
@@ -200,11 +261,31 @@ class BlockParser(HTMLParser):
 
     def add(self, kind, text, group=None):
         """Keeps a list or a table in one block, so that its unchanged lines stay with the others."""
-        if group and group == self.last_group:
-            self.blocks[-1][1].append(text)
-        else:
-            self.blocks.append((kind, [text]))
+        self.blocks.append((Block(kind, text), bool(group) and group == self.last_group))
         self.last_group = group
+
+
+def as_one_line(row, width):
+    """Returns None unless several of a row's cells are filled, each with just one paragraph."""
+    if row.is_layout:
+        return None
+    filled = {}
+    for column, paragraphs in row.cells:
+        texts = [text for runs in paragraphs if TRIMMED_LINE.search(text := with_marks(runs))]
+        if len(texts) > 1:
+            return None
+        if texts:
+            filled[column] = texts[0].strip()
+    return " | ".join(filled.get(column, "") for column in range(width)) if len(filled) > 1 else None
+
+
+def joined(blocks):
+    groups = []
+    for block, goes_on in blocks:
+        if not goes_on:
+            groups.append([])
+        groups[-1].append(block)
+    return [group[0]._replace(text="\n".join(block.text for block in group)) for group in groups]
 
 
 def with_marks(runs):
@@ -234,5 +315,6 @@ def blocks_of(html):
     # The <br> flushes the last text. A tag that never ends is dropped, as it is in a browser, since
     # close() would search all the rest of the page again from each "<" in it.
     parser.feed(html + "<br>")
+    parser.end_row("table")
     parser.end_block()
-    return [Block(kind, "\n".join(lines)) for kind, lines in parser.blocks]
+    return joined(parser.blocks)

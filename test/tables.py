@@ -3,7 +3,7 @@
 import random
 from itertools import count, product
 
-from harness import check_times, digest, issue
+from harness import check, check_times, digest, issue
 
 rng = random.Random(1)
 numbers = count(1)
@@ -85,3 +85,31 @@ check_times(
     [SNOW.format("<td>0<td colspan=2>30"), SNOW.format("<td colspan=2>0<td>30")],
     [f"Snow\nTown | Mon | Tue | Wed\nMayo | {row}\n| 1 | 2 | 3" for row in ("0 | | 30", "0 | 30 |")],
 )
+
+
+def check_table(rows, *stories):
+    check([issue(15, f"<table>{rows}", subject="")], list(stories), since="2026-12-15")
+
+
+# A row that lays out the page, or has just one filled cell, isn't one line.
+check_table("<tr><td><h2>Choir</h2><td><p>it meets.", "Choir\nit meets.")
+check_table("<tr><td><ul><li>tea</ul><td><p>oil", "- tea\n\noil")
+check_table("<tr><td><table><tr><td><p>tea<td><p>1</table><td><p>oil", "tea | 1\n\noil")
+check_table("<tr><td><p>tea<td><hr><p>oil", "tea", "oil")
+check_table("<tr><td><p>tea<td>oil<p>fuel", "tea\n\noil\n\nfuel")
+check_table("<tr><td><p>&zwnj;<td colspan=2><p>tea", "tea")
+
+# Its cells still cover the places below them.
+check_table("<tr><td rowspan=2><h2>Mayo</h2><td>low<tr><td>1<td>2", "Mayo\nlow\n\n| 1 | 2")
+
+# Bold text isn't a marked heading, and careless markup is read as a browser reads it.
+check_table("<tr><td><p><b>Rain</b><td><p><b>Snow</b>", "Rain | Snow")
+check_table("<td><div>a<td><div>b<tr><td><div>c<td><div>d", "a | b\nc | d")
+check_table("<tr>stray<td>a<td>b", "stray\n\na | b")
+check_table("<tr><td colspan=0>a<td colspan=-2>b<td colspan=x>c<td colspan=' 2px'>d<td>e", "a | b | c | d | | e")
+check_table("<tr><td>a<td rowspan=3>b<tr><td colspan=2>c<td>d<tr><td>e<td>f", "a | b\nc | | d\ne | | f")
+
+# Huge spans don't hold up the run.
+check_table(f"<tr><td colspan={'9' * 5000}>a" + "<td colspan=1000 rowspan=0>b" * 2, "a" + " |" * 1000 + " b | b")
+HUGE = "<table>" + "<td colspan=1000 rowspan=0>" * 3000 + "<tr><td>a<td>b" * 3000
+assert "Icy." in digest([issue(15, f"<p>Icy.<hr>{HUGE}")], since="2026-12-15")[0]
