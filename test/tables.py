@@ -86,6 +86,12 @@ check_times(
     [f"Snow\nTown | Mon | Tue | Wed\nMayo | {row}\n| 1 | 2 | 3" for row in ("0 | | 30", "0 | 30 |")],
 )
 
+# A line break in a cell doesn't put a closed road under "Open".
+check_times(
+    ["<h2>Roads</h2><table><tr><th>Open<th>Closed<tr><td>Klondike<br>Alaska<td>Dempster<br>Campbell</table>"],
+    ["Roads\nOpen | Closed\nKlondike; Alaska | Dempster; Campbell"],
+)
+
 
 def check_table(rows, *stories):
     check([issue(15, f"<table>{rows}", subject="")], list(stories), since="2026-12-15")
