@@ -8,7 +8,7 @@ from harness import check, check_times, digest, issue
 rng = random.Random(1)
 numbers = count(1)
 
-# A browser shows each of these as a cell with just a number, or with nothing.
+# A browser shows each of these as a cell with just one paragraph, or with nothing.
 FILLED = [
     "{}",
     "<p>{}",
@@ -20,13 +20,17 @@ FILLED = [
 ]
 EMPTY = ["", "&nbsp;", "<p>&zwnj;</p>", "<p></p>", "<div><img></div>"]
 
+# It starts a new line at each of these, perhaps after a blank one.
+BREAKS = ["<br>", " <br/>\n", "</br>", "<br><br>", "<br>&nbsp;&zwnj;<br>", '<span style="display:block"></span>']
+
 
 def drawn_cell():
     """Returns a cell's markup and its text."""
     if rng.random() < 0.2:
         return rng.choice(EMPTY), ""
-    number = str(next(numbers))
-    return rng.choice(FILLED).format(number), number
+    lines = [str(next(numbers)) for _ in range(rng.choice([1, 1, 2, 3]))]
+    margin = rng.choice(["", rng.choice(BREAKS)])
+    return rng.choice(FILLED).format(margin + rng.choice(BREAKS).join(lines) + margin), "; ".join(lines)
 
 
 def drawn_group():
@@ -57,7 +61,10 @@ def drawn_table():
         html += f"<{tag}>{rows}</{tag}>"
         for row in grid:
             filled = [text for text in row if text]
-            lines += [" ".join(" | ".join(row).split())] if len(filled) > 1 else filled
+            if len(filled) > 1:
+                lines.append(" ".join(" | ".join(row).split()))
+            elif filled:
+                lines += filled[0].split("; ")
     end = f"{next(numbers)}."
     return f"<table>{html}</table>{end}", lines + [end]
 
@@ -114,6 +121,9 @@ check_table("<td><div>a<td><div>b<tr><td><div>c<td><div>d", "a | b\nc | d")
 check_table("<tr>stray<td>a<td>b", "stray\n\na | b")
 check_table("<tr><td colspan=0>a<td colspan=-2>b<td colspan=x>c<td colspan=' 2px'>d<td>e", "a | b | c | d | | e")
 check_table("<tr><td>a<td rowspan=3>b<tr><td colspan=2>c<td>d<tr><td>e<td>f", "a | b\nc | | d\ne | | f")
+
+# Each of a cell's lines has its own mark if it's struck out.
+check_table("<tr><td><s>a<br>b</s><td><pre>c\n\n d </pre>", "[struck out: a]; [struck out: b] | c; d")
 
 # Huge spans don't hold up the run.
 check_table(f"<tr><td colspan={'9' * 5000}>a" + "<td colspan=1000 rowspan=0>b" * 2, "a" + " |" * 1000 + " b | b")
