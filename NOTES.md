@@ -50,6 +50,8 @@
   as a rule, as it does between stories.
 - In such a line, a cell that spans columns or rows leaves an empty cell in each further place that
   it covers. As in a browser, that ends with its `thead`, `tbody` or `tfoot`.
+- A cell's nonblank lines are joined there with "; ". Only an element such as `p` or `div` starts
+  another paragraph in a cell, and two `br`s in a row don't.
 - A raised number that follows another has a `^` before it, so that a footnote can't pass for a
   digit.
 - Curly quotes, dashes and the like become ASCII, and invisible characters are dropped.

@@ -275,7 +275,7 @@ def as_one_line(row, width):
         if len(texts) > 1:
             return None
         if texts:
-            filled[column] = texts[0].strip()
+            filled[column] = "; ".join(line[0] for line in TRIMMED_LINE.finditer(texts[0]))
     return " | ".join(filled.get(column, "") for column in range(width)) if len(filled) > 1 else None
 
 
