@@ -1,16 +1,21 @@
 import ./habits { Habits }
 import ./samples { blocks_of }
 
-// Reads three issues that follow a pattern, and returns the stories of the last. In the pattern,
-// NEWS is a word and NUM is a number that's different in each issue.
-fn third_issue(pattern: Str) -> List<Text> {
+// Returns the stories of the last of these issues.
+fn last_issue(issues: [Text]) -> List<Text> {
   var habits = Habits.new(), stories = List<MarkedSection>()
-  for number, news in ["ice", "snow", "wolves"] {
-    issue = pattern.replace("NEWS", news).replace("NUM", "{number + 10}")
+  for issue in issues {
     stories = strip(habits.read(sections.divide(blocks_of(issue))))
   }
 
   stories.map(story => story.blocks.map(marked => marked.block.text).join("|"))
+}
+
+// Reads three issues that follow a pattern, and returns the stories of the last. In the pattern,
+// NEWS is a word and NUM is a number that's different in each issue.
+fn third_issue(pattern: Str) -> List<Text> {
+  weeks = [("ice", "10"), ("snow", "11"), ("wolves", "12")]
+  last_issue(weeks.map(((news, number)) => pattern.replace("NEWS", news).replace("NUM", number)))
 }
 
 test "a header and a footer go, whether or not rules set them off" {
@@ -188,4 +193,10 @@ test "a top story is whole from its start to its news, whatever lines are betwee
   below = if has_news_below { "|## Of NEWS|NEWS left." } else { "" }
   expect third_issue("{opening.text}{lines.join("|")}{below}|box 12.")[0]
     == opening.kept + lines.join("|").replace("NEWS", "wolves").replace("### ", "")
+}
+
+test "a road that has just closed doesn't go with the footer" {
+  usual = "# Times|## Roads|Dempster:|Closed.|Klondike:|Open.|Unsubscribe here."
+  today = "# Times|## Roads|Dempster:|Icy.|Klondike:|Closed.|Unsubscribe here."
+  expect last_issue([usual, usual, today]) == ["Roads|Dempster:|Icy.|Klondike:|Closed."]
 }
