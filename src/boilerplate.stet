@@ -146,6 +146,17 @@ pub fn strip(issue: [MarkedSection]) -> List<MarkedSection> {
     }
   }
 
+  // Any other story only loses a paragraph if the last issue ended the same way from there on.
+  claim every section in issue {
+    if not is_report(section.blocks) and not is_all_boilerplate(section) {
+      every marked in section.blocks {
+        if marked.block.kind is :paragraph and not marked.is_in_footer {
+          any story in result { story.blocks.has(marked) }
+        }
+      }
+    }
+  }
+
   claim result.size <= issue.size
   claim if every section in issue { moves.is_safe_for(section.trace, section.blocks) } {
     every story in result { moves.is_safe_for(story.trace, story.blocks) }

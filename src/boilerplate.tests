@@ -200,3 +200,23 @@ test "a road that has just closed doesn't go with the footer" {
   today = "# Times|## Roads|Dempster:|Icy.|Klondike:|Closed.|Unsubscribe here."
   expect last_issue([usual, usual, today]) == ["Roads|Dempster:|Icy.|Klondike:|Closed."]
 }
+
+table Usual | text: Str {
+  road      | "the Klondike:"
+  open      | "open."
+  closed    | "closed."
+}
+
+type Usuals = List<Usual> where it.size <= 5
+
+test "a story loses just the standing lines that also ended the last issue" (weeks: [Usuals; 3]) {
+  endings = weeks.map(lines => lines.map(line => line.text) + ["box 12."])
+  issues = List.filled_by(3, at => "## Roads|{"n".repeat(at + 1)}.|{endings[at].join("|")}")
+
+  var kept = copy endings[2], before = copy endings[1]
+  while kept.last() is some(line) and before.pop() == line and endings[0].has(line) {
+    _ = kept.pop()
+  }
+
+  expect last_issue(issues) == [(["Roads", "nnn."] + kept).join("|")]
+}
