@@ -65,8 +65,9 @@
 - A top story with no new headline starts where a report would, so a letter may keep its greeting or
   its masthead. A new subheading isn't a new headline. If nothing in the story is new, the issue's
   top heading is only left off if no other heading is of its size.
-- In a story that isn't a report, lines such as "Dempster: closed" stay with their neighbors. Any
-  other unchanging line that runs straight into the footer is taken for part of it.
+- A story that isn't a report only loses its last lines to the footer if they're boilerplate, and
+  part of the ending that its issue shares with the sender's last one. Lines such as "Dempster:
+  closed" stay with their neighbors, and a story that would end at a heading keeps all of its lines.
 - Case, line breaks and the paths of links don't count when texts are compared. A link ends at a
   space, an em dash, a closing bracket, a double quote or a `|`.
 

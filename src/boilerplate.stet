@@ -76,15 +76,21 @@ fn greeting_size(story: [Marked], is_alert: Bool) -> Size {
   if is_greeting { size } else { 0 }
 }
 
-// Returns where the footer starts in an issue's last story. If only the headline is new, there's no
-// telling where the story ends, so all of it stays.
+// Returns where the footer starts in an issue's last story. If its last change is a heading,
+// there's no telling where the story ends, so all of it stays.
 fn footer_start(section: [Marked]) -> Size {
   claim result <= section.size
   claim every at in result..section.size { section[at].history is :standing }
   claim result == section.size or any at in 0..result { section[at].history is not :standing }
 
-  last = section.find_last_where(marked => not is_standing(marked)) else return section.size
-  if section[last].block.kind is :heading(_) { return section.size }
+  var last = section.find_last_where(marked => not is_standing(marked)) else return section.size
+  if is_heading(section[last]) { return section.size }
+
+  // A standing line is news in another place, as "Closed." is under another road.
+  if not is_report(section) {
+    last = max(last, section.find_last_where(marked => not marked.is_in_footer) else last)
+    if is_heading(section[last]) { return section.size }
+  }
 
   var end = last + 1
   while end < section.size and is_reading(section[end - 1]) and is_reading(section[end]) {

@@ -201,6 +201,22 @@ test "a road that has just closed doesn't go with the footer" {
   expect last_issue([usual, usual, today]) == ["Roads|Dempster:|Icy.|Klondike:|Closed."]
 }
 
+test "a line that has moved keeps the text below its heading, and the readings beside it" {
+  (before, after, footer) = each(
+    ("### Klondike|open.|### Canol|closed.", "### Klondike|closed.", "|box 12."),
+    ("Mayo: icy.|go slow.|Faro: shut.", "Mayo: icy.|Faro: shut.", ""),
+  )
+
+  usual = "# Times|## Roads|{before}|box 12."
+  expect last_issue([usual, usual, "# Times|## Roads|it snows.|{after}|box 12."])
+    == ["Roads|it snows.|{after.replace("### ", "")}{footer}"]
+}
+
+test "a report loses its footer, though the last issue ended another way" {
+  usual = "## Roads|4 cm.|unsubscribe.|box 12."
+  expect last_issue([usual, usual, "## Roads|15 cm.|unsubscribe."]) == ["Roads|15 cm."]
+}
+
 table Usual | text: Str {
   road      | "the Klondike:"
   open      | "open."
