@@ -109,6 +109,10 @@
   department's name. Here the header and the footer are what the issue begins and ends with in
   common with the sender's last one.
 - An unchanged report is a repeat, though one like it has changed, moved or gone.
+- An issue has no headline if its only headings are guessed ones in the boilerplate that ends it.
+  One that starts the issue is still a headline when all of the issue has become boilerplate.
+- Such a signed letter is sent whole if the lines below its signature are fewer or in another order
+  than in its sender's last issue.
 - An issue with no headline is news if its sender last sent that text under another subject. If
   they use several subjects, it's also news if their last text under this one was different.
 - A story that changes back to what it once said is news, and is sent again, wherever it has moved.

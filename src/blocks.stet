@@ -6,7 +6,14 @@ pub type Level = Int where 1 <= it <= 7
 
 // A paragraph may have several lines, as a list or a table does. A divider has no text.
 pub type Kind = heading(Level) | paragraph | divider
-pub data Block { kind: Kind, text: Text }
+
+pub data Block {
+  kind: Kind,
+  text: Text,
+  is_guessed: Bool = false,  // It's only a heading by its looks, such as being short or bold.
+}
+
+pub fn Block.is_marked_heading(self) -> Bool { @kind is :heading(_) and not @is_guessed }
 
 const capitals_level = 5
 pub const guessed_level = 7
@@ -147,7 +154,8 @@ fn looks_like_headline(line: Str) -> Bool {
 
 fn guessed_heading(text: Str) -> Block {
   is_in_capitals = unmarked(text) == unicode.upper(unmarked(text))
-  Block { kind: :heading(if is_in_capitals { capitals_level } else { guessed_level }), text }
+  level: Level = if is_in_capitals { capitals_level } else { guessed_level }
+  Block { kind: :heading(level), text, is_guessed: true }
 }
 
 // Returns the headline and the rest, if there's no blank line between them.

@@ -253,15 +253,15 @@ class BlockParser(HTMLParser):
         elif self.bullet:
             self.add(Kind.paragraph, self.bullet + text, group="list")
         elif is_bold and could_be_headline("".join(run.text for cell in runs for run in cell).strip()):
-            self.add(Kind.heading(BOLD_LEVEL), text)
+            self.add(Kind.heading(BOLD_LEVEL), text, is_guessed=True)
         else:
             for paragraph in re.split(r"\n\s*\n", text):
                 self.add(Kind.paragraph, paragraph)
         self.bullet = ""
 
-    def add(self, kind, text, group=None):
+    def add(self, kind, text, group=None, is_guessed=False):
         """Keeps a list or a table in one block, so that its unchanged lines stay with the others."""
-        self.blocks.append((Block(kind, text), bool(group) and group == self.last_group))
+        self.blocks.append((Block(kind, text, is_guessed), bool(group) and group == self.last_group))
         self.last_group = group
 
 

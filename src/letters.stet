@@ -33,7 +33,8 @@ fn Letters.note(edit self, subject_line: Str, issue: [Marked]) -> Bool {
   is_news
 }
 
-// Learns from an issue. If only its subject makes it news, returns it as one story.
+// Learns from an issue. If it's a letter that's news for its subject or its signature, returns it
+// as one story.
 pub fn Letters.read(edit self, subject: Str, issue: [MarkedSection]) -> MarkedSection? {
   claim if issue.is_empty() { result is none }
   claim if result is some(story) {
@@ -45,16 +46,36 @@ pub fn Letters.read(edit self, subject: Str, issue: [MarkedSection]) -> MarkedSe
   }
 
   letter = try with_subject(subject, issue)
-  if @note(letter.blocks[0].block.text, letter.blocks[1..]) { letter } else { none }
+  body = letter.blocks[1..]
+
+  // It's noted in any case, since its guessed headings may yet turn out to be a signature.
+  is_news = @note(letter.blocks[0].block.text, body)
+  if has_heading_above_ending(body) { return none }
+
+  // A signature that has lost a line would pass for a second story, and cost the first its subject.
+  has_new_ending = issue.any(
+    section => section.blocks.first()?.block.is_guessed == true
+      and not section.trace.is_carried_over
+  )
+
+  if is_news or has_new_ending { letter } else { none }
 }
 
-// Returns a letter as one story, whose headline has changed as a report's numbers do. There's no
-// telling what's boilerplate, so all of it stays.
+// A guessed heading in the boilerplate that ends an issue is a signature, such as "Jo Smith".
+fn has_heading_above_ending(issue: [Marked]) -> Bool {
+  last = issue.find_last_where(marked => marked.history is not :standing) else return false
+  issue[..last + 1].any(marked => marked.block.kind is :heading(_))
+}
+
+// Returns an issue that may be a letter as one story, whose headline has changed as a report's
+// numbers do. There's no telling what's boilerplate, so all of it stays.
 pub fn with_subject(subject: Str, issue: [MarkedSection]) -> MarkedSection? {
   top = try issue.first()
   subject_line = blocks.tidy_line(subject)
   body = issue.flat_map(section => section.blocks)
-  if subject_line.is_empty() or body.any(marked => marked.block.kind is :heading(_)) { return none }
+  has_headline = body.first()?.block.kind is some(:heading(_))
+    or body.any(marked => marked.block.is_marked_heading())
+  if subject_line.is_empty() or has_headline { return none }
 
   headline = Marked {
     block: Block { kind: :heading(1), text: subject_line },

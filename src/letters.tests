@@ -26,6 +26,22 @@ test "a signed letter about another road is news" {
   expect taken_last(letters) == ["Klondike\nClosed.|Jo Smith\nYukon Highways, Dawson."]
 }
 
+test "a letter is one story under its subject, though its signature has lost a line" {
+  letters: List<(Text, Text)> = [
+    ("Dempster", "closed.|JO SMITH|Box 12."),
+    ("Klondike", "open.|JO SMITH|Box 12.|happy new year."),
+    ("Dempster", "open.|JO SMITH|Box 12."),
+  ]
+
+  expect taken_last(letters) == ["Dempster\nopen.|JO SMITH\nBox 12."]
+}
+
+test "running stories with guessed headlines aren't taken for a new signature when they move" {
+  (water, fuel) = ("Water notice|Boil it.", "Fuel sale|Bring cash.")
+  weeks = ["{water}|{fuel}", "{water}|{fuel}", "{fuel}|{water}"]
+  expect taken_last(weeks.map(stories => ("News", "hello.|{stories}|box 12."))) == []
+}
+
 table Signature | text: Str {
   sentences     | "Jo Smith.|Yukon Highways, Dawson."
   name          | "Jo Smith|Yukon Highways, Dawson."
