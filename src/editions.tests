@@ -77,6 +77,15 @@ test "a letter is an edition by its subject" {
   expect outdated_after(letters) == ["Forecast snow."]
 }
 
+test "a warning isn't outdated with the bare headline above it" {
+  issues = [
+    sample_issue(11, "## Forecast|## Boil your water|it's bad.|## Road report|### Dempster|open."),
+    sample_issue(12, "## Forecast|## Bake sale|on Friday.|## Road report|### Dempster|closed."),
+  ]
+
+  expect outdated_after(issues) == ["Road report Dempster open."]
+}
+
 test "an issue that's dated in the future counts as dated when it was read" {
   var ledger = ledger_after([[roads(19, 1), roads(31, 2)]])
   expect outdated_in(ledger) == ["Road report 1 cm."]
