@@ -1,3 +1,4 @@
+import ./blocks { Block }
 import ./ledger { Ledger }
 import ./newsletters { Issue, Posted }
 import ./samples { january, sample_issue }
@@ -217,6 +218,34 @@ table Outlook | text: Str {
   clear       | "clear."
   cold        | "low -30."
   colder      | "low -40."
+}
+
+type Small = Int where 5 <= it <= 6
+data Heading { topic: Topic, level: Small, is_guessed: Bool }
+
+fn Heading.block(self) -> Block {
+  Block { kind: :heading(@level), text: @topic.headline, is_guessed: @is_guessed }
+}
+
+test "two marked headings of one size only outdate, or are outdated, by an entry of both" (
+  upper: Heading,
+  lower: Heading,
+) {
+  are_peers = upper.level == lower.level and not upper.is_guessed and not lower.is_guessed
+  entry = if are_peers and upper.topic.entry != lower.topic.entry {
+    none
+  } else {
+    [upper, lower].filter_map(heading => heading.topic.entry).min()
+  }
+
+  (other, (day, other_day)) = (each(Topic.all), each((11, 12), (12, 11)))
+  story: List<Block> = [upper.block(), lower.block(), Block { kind: :paragraph, text: "one." }]
+  outdated = outdated_after([
+    Issue { ..sample_issue(day, ""), parts: [:html(story)] },
+    sample_issue(other_day, "## {other.headline}|two."),
+  ])
+
+  expect outdated.size == if entry is not none and entry == other.entry { 1 } else { 0 }
 }
 
 type Item = (Topic, Outlook)
