@@ -64,7 +64,7 @@ pub fn Block.tidied(self) -> Block? {
     return Block { kind: :divider, text: "" }
   }
 
-  Block { kind: @kind, text: lines.join(if @kind is :paragraph { "\n" } else { " " }) }
+  Block { ..self, text: lines.join(if @kind is :paragraph { "\n" } else { " " }) }
 }
 
 // A rule is a line such as "-----" or "* * *". A signature starts with "--".

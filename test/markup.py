@@ -4,7 +4,7 @@ import random
 import re
 from itertools import product
 
-from harness import check, digest, message
+from harness import check, digest, issue, message
 
 rng = random.Random(1)
 
@@ -125,3 +125,9 @@ for first in PIECES:
     run = first + rng.choice(PIECES)
     stories, _ = digest([page("<p>Icy.<hr>" + piece * (200_000 // len(piece))) for piece in (first, run)])
     assert "Icy." in stories, run
+
+# A bold signature is only a guessed heading, so the letter's subject counts. One in h6 is marked.
+for name, count in [("<p><b>Jo Smith</b>", 2), ("<h6>Jo Smith</h6>", 1)]:
+    letters = [("Ice", "Ice."), ("Elk", "Elk."), ("Dempster", "Closed."), ("Klondike", "Closed.")]
+    mail = [issue(day, f"<p>{text}{name}<p>Box 12.", subject) for day, (subject, text) in enumerate(letters, 13)]
+    check(mail, ["Klondike\nClosed.\n\nJo Smith\nBox 12.", "Dempster\nClosed."][-count:], since="2026-12-15")
