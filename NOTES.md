@@ -131,6 +131,7 @@
 - A story is an edition if its title, before it's shortened for the list, has the whole words of an
   entry in `editions`, in a row. Case doesn't count, and punctuation only parts words. The first
   entry that matches counts, and one sender's editions of one entry are a series.
+- If a title joins two marked headings of the same size, an entry has to match each of them.
 - A series' newest issue is the latest, by date and time, that had an edition of it, even one that
   was dropped as a repeat. Issues that tie are all newest. One that's dated in the future counts as
   dated when it was read, and one that was only learned from doesn't count.

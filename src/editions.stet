@@ -2,16 +2,34 @@
 // which stories those are, by some words of their titles.
 import bytes { Bytes }
 import ./repeats { Told }
-import ./story { Currency, Story }
+import ./story { Currency, Story, Title }
 import ./wording { Entry, Fingerprint, searchable }
 
-// Returns the position of the first entry whose whole words are in a title, in a row.
-pub fn entry_of(title: Str, entries: [Entry]) -> Int? {
-  entries.find_where(entry => "{searchable(title)} ".contains("{searchable(entry)} "))
+// Says whether a text has an entry's whole words, in a row.
+fn matches(text: Str, entry: Entry) -> Bool {
+  "{searchable(text)} ".contains("{searchable(entry)} ")
+}
+
+// Returns the position of the first entry that a title matches.
+pub fn entry_of(title: Title, entries: [Entry]) -> Int? {
+  entries.find_where(entry => match title.peers {
+    some((upper, lower)) => matches(upper, entry) and matches(lower, entry)
+    none => matches(title.text, entry)
+  })
 }
 
 // This has the title of each of an issue's stories, even one that was dropped as a repeat.
-pub data Contents { sender: Text, date: Moment, titles: List<Text> }
+pub data Contents { sender: Text, date: Moment, titles: List<Title> }
+
+pub Contents is Bytes {
+  version = 2
+  fn upgrade(take old: ContentsV1) -> Contents {
+    Contents { sender: old.sender, date: old.date, titles: old.titles.map(text => Title { text }) }
+  }
+}
+
+data ContentsV1 { sender: Text, date: Moment, titles: List<Text> }
+pub ContentsV1 is Bytes
 
 // The entries may change, so this keeps what any of them would need to know of the mail.
 pub type Catalog {

@@ -5,15 +5,22 @@ import ./samples { january, sample_issue }
 
 test "an entry matches whole words in a row, whatever their case and punctuation" {
   found = each("Road report for Dec 15", "ROAD-REPORT", "Local / The road\nreport: icy")
-  expect entry_of(found, [each("road report", " Road, report!")]) == 0
+  expect entry_of(Title { text: found }, [each("road report", " Road, report!")]) == 0
 
   missed = each("Road reports", "Railroad report", "Road and ice report", "Report: road", "")
-  expect entry_of(missed, ["road report"]) is none
-  expect entry_of("Highway 25", ["highway 2"]) is none and entry_of("CAFÉ 2", ["café 2"]) == 0
+  expect entry_of(Title { text: missed }, ["road report"]) is none
+  expect entry_of(Title { text: "Highway 25" }, ["highway 2"]) is none
+    and entry_of(Title { text: "CAFÉ 2" }, ["café 2"]) == 0
 }
 
 test "the first entry that matches counts" {
-  expect entry_of("Forecast and road report", ["ice", "road report", "forecast"]) == 1
+  expect entry_of(Title { text: "Forecast and road report" }, ["ice", "road report", "forecast"])
+    == 1
+}
+
+test "two peers count for the first entry that each of them matches" {
+  title = Title { text: "Ice road / Report on ice", peers: ("Ice road", "Report on ice") }
+  expect entry_of(title, ["road report", "road", "report", "ice"]) == 3
 }
 
 test "an entry needs a letter or a digit" {
@@ -129,7 +136,7 @@ test "an unchanged edition stays current, though it moves or has become boilerpl
 
   ledger = ledger_after([daily(frame, days)])
   current = ledger.held.values().filter(story => story.currency is not :outdated)
-  expect current.count(story => story.title == "Mayo forecast") == 1
+  expect current.count(story => story.title.text == "Mayo forecast") == 1
   expect outdated_in(ledger).size == 4 and outdated_in(ledger).all(text => text.contains("Dawson"))
 }
 
@@ -279,7 +286,8 @@ fn Drawn.is_newest_of(self, entry: Int, mail: [Drawn]) -> Bool {
 
 // An issue's number is its place in the mail, from 1.
 fn is_outdated(story: Story, held: [Story], mail: [Drawn]) -> Bool {
-  entry = Topic.all.first_where(topic => topic.headline == story.title)?.entry else return false
+  entry =
+    Topic.all.first_where(topic => topic.headline == story.title.text)?.entry else return false
   if mail[story.issue - 1].is_newest_of(entry, mail) { return false }
 
   copies = held.filter(other => other.text == story.text)
@@ -331,4 +339,16 @@ test "a ledger from before editions opens, and only the stories that it held sta
   _ = ledger.take_in(issues, january(10), january(20).start_of_day())
   ledger.judge_editions(entries)
   expect ledger.held.size == 4 and outdated_in(ledger) == ["Road report 3 cm."]
+}
+
+// This has listed the Times's story on the ferry, which it read on the 8th.
+const before_peers: [u8] = embed "../testdata/before_omit.ledger"
+
+test "a ledger whose titles were just texts opens, and they still count as editions" {
+  var ledger = bytes.try_decode<Ledger>(before_peers) else panic("it has to open")
+  (day, current) = each((7, 1), (11, 2))
+  issue = sample_issue(day, "## Ferry|it runs.", "news@times.example")
+  _ = ledger.take_in([issue], january(1), january(20).start_of_day())
+  ledger.judge_editions(["ferry"])
+  expect ledger.held.size == 2 and ledger.current_numbers().keys() == [current]
 }

@@ -13,7 +13,7 @@ import ./newsletters { Issue, Posted }
 import ./omissions
 import ./repeats { Told, has_changed, key_of }
 import ./sections
-import ./story { Number, Story, has_distinct_numbers }
+import ./story { Number, Story, Title, has_distinct_numbers }
 import ./wording { Entry, Fingerprint }
 
 data Sender {
@@ -294,7 +294,7 @@ fn Ledger.hold_all(
 }
 
 // A story with no headline keeps its first words as its title, even if their line is left out.
-fn title_of(story: MarkedSection, issue: Issue, is_letter: Bool) -> Text {
+fn title_of(story: MarkedSection, issue: Issue, is_letter: Bool) -> Title {
   sections.title(as_held(story, issue, is_letter, []))
 }
 
@@ -323,7 +323,7 @@ fn Ledger.hold(
   day: time.Date,
   is_late: Bool,
   key: Fingerprint,
-  take title: Text,
+  take title: Title,
   take text: Text,
 ) {
   @story_count += 1

@@ -83,7 +83,7 @@ test "the reader's newest road report is always the sender's newest, with no rep
     if day == 0 or depth != depths[day - 1] { expected.push("Roads\nlow {depth} C.") }
   }
 
-  expect ledger.held.values().filter(story => story.title == "Roads").map(story => story.text)
+  expect ledger.held.values().filter(story => story.title.text == "Roads").map(story => story.text)
     == expected
 }
 
@@ -864,7 +864,7 @@ test "a ledger from before alerts opens, and learns about alerts, reports and la
     sample_issue(15, "## Roads|closed.|the Canol is shut.", "news@post.example"),
   ])
 
-  expect ledger.held.values().map(story => (story.title, story.is_late)) == [
+  expect ledger.held.values().map(story => (story.title.text, story.is_late)) == [
     ("Hockey", false),
     ("Curling", true),
     ("Dempster open", false),

@@ -60,7 +60,7 @@ pub fn in_full(story: Story) -> Text {
 
 // Returns a story's line in the list, which tells the reader what it would cost.
 pub fn summary(story: Story) -> Text {
-  title = unicode.truncate(story.title, title_columns, "...")
+  title = unicode.truncate(story.title.text, title_columns, "...")
   "{story.number}. {title} ({byline(story)}, {in_full(story).size} B)"
 }
 

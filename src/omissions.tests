@@ -152,7 +152,7 @@ test "changing the entries neither changes a held story nor makes news of it" {
   )
 
   read(edit ledger, later, settings[each(0..3)])
-  expect ledger.held.values().filter(held => held.title != "Owl") == before
+  expect ledger.held.values().filter(held => held.title.text != "Owl") == before
 }
 
 test "a running story is a repeat though its omitted lines change" {

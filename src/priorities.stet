@@ -11,7 +11,7 @@ pub type Priority = Text
 // Returns the position of the first priority that a story matches, or their count if there's none.
 // The second number is lower if the match is in the title.
 fn best_match(story: Story, priorities: [Priority]) -> (Int, Int) {
-  title = searchable(story.title)
+  title = searchable(story.title.text)
   text = searchable(story.text)
   origins = [searchable(story.sender), searchable(story.source), searchable(story.address)]
   for at, priority in priorities {

@@ -31,7 +31,7 @@ test "a priority may name a sender" {
 test "a match in the title beats one in the text, and then a newer issue does" {
   var stories = stories_of(["a road", "a road", "Roads"])
   stories[1].issue = 1
-  stories[2].title = "Roads"
+  stories[2].title.text = "Roads"
   expect order(stories, ["road"]) == [3, 2, 1]
 }
 

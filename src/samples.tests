@@ -4,7 +4,7 @@ import time
 import ./blocks { Block }
 import ./message { Envelope }
 import ./newsletters { Issue, Posted }
-import ./story { Number, Story }
+import ./story { Number, Story, Title }
 
 pub fn january(day: Int) -> time.Date { time.Date.of(2027, 1, day) else panic("no such day") }
 
@@ -26,7 +26,7 @@ pub fn sample_story(number: Number, text: Str) -> Story {
     sender: "news@times.example",
     source: "Times",
     day: january(5),
-    title: "Story {number}",
+    title: Title { text: "Story {number}" },
     text,
   }
 }

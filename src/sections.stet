@@ -3,6 +3,7 @@
 // If in doubt it keeps blocks together, since that only costs bytes, while a wrong cut would send
 // half a story.
 import ./blocks { Block, Level }
+import ./story { Title }
 
 // A section has no dividers in it.
 pub type Section = List<Block>
@@ -58,13 +59,19 @@ pub fn headlines(section: [Block]) -> List<Text> {
 }
 
 // A story with no headline is listed by its first words.
-pub fn title(section: [Block]) -> Text {
+pub fn title(section: [Block]) -> Title {
   found = headlines(section)
   if found.is_empty() {
-    return text(section).words().list().first_items(20).join(" ")
+    return Title { text: text(section).words().list().first_items(20).join(" ") }
   }
 
-  found.last_items(2).join(" / ")
+  Title { text: found.last_items(2).join(" / "), peers: last_peers(section[..found.size]) }
+}
+
+fn last_peers(headings: [Block]) -> (Text, Text)? {
+  [upper, lower] = headings.last_items(2) else return none
+  are_peers = upper.is_marked_heading() and lower.is_marked_heading() and upper.kind == lower.kind
+  if are_peers { (upper.text, lower.text) } else { none }
 }
 
 // There's a blank line between paragraphs, and none below a heading.

@@ -25,13 +25,13 @@ test "a rule doesn't part a headline from its story" {
 
 test "a headline with nothing below it is a story" {
   expect divided("## Ferry|one.|## Dempster closed") == ["Ferry|one.", "Dempster closed"]
-  expect title(blocks_of("## Dempster closed")) == "Dempster closed"
+  expect title(blocks_of("## Dempster closed")).text == "Dempster closed"
 }
 
 test "a letter with no headlines is one story" { expect divided("one.|two.") == ["one.|two."] }
 
-expect title(blocks_of("# Times|## Local|### Ferry|one.|### Fares|two.")) == "Local / Ferry"
-expect title(blocks_of("It has\nfrozen.|Come soon.")) == "It has frozen. Come soon."
+expect title(blocks_of("# Times|## Local|### Ferry|one.|### Fares|two.")).text == "Local / Ferry"
+expect title(blocks_of("It has\nfrozen.|Come soon.")).text == "It has frozen. Come soon."
 expect text(blocks_of("## Ferry|one.|two.")) == "Ferry\none.\n\ntwo."
 
 test "every block with text is in exactly one section, in order" (issue: List<Block>) {

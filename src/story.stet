@@ -1,8 +1,21 @@
 // A story is the unit that's sent or held. It's never cut up.
+import bytes { Bytes }
 import time
 import ./wording { Fingerprint }
 
 pub type Number = Int where it >= 1
+
+pub data Title {
+  text: Text,
+
+  // It joins these two marked headings of the same size, which may be about different things.
+  peers: (Text, Text)? = none,
+}
+
+pub Title is Bytes {
+  version = 2
+  fn upgrade(take text: Text) -> Title { Title { text } }
+}
 
 pub data Story {
   number: Number,  // The reader asks for it by this.
@@ -10,7 +23,7 @@ pub data Story {
   sender: Text,    // This identifies the newsletter.
   source: Text,    // The reader knows the newsletter by this name.
   day: time.Date,
-  title: Text,
+  title: Title,
   text: Text,  // This has all of the story, including its headline.
   status: Status = :unlisted,
   address: Text = "",  // It came from this. An older ledger's stories have none.
