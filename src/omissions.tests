@@ -93,6 +93,13 @@ test "a change in a line's punctuation or in its link's path doesn't keep it" {
   expect texts_after(issues) == ["Fox\nfox.", "Owl\nowl."]
 }
 
+test "a wrapped sentence and a wrapped credit keep all of their lines" {
+  wrapped = "The children should\nread more books, and so it will not close after\nall.|"
+    + "Photo by Ann Lee, who took it on the\nmorning of the solstice."
+  expect texts_after([times(10, "## Library|{wrapped}|read more: https://t.example")])
+    == ["Library\n{wrapped}"]
+}
+
 table Line | text: Str              | is_named: Bool {
   prose    | "it froze"             | false
   mention  | "a photo by Ann won"   | false

@@ -124,3 +124,17 @@ harness.check(
     ["Prizes\nThe best was a photo by Ann.\n\n- One.\n\nPoem | by Di"],
     omit=OMIT,
 )
+
+# News may stand beside a credit in a table's row.
+harness.check_times(
+    [
+        "<table><tr><td><h2>Choir</h2><p>It meets.</p></td><td><h2>Bake sale</h2><p>It is on Friday.</p></td></tr></table>"
+        "<h2>Ferry</h2><p>The river has frozen.</p><table><tr><td><p>Photo by Ann.<td><p>It is closed until May.</table>"
+    ],
+    [
+        "Choir\nIt meets.",
+        "Bake sale\nIt is on Friday.",
+        "Ferry\nThe river has frozen.\n\nPhoto by Ann. | It is closed until May.",
+    ],
+    omit=OMIT,
+)
