@@ -100,12 +100,16 @@ test "a wrapped sentence and a wrapped credit keep all of their lines" {
     == ["Library\n{wrapped}"]
 }
 
-table Line | text: Str              | is_named: Bool {
-  prose    | "it froze"             | false
-  mention  | "a photo by Ann won"   | false
-  bylaw    | "photo bylaw talks"    | false
-  credit   | "(photo by Ann)"       | true
-  link     | "read MORE: t.example" | true
+table Line | text: Str               | is_named: Bool | runs_on: Bool {
+  prose    | "It froze"              | false          | false
+  tail     | "it froze"              | false          | true
+  accented | "été"                   | false          | true
+  struck   | "[struck out: it runs]" | false          | true
+  mention  | "A photo by Ann won"    | false          | false
+  bylaw    | "Photo bylaw talks"     | false          | false
+  credit   | "(photo by Ann)"        | true           | false
+  teaser   | "Read more"             | true           | false
+  link     | "read MORE: t.example"  | true           | true
 }
 
 type Paragraph = List<Line> where 1 <= it.size <= 3
@@ -118,13 +122,23 @@ fn written(paragraphs: [List<Line>], story: Int) -> Text {
   paragraphs.map(lines => lines.map(line => "{line.text} {word}.").join("\n")).join("|")
 }
 
+// A line and those that run on from it stay together, so only a named line that's alone goes.
+fn without_credits(paragraph: [Line]) -> List<Line> {
+  var sentences = List<List<Line>>()
+  for line in paragraph {
+    if sentences.is_empty() or not line.runs_on { sentences.push([]) }
+    sentences[sentences.size - 1].push(line)
+  }
+
+  sentences.filter(lines => not (lines is [only] and only.is_named)).flat_map(lines => lines)
+}
+
 test "stories lose just their named lines, and are otherwise as with no entries" (drawn: Drawn) {
   var stories = List<Text>(), expected = List<Text>()
   for at, (has_headline, paragraphs) in drawn {
     (marked_up, headline) = if has_headline { ("## Read more|", "Read more\n") } else { ("", "") }
     whole = paragraphs.map(lines => lines.map(line => line))
-    left =
-      whole.map(lines => lines.filter(line => not line.is_named)).filter(lines => lines.size > 0)
+    left = whole.map(lines => without_credits(lines)).filter(lines => lines.size > 0)
     stories.push(marked_up + written(whole, at))
     expected.push(headline + written(if left.is_empty() { whole } else { left }, at))
   }

@@ -3,7 +3,7 @@
 import random
 from itertools import count, product
 
-from harness import check, check_times, digest, issue
+from harness import check, check_times, digest, issue, message
 
 rng = random.Random(1)
 numbers = count(1)
@@ -75,6 +75,13 @@ stories, errors = digest([issue(15, html, subject="") for html, _ in tables], si
 found = [[line for line in story.split("\n") if line] for story in stories]
 wrong = [html for html, lines in tables if lines not in found]
 assert not wrong and len(stories) == len(tables) and not errors, (len(wrong), min(wrong, key=len, default=errors))
+
+# No entry in omit takes such a row, though it names the first of its cells. With a sender each, none is a report.
+rows = {line for _, lines in tables[:100] for line in lines if "|" in line}
+mail = [message(html, "Content-Type: text/html\n", f"{next(numbers)}@town.example") for html, _ in tables[:100]]
+stories, _ = digest(mail, omit=[row.strip("| ").split()[0] for row in rows])
+lost = rows - set("\n".join(stories).split("\n"))
+assert not lost, (len(lost), len(rows))
 
 # A number that moves to the next column is news, however the cells are written.
 check_times(
