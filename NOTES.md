@@ -91,6 +91,8 @@
 - Lines are those that the digest would show, so a list item's number and "struck out" are words.
 - A matching line is boilerplate, wherever it is, and a story is whole without it. A paragraph with
   no lines left goes. A story that would have no paragraph left keeps its lines.
+- A line that starts with a lowercase letter, struck out or not, continues any line above it in its
+  paragraph, and neither is left out. Nor is an HTML table's row with several filled cells.
 - A report keeps its lines. So does a letter that's only news for a subject with a number in it.
 - A story starts and ends where it would with no entries, and has the same title, in which a
   priority can still match. Sizes, and matches in the text, go by what's left.

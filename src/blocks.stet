@@ -11,6 +11,7 @@ pub data Block {
   kind: Kind,
   text: Text,
   is_guessed: Bool = false,  // It's only a heading by its looks, such as being short or bold.
+  is_table: Bool = false,    // It's from an HTML table, so "|" parts the cells in its lines.
 }
 
 pub fn Block.is_marked_heading(self) -> Bool { @kind is :heading(_) and not @is_guessed }
@@ -152,10 +153,10 @@ fn looks_like_headline(line: Str) -> Bool {
   unicode.is_upper(first) and not ending.bytes.any(byte => byte.is_digit())
 }
 
-fn guessed_heading(text: Str) -> Block {
-  is_in_capitals = unmarked(text) == unicode.upper(unmarked(text))
+fn guessed_heading(line: Block) -> Block {
+  is_in_capitals = unmarked(line.text) == unicode.upper(unmarked(line.text))
   level: Level = if is_in_capitals { capitals_level } else { guessed_level }
-  Block { kind: :heading(level), text, is_guessed: true }
+  Block { ..line, kind: :heading(level), is_guessed: true }
 }
 
 // Returns the headline and the rest, if there's no blank line between them.
@@ -191,10 +192,10 @@ pub fn with_guessed_headings(blocks: [Block]) -> List<Block> {
     if block.kind is not :paragraph {
       guessed.push(block)
     } else if leads_to_prose and looks_like_headline(block.text) {
-      guessed.push(guessed_heading(block.text))
+      guessed.push(guessed_heading(block))
     } else if split_lead_line(block.text) is some((lead, rest)) {
-      guessed.push(guessed_heading(lead))
-      guessed.push(Block { kind: :paragraph, text: rest })
+      guessed.push(guessed_heading(Block { ..block, text: lead }))
+      guessed.push(Block { ..block, text: rest })
     } else {
       guessed.push(block)
     }

@@ -261,7 +261,7 @@ class BlockParser(HTMLParser):
 
     def add(self, kind, text, group=None, is_guessed=False):
         """Keeps a list or a table in one block, so that its unchanged lines stay with the others."""
-        self.blocks.append((Block(kind, text, is_guessed), bool(group) and group == self.last_group))
+        self.blocks.append((Block(kind, text, is_guessed, group == "table"), bool(group) and group == self.last_group))
         self.last_group = group
 
 

@@ -1,4 +1,5 @@
 // Leaves out the lines that the reader names by their first words, such as photo credits.
+import unicode
 import ./blocks { Block }
 import ./habits { Marked }
 import ./wording { Entry, searchable }
@@ -9,8 +10,35 @@ fn is_named(line: Str, entries: [Entry]) -> Bool {
   entries.any(entry => words.starts_with("{searchable(entry)} "))
 }
 
+fn starts_in_lower_case(line: Str) -> Bool {
+  blocks.unmarked(line).chars.first() is some(first) and unicode.is_lower(first)
+}
+
+// Says whether a paragraph has a line at `at` that continues the one above it.
+fn runs_on(lines: [Str], at: Int) -> Bool {
+  0 < at < lines.size and starts_in_lower_case(lines[at])
+}
+
+fn has_several_cells(row: Str) -> Bool {
+  row.split('|').list().count(cell => not cell.is_blank()) > 1
+}
+
+// A named line may be part of a wrapped sentence, or have news beside it in a table.
+fn is_left_out(block: Block, lines: [Str], at: Int, entries: [Entry]) -> Bool {
+  line = lines.get(at) else return false
+  is_named(line, entries)
+    and not (runs_on(lines, at) or runs_on(lines, at + 1))
+    and not (block.is_table and has_several_cells(line))
+}
+
+spec fn other_lines(block: Block, entries: [Entry]) -> [Str] {
+  lines = block.text.lines()
+  range_list(0, lines.size)
+    .filter_map(at => if is_left_out(block, lines, at, entries) { none } else { lines.get(at) })
+}
+
 spec fn has_other_line(block: Block, entries: [Entry]) -> Bool {
-  block.kind is :paragraph and any line in block.text.lines() { not is_named(line, entries) }
+  block.kind is :paragraph and not other_lines(block, entries).is_empty()
 }
 
 // Returns none if the block is a paragraph with no other lines.
@@ -18,21 +46,26 @@ fn without_named_lines(block: Block, entries: [Entry]) -> Block? {
   claim if block.kind is :paragraph {
     (result is not none) == has_other_line(block, entries)
       and if result is some(kept) {
-        kept.kind is :paragraph
-          and kept.text == block.text.lines().filter(line => not is_named(line, entries)).join("\n")
+        kept.kind is :paragraph and kept.text == other_lines(block, entries).join("\n")
       }
   } else {
     result == block
   }
 
-  claim every line in block.text.lines() {
-    is_named(line, entries) or (result is some(kept) and kept.text.contains(line))
+  claim every at, line in block.text.lines() {
+    is_left_out(block, block.text.lines(), at, entries)
+      or (result is some(kept) and kept.text.contains(line))
   }
 
   if block.kind is not :paragraph { return block }
-  lines = block.text.lines().filter(line => not is_named(line, entries))
-  proof joined_has_each(lines)
-  if lines.is_empty() { none } else { Block { kind: :paragraph, text: lines.join("\n") } }
+  lines = block.text.lines()
+  var others = List<Str>()
+  for at, line in lines {
+    if not is_left_out(block, lines, at, entries) { others.push(line) }
+  }
+
+  proof joined_has_each(others)
+  if others.is_empty() { none } else { Block { ..block, text: others.join("\n") } }
 }
 
 proof fn joined_has_each(lines: [Str]) {
@@ -59,6 +92,17 @@ pub fn left_of(story: [Marked], entries: [Entry]) -> List<Block> {
   claim every block in given {
     every line in block.text.lines() {
       is_named(line, entries) or any kept in result { kept.text.contains(line) }
+    }
+  }
+
+  // Nor do they cost a row with several filled cells, or either of two lines that run together.
+  claim every block in given {
+    every at, line in block.text.lines() {
+      if (block.is_table and has_several_cells(line))
+          or runs_on(block.text.lines(), at)
+          or runs_on(block.text.lines(), at + 1) {
+        any kept in result { kept.text.contains(line) }
+      }
     }
   }
 

@@ -43,8 +43,8 @@ fn letter(day: Int, subject: Str, text: Str) -> Issue {
 
 test "a named line is left out, and so is a paragraph that has no other" {
   (story, left) = each(
-    ("## Ferry|it froze.\n(photo by Ann)\nit waits.", "Ferry\nit froze.\nit waits."),
-    ("## Ferry|it froze.|photo by Ann.\nread more.|it waits.", "Ferry\nit froze.|it waits."),
+    ("## Ferry|it froze.\n(photo by Ann)\nIt waits.", "Ferry\nit froze.\nIt waits."),
+    ("## Ferry|it froze.|photo by Ann.\nRead more.|it waits.", "Ferry\nit froze.|it waits."),
     ("## Ferry|photo by Ann.|it froze.|read more.", "Ferry\nit froze."),
     ("## Read more|it froze.|### Photo by Ann|read more.", "Read more\nit froze.|Photo by Ann"),
     ("photo by Ann.|it froze.", "News\nit froze."),

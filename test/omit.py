@@ -118,10 +118,11 @@ assert refused.returncode == 1 and refused.stdout == "" and "letter" in refused.
 HTML = (
     "<h1>Prizes</h1><p>The best was a\nphoto by Ann.<p><a href=x>Read <i>more</i></a>\nabout it."
     + "<ul><li>One.<li>Photo by Bo.</ul><table><tr><td>Photo<td>by Cy<tr><td>Poem<td>by Di</table>"
+    + "<p>Read more | Share.<table><tr><td>&zwnj;<td><td>Photo by Ed.</table>"
 )
 harness.check(
     [harness.message(HTML, "Content-Type: text/html\n")],
-    ["Prizes\nThe best was a photo by Ann.\n\n- One.\n\nPoem | by Di"],
+    ["Prizes\nThe best was a photo by Ann.\n\n- One.\n\nPhoto | by Cy\nPoem | by Di"],
     omit=OMIT,
 )
 
