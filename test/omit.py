@@ -139,3 +139,17 @@ harness.check_times(
     ],
     omit=OMIT,
 )
+
+# A credit with no full stop goes too, though it looks like a heading. A story's headline stays.
+harness.check_times(
+    [
+        "<h2>Choir</h2><figure><img src=x><figcaption>Photo by Bo Chan</figcaption></figure><p>It meets.</p>"
+        "<p>PHOTO BY ANN LEE</p><p>It needs tenors.</p><h3>Read more music</h3><p>Lessons are free.</p>"
+        "<hr><p>Read more books, says mayor</p><p>She spoke on Monday.</p>"
+    ],
+    [
+        "Choir\nIt meets.\n\nIt needs tenors.\n\nRead more music\nLessons are free.",
+        "Read more books, says mayor\nShe spoke on Monday.",
+    ],
+    omit=OMIT,
+)
