@@ -4,6 +4,7 @@ import json
 import os
 import subprocess
 import tempfile
+from itertools import product
 from pathlib import Path
 
 import harness
@@ -153,3 +154,23 @@ harness.check_times(
     ],
     omit=OMIT,
 )
+
+# Each is a way to write a named line that's taken for a heading, its text, and whether it may go.
+HEADINGS = [
+    ("<p>Photo by Ann<p>", "Photo by Ann", True),
+    ("<p>PHOTO BY ANN<p>", "PHOTO BY ANN", True),
+    ("<p><b>Photo by Ann</b><p>", "Photo by Ann", True),
+    ("<p>Photo by Ann<br>", "Photo by Ann", True),
+    ("<h5>PHOTO BY ANN</h5>", "PHOTO BY ANN", False),
+    ("<h6>Photo by Ann</h6>", "Photo by Ann", False),
+    ("<table><tr><td>Photo by Ann<td>Ferry closed</table>", "Photo by Ann | Ferry closed", False),
+]
+ABOVE = [("", ""), ("<h2>Choir</h2>", "Choir\n"), ("<h2>Choir</h2><p>It meets.", "Choir\nIt meets.\n\n")]
+
+# Just the guessed ones go, unless they start their stories or are rows.
+pages, stories = [], []
+for number, ((html, line, may_go), (html_above, above)) in enumerate(product(HEADINGS, ABOVE)):
+    text = f"It needs {number} tenors."
+    pages.append(html_above + html + text)
+    stories.append(above + ("" if may_go and above else f"{line}\n") + text)
+harness.check_times(["<hr>".join(pages)], stories, omit=OMIT)
