@@ -22,7 +22,8 @@
 9. A report stays whole when its wording changes.
 10. I never pay for an outdated edition unless I ask for it.
 11. What a series' newest issue says is never kept from me as outdated.
-12. My entries in `omit` never cost me a heading, or a line that starts with none of them.
+12. My entries in `omit` never cost me a marked heading, a headline that starts its story, or a line
+    that starts with none of them.
 13. In a row that's one line, every cell reaches me in its own column.
 
 ## Other rules
@@ -87,7 +88,8 @@
 
 ### Omitted lines
 - A line matches if it starts with the whole words of an entry in `omit`, in a row. Case doesn't
-  count, and punctuation only parts words. A heading never matches.
+  count, and punctuation only parts words.
+- A marked heading never goes. A guessed one goes as any line does, unless it's its story's first.
 - Lines are those that the digest would show, so a list item's number and "struck out" are words.
 - A matching line is boilerplate, wherever it is, and a story is whole without it. A paragraph with
   no lines left goes. A story that would have no paragraph left keeps its lines.

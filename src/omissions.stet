@@ -41,12 +41,14 @@ spec fn has_other_line(block: Block, entries: [Entry]) -> Bool {
   block.kind is :paragraph and not other_lines(block, entries).is_empty()
 }
 
-// Returns none if the block is a paragraph with no other lines.
+// Returns none if the block has no other lines. A marked heading always stays.
 fn without_named_lines(block: Block, entries: [Entry]) -> Block? {
-  claim if block.kind is :paragraph {
-    (result is not none) == has_other_line(block, entries)
+  claim if block.kind is :paragraph or block.is_guessed {
+    (result is none) == other_lines(block, entries).is_empty()
       and if result is some(kept) {
-        kept.kind is :paragraph and kept.text == other_lines(block, entries).join("\n")
+        kept.kind == block.kind
+          and kept.is_guessed == block.is_guessed
+          and kept.text == other_lines(block, entries).join("\n")
       }
   } else {
     result == block
@@ -57,7 +59,7 @@ fn without_named_lines(block: Block, entries: [Entry]) -> Block? {
       or (result is some(kept) and kept.text.contains(line))
   }
 
-  if block.kind is not :paragraph { return block }
+  if not (block.kind is :paragraph or block.is_guessed) { return block }
   lines = block.text.lines()
   var others = List<Str>()
   for at, line in lines {
@@ -81,13 +83,22 @@ fn makes_a_report(marked: Marked) -> Bool {
     or (marked.history is :changed | :variable and wording.has_number(marked.block.text))
 }
 
+// A heading that starts a story is its headline, and stays even if it was guessed.
+spec fn shortened(story: [Block], entries: [Entry]) -> [Block] {
+  start = if story.first()?.kind is some(:heading(_)) { 1 } else { 0 }
+  story[..start] + story[start..].filter_map(block => without_named_lines(block, entries))
+}
+
 // Returns the blocks that the reader gets of a story. A report stays whole.
 pub fn left_of(story: [Marked], entries: [Entry]) -> List<Block> {
   spec given = story.map(marked => marked.block)
 
-  // The entries never cost a heading, or a line that starts with none of them.
-  claim result.filter(block => block.kind is :heading(_))
-    == given.filter(block => block.kind is :heading(_))
+  // The entries never cost a marked heading, a headline that starts its story, or a line that
+  // starts with none of them.
+  claim result.filter(block => block.is_marked_heading())
+    == given.filter(block => block.is_marked_heading())
+
+  claim if given.first() is some(top) and top.kind is :heading(_) { result.first() == top }
 
   claim every block in given {
     every line in block.text.lines() {
@@ -115,11 +126,11 @@ pub fn left_of(story: [Marked], entries: [Entry]) -> List<Block> {
 
   claim if entries.is_empty() or is_report { result == given }
 
-  // Any other story loses all of its named lines, unless it has no others below its headings.
+  // Any other story loses the rest of its named lines, unless it would have no paragraph left.
   claim if not entries.is_empty() and not is_report {
     result
       == if given.any(block => has_other_line(block, entries)) {
-        given.filter_map(block => without_named_lines(block, entries))
+        shortened(given, entries)
       } else {
         given
       }
@@ -130,14 +141,26 @@ pub fn left_of(story: [Marked], entries: [Entry]) -> List<Block> {
 
   var left = List<Block>()
   for at, block in whole {
-    invariant left == whole[..at].filter_map(done => without_named_lines(done, entries))
-    invariant left.filter(done => done.kind is :heading(_))
-      == whole[..at].filter(done => done.kind is :heading(_))
+    invariant left == shortened(whole[..at], entries)
+    invariant left.filter(done => done.is_marked_heading())
+      == whole[..at].filter(done => done.is_marked_heading())
 
     invariant left.any(done => done.kind is :paragraph)
       == any done in whole[..at] { has_other_line(done, entries) }
 
-    if without_named_lines(block, entries) is some(kept) { left.push(kept) }
+    invariant if at > 0 and whole[0].kind is :heading(_) { left.first() == whole[0] }
+    invariant every done in whole[..at] {
+      every number, line in done.text.lines() {
+        is_left_out(done, done.text.lines(), number, entries)
+          or any kept in left { kept.text.contains(line) }
+      }
+    }
+
+    if at == 0 and block.kind is :heading(_) {
+      left.push(block)
+    } else if without_named_lines(block, entries) is some(kept) {
+      left.push(kept)
+    }
   }
 
   if left.any(block => block.kind is :paragraph) { left } else { whole }

@@ -100,6 +100,14 @@ test "a wrapped sentence and a wrapped credit keep all of their lines" {
     == ["Library\n{wrapped}"]
 }
 
+test "a guessed heading goes, but stays in its story's title" {
+  expect held_after([times(10, "## Choir|Photo by Bo Chan|It meets.")]) is [story]
+    and (story.title.text, story.text) == ("Choir / Photo by Bo Chan", "Choir\nIt meets.")
+
+  expect texts_after([times(10, "## Choir|Photo by Bo Chan|Read more.")])
+    == ["Choir\nPhoto by Bo Chan\nRead more."]
+}
+
 table Line | text: Str               | is_named: Bool | runs_on: Bool {
   prose    | "It froze"              | false          | false
   tail     | "it froze"              | false          | true
