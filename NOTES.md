@@ -1,12 +1,10 @@
 # Notes
 
 ## Open questions
-- **Should `omit` apply inside a report?** It doesn't, since rules 4, 5 and 9 say that I get all of
-  one. So a road report keeps its photo credit, as does a story with "Read more on page 7" once that
-  number has changed.
-- **Is a story a repeat if only its omitted lines differ?** It is, for rule 6, if it ran in its
-  sender's last issue or has just come from another sender. After a gap it may have changed back, so
-  it's sent again for rule 12, as it would be with no entries.
+- **Do two `br`s in a row give a cell several paragraphs?** They don't, so its row is still one
+  line. Otherwise "Klondike`<br><br>`Alaska" could put a closed road under "Open" again.
+- **When all of an issue is boilerplate, is a guessed heading at its top part of its ending?** It
+  isn't, for rule 6. Otherwise a running notice would be sent again under each new subject.
 
 ## Rules that must always hold
 1. I'm never sent more bytes than my budget, counting the headers and the encoding.
@@ -52,7 +50,7 @@
 - In such a line, a cell that spans columns or rows leaves an empty cell in each further place that
   it covers. As in a browser, that ends with its `thead`, `tbody` or `tfoot`.
 - A cell's nonblank lines are joined there with "; ". Only an element such as `p` or `div` starts
-  another paragraph in a cell, and two `br`s in a row don't.
+  another paragraph in a cell. Stray text before a row's first cell is a paragraph above the row.
 - A raised number that follows another has a `^` before it, so that a footnote can't pass for a
   digit.
 - Curly quotes, dashes and the like become ASCII, and invisible characters are dropped.

@@ -53,16 +53,33 @@ It has the digests in `outbox/`, a `ledger` of what's been learned, held and sen
   and a sender's name, address or `List-Id`.
 - `editions` is optional, and names the stories that only matter until the next one comes. Each
   entry is some whole words of a title, so "road report" finds "Road report for Dec 15" and not
-  "Road reports".
+  "Road reports". If a title joins two marked headings of the same size, the entry has to be in
+  both, so "Forecast / Boil your water" isn't a forecast.
 - `omit` is optional, and names the lines to leave out by their first whole words. So "photo by"
   finds "(Photo by Ann Lee)", and not "A photo by Ann won" or "Photo bylaw talks".
 
 ## Omitted lines
 
-A line that `omit` names is left out wherever it is in a story, and sizes go by what's left. A
-heading is never left out. A report keeps all of its lines, and so does a story that would have
-nothing left but headings. The entries apply when an issue is read, so changing them doesn't change
-a story that's already held.
+A line that `omit` names is left out wherever it is in a story, and sizes go by what's left. These
+stay:
+- A marked heading, which is one that's in `h1` to `h6`, follows "#" or is underlined. Any other
+  heading is guessed, and goes as a line does unless it's the story's first line.
+- Both parts of a wrapped line. A line that starts with a lowercase letter continues the one above
+  it in its paragraph.
+- An HTML table's row with several filled cells.
+- All of a report, and all of a story that would have nothing left but headings.
+
+The entries apply when an issue is read, so changing them doesn't change a story that's already
+held.
+
+## Tables
+
+In HTML, a row with several filled cells is one line, unless a cell has a marked heading, a list, a
+table, a rule or several paragraphs. A cell's own lines are joined with "; ", and one that spans
+columns or rows leaves an empty cell in each further place:
+
+    Open | Icy | Closed
+    Klondike; Alaska | | Dempster; Campbell
 
 ## Editions
 
@@ -92,14 +109,25 @@ These can lose news:
   words, unless both are alerts whose headlines share a word. An alert is the only story of its
   issue, so "Dempster closed" beside a bake sale isn't one.
 - A reworded report with no headline, a new one, or numbers that have never changed is trimmed as
-  any story is. Unchanging lines that run into the footer go with it. A subject doesn't stand in for
-  a report's headline.
+  any story is. A subject doesn't stand in for a report's headline.
+- A story's last lines go with the footer if they're boilerplate and the last issue ended with them
+  too. So a third road in a row can lose "Closed until further notice." and arrive as just its
+  headline and credit. Such a stub can outdate a whole edition.
+- A rule ends even a report, and so does a row or a block with "footer" in its class. The unchanging
+  lines beyond it can be lost.
+- A signature such as "Jo Smith" counts as a headline if it's marked, or until it and all that's
+  below it are boilerplate. A dateline below it never is. The letter can lose its subject, and the
+  same text about another road is a repeat. So it is under a masthead.
+- A story below a bare headline is still outdated with it if the two differ in size, or one is
+  guessed. A title only has the last two headings, so a third above them goes with the edition.
 - Unchanging headings above a top story's new headline go with the header, so "Dempster / Closed"
-  can arrive as "Closed". A department's name is only sent or compared with its first story.
+  can arrive as "Closed". A department's name is only sent or compared with its first story, so one
+  town's "Tomorrow" can be dropped as a repeat of another's, or arrive with no town.
 - If no other heading is of the top one's size, each smaller one starts a story. An unchanging one
   at either end of the issue is then boilerplate, even if it was meant as part of a report.
 - A subject is only sent above an issue's only story, if that has no headline or masthead. Another
-  sender's same text is a repeat under any subject.
+  sender's same text is a repeat under any subject, even if the road has opened in between. The
+  posts in a list's digest lose their subjects.
 - In plain text, a short last line straight above a rule is taken for a heading, unless it and the
   line before are both "label: value". Runs of spaces become one, so a table's empty cells don't
   show.
@@ -110,10 +138,29 @@ These can lose news:
 - A held story that isn't an edition doesn't gain "not the latest" when a newer issue is read.
 - An outdated edition stays so if it's repeated in an issue that has no edition, such as another
   sender's letter under another subject.
-- An older ledger learns alerts and reports' headlines from now on, so it can miss the first change.
-- In plain text, `omit` can match a line that only starts where a sentence was wrapped.
+- An older ledger learns alerts, signed letters, issues' endings and reports' headlines from now on,
+  so it can miss the first change. Either heading of a title that it has makes an edition.
+- `omit` can take part of a sentence that wraps before a capital, a digit or a quote. It takes news
+  that shares a line with a credit, even in a plain-text table, and a guessed headline that's below
+  a masthead or a department's name. A combining accent parts a word, so "photo de" can take "Photo
+  dévoilée".
 - A report loses its named lines until its numbers have been seen to change. If one sender's copy
   has lost them, another's is still a repeat.
+- If the HTML is a picture with any text at all, the plain version isn't read.
+- In an mbox that doesn't escape "From ", a paragraph that starts so and has a "From:" line is lost.
+- If the ledger is missing, the next run starts afresh, and replaces `outbox/1.eml`.
+
+These can mislead:
+- A row that isn't one line loses its columns. So a row's only filled cell has none, and its move to
+  another column is a repeat. A "|" in a cell's own text looks like another column, and spans stop
+  at the 1,000th.
+- Two short stories side by side are taken for a row, and become one line.
+- Text that only a style or a picture sets apart can be joined, so "Km 12" and "5 cm" become "Km 125
+  cm", and a change in them can be dropped.
+- "PM" in a `Date` header is ignored, and an invalid date is today's. So an older edition can
+  outdate a newer one.
+- A late issue's story can take the room of a newer one that's still waiting.
+- A mailbox that's still being written can give a story that's cut short.
 
 These cost bytes:
 - A top story with no new headline keeps its greeting or its masthead.
@@ -128,8 +175,11 @@ These cost bytes:
 - The stories that an older ledger holds stay current, and the issues that it has read outdate none.
 - If the list of held stories doesn't fit, the rest are only counted, and wait for later digests.
 - `omit` doesn't apply to a report, and "Read more on page 7" makes a report of its story once that
-  number has changed. Nor does it apply to a line that's taken for a heading, as "Photo by Ann Lee"
-  can be with no full stop.
+  number has changed. So does a dateline.
+- A named line stays if it only looks wrapped, as "Read more:" does above "https://...". A credit
+  with no full stop can start a story if the real headlines aren't marked, and then it stays too.
+- A story that a changed footer runs into keeps the footer's lines as far as the change.
+- A story whose title joins two marked headings of one size outdates nothing by just one of them.
 
 ## When a story is sent twice
 
@@ -146,14 +196,17 @@ back. These are the exceptions. Each looks just like some news, and losing a clo
 - **A story changes departments,** and is first in one of them. "Local / Ferry" looks like
   "Dempster / Closed".
 - **A story gains or loses a header or a footer** that runs into it, and whose text has changed,
-  such as "Issue 42". Or another sender's copy has one that hasn't been learned yet.
+  such as "Issue 42". A footer that loses a line looks like a story that has lost "Closed." Or
+  another sender's copy has one that hasn't been learned yet.
 - **A report gains or loses a footer** with no "subscribe" in it, as above.
 - **A report gains or loses what's above it** as one like it moves or changes, if their first lines
   only differ in numbers. "Hello. / -30" looks like "Mayo: / -30". One with no headline is also sent
   again if it comes back after a gap, beside one like it, with another header or footer.
 - **An issue with no headline** comes under a new subject, with its header and footer. "Week 2"
   looks like "Klondike". So it is after other text under its own subject, if its sender has several.
-- **A report that an earlier version sent with lines missing** is sent once more, whole.
+  Running stories with guessed headlines, below a greeting, can pass for such a letter's signature.
+- **A report that an earlier version sent with lines missing** is sent once more, whole. So is a
+  table that it sent without its columns.
 - **A story comes with other omitted lines** after a gap, or from a sender who has written since the
   first copy was taken, or when either copy is read with other entries. So it is if only the
   punctuation of those lines changes, which looks like a change of numbers.
@@ -182,6 +235,8 @@ footer, as [REVIEWS.md](REVIEWS.md) shows.
 - Taking off a header and a footer leaves a report in one piece. It can only lose the issue's top
   heading, if another comes straight after, and an end that starts at a paragraph with "subscribe"
   in it. Finding where a report starts and ends, and knowing it by its headline, is only tested.
+- Any other story, unless it's all boilerplate, only loses a paragraph that was found to be in the
+  ending that its issue shares with the sender's last one. Finding that ending is only tested.
 - The header that's cut from a top story has only headings, and leaves one above the story's text.
 - Each story in an unread issue from `since` on is held whole, unless it's a repeat. A story doesn't
   count as told until it's held.
@@ -197,17 +252,19 @@ footer, as [REVIEWS.md](REVIEWS.md) shows.
 - A story is marked as late just when it's older than the newest date that's kept for its sender.
   Keeping that date, and showing the mark, is only tested.
 - A story that was told before this issue, with the same omitted lines too, is only held again if
-  its numbers have changed, its subject makes it news, it's an alert that has changed back, or its
-  sender last said something else on its topic. Changed numbers only count in a block that's the
-  only one of its shape in the issue. When a subject makes news, and finding a topic from a headline
-  or first words, are only tested.
+  its numbers have changed, its subject or signature makes it news, it's an alert that has changed
+  back, or its sender last said something else on its topic. Changed numbers only count in a block
+  that's the only one of its shape in the issue. When a subject or a signature makes news, and
+  finding a topic from a headline or first words, are only tested.
 
 **Proved of omitted lines**
-- A story that's held keeps every heading, and every line that matches no entry. Telling whether a
-  line matches is only tested.
+- A story that's held keeps every marked heading, a headline that starts it, and every line that
+  matches no entry. Telling whether a heading is marked, or a line matches, is only tested.
+- It keeps both parts of a wrapped line, and each row with several filled cells. Recognizing a
+  lowercase start or such a row is only tested.
 - A story keeps all of its lines if there are no entries, or if it's known as a report by its
   changed numbers or its headline. Telling whether a block has a number is only tested.
-- Any other story loses each matching line, unless it would have no paragraph left.
+- Any other story loses the rest of its matching lines, unless it would have no paragraph left.
 - Comparing stories without their omitted lines is only tested. So with entries, it isn't proved
   that no story is lost in that step, or wrongly taken for a repeat.
 
@@ -249,6 +306,7 @@ footer, as [REVIEWS.md](REVIEWS.md) shows.
 - That nothing but its issue's subject is added above a story's text when it's held.
 - Reading mail and HTML in Python, turning them into blocks, and where an issue is divided. The
   dividing goes by headlines and rules, so an unusual layout can be cut in the wrong place.
+- That in a row that's one line, every cell arrives in its own column (`test/tables.py`).
 - That a story isn't sent again when it moves, comes back after a gap or is beside a report like it,
   or sent twice if an issue has it twice. That a story which changes back is sent if it has no
   numbers, and that a changed report is sent if another line has the same shape as its own.

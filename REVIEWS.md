@@ -1,5 +1,8 @@
 # Reviews
 
+Bugs 1, 3, 6, 7 and 8 have since been fixed, and `omit` now takes captions and spares rows and
+wrapped lines. The owner has left the other findings as they are. README.md gives the limits.
+
 ## 2027-01-08, of 4ae0aea
 
 I ran the built program on `omit` beside footers, reports, editions and repeats, and on HTML tables,
