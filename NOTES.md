@@ -1,11 +1,5 @@
 # Notes
 
-## Open questions
-- **Do two `br`s in a row give a cell several paragraphs?** They don't, so its row is still one
-  line. Otherwise "Klondike`<br><br>`Alaska" could put a closed road under "Open" again.
-- **When all of an issue is boilerplate, is a guessed heading at its top part of its ending?** It
-  isn't, for rule 6. Otherwise a running notice would be sent again under each new subject.
-
 ## Rules that must always hold
 1. I'm never sent more bytes than my budget, counting the headers and the encoding.
 2. I get a story whole, or not at all.
@@ -48,9 +42,11 @@
   a marked heading, a list, a table, a rule or several paragraphs. An `article` or a footer counts
   as a rule, as it does between stories.
 - In such a line, a cell that spans columns or rows leaves an empty cell in each further place that
-  it covers. As in a browser, that ends with its `thead`, `tbody` or `tfoot`.
+  it covers. As in a browser, that ends with its `thead`, `tbody` or `tfoot`. Spans stop at the
+  1,000th column.
 - A cell's nonblank lines are joined there with "; ". Only an element such as `p` or `div` starts
-  another paragraph in a cell. Stray text before a row's first cell is a paragraph above the row.
+  another paragraph in a cell, and two `br`s in a row don't. Stray text before a row's first cell is
+  a paragraph above the row.
 - A raised number that follows another has a `^` before it, so that a footnote can't pass for a
   digit.
 - Curly quotes, dashes and the like become ASCII, and invisible characters are dropped.
