@@ -3,7 +3,7 @@
 import bytes { Bytes }
 import ./blocks
 import ./habits { Marked, MarkedSection }
-import ./moves { Trace }
+import ./moves
 import ./repeats { key_of }
 import ./sections
 import ./wording { Fingerprint, fingerprint }
@@ -92,6 +92,11 @@ pub fn Alerts.read(
   // No story is lost or cut.
   claim every at, story in old stories { result.get(at)?.blocks == story.blocks }
 
+  // One that's news already keeps its own reason.
+  claim every at, story in old stories {
+    if story.trace.news_reason is some(reason) { result.get(at)?.trace.news_reason == reason }
+  }
+
   now = Latest { issue: @issue_count, date }
   wholes = issue.map(section => section.trace.whole)
   @run_starts = Map.of(wholes, whole => (whole, @run_starts.get(whole) else now.issue))
@@ -99,13 +104,13 @@ pub fn Alerts.read(
   var changed_back: MarkedSection? = none
   if @alert_in(issue, stories) is some(alert) {
     words = headline_words(alert.blocks, subject)
-    if stories.size <= 1 and @has_changed_back(alert, words, now) { changed_back = alert }
+    needs_reason = stories.size <= 1 and alert.trace.news_reason is none
+    if needs_reason and @has_changed_back(alert, words, now) { changed_back = alert }
     for word in words { @by_word.get_or_insert(word, now).note(now) }
   }
 
   if changed_back is some(alert) {
-    trace = Trace { ..alert.trace, forms: Set(), is_carried_over: false, has_changed_back: true }
-    stories = [MarkedSection { ..alert, trace }]
+    stories = [MarkedSection { ..alert, trace: alert.trace.as_news(:changed_back) }]
   }
 
   // Only the stories at either end can be less than their whole sections.

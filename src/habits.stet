@@ -125,6 +125,20 @@ pub data Marked {
   heads_report: Bool,        // It's a headline that an earlier issue's report had.
 }
 
+// Returns a block that isn't from an issue's text, and so has no past.
+pub fn Marked.unseen(take block: Block) -> Marked {
+  Marked {
+    block,
+    history: :new,
+    is_only_one: true,
+    had_look_alike: false,
+    is_in_header: false,
+    is_in_footer: false,
+    has_started_footer: false,
+    heads_report: false,
+  }
+}
+
 pub data MarkedSection {
   blocks: List<Marked>,
   was_in_last_issue: Bool,

@@ -114,7 +114,7 @@ fn Ledger.preview(
 
 // The claims on `left_of` say which lines a story may lose, and with no entries it loses none.
 spec fn has_all_of(held: Story, story: MarkedSection, omit: [Entry]) -> Bool {
-  held.text.bytes.ends_with(sections.laid_out(omissions.left_of(story.blocks, omit)))
+  held.text.bytes.ends_with(sections.laid_out(omissions.left_of(story, omit)))
 }
 
 // Says whether a story is held for the next digest, under a higher number than `last`.
@@ -198,8 +198,8 @@ fn Ledger.take_issue(
     }
   }
 
-  // A report whose numbers have changed is held, even if it was told before. So is an alert that
-  // has changed back.
+  // A report whose numbers have changed is held, even if it was told before. So is an alert or a
+  // letter that has a news reason.
   claim if is_wanted and (old self).preview(issue, posted, omit) returns (_, found) {
     every changed in found {
       if has_changed(changed)
@@ -299,10 +299,9 @@ fn title_of(story: MarkedSection, issue: Issue, is_letter: Bool) -> Title {
 }
 
 fn as_held(story: MarkedSection, issue: Issue, is_letter: Bool, omit: [Entry]) -> List<Block> {
-  claim sections.laid_out(result)
-    .ends_with(sections.laid_out(omissions.left_of(story.blocks, omit)))
+  claim sections.laid_out(result).ends_with(sections.laid_out(omissions.left_of(story, omit)))
 
-  story_blocks = omissions.left_of(story.blocks, omit)
+  story_blocks = omissions.left_of(story, omit)
   if is_letter { headed(story_blocks, issue) } else { story_blocks }
 }
 

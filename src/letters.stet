@@ -3,7 +3,7 @@
 import bytes { Bytes }
 import ./blocks { Block }
 import ./habits { Marked, MarkedSection }
-import ./moves { Trace }
+import ./moves { NewsReason, Trace }
 import ./sections
 import ./topics
 import ./wording { Fingerprint, fingerprint }
@@ -39,9 +39,8 @@ pub fn Letters.read(edit self, subject: Str, issue: [MarkedSection]) -> MarkedSe
   claim if issue.is_empty() { result is none }
   claim if result is some(story) {
     moves.is_safe_for(story.trace, story.blocks)
+      and story.trace.news_reason is some(:new_subject | :new_signature)
       and story.blocks.size > 0
-      and story.blocks[0].history is :changed
-      and story.blocks[0].is_only_one
       and story.blocks[1..] == issue.flat_map(section => section.blocks)
   }
 
@@ -49,16 +48,20 @@ pub fn Letters.read(edit self, subject: Str, issue: [MarkedSection]) -> MarkedSe
   body = letter.blocks[1..]
 
   // It's noted in any case, since its guessed headings may yet turn out to be a signature.
-  is_news = @note(letter.blocks[0].block.text, body)
+  has_new_subject = @note(letter.blocks[0].block.text, body)
   if has_heading_above_ending(body) { return none }
 
-  // A signature that has lost a line would pass for a second story, and cost the first its subject.
-  has_new_ending = issue.any(
+  if not (has_new_subject or has_new_signature(issue)) { return none }
+  reason: NewsReason = if has_new_subject { :new_subject } else { :new_signature }
+  MarkedSection { ..letter, trace: letter.trace.as_news(reason) }
+}
+
+// A signature that has lost a line would pass for a second story, and cost the first its subject.
+fn has_new_signature(issue: [MarkedSection]) -> Bool {
+  issue.any(
     section => section.blocks.first()?.block.is_guessed == true
       and not section.trace.is_carried_over
   )
-
-  if is_news or has_new_ending { letter } else { none }
 }
 
 // A guessed heading in the boilerplate that ends an issue is a signature, such as "Jo Smith".
@@ -67,8 +70,8 @@ fn has_heading_above_ending(issue: [Marked]) -> Bool {
   issue[..last + 1].any(marked => marked.block.kind is :heading(_))
 }
 
-// Returns an issue that may be a letter as one story, whose headline has changed as a report's
-// numbers do. There's no telling what's boilerplate, so all of it stays.
+// Returns an issue that may be a letter as one story, with its subject as its headline. There's no
+// telling what's boilerplate, so all of it stays.
 pub fn with_subject(subject: Str, issue: [MarkedSection]) -> MarkedSection? {
   top = try issue.first()
   subject_line = blocks.tidy_line(subject)
@@ -77,17 +80,7 @@ pub fn with_subject(subject: Str, issue: [MarkedSection]) -> MarkedSection? {
     or body.any(marked => marked.block.is_marked_heading())
   if subject_line.is_empty() or has_headline { return none }
 
-  headline = Marked {
-    block: Block { kind: :heading(1), text: subject_line },
-    history: :changed,
-    is_only_one: true,
-    had_look_alike: false,
-    is_in_header: false,
-    is_in_footer: false,
-    has_started_footer: false,
-    heads_report: false,
-  }
-
+  headline = Marked.unseen(Block { kind: :heading(1), text: subject_line })
   trace = Trace {
     whole: top.trace.whole,
     forms: Set(),

@@ -7,6 +7,12 @@ import ./habits { Marked }
 import ./topics
 import ./wording { Fingerprint }
 
+// These make a story news though its words are old, which none of its blocks can show.
+pub type NewsReason =
+  | changed_back   // It's an alert, and a related one has come since it last did.
+  | new_subject    // It's a letter whose subject makes it say something else.
+  | new_signature  // It's a letter whose signature isn't as it was in the last issue.
+
 // This is what a section is recognized by when it has moved.
 pub data Trace {
   whole: Fingerprint,       // This is the section as it stands, with any header and footer.
@@ -16,13 +22,18 @@ pub data Trace {
   // Its story may be about one of these, though the header or its department's name isn't in it.
   header_topics: List<Fingerprint>,
 
-  has_changed_back: Bool = false,  // It's an alert, and a related one has come since it last did.
+  news_reason: NewsReason? = none,
 }
 
-// A section hasn't only moved if it has changed back, or has a new block or new numbers. But blocks
-// of one shape are compared together, so if there were several, the new numbers may be another's.
+// A story that's news has no other forms, so it can't pass for one that has only moved.
+pub fn Trace.as_news(self, reason: NewsReason) -> Trace {
+  Trace { ..self, forms: Set(), is_carried_over: false, news_reason: reason }
+}
+
+// A section hasn't only moved if it has a news reason, a new block or new numbers. But blocks of
+// one shape are compared together, so if there were several, the new numbers may be another's.
 pub spec fn is_safe_for(trace: Trace, section: [Marked]) -> Bool {
-  if trace.has_changed_back or any marked in section {
+  if trace.news_reason is not none or any marked in section {
     marked.history is :new
       or (marked.history is :changed and marked.is_only_one and not marked.had_look_alike)
   } {

@@ -1,7 +1,7 @@
 // Leaves out the lines that the reader names by their first words, such as photo credits.
 import unicode
 import ./blocks { Block }
-import ./habits { Marked }
+import ./habits { Marked, MarkedSection }
 import ./wording { Entry, searchable }
 
 // Says whether a line starts with an entry's whole words, in a row.
@@ -83,6 +83,18 @@ fn makes_a_report(marked: Marked) -> Bool {
     or (marked.history is :changed | :variable and wording.has_number(marked.block.text))
 }
 
+// A letter's numbers may be in its subject, as in "Klondike: 15 cm". One that has a news reason has
+// that subject as its first block.
+fn reports_in_subject(story: MarkedSection) -> Bool {
+  story.trace.news_reason is some(:new_subject | :new_signature)
+    and story.blocks.first() is some(subject)
+    and wording.has_number(subject.block.text)
+}
+
+fn keeps_every_line(story: MarkedSection) -> Bool {
+  reports_in_subject(story) or story.blocks.any(marked => makes_a_report(marked))
+}
+
 // A heading that starts a story is its headline, and stays even if it was guessed.
 spec fn shortened(story: [Block], entries: [Entry]) -> [Block] {
   start = if story.first()?.kind is some(:heading(_)) { 1 } else { 0 }
@@ -90,8 +102,8 @@ spec fn shortened(story: [Block], entries: [Entry]) -> [Block] {
 }
 
 // Returns the blocks that the reader gets of a story. A report stays whole.
-pub fn left_of(story: [Marked], entries: [Entry]) -> List<Block> {
-  spec given = story.map(marked => marked.block)
+pub fn left_of(story: MarkedSection, entries: [Entry]) -> List<Block> {
+  spec given = story.blocks.map(marked => marked.block)
 
   // The entries never cost a marked heading, a headline that starts its story, or a line that
   // starts with none of them.
@@ -118,11 +130,14 @@ pub fn left_of(story: [Marked], entries: [Entry]) -> List<Block> {
   }
 
   // Nothing goes if there are no entries, or from a story whose numbers have ever changed, or from
-  // one under a report's headline.
-  spec is_report = any marked in story {
+  // one under a report's headline, or from a letter that's news under a subject with a number.
+  spec is_report = (any marked in story.blocks {
     marked.heads_report
       or (marked.history is :changed | :variable and wording.has_number(marked.block.text))
-  }
+  })
+    or (story.trace.news_reason is some(:new_subject | :new_signature)
+      and given.first() is some(subject)
+      and wording.has_number(subject.text))
 
   claim if entries.is_empty() or is_report { result == given }
 
@@ -136,8 +151,8 @@ pub fn left_of(story: [Marked], entries: [Entry]) -> List<Block> {
       }
   }
 
-  whole = story.map(marked => marked.block)
-  if entries.is_empty() or story.any(marked => makes_a_report(marked)) { return whole }
+  whole = story.blocks.map(marked => marked.block)
+  if entries.is_empty() or keeps_every_line(story) { return whole }
 
   var left = List<Block>()
   for at, block in whole {

@@ -87,6 +87,22 @@ test "a report whose numbers are in its subject keeps its lines" {
   expect texts_after(letters) == ["10 cm\ngo slow.", "11 cm\ngo slow.|read more."]
 }
 
+test "a report in a letter's subject keeps its lines when it changes back" {
+  letters =
+    [(10, 4), (11, 15), (12, 4)].map(((day, cm)) => letter(day, "{cm} cm", "go slow.|read more."))
+  expect texts_after(letters).last() == "4 cm\ngo slow.|read more."
+}
+
+test "an alert that changes back isn't a report for a number in its headline" {
+  (closed, open) = ("## Highway 5 closed|it snows.|read more.", "## Highway 5 open|drive on.")
+  issues = [
+    sample_issue(10, closed, "Depot"),
+    sample_issue(11, open, "Depot"),
+    sample_issue(12, closed, "Depot"),
+  ]
+  expect texts_after(issues).last() == "Highway 5 closed\nit snows."
+}
+
 test "a change in a line's punctuation or in its link's path doesn't keep it" {
   (before, after) = each((".", "..."), (": https://t.example/1", " (https://t.example/2)"))
   issues = [times(10, "## Fox|fox.|read more{before}"), times(11, "## Owl|owl.|read more{after}")]

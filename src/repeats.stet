@@ -163,10 +163,10 @@ pub spec fn Told.had_other_form(
   }
 }
 
-// This covers an alert that has changed back, and a report whose numbers have changed. They may
-// only seem to have, if the last issue had the same report and another like it.
+// This covers an alert or a letter that has a news reason, and a report whose numbers have changed.
+// They may only seem to have, if the last issue had the same report and another like it.
 pub spec fn has_changed(story: MarkedSection) -> Bool {
-  story.trace.has_changed_back or any marked in story.blocks {
+  story.trace.news_reason is not none or any marked in story.blocks {
     marked.history is :changed
       and marked.is_only_one
       and not (marked.had_look_alike and story.trace.is_carried_over)
@@ -180,7 +180,7 @@ spec fn Told.said_by(self, sender: Str) -> Map<Fingerprint, List<Fingerprint>> {
 // A story that has been told is only told again if its sender has said something else since.
 pub spec fn Told.may_tell(self, sender: Str, story: MarkedSection) -> Bool {
   not @has(key_of(story))
-    or story.trace.has_changed_back
+    or story.trace.news_reason is not none
     or (any marked in story.blocks { marked.history is :changed and marked.is_only_one })
     or last_word(@said_by(sender), story, key_of(story)) is :different
 }
@@ -240,8 +240,8 @@ pub fn Told.keep_new(
       or (old self).had_other_form(sender, story, stories[..at])
   }
 
-  // A report whose numbers have changed is kept, even if they've changed back. So is an alert that
-  // has changed back.
+  // A report whose numbers have changed is kept, even if they've changed back. So is an alert or a
+  // letter that has a news reason.
   claim every story in stories {
     if has_changed(story)
         and key_of(story) returns key
@@ -302,7 +302,7 @@ pub fn Told.keep_new(
     is_as_last_time = word is :same and not may_have_changed_back(story.blocks)
     has_only_moved = (story.trace.is_carried_over or is_as_last_time)
       and story.trace.forms.any(form => @issue_by_story.has(form) or record.sections.has(form))
-    is_changed = story.trace.has_changed_back or has_new_numbers(story.blocks)
+    is_changed = story.trace.news_reason is not none or has_new_numbers(story.blocks)
     is_update = is_changed or word is :different
     is_told = is_repeat(@issue_by_story.get(key), is_update, record.last_issue)
       or (not is_changed and repeats_remainder(story, record, @story_by_remainder, @issue_by_story))
