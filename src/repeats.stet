@@ -103,6 +103,47 @@ fn last_word(
   if is_same { :same } else { :nothing }
 }
 
+// Says whether a story is as it was the last time, apart from a header or a footer.
+fn has_only_moved(
+  story: MarkedSection,
+  word: LastWord,
+  record: SenderRecord,
+  told: Map<Fingerprint, Size>,
+) -> Bool {
+  is_as_last_time =
+    story.trace.is_carried_over or (word is :same and not may_have_changed_back(story.blocks))
+  is_as_last_time and story.trace.forms.any(form => told.has(form) or record.sections.has(form))
+}
+
+// Why a story is kept or dropped. The first one that applies counts.
+table Verdict      | is_kept: Bool {
+  only_moved       | false
+  just_taken       | false  // The same words have been taken since its sender's last issue.
+  has_news_reason  | true
+  new_numbers      | true
+  same_remainder   | false  // Only its omitted lines differ from those of a story that's been told.
+  never_told       | true
+  new_on_its_topic | true  // It's been told, but its sender has said something else since.
+  already_told     | false
+}
+
+fn judge(
+  story: MarkedSection,
+  key: Fingerprint,
+  record: SenderRecord,
+  story_by_remainder: Map<Fingerprint, Fingerprint>,
+  told: Map<Fingerprint, Size>,
+) -> Verdict {
+  word = last_word(record.by_topic, story, key)
+  if has_only_moved(story, word, record, told) { return :only_moved }
+  if is_repeat(told.get(key), is_update: true, record.last_issue) { return :just_taken }
+  if story.trace.news_reason is not none { return :has_news_reason }
+  if has_new_numbers(story.blocks) { return :new_numbers }
+  if repeats_remainder(story, record, story_by_remainder, told) { return :same_remainder }
+  if not told.has(key) { return :never_told }
+  if word is :different { :new_on_its_topic } else { :already_told }
+}
+
 // Returns the form in which a story that has moved was told, if it was alone on its topic. The
 // topic has to keep that, since a form with the footer is no use once the footer has changed.
 fn told_form(
@@ -190,7 +231,7 @@ fn add_to_topics(
   edit by_topic: Map<Fingerprint, List<Fingerprint>>,
   story: MarkedSection,
   key: Fingerprint,
-  has_only_moved: Bool,
+  verdict: Verdict,
   before: Map<Fingerprint, List<Fingerprint>>,
   told: Map<Fingerprint, Size>,
 ) {
@@ -199,7 +240,7 @@ fn add_to_topics(
     edit said = by_topic.get_or_insert(topic, [])
     said.push(key)
     if story.trace.whole != key { said.push(story.trace.whole) }
-    if has_only_moved and before.get(topic) is some(said_before) {
+    if verdict is :only_moved and before.get(topic) is some(said_before) {
       if told_form(story, said_before, told) is some(form) { said.push_unique(form) }
     }
   }
@@ -298,25 +339,15 @@ pub fn Told.keep_new(
     }
 
     key = key_of(story)
-    word = last_word(record.by_topic, story, key)
-    is_as_last_time = word is :same and not may_have_changed_back(story.blocks)
-    has_only_moved = (story.trace.is_carried_over or is_as_last_time)
-      and story.trace.forms.any(form => @issue_by_story.has(form) or record.sections.has(form))
-    is_changed = story.trace.news_reason is not none or has_new_numbers(story.blocks)
-    is_update = is_changed or word is :different
-    is_told = is_repeat(@issue_by_story.get(key), is_update, record.last_issue)
-      or (not is_changed and repeats_remainder(story, record, @story_by_remainder, @issue_by_story))
-
-    // A story that has just changed has no other forms, so it can't pass for one that has moved.
-    prove if has_changed(story) { is_changed and not has_only_moved }
-    if not (has_only_moved or is_told) {
+    verdict = judge(story, key, record, @story_by_remainder, @issue_by_story)
+    if verdict.is_kept {
       @issue_by_story[key] = issue
       if story.remainder is some(remainder) { @story_by_remainder[remainder] = key }
       kept.push(story)
     }
 
     if not @issue_by_story.has(story.trace.whole) { record.sections.add(story.trace.whole) }
-    add_to_topics(edit by_topic, story, key, has_only_moved, record.by_topic, @issue_by_story)
+    add_to_topics(edit by_topic, story, key, verdict, record.by_topic, @issue_by_story)
   }
 
   for topic, said in by_topic { record.by_topic[topic] = said }
