@@ -4,13 +4,13 @@ import base64
 import quopri
 import random
 
-from harness import check, digest, message
+from harness import check_texts, message, texts_sent
 
 rng = random.Random(1)
 HOCKEY = message("We won.", sender="Post <sports@post.example>")
 
 # A priority finds a newsletter by its address, though it has a List-Id too.
-check(
+check_texts(
     [message("It's icy.", "List-Id: <4f2.81.list-id.mailer.example>\n"), HOCKEY],
     ["It's icy.", "We won."],
     priorities=["from:news@times.example"],
@@ -21,7 +21,7 @@ for sender, names in [("news@times.example", []), ("Dawson Daily <News@Times.exa
     for header, list_names in [("", []), ("List-Id: 4f2\n", []), ("List-Id: Ours <roads.mailer.example>\n", ["roads"])]:
         for name in ["news@times.example", "times.example", *names, *list_names]:
             mail = [HOCKEY, message("It's icy.", header, sender), message("Elk.", sender="jo@town.example")]
-            check(mail, ["It's icy.", "Elk.", "We won."], priorities=[f"from:{name}"])
+            check_texts(mail, ["It's icy.", "Elk.", "We won."], priorities=[f"from:{name}"])
 
 
 def nested(depth):
@@ -36,7 +36,7 @@ for broken in [
     nested(600),
     nested(2000),
 ]:
-    stories, errors = digest([broken, HOCKEY])
+    stories, errors = texts_sent([broken, HOCKEY])
     assert stories == ["We won."] and errors.count("no text could be read") == 1, (stories, errors)
 
 # Whatever a message's headers hold, its text arrives or it's reported.
@@ -60,18 +60,18 @@ def damaged(number):
     return f"{headers}\nThis is number {number}.\n"
 
 
-stories, errors = digest([damaged(number) for number in range(2000)] + [HOCKEY])
+stories, errors = texts_sent([damaged(number) for number in range(2000)] + [HOCKEY])
 assert "We won." in stories and len(stories) + errors.count("no text could be read") == 2001
 
 # Some mail programs don't escape a line that starts with "From " in an mbox.
 EDITORIAL = "It's icy.\n\nFrom km 12 on, it's worse.\nDempster: closed\n\nStay home."
-check([HOCKEY, message(EDITORIAL)], [EDITORIAL, "We won."])
+check_texts([HOCKEY, message(EDITORIAL)], [EDITORIAL, "We won."])
 
 # A header may have spaces or a line break around its value.
-check([message("SXQncyBpY3ku", "Content-Transfer-Encoding: base64 \n")], ["It's icy."])
+check_texts([message("SXQncyBpY3ku", "Content-Transfer-Encoding: base64 \n")], ["It's icy."])
 
 # A file in a Maildir whose name starts with a dot isn't mail.
-check({"new/1": HOCKEY, "cur/.DS_Store": "\0\0\0\1Bud1"}, ["We won."])
+check_texts({"new/1": HOCKEY, "cur/.DS_Store": "\0\0\0\1Bud1"}, ["We won."])
 
 # Each text arrives as it was written, however it's encoded and stored.
 ENCODERS = {"8bit": bytes, "base64": base64.encodebytes, "quoted-printable": quopri.encodestring}
@@ -94,4 +94,4 @@ for mail in [
     [text.replace("\nFrom ", "\n>From ") for text in messages],
     {f"{rng.choice(['cur', 'new'])}/{at:03}": text for at, text in enumerate(messages)} | {"new/._001": "Junk."},
 ]:
-    check(mail, texts[::-1])
+    check_texts(mail, texts[::-1])

@@ -4,7 +4,7 @@ import random
 import re
 from itertools import product
 
-from harness import check, digest, issue, message
+from harness import check_texts, issue, message, texts_sent
 
 rng = random.Random(1)
 
@@ -32,7 +32,7 @@ for html, text in [
     ("<h1>Times<h2>Roads</h1><p>Icy.<p>Stay home.", "Times\nRoads\nIcy.\n\nStay home."),
     ("<blockquote>No.<footer>The mayor.</footer></blockquote>She left.", "No.\n\nThe mayor.\n\nShe left."),
 ]:
-    check([page(html)], [text])
+    check_texts([page(html)], [text])
 
 # A browser shows each of these apart from its neighbors. N is a number to show, and 0 is hidden.
 APART = [
@@ -62,7 +62,7 @@ def drawn(numbers):
 # Each story arrives in one piece, with just the numbers that a browser shows, in their order.
 numbers = iter(range(1, 10**6))
 pages = [drawn(numbers) for _ in range(500)]
-stories, errors = digest([page(html) for html, _ in pages])
+stories, errors = texts_sent([page(html) for html, _ in pages])
 found = [re.findall(r"\d+", story) for story in stories]
 wrong = [html for html, shown in pages if shown not in found]
 assert not wrong and len(stories) == len(pages) and not errors, (len(wrong), min(wrong, key=len, default=errors))
@@ -79,7 +79,7 @@ for html, text in [
     ("<p>Dempster <s>open</s> closed<p>Stay home.", "Dempster [open] closed\nStay home."),
     ("<p>It is <s>open.</s><p>Stay home.", "It is [open.]\n\nStay home."),
 ]:
-    check([page(html)], [text.replace("[", "[struck out: ")])
+    check_texts([page(html)], [text.replace("[", "[struck out: ")])
 
 
 def struck(depth, is_struck=False):
@@ -104,7 +104,7 @@ def as_sent(text):
 
 # Just the words that a browser strikes out are marked, however the tags are nested.
 pages = [[f"at km {number} {part}." for part in struck(3)] for number in range(500)]
-stories, errors = digest([page(html) for html, _ in pages])
+stories, errors = texts_sent([page(html) for html, _ in pages])
 wrong = [html for html, text in pages if as_sent(text) not in stories]
 assert not wrong and len(stories) == len(pages) and not errors, (len(wrong), min(wrong, key=len, default=errors))
 
@@ -114,20 +114,20 @@ def forecast(week):
 
 
 # A thousand reports that look alike, above a table of as many numbers, don't hold up the run.
-assert len(digest([page(forecast(week)) for week in "abcde"])[0]) > 4000
+assert len(texts_sent([page(forecast(week)) for week in "abcde"])[0]) > 4000
 
 # A page that ends in unfinished tags doesn't hold up the run. The harness allows 30 seconds.
-check([page("<p>Icy." + "<a " * 40_000)], ["Icy."])
+check_texts([page("<p>Icy." + "<a " * 40_000)], ["Icy."])
 
 # Nor does a long run of any other piece of markup.
 PIECES = "<|<a|<a |</|</a |<!|<!--|<![|<?|<a b='>' |<a b=\"|&#|&a|<b>|<p>|</p>|<td>|<ol><li>|<h1>|</h2>|<sup>1|<s>|<s>a</s>|<s>a&zwnj;|<pre>\n ".split("|")
 for first in PIECES:
     run = first + rng.choice(PIECES)
-    stories, _ = digest([page("<p>Icy.<hr>" + piece * (200_000 // len(piece))) for piece in (first, run)])
+    stories, _ = texts_sent([page("<p>Icy.<hr>" + piece * (200_000 // len(piece))) for piece in (first, run)])
     assert "Icy." in stories, run
 
 # A bold signature is only a guessed heading, so the letter's subject counts. One in h6 is marked.
 for name, count in [("<p><b>Jo Smith</b>", 2), ("<h6>Jo Smith</h6>", 1)]:
     letters = [("Ice", "Ice."), ("Elk", "Elk."), ("Dempster", "Closed."), ("Klondike", "Closed.")]
     mail = [issue(day, f"<p>{text}{name}<p>Box 12.", subject) for day, (subject, text) in enumerate(letters, 13)]
-    check(mail, ["Klondike\nClosed.\n\nJo Smith\nBox 12.", "Dempster\nClosed."][-count:], since="2026-12-15")
+    check_texts(mail, ["Klondike\nClosed.\n\nJo Smith\nBox 12.", "Dempster\nClosed."][-count:])

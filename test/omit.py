@@ -121,7 +121,7 @@ HTML = (
     + "<ul><li>One.<li>Photo by Bo.</ul><table><tr><td>Photo<td>by Cy<tr><td>Poem<td>by Di</table>"
     + "<p>Read more | Share.<table><tr><td>&zwnj;<td><td>Photo by Ed.</table>"
 )
-harness.check(
+harness.check_texts(
     [harness.message(HTML, "Content-Type: text/html\n")],
     ["Prizes\nThe best was a photo by Ann.\n\n- One.\n\nPhoto | by Cy\nPoem | by Di"],
     omit=OMIT,

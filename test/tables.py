@@ -3,7 +3,7 @@
 import random
 from itertools import count, product
 
-from harness import check, check_times, digest, issue, message
+from harness import check_texts, check_times, issue, message, texts_sent
 
 rng = random.Random(1)
 numbers = count(1)
@@ -71,7 +71,7 @@ def drawn_table():
 
 # In a row with several filled cells, each arrives in the column where a browser shows it.
 tables = [drawn_table() for _ in range(1000)]
-stories, errors = digest([issue(15, html, subject="") for html, _ in tables], since="2026-12-15")
+stories, errors = texts_sent([issue(15, html, subject="") for html, _ in tables])
 found = [[line for line in story.split("\n") if line] for story in stories]
 wrong = [html for html, lines in tables if lines not in found]
 assert not wrong and len(stories) == len(tables) and not errors, (len(wrong), min(wrong, key=len, default=errors))
@@ -79,7 +79,7 @@ assert not wrong and len(stories) == len(tables) and not errors, (len(wrong), mi
 # No entry in omit takes such a row, though it names the first of its cells. With a sender each, none is a report.
 rows = {line for _, lines in tables[:100] for line in lines if "|" in line}
 mail = [message(html, "Content-Type: text/html\n", f"{next(numbers)}@town.example") for html, _ in tables[:100]]
-stories, _ = digest(mail, omit=[row.strip("| ").split()[0] for row in rows])
+stories, _ = texts_sent(mail, omit=[row.strip("| ").split()[0] for row in rows])
 lost = rows - set("\n".join(stories).split("\n"))
 assert not lost, (len(lost), len(rows))
 
@@ -108,7 +108,7 @@ check_times(
 
 
 def check_table(rows, *stories):
-    check([issue(15, f"<table>{rows}", subject="")], list(stories), since="2026-12-15")
+    check_texts([issue(15, f"<table>{rows}", subject="")], list(stories))
 
 
 # A row that lays out the page, or has just one filled cell, isn't one line.
@@ -135,4 +135,4 @@ check_table("<tr><td><s>a<br>b</s><td><pre>c\n\n d </pre>", "[struck out: a]; [s
 # Huge spans don't hold up the run.
 check_table(f"<tr><td colspan={'9' * 5000}>a" + "<td colspan=1000 rowspan=0>b" * 2, "a" + " |" * 1000 + " b | b")
 HUGE = "<table>" + "<td colspan=1000 rowspan=0>" * 3000 + "<tr><td>a<td>b" * 3000
-assert "Icy." in digest([issue(15, f"<p>Icy.<hr>{HUGE}")], since="2026-12-15")[0]
+assert "Icy." in texts_sent([issue(15, f"<p>Icy.<hr>{HUGE}")])[0]
