@@ -1,54 +1,22 @@
 #!/usr/bin/env python3
 """Runs stories with photo credits and links through the built program, with those lines omitted."""
-import json
-import os
-import subprocess
-import tempfile
 from itertools import product
-from pathlib import Path
 
-import harness
+from harness import NO_NEW_MAIL, Reader, as_html, check_texts, check_times, framed, message, weekly
 
-SETTINGS = harness.SETTINGS | {"budget": 2000, "since": "2026-12-15"}
 OMIT = ["photo by", "read more"]
 
 
-def issue(day, stories, is_html):
-    """Each story is its headline and then its paragraphs."""
+def third_week(stories, is_html=False):
+    """Returns two past issues, and then one with these stories. Each is its headline and then its paragraphs."""
+    weeks = [[(f"On {word}", f"The {word} came to town.")] for word in ("ice", "elk")] + [stories]
     if is_html:
-        body = "".join(f"<h2>{title}</h2><p>{'</p><p>'.join(text)}</p>" for title, *text in stories)
-        rest = f"Content-Type: text/html\n\n<h1>Times</h1>{body}<hr><p>Unsubscribe</p>"
-    else:
-        body = "".join("## " + "\n\n".join(story) + "\n\n" for story in stories)
-        rest = f"\n# Times\n\n{body}-----\nUnsubscribe"
-    return (
-        "From x\nFrom: Times <news@times.example>\nSubject: Your update\n"
-        + f"Date: {day:02} Dec 2026 08:00 -0700\n{rest}\n\n"
-    )
+        return weekly("Times", 2, [framed(as_html(week)) for week in weeks])
+    bodies = ["".join("## " + "\n\n".join(story) + "\n\n" for story in week) for week in weeks]
+    return weekly("Times", 2, [f"# Times\n\n{body}-----\nUnsubscribe" for body in bodies])
 
 
-def set_up(stories, is_html=False):
-    folder = Path(tempfile.mkdtemp(dir="."))
-    past = [(day, [(f"On {word}", f"The {word} came to town.")]) for day, word in [(2, "ice"), (9, "elk")]]
-    (folder / "mail").write_text("".join(issue(*dated, is_html) for dated in past + [(16, stories)]))
-    return folder
-
-
-def run(command, folder, *options, **settings):
-    (folder / "reader.json").write_text(json.dumps(SETTINGS | settings))
-    return subprocess.run([os.environ["PROGRAM"], command, folder, *options], capture_output=True, text=True)
-
-
-def check(folder, options, read, wrote, body, **settings):
-    """In the body, "|" stands for a line break."""
-    name = f"outbox/{len(list(folder.glob('outbox/*'))) + 1}.eml"
-    result = run("digest", folder, "--mail", folder / "mail", *options, **settings)
-    printed = f"Read {read}, and 0 repeats dropped.\nWrote {name}: {wrote} held in all.\n"
-    assert (result.returncode, result.stdout) == (0, printed), result
-    written = (folder / name).read_text().partition("\n\n")[2].replace("\n", "|")
-    assert written == body, written
-
-
+# A named line goes, wherever it is in its story.
 FERRY = (
     "Ferry gets a new engine",
     "The work will take all winter.\n(Photo by Ann Lee)\nThe crew hopes to launch in May.",
@@ -56,64 +24,60 @@ FERRY = (
     "The old engine goes to the museum.",
 )
 CHOIR = ("Choir seeks tenors", "Photo by Bo Chan.", "It meets on Sundays at the hall.")
-SENT_CHOIR = "# Times, Dec 16|Choir seeks tenors|It meets on Sundays at the hall.||"
-check(
-    set_up([FERRY, CHOIR]),
-    [],
-    "1 new issue and 2 past ones: 2 stories",
-    "473 of 2000 bytes, 2 sent, 0 listed, 0",
-    "# Times, Dec 16|Ferry gets a new engine|The work will take all winter.|The crew hopes to launch in May.||"
-    + f"The old engine goes to the museum.||{SENT_CHOIR}",
-    omit=OMIT,
+SENT_FERRY = (
+    "Times, Dec 16",
+    "Ferry gets a new engine\nThe work will take all winter.\nThe crew hopes to launch in May.\n\n"
+    "The old engine goes to the museum.",
+)
+SENT_CHOIR = ("Times, Dec 16", "Choir seeks tenors\nIt meets on Sundays at the hall.")
+Reader(third_week([FERRY, CHOIR]), omit=OMIT).check(
+    "1 new issue and 2 past ones: 2 stories, and 0 repeats",
+    473,
+    [SENT_FERRY, SENT_CHOIR],
 )
 
-# A heading never matches, and a story with no other lines keeps them.
+# A marked heading stays, and a story with no other lines keeps them.
 LIBRARY = (
     "Read more, says the library",
     "A photo by Ann won its prize.<br>Photo bylaw talks go on upstairs.<br>Photo: by Cy Roy.",
 )
 AURORA = ("Aurora over the river", "Photo by Di Fox.", "Read more at the gallery.")
-check(
-    set_up([LIBRARY, AURORA, CHOIR], is_html=True),
-    [],
-    "1 new issue and 2 past ones: 3 stories",
-    "528 of 2000 bytes, 3 sent, 0 listed, 0",
-    "# Times, Dec 16|Read more, says the library|A photo by Ann won its prize.|Photo bylaw talks go on upstairs.||"
-    + f"# Times, Dec 16|Aurora over the river|Photo by Di Fox.||Read more at the gallery.||{SENT_CHOIR}",
-    omit=OMIT,
+Reader(third_week([LIBRARY, AURORA, CHOIR], is_html=True), omit=OMIT).check(
+    "1 new issue and 2 past ones: 3 stories, and 0 repeats",
+    528,
+    [
+        ("Times, Dec 16", "Read more, says the library\nA photo by Ann won its prize.\nPhoto bylaw talks go on upstairs."),
+        ("Times, Dec 16", "Aurora over the river\nPhoto by Di Fox.\n\nRead more at the gallery."),
+        SENT_CHOIR,
+    ],
 )
 
 # A story is held as it was read, whatever the entries are when it's sent.
 VOTE = "The council voted on Monday to buy a second plow for the town."
 WAIT = "It should come up the highway before the end of the winter."
 LINK = "Read more: https://times.example/plow"
-for first, later, size, options, wrote, text in [
-    ({"omit": OMIT}, {}, 167, ["--budget", "419"], "419 of 419", f"{VOTE}||{WAIT}"),
-    ({}, {"omit": OMIT}, 226, [], "478 of 2000", f"{VOTE}||Photo by Ed Orr.||{WAIT}|{LINK}"),
+for first, later, story_size, budget, size, text in [
+    ({"omit": OMIT}, {}, 167, 419, 419, f"{VOTE}\n\n{WAIT}"),
+    ({}, {"omit": OMIT}, 226, None, 478, f"{VOTE}\n\nPhoto by Ed Orr.\n\n{WAIT}\n{LINK}"),
 ]:
-    sam = set_up([("Council buys a plow", VOTE, "Photo by Ed Orr.", f"{WAIT}\n{LINK}")])
-    summary = f"1. Council buys a plow (Times, Dec 16, {size} B)"
-    check(
-        sam,
-        ["--budget", "380"],
-        "1 new issue and 2 past ones: 1 story",
-        "339 of 380 bytes, 0 sent, 1 listed, 1",
-        f"Held. Reply with the numbers you want:|{summary}|",
-        **first,
+    sam = Reader(third_week([("Council buys a plow", VOTE, "Photo by Ed Orr.", f"{WAIT}\n{LINK}")]), **first)
+    summary = f"1. Council buys a plow (Times, Dec 16, {story_size} B)"
+    sam.check(
+        "1 new issue and 2 past ones: 1 story, and 0 repeats",
+        339,
+        [],
+        budget=380,
+        listed=1,
+        held=1,
+        ending=f"Held. Reply with the numbers you want:\n{summary}\n",
     )
-    assert run("held", sam, **later).stdout == f"{summary} listed\n"
-    check(
-        sam,
-        ["--request", "1", *options],
-        "0 new issues and 0 past ones: 0 stories",
-        f"{wrote} bytes, 1 sent, 0 listed, 0",
-        f"# Times, Dec 16|Council buys a plow|{text}||",
-        **later,
-    )
+    sam.set_settings(**later)
+    assert sam.held() == f"{summary} listed\n"
+    plow = ("Times, Dec 16", f"Council buys a plow\n{text}")
+    sam.check(NO_NEW_MAIL, size, [plow], options=["--request", "1"], budget=budget)
 
-sam = set_up([CHOIR])
-refused = run("digest", sam, "--mail", sam / "mail", omit=["photo by", "--"])
-assert refused.returncode == 1 and refused.stdout == "" and "letter" in refused.stderr, refused
+# An entry has to have a word in it.
+Reader(third_week([CHOIR]), omit=["photo by", "--"]).check_refused("needs a letter or a digit")
 
 # In HTML, the lines are those that the digest shows, and not those of the source.
 HTML = (
@@ -121,14 +85,14 @@ HTML = (
     + "<ul><li>One.<li>Photo by Bo.</ul><table><tr><td>Photo<td>by Cy<tr><td>Poem<td>by Di</table>"
     + "<p>Read more | Share.<table><tr><td>&zwnj;<td><td>Photo by Ed.</table>"
 )
-harness.check_texts(
-    [harness.message(HTML, "Content-Type: text/html\n")],
+check_texts(
+    [message(HTML, "Content-Type: text/html\n")],
     ["Prizes\nThe best was a photo by Ann.\n\n- One.\n\nPhoto | by Cy\nPoem | by Di"],
     omit=OMIT,
 )
 
 # News may stand beside a credit in a table's row.
-harness.check_times(
+check_times(
     [
         "<table><tr><td><h2>Choir</h2><p>It meets.</p></td><td><h2>Bake sale</h2><p>It is on Friday.</p></td></tr></table>"
         "<h2>Ferry</h2><p>The river has frozen.</p><table><tr><td><p>Photo by Ann.<td><p>It is closed until May.</table>"
@@ -142,7 +106,7 @@ harness.check_times(
 )
 
 # A credit with no full stop goes too, though it looks like a heading. A story's headline stays.
-harness.check_times(
+check_times(
     [
         "<h2>Choir</h2><figure><img src=x><figcaption>Photo by Bo Chan</figcaption></figure><p>It meets.</p>"
         "<p>PHOTO BY ANN LEE</p><p>It needs tenors.</p><h3>Read more music</h3><p>Lessons are free.</p>"
@@ -173,4 +137,4 @@ for number, ((html, line, may_go), (html_above, above)) in enumerate(product(HEA
     text = f"It needs {number} tenors."
     pages.append(html_above + html + text)
     stories.append(above + ("" if may_go and above else f"{line}\n") + text)
-harness.check_times(["<hr>".join(pages)], stories, omit=OMIT)
+check_times(["<hr>".join(pages)], stories, omit=OMIT)

@@ -1,15 +1,13 @@
 #!/usr/bin/env python3
 """Runs a winter of mail through the built program, and reads each digest back with Python's email."""
 import email.policy
-import json
 import mailbox
-import os
 import random
 import re
-import subprocess
 from datetime import datetime, timedelta, timezone
 from email.message import EmailMessage
-from pathlib import Path
+
+from harness import Reader
 
 SENDERS, WEEKS, PAST_WEEKS, STORIES_PER_ISSUE, BUDGET = 12, 26, 2, 8, 20_000
 START = datetime(2026, 10, 5, 8, tzinfo=timezone.utc)
@@ -46,14 +44,11 @@ def text_of(story):
     return story[0] + "\n" + "\n\n".join(story[1])
 
 
-def run(*arguments):
-    return subprocess.run([os.environ["PROGRAM"], *arguments], check=True, capture_output=True, text=True).stdout
-
-
 def digest(budget, *options):
     """Returns the texts of the stories in the next digest, and the numbers in its list."""
-    name = re.search(r"outbox/\d+\.eml", run("digest", "sam", "--mail", "mail", "--budget", str(budget), *options))
-    raw = Path("sam", name[0]).read_bytes()
+    result, path = sam.digest("--budget", str(budget), *options)
+    assert result.returncode == 0 and f"outbox/{path.name}" in result.stdout, result
+    raw = path.read_bytes()
     assert len(raw) <= budget and raw.isascii()
     message = email.message_from_bytes(raw, policy=email.policy.strict)
     assert message.get_content_type() == "text/plain" and message["Date"].datetime
@@ -62,12 +57,10 @@ def digest(budget, *options):
     return texts, re.findall(r"(?m)^(\d+)\. ", held)
 
 
-os.mkdir("sam")
 since = (START + timedelta(weeks=PAST_WEEKS)).date().isoformat()
-settings = {"from": "jo@town.example", "to": "sam@cabin.example", "budget": 1, "since": since, "priorities": ["road"]}
-Path("sam/reader.json").write_text(json.dumps(settings))
+sam = Reader([], budget=1, since=since, priorities=["road"])
 
-box = mailbox.mbox("mail")
+box = mailbox.mbox(sam.mailbox)
 expected, received, listed, last_report, shared = [], [], [], None, new_story()
 for week in range(WEEKS):
     report = ("Road report", [f"Klondike: {rng.choice([0, 5, -5])} C.", "Dempster: closed."])
@@ -91,7 +84,7 @@ for week in range(WEEKS):
     last_report = report
 
 # In spring, the reader asks for all the rest.
-numbers = re.findall(r"(?m)^\d+", run("held", "sam"))
+numbers = re.findall(r"(?m)^\d+", sam.held())
 received += digest(100_000_000, *(f"--request={number}" for number in numbers))[0]
 assert sorted(received) == sorted(expected), "each story has to arrive once, whole, and with no boilerplate"
-assert run("held", "sam") == ""
+assert sam.held() == ""
