@@ -1,6 +1,6 @@
 #!/usr/bin/env python3
 """Runs mail in which a closed road could look open through the built program, and checks all that it sends."""
-from harness import Reader, as_html, framed, weekly
+from harness import Reader, as_html, check_texts, framed, issue, weekly
 
 # A second closure arrives, whether it's in a headline or is all of a letter.
 CLOSED, OPEN = ("Dempster closed", "Snow is blowing."), ("Dempster open", "The wind has dropped.")
@@ -48,6 +48,12 @@ Reader(mail).check(
         ("North, Dec 15", "Alert\nThe Dempster:\n\nClosed."),
     ],
 )
+
+# A bold signature is only a guessed heading, so the letter's subject counts. One in h6 is marked.
+for name, count in [("<p><b>Jo Smith</b>", 2), ("<h6>Jo Smith</h6>", 1)]:
+    letters = [("Ice", "Ice."), ("Elk", "Elk."), ("Dempster", "Closed."), ("Klondike", "Closed.")]
+    mail = [issue(day, f"<p>{text}{name}<p>Box 12.", subject) for day, (subject, text) in enumerate(letters, 13)]
+    check_texts(mail, ["Klondike\nClosed.\n\nJo Smith\nBox 12.", "Dempster\nClosed."][-count:])
 
 # A report's last line is straight above a rule.
 READINGS = "Road report\n\nKlondike: {} cm of snow.\n\nDempster: closed\n-----\nBox 12."

@@ -1,6 +1,11 @@
 #!/usr/bin/env python3
 """Runs a few weeks of one newsletter through the built program, and checks all that it sends."""
-from harness import Reader, as_html, weekly
+import random
+from itertools import product
+
+from harness import Reader, as_html, texts_sent, weekly
+
+rng = random.Random(1)
 
 
 def news(animal):
@@ -92,3 +97,12 @@ Reader(mail).check(
     623,
     [(f"Times, {day}", "\n".join(story)) for day, stories in SENT.items() for story in stories],
 )
+
+
+def forecast(week):
+    towns = "".join(f"<h2>{''.join(name)}</h2><p>Low {rng.randint(0, 99)}." for name in product("abcdefghij", repeat=3))
+    return f"<h1>Times</h1>{towns}<h2>Depths</h2><p>Week {week}." + "".join(f"<p>{rng.randint(0, 99)}" for _ in range(1000))
+
+
+# A thousand reports that look alike, above a table of as many numbers, don't hold up the run.
+assert len(texts_sent(weekly("Times", 1, map(forecast, "abcde")), since="2026-12-01")[0]) > 4000
