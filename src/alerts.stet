@@ -2,7 +2,7 @@
 // closed" gives way to "Dempster open", so two alerts are related if their headlines share a word.
 import bytes { Bytes }
 import ./blocks
-import ./habits { Marked, MarkedSection }
+import ./habits { Tracked, TrackedSection }
 import ./moves
 import ./repeats { key_of }
 import ./sections
@@ -34,14 +34,14 @@ pub Alerts is Bytes
 pub fn Alerts.new() -> Alerts { Alerts {} }
 
 // Leaves out a masthead, which all of a sender's alerts would share.
-fn headline_words(alert: [Marked], subject: Str) -> List<Fingerprint> {
-  masthead = moves.above_headline(alert).count(marked => marked.is_in_header)
-  headlines = sections.headlines(alert[masthead..].map(marked => marked.block))
+fn headline_words(alert: [Tracked], subject: Str) -> List<Fingerprint> {
+  masthead = moves.above_headline(alert).count(tracked => tracked.is_in_header)
+  headlines = sections.headlines(alert[masthead..].map(tracked => tracked.block))
   headline = if headlines.is_empty() { blocks.tidy_line(subject) } else { headlines.join(" ") }
   wording.words(blocks.unmarked(headline)).map(word => fingerprint(word))
 }
 
-fn Alerts.alert_in(self, issue: [MarkedSection], stories: [MarkedSection]) -> MarkedSection? {
+fn Alerts.alert_in(self, issue: [TrackedSection], stories: [TrackedSection]) -> TrackedSection? {
   claim if stories is [only] { result is some(alert) and identical(alert, only) }
 
   candidates = match stories {
@@ -60,14 +60,14 @@ fn Alerts.alert_in(self, issue: [MarkedSection], stories: [MarkedSection]) -> Ma
 }
 
 // Says whether a related alert has come since the sender last sent this one.
-fn Alerts.has_changed_back(self, alert: MarkedSection, words: [Fingerprint], now: Latest) -> Bool {
+fn Alerts.has_changed_back(self, alert: TrackedSection, words: [Fingerprint], now: Latest) -> Bool {
   var forms = alert.trace.forms.keys() + [key_of(alert), alert.trace.whole]
   if alert.remainder is some(remainder) { forms.push(remainder) }
   sendings = forms.filter_map(form => @by_story.get(form))
 
   // An older ledger doesn't say when a story was sent, but it knows the story's blocks.
   was_sent =
-    not sendings.is_empty() or alert.blocks.all(marked => marked.history is not :new | :changed)
+    not sendings.is_empty() or alert.blocks.all(tracked => tracked.history is not :new | :changed)
 
   was_sent
     and words
@@ -80,9 +80,9 @@ pub fn Alerts.read(
   edit self,
   subject: Str,
   date: Moment,
-  issue: [MarkedSection],
-  take stories: List<MarkedSection>,
-) -> List<MarkedSection> {
+  issue: [TrackedSection],
+  take stories: List<TrackedSection>,
+) -> List<TrackedSection> {
   claim if every story in old stories { moves.is_safe_for(story.trace, story.blocks) } {
     every story in result { moves.is_safe_for(story.trace, story.blocks) }
   }
@@ -101,7 +101,7 @@ pub fn Alerts.read(
   wholes = issue.map(section => section.trace.whole)
   @run_starts = Map.of(wholes, whole => (whole, @run_starts.get(whole) else now.issue))
 
-  var changed_back: MarkedSection? = none
+  var changed_back: TrackedSection? = none
   if @alert_in(issue, stories) is some(alert) {
     words = headline_words(alert.blocks, subject)
     needs_reason = stories.size <= 1 and alert.trace.news_reason is none
@@ -110,7 +110,7 @@ pub fn Alerts.read(
   }
 
   if changed_back is some(alert) {
-    stories = [MarkedSection { ..alert, trace: alert.trace.as_news(:changed_back) }]
+    stories = [TrackedSection { ..alert, trace: alert.trace.as_news(:changed_back) }]
   }
 
   // Only the stories at either end can be less than their whole sections.

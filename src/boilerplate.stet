@@ -3,54 +3,54 @@
 // Only standing blocks at either end go. One that's further in is part of a story. A report is kept
 // whole, since its unchanged lines can't be told from a header or a footer.
 import ./blocks { unmarked }
-import ./habits { Marked, MarkedSection }
+import ./habits { Tracked, TrackedSection }
 import ./moves
 import ./sections
 
 // A longer text before a colon is a sentence and not a label.
 const max_label_bytes = 40
 
-fn is_standing(marked: Marked) -> Bool { marked.history is :standing }
-fn is_heading(marked: Marked) -> Bool { marked.block.kind is :heading(_) }
+fn is_standing(tracked: Tracked) -> Bool { tracked.history is :standing }
+fn is_heading(tracked: Tracked) -> Bool { tracked.block.kind is :heading(_) }
 
 // A report has a block whose numbers have changed, in this issue or an earlier one. Or it has the
 // headline of an earlier report, whatever its wording is now.
-pub fn is_report(section: [Marked]) -> Bool {
-  section.any(marked => marked.heads_report or marked.history is :changed | :variable)
+pub fn is_report(section: [Tracked]) -> Bool {
+  section.any(tracked => tracked.heads_report or tracked.history is :changed | :variable)
 }
 
 // Only such a paragraph shows where a report ends and a footer starts.
-pub fn is_about_subscribing(marked: Marked) -> Bool {
-  marked.block.kind is :paragraph and marked.block.text.lower_ascii().contains("subscribe")
+pub fn is_about_subscribing(tracked: Tracked) -> Bool {
+  tracked.block.kind is :paragraph and tracked.block.text.lower_ascii().contains("subscribe")
 }
 
 // Standing blocks that have been rearranged may say something new.
-fn is_all_boilerplate(section: MarkedSection) -> Bool {
+fn is_all_boilerplate(section: TrackedSection) -> Bool {
   section.was_in_last_issue
-    and section.blocks.all(marked => is_standing(marked) and not marked.heads_report)
+    and section.blocks.all(tracked => is_standing(tracked) and not tracked.heads_report)
 }
 
 // A reading is a line such as "Dempster: closed". A run of them stays together.
-fn is_reading(marked: Marked) -> Bool {
-  text = unmarked(marked.block.text)
+fn is_reading(tracked: Tracked) -> Bool {
+  text = unmarked(tracked.block.text)
   (label, some(value)) = text.cut_text(": ") else return false
   label.size <= max_label_bytes and not value.contains("://") and not value.has('@')
 }
 
 // Returns where the header ends in an issue's first story. Unless the story has a new headline, its
 // unchanging first lines may say which road it's about, so it only loses the issue's top heading.
-fn header_end(section: [Marked], has_masthead: Bool) -> Size {
+fn header_end(section: [Tracked], has_masthead: Bool) -> Size {
   claim result <= section.size
   claim every at in 0..result { section[at].history is :standing }
 
   // A story never loses a paragraph from its top, or the last heading above its text.
   claim if result > 0 {
-    every marked in section[..result + 1] { marked.block.kind is :heading(_) }
+    every tracked in section[..result + 1] { tracked.block.kind is :heading(_) }
   }
 
   if not is_report(section) {
-    match section.find_where(marked => not is_standing(marked)) {
-      some(first) => if section[..first + 1].all(marked => is_heading(marked)) { return first }
+    match section.find_where(tracked => not is_standing(tracked)) {
+      some(first) => if section[..first + 1].all(tracked => is_heading(tracked)) { return first }
 
       // Two roads may have swapped their headlines, and then the top heading is the news.
       none => if not has_masthead { return 0 }
@@ -64,11 +64,11 @@ fn header_end(section: [Marked], has_masthead: Bool) -> Size {
 
 // Counts the unchanging paragraphs that start a top story, if they don't say what it's about. In an
 // alert the subject says that. Elsewhere only a comma, as in "Dear reader,", shows a greeting.
-fn greeting_size(story: [Marked], is_alert: Bool) -> Size {
-  size = story.find_where(marked => not is_standing(marked)) else return 0
+fn greeting_size(story: [Tracked], is_alert: Bool) -> Size {
+  size = story.find_where(tracked => not is_standing(tracked)) else return 0
   last = story[..size].last() else return 0
   has_label = story[..size].any(
-    marked => is_heading(marked) or is_reading(marked) or marked.block.text.ends_with(":")
+    tracked => is_heading(tracked) or is_reading(tracked) or tracked.block.text.ends_with(":")
   )
 
   is_greeting =
@@ -78,17 +78,17 @@ fn greeting_size(story: [Marked], is_alert: Bool) -> Size {
 
 // Returns where the footer starts in an issue's last story. If its last change is a heading,
 // there's no telling where the story ends, so all of it stays.
-fn footer_start(section: [Marked]) -> Size {
+fn footer_start(section: [Tracked]) -> Size {
   claim result <= section.size
   claim every at in result..section.size { section[at].history is :standing }
   claim result == section.size or any at in 0..result { section[at].history is not :standing }
 
-  var last = section.find_last_where(marked => not is_standing(marked)) else return section.size
+  var last = section.find_last_where(tracked => not is_standing(tracked)) else return section.size
   if is_heading(section[last]) { return section.size }
 
   // A standing line is news in another place, as "Closed." is under another road.
   if not is_report(section) {
-    last = max(last, section.find_last_where(marked => not marked.is_in_footer) else last)
+    last = max(last, section.find_last_where(tracked => not tracked.is_in_footer) else last)
     if is_heading(section[last]) { return section.size }
   }
 
@@ -98,17 +98,18 @@ fn footer_start(section: [Marked]) -> Size {
   }
 
   if not is_report(section) { return end }
-  found = section[end..].find_where(marked => is_about_subscribing(marked)) else return section.size
+  found =
+    section[end..].find_where(tracked => is_about_subscribing(tracked)) else return section.size
   end + found
 }
 
 // A regular feature may end with lines of its own that never change.
-fn is_regular_feature(section: [Marked]) -> Bool {
+fn is_regular_feature(section: [Tracked]) -> Bool {
   section.first()?.history != :new or is_report(section)
 }
 
 // Says whether a story has all of these blocks, or all those above a paragraph about subscribing.
-spec fn runs_to_the_end(story: [Marked], blocks: [Marked]) -> Bool {
+spec fn runs_to_the_end(story: [Tracked], blocks: [Tracked]) -> Bool {
   story.size <= blocks.size
     and story == blocks[..story.size]
     and if blocks.get(story.size) is some(next) {
@@ -117,36 +118,36 @@ spec fn runs_to_the_end(story: [Marked], blocks: [Marked]) -> Bool {
 }
 
 // Says whether a section starts with the issue's top heading, and has a headline below that.
-spec fn starts_with_masthead(issue: [MarkedSection], at: Int) -> Bool {
+spec fn starts_with_masthead(issue: [TrackedSection], at: Int) -> Bool {
   0 <= at < issue.size
     and issue[at].blocks.size >= 2
     and issue[at].blocks[0].block.kind is :heading(_)
     and issue[at].blocks[1].block.kind is :heading(_)
     and every above in issue[..at] {
-      every marked in above.blocks { marked.block.kind is :paragraph }
+      every tracked in above.blocks { tracked.block.kind is :paragraph }
     }
 }
 
-spec fn is_whole_report(story: [Marked], issue: [MarkedSection], at: Int) -> Bool {
+spec fn is_whole_report(story: [Tracked], issue: [TrackedSection], at: Int) -> Bool {
   0 <= at < issue.size
     and (runs_to_the_end(story, issue[at].blocks)
       or (starts_with_masthead(issue, at) and runs_to_the_end(story, issue[at].blocks[1..])))
 }
 
 // Returns the sections that are stories, with just the blocks that belong to them.
-pub fn strip(issue: [MarkedSection]) -> List<MarkedSection> {
+pub fn strip(issue: [TrackedSection]) -> List<TrackedSection> {
   // Every block that isn't standing is in a story.
   claim every section in issue {
-    every marked in section.blocks {
-      marked.history is :standing or any story in result { story.blocks.has(marked) }
+    every tracked in section.blocks {
+      tracked.history is :standing or any story in result { story.blocks.has(tracked) }
     }
   }
 
   // If any of a section's numbers have ever changed, or it has a report's headline, its unchanged
   // lines are kept too.
   claim every at in 0..issue.size {
-    if any marked in issue[at].blocks {
-      marked.heads_report or marked.history is :changed | :variable
+    if any tracked in issue[at].blocks {
+      tracked.heads_report or tracked.history is :changed | :variable
     } {
       any story in result { is_whole_report(story.blocks, issue, at) }
     }
@@ -155,9 +156,9 @@ pub fn strip(issue: [MarkedSection]) -> List<MarkedSection> {
   // Any other story only loses a paragraph if the last issue ended the same way from there on.
   claim every section in issue {
     if not is_report(section.blocks) and not is_all_boilerplate(section) {
-      every marked in section.blocks {
-        if marked.block.kind is :paragraph and not marked.is_in_footer {
-          any story in result { story.blocks.has(marked) }
+      every tracked in section.blocks {
+        if tracked.block.kind is :paragraph and not tracked.is_in_footer {
+          any story in result { story.blocks.has(tracked) }
         }
       }
     }
@@ -171,14 +172,14 @@ pub fn strip(issue: [MarkedSection]) -> List<MarkedSection> {
   first = issue.find_where(section => not is_all_boilerplate(section)) else return []
   last =
     issue.find_last_where(section => not is_all_boilerplate(section)) else panic("there's a first")
-  all_blocks = issue.flat_map(section => section.blocks.map(marked => marked.block))
+  all_blocks = issue.flat_map(section => section.blocks.map(tracked => tracked.block))
   has_masthead = sections.find_masthead(all_blocks) is not none
 
   // A line such as "View online" may come above the masthead, as a section of its own.
   is_at_top =
-    issue[..first].all(section => section.blocks.all(marked => marked.block.kind is :paragraph))
+    issue[..first].all(section => section.blocks.all(tracked => tracked.block.kind is :paragraph))
 
-  var stories = List<MarkedSection>()
+  var stories = List<TrackedSection>()
   for at in first..last + 1 {
     invariant stories.size == at - first
 
@@ -189,7 +190,7 @@ pub fn strip(issue: [MarkedSection]) -> List<MarkedSection> {
     end = if has_footer { footer_start(section) } else { section.size }
     prove start <= end
     greeting = if has_header { greeting_size(section[start..end], first == last) } else { 0 }
-    stories.push(MarkedSection { ..issue[at], blocks: copy section[start..end], greeting })
+    stories.push(TrackedSection { ..issue[at], blocks: copy section[start..end], greeting })
   }
 
   stories

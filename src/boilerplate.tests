@@ -3,12 +3,12 @@ import ./samples { blocks_of }
 
 // Returns the stories of the last of these issues.
 fn last_issue(issues: [Text]) -> List<Text> {
-  var habits = Habits.new(), stories = List<MarkedSection>()
+  var habits = Habits.new(), stories = List<TrackedSection>()
   for issue in issues {
     stories = strip(habits.read(sections.divide(blocks_of(issue))))
   }
 
-  stories.map(story => story.blocks.map(marked => marked.block.text).join("|"))
+  stories.map(story => story.blocks.map(tracked => tracked.block.text).join("|"))
 }
 
 // Reads three issues that follow a pattern, and returns the stories of the last. In the pattern,

@@ -1,7 +1,7 @@
 // Says which of the told stories an issue has. One that has moved may have been told in other
 // words, such as without the footer, and one that has run for long may have become boilerplate.
 import bytes { Bytes }
-import ./habits { MarkedSection }
+import ./habits { TrackedSection }
 import ./letters
 import ./repeats { Told, key_of }
 import ./wording { Fingerprint }
@@ -19,7 +19,7 @@ fn Copies.told_as(self, form: Fingerprint) -> Fingerprint { @key_by_section.get(
 
 // A story that has changed back may have been told in several forms. If the sender's last issue had
 // one, that's the copy that stands, and any in this issue's very words is an earlier one.
-fn Copies.repeated_by(self, story: MarkedSection, key: Fingerprint, told: Told) -> Fingerprint? {
+fn Copies.repeated_by(self, story: TrackedSection, key: Fingerprint, told: Told) -> Fingerprint? {
   forms = [key] + story.trace.forms.map(form => @told_as(form))
   forms
     .filter(form => told.taken_from(form) is not none)
@@ -32,8 +32,8 @@ pub fn Copies.read(
   edit self,
   number: Size,
   subject: Str,
-  issue: [MarkedSection],
-  stories: [MarkedSection],
+  issue: [TrackedSection],
+  stories: [TrackedSection],
   told: Told,
 ) -> List<Fingerprint> {
   letter = letters.with_subject(subject, issue).map(story => key_of(story))

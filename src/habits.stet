@@ -101,10 +101,10 @@ fn headlines_of(issue: [Section]) -> List<Fingerprint?> {
 }
 
 // Returns the headlines of the sections whose numbers have ever changed.
-fn report_headlines(issue: [List<Marked>], headlines: [Fingerprint?]) -> List<Fingerprint> {
+fn report_headlines(issue: [List<Tracked>], headlines: [Fingerprint?]) -> List<Fingerprint> {
   var found = List<Fingerprint>(), start = 0
   for section in issue {
-    if section.any(marked => marked.history is :changed | :variable) {
+    if section.any(tracked => tracked.history is :changed | :variable) {
       found.extend(headlines[start..start + section.size].filter_map(headline => headline))
     }
 
@@ -114,7 +114,7 @@ fn report_headlines(issue: [List<Marked>], headlines: [Fingerprint?]) -> List<Fi
   found
 }
 
-pub data Marked {
+pub data Tracked {
   block: Block,
   history: History,
   is_only_one: Bool,         // No other block in the issue has its shape.
@@ -126,8 +126,8 @@ pub data Marked {
 }
 
 // Returns a block that isn't from an issue's text, and so has no past.
-pub fn Marked.unseen(take block: Block) -> Marked {
-  Marked {
+pub fn Tracked.unseen(take block: Block) -> Tracked {
+  Tracked {
     block,
     history: :new,
     is_only_one: true,
@@ -139,8 +139,8 @@ pub fn Marked.unseen(take block: Block) -> Marked {
   }
 }
 
-pub data MarkedSection {
-  blocks: List<Marked>,
+pub data TrackedSection {
+  blocks: List<Tracked>,
   was_in_last_issue: Bool,
   trace: Trace,
   greeting: Size = 0,  // This many of its first blocks don't say what it's about.
@@ -149,7 +149,7 @@ pub data MarkedSection {
   remainder: Fingerprint? = none,
 }
 
-pub fn MarkedSection.body(self) -> [Marked] { @blocks[@greeting..] }
+pub fn TrackedSection.body(self) -> [Tracked] { @blocks[@greeting..] }
 
 fn common_start(one: [Fingerprint], other: [Fingerprint]) -> Size {
   var size: Size = 0
@@ -237,28 +237,28 @@ fn compare(
 }
 
 // Compares an issue with the sender's earlier ones, and then learns from it.
-pub fn Habits.read(edit self, issue: [Section]) -> List<MarkedSection> {
+pub fn Habits.read(edit self, issue: [Section]) -> List<TrackedSection> {
   spec blocks = issue.flat_map(section => section)
   claim result.size == issue.size and @issue_count == old @issue_count + 1
-  claim every at, section in result { section.blocks.map(marked => marked.block) == issue[at] }
+  claim every at, section in result { section.blocks.map(tracked => tracked.block) == issue[at] }
 
   // Each block is judged by the sighting of its own shape, and is then that shape's last sighting.
   claim every section in result {
-    every marked in section.blocks {
-      if shape_of(marked.block) returns shape
+    every tracked in section.blocks {
+      if shape_of(tracked.block) returns shape
           and content_of(alike(blocks, shape)) returns content
           and seen_again((old @sightings).get(shape), content, old @issue_count) returns sighting {
-        marked.history == history((old @sightings).get(shape), content, old @issue_count)
-          and marked.is_only_one == (alike(blocks, shape).size == 1)
+        tracked.history == history((old @sightings).get(shape), content, old @issue_count)
+          and tracked.is_only_one == (alike(blocks, shape).size == 1)
           and @sightings.get(shape) == sighting
       }
     }
   }
 
   claim every section in result {
-    every marked in section.blocks {
-      if shape_of(marked.block) returns shape {
-        marked.had_look_alike == ((old @last_shapes).count(other => other == shape) > 1)
+    every tracked in section.blocks {
+      if shape_of(tracked.block) returns shape {
+        tracked.had_look_alike == ((old @last_shapes).count(other => other == shape) > 1)
       }
     }
   }
@@ -293,11 +293,11 @@ pub fn Habits.read(edit self, issue: [Section]) -> List<MarkedSection> {
     shapes.size - common_start(shapes.reversed(), @last_shapes.reversed())
   }
 
-  var marked = List<List<Marked>>(), start = 0
+  var tracked = List<List<Tracked>>(), start = 0
   for done, section in issue {
-    invariant start == issue[..done].flat_map(earlier => earlier).size and marked.size == done
-    invariant every at, earlier in marked { earlier.map(one => one.block) == issue[at] }
-    invariant every earlier in marked {
+    invariant start == issue[..done].flat_map(earlier => earlier).size and tracked.size == done
+    invariant every at, earlier in tracked { earlier.map(one => one.block) == issue[at] }
+    invariant every earlier in tracked {
       every one in earlier {
         by_shape.has(shape_of(one.block))
           and histories.get(shape_of(one.block)) == (one.history, one.is_only_one)
@@ -306,9 +306,9 @@ pub fn Habits.read(edit self, issue: [Section]) -> List<MarkedSection> {
     }
 
     prove blocks[start..start + section.size] == section
-    marked.push(List.filled_by(section.size, offset => {
+    tracked.push(List.filled_by(section.size, offset => {
       at = start + offset
-      Marked {
+      Tracked {
         block: section[offset],
         history: found[at].0,
         is_only_one: found[at].1,
@@ -323,17 +323,17 @@ pub fn Habits.read(edit self, issue: [Section]) -> List<MarkedSection> {
     start += section.size
   }
 
-  traces = moves.traces(marked, @last_sections)
-  marked_sections = List.filled_by(issue.size, at => MarkedSection {
-    blocks: marked[at],
+  traces = moves.traces(tracked, @last_sections)
+  tracked_sections = List.filled_by(issue.size, at => TrackedSection {
+    blocks: tracked[at],
     was_in_last_issue: @last_sections.has(traces[at].whole),
     trace: traces[at],
   })
 
   @last_sections = Set.of(traces.map(trace => trace.whole))
   if shapes.get(footer_start) is some(shape) { @footer_starts.add(shape) }
-  @report_headlines.extend(report_headlines(marked, headlines))
+  @report_headlines.extend(report_headlines(tracked, headlines))
   @last_shapes = shapes
   @issue_count += 1
-  marked_sections
+  tracked_sections
 }

@@ -2,9 +2,9 @@ import ./samples { blocks_of }
 
 // Returns the history of each block in the last of these issues.
 fn last_histories(issues: [Str]) -> List<History> {
-  var habits = Habits.new(), marked = List<MarkedSection>()
-  for issue in issues { marked = habits.read(sections.divide(blocks_of(issue))) }
-  marked.flat_map(section => section.blocks.map(block => block.history))
+  var habits = Habits.new(), tracked = List<TrackedSection>()
+  for issue in issues { tracked = habits.read(sections.divide(blocks_of(issue))) }
+  tracked.flat_map(section => section.blocks.map(block => block.history))
 }
 
 test "a block is standing once two issues have had it" {
@@ -65,13 +65,13 @@ test "a change of numbers is noticed, whatever text is around them" (
   one: (Int, u8?),
   other: (Int, u8?),
 ) {
-  var habits = Habits.new(), marked = List<MarkedSection>()
+  var habits = Habits.new(), tracked = List<TrackedSection>()
   for (number, decimals) in [one, one, other] {
     text = "{before} {written(number, decimals)}{after}"
-    marked = habits.read([[Block { kind: :paragraph, text }]])
+    tracked = habits.read([[Block { kind: :paragraph, text }]])
   }
 
-  expect marked[0].blocks[0].history == if one == other { :standing } else { :changed }
+  expect tracked[0].blocks[0].history == if one == other { :standing } else { :changed }
 }
 
 // These are ways to write a link that show where it ends.
@@ -97,13 +97,13 @@ test "numbers after a link always count, and its tracking code never does" (
   one: Int,
   other: Int,
 ) {
-  var habits = Habits.new(), marked = List<MarkedSection>()
+  var habits = Habits.new(), tracked = List<TrackedSection>()
   written_links =
     links.map(((link, path)) => link.text.replace("URL", "https://t.example{path.text}"))
   for code, number in [one, one, other] {
     text = "{written_links.join("").replace("CODE", "{code}")}{number}cm."
-    marked = habits.read([blocks.from_plain_text(text)])
+    tracked = habits.read([blocks.from_plain_text(text)])
   }
 
-  expect marked[0].blocks[0].history == if one == other { :standing } else { :changed }
+  expect tracked[0].blocks[0].history == if one == other { :standing } else { :changed }
 }

@@ -6,7 +6,7 @@ import ./blocks { Block }
 import ./boilerplate
 import ./copies { Copies }
 import ./editions { Catalog, Contents }
-import ./habits { Habits, MarkedSection }
+import ./habits { Habits, TrackedSection }
 import ./letters { Letters }
 import ./message { Digest }
 import ./newsletters { Issue, Posted }
@@ -99,26 +99,26 @@ fn Ledger.preview(
   issue: Issue,
   posted: Posted,
   omit: [Entry],
-) -> (Habits, List<MarkedSection>) {
+) -> (Habits, List<TrackedSection>) {
   var habits = @senders.get(issue.sender)?.habits else Habits.new()
   var past_letters = @senders.get(issue.sender)?.letters else Letters.new()
   var past_alerts = @senders.get(issue.sender)?.alerts else Alerts.new()
-  marked = habits.read(sections.divide(issue.blocks()))
-  update = past_letters.read(issue.subject, marked)
-  stories = if update is some(letter) { [letter] } else { boilerplate.strip(marked) }
+  tracked = habits.read(sections.divide(issue.blocks()))
+  update = past_letters.read(issue.subject, tracked)
+  stories = if update is some(letter) { [letter] } else { boilerplate.strip(tracked) }
   (
     habits,
-    past_alerts.read(issue.subject, posted.at, marked, with_remainders(stories, issue, omit)),
+    past_alerts.read(issue.subject, posted.at, tracked, with_remainders(stories, issue, omit)),
   )
 }
 
 // The claims on `left_of` say which lines a story may lose, and with no entries it loses none.
-spec fn has_all_of(held: Story, story: MarkedSection, omit: [Entry]) -> Bool {
+spec fn has_all_of(held: Story, story: TrackedSection, omit: [Entry]) -> Bool {
   held.text.bytes.ends_with(sections.laid_out(omissions.left_of(story, omit)))
 }
 
 // Says whether a story is held for the next digest, under a higher number than `last`.
-spec fn Ledger.holds_after(self, last: Size, story: MarkedSection, omit: [Entry]) -> Bool {
+spec fn Ledger.holds_after(self, last: Size, story: TrackedSection, omit: [Entry]) -> Bool {
   any number, held in @held {
     number > last and held.status is :unlisted and has_all_of(held, story, omit)
   }
@@ -228,11 +228,11 @@ fn Ledger.take_issue(
   if is_past and is_late { return }
 
   if not is_late { sender.newest = posted.at }
-  marked = sender.habits.read(divided)
-  update = sender.letters.read(issue.subject, marked)
-  stories = if update is some(letter) { [letter] } else { boilerplate.strip(marked) }
+  tracked = sender.habits.read(divided)
+  update = sender.letters.read(issue.subject, tracked)
+  stories = if update is some(letter) { [letter] } else { boilerplate.strip(tracked) }
   found =
-    sender.alerts.read(issue.subject, posted.at, marked, with_remainders(stories, issue, omit))
+    sender.alerts.read(issue.subject, posted.at, tracked, with_remainders(stories, issue, omit))
   if is_past {
     intake.past_issues += 1
     return
@@ -242,7 +242,7 @@ fn Ledger.take_issue(
   intake.issues += 1
   intake.stories += fresh.size
   intake.repeats += found.size - fresh.size
-  repeated = sender.copies.read(@issue_ids.size, issue.subject, marked, found, @told)
+  repeated = sender.copies.read(@issue_ids.size, issue.subject, tracked, found, @told)
   is_letter = found.size == 1
   @hold_all(fresh, issue, posted.day, is_late, is_letter, omit)
 
@@ -254,10 +254,10 @@ fn Ledger.take_issue(
 
 // Two stories that only differ in their omitted lines would read the same in a digest.
 fn with_remainders(
-  take stories: List<MarkedSection>,
+  take stories: List<TrackedSection>,
   issue: Issue,
   omit: [Entry],
-) -> List<MarkedSection> {
+) -> List<TrackedSection> {
   if omit.is_empty() { return stories }
 
   is_letter = stories.size == 1
@@ -271,7 +271,7 @@ fn with_remainders(
 
 fn Ledger.hold_all(
   edit self,
-  stories: [MarkedSection],
+  stories: [TrackedSection],
   issue: Issue,
   day: time.Date,
   is_late: Bool,
@@ -294,11 +294,11 @@ fn Ledger.hold_all(
 }
 
 // A story with no headline keeps its first words as its title, even if their line is left out.
-fn title_of(story: MarkedSection, issue: Issue, is_letter: Bool) -> Title {
+fn title_of(story: TrackedSection, issue: Issue, is_letter: Bool) -> Title {
   sections.title(as_held(story, issue, is_letter, []))
 }
 
-fn as_held(story: MarkedSection, issue: Issue, is_letter: Bool, omit: [Entry]) -> List<Block> {
+fn as_held(story: TrackedSection, issue: Issue, is_letter: Bool, omit: [Entry]) -> List<Block> {
   claim sections.laid_out(result).ends_with(sections.laid_out(omissions.left_of(story, omit)))
 
   story_blocks = omissions.left_of(story, omit)

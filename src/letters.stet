@@ -2,7 +2,7 @@
 // notice of a closure comes under "Dempster" and then under "Klondike".
 import bytes { Bytes }
 import ./blocks { Block }
-import ./habits { Marked, MarkedSection }
+import ./habits { Tracked, TrackedSection }
 import ./moves { NewsReason, Trace }
 import ./sections
 import ./topics
@@ -19,9 +19,9 @@ pub Letters is Bytes
 pub fn Letters.new() -> Letters { Letters {} }
 
 // Says whether a letter's old text is news under this subject, and remembers it.
-fn Letters.note(edit self, subject_line: Str, issue: [Marked]) -> Bool {
+fn Letters.note(edit self, subject_line: Str, issue: [Tracked]) -> Bool {
   subject = fingerprint(wording.of(subject_line))
-  text = fingerprint(wording.of(sections.text(issue.map(marked => marked.block))))
+  text = fingerprint(wording.of(sections.text(issue.map(tracked => tracked.block))))
 
   // If a sender only has one subject, that doesn't say what a letter is about.
   has_topics = @text_by_subject.size > 1
@@ -35,7 +35,7 @@ fn Letters.note(edit self, subject_line: Str, issue: [Marked]) -> Bool {
 
 // Learns from an issue. If it's a letter that's news for its subject or its signature, returns it
 // as one story.
-pub fn Letters.read(edit self, subject: Str, issue: [MarkedSection]) -> MarkedSection? {
+pub fn Letters.read(edit self, subject: Str, issue: [TrackedSection]) -> TrackedSection? {
   claim if issue.is_empty() { result is none }
   claim if result is some(story) {
     moves.is_safe_for(story.trace, story.blocks)
@@ -53,11 +53,11 @@ pub fn Letters.read(edit self, subject: Str, issue: [MarkedSection]) -> MarkedSe
 
   if not (has_new_subject or has_new_signature(issue)) { return none }
   reason: NewsReason = if has_new_subject { :new_subject } else { :new_signature }
-  MarkedSection { ..letter, trace: letter.trace.as_news(reason) }
+  TrackedSection { ..letter, trace: letter.trace.as_news(reason) }
 }
 
 // A signature that has lost a line would pass for a second story, and cost the first its subject.
-fn has_new_signature(issue: [MarkedSection]) -> Bool {
+fn has_new_signature(issue: [TrackedSection]) -> Bool {
   issue.any(
     section => section.blocks.first()?.block.is_guessed == true
       and not section.trace.is_carried_over
@@ -65,22 +65,22 @@ fn has_new_signature(issue: [MarkedSection]) -> Bool {
 }
 
 // A guessed heading in the boilerplate that ends an issue is a signature, such as "Jo Smith".
-fn has_heading_above_ending(issue: [Marked]) -> Bool {
-  last = issue.find_last_where(marked => marked.history is not :standing) else return false
-  issue[..last + 1].any(marked => marked.block.kind is :heading(_))
+fn has_heading_above_ending(issue: [Tracked]) -> Bool {
+  last = issue.find_last_where(tracked => tracked.history is not :standing) else return false
+  issue[..last + 1].any(tracked => tracked.block.kind is :heading(_))
 }
 
 // Returns an issue that may be a letter as one story, with its subject as its headline. There's no
 // telling what's boilerplate, so all of it stays.
-pub fn with_subject(subject: Str, issue: [MarkedSection]) -> MarkedSection? {
+pub fn with_subject(subject: Str, issue: [TrackedSection]) -> TrackedSection? {
   top = try issue.first()
   subject_line = blocks.tidy_line(subject)
   body = issue.flat_map(section => section.blocks)
   has_headline = body.first()?.block.kind is some(:heading(_))
-    or body.any(marked => marked.block.is_marked_heading())
+    or body.any(tracked => tracked.block.is_marked_heading())
   if subject_line.is_empty() or has_headline { return none }
 
-  headline = Marked.unseen(Block { kind: :heading(1), text: subject_line })
+  headline = Tracked.unseen(Block { kind: :heading(1), text: subject_line })
   trace = Trace {
     whole: top.trace.whole,
     forms: Set(),
@@ -88,5 +88,5 @@ pub fn with_subject(subject: Str, issue: [MarkedSection]) -> MarkedSection? {
     header_topics: topics.topics_of(top.blocks, 0),
   }
 
-  MarkedSection { blocks: [headline] + body, was_in_last_issue: false, trace }
+  TrackedSection { blocks: [headline] + body, was_in_last_issue: false, trace }
 }

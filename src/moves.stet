@@ -3,7 +3,7 @@
 // The header runs into the top story, the footer into the last, and a department's name into its
 // first. They can't always be taken off, so a story's text depends on where it is.
 import ./boilerplate { is_about_subscribing, is_report }
-import ./habits { Marked }
+import ./habits { Tracked }
 import ./topics
 import ./wording { Fingerprint }
 
@@ -32,30 +32,30 @@ pub fn Trace.as_news(self, reason: NewsReason) -> Trace {
 
 // A section hasn't only moved if it has a news reason, a new block or new numbers. But blocks of
 // one shape are compared together, so if there were several, the new numbers may be another's.
-pub spec fn is_safe_for(trace: Trace, section: [Marked]) -> Bool {
-  if trace.news_reason is not none or any marked in section {
-    marked.history is :new
-      or (marked.history is :changed and marked.is_only_one and not marked.had_look_alike)
+pub spec fn is_safe_for(trace: Trace, section: [Tracked]) -> Bool {
+  if trace.news_reason is not none or any tracked in section {
+    tracked.history is :new
+      or (tracked.history is :changed and tracked.is_only_one and not tracked.had_look_alike)
   } {
     trace.forms.is_empty() and not trace.is_carried_over
   }
 }
 
-fn is_changed(marked: Marked) -> Bool { marked.history is :changed }
-fn is_unique(marked: Marked) -> Bool { marked.is_only_one and not marked.had_look_alike }
+fn is_changed(tracked: Tracked) -> Bool { tracked.history is :changed }
+fn is_unique(tracked: Tracked) -> Bool { tracked.is_only_one and not tracked.had_look_alike }
 
 // These blocks share a section with the story that's at that end of the issue.
 data Frame {
-  header: List<Marked>,
-  footer: List<Marked>,
+  header: List<Tracked>,
+  footer: List<Tracked>,
 
   // A story that ends two issues running hides where the footer starts. Earlier issues showed that.
-  earlier_footers: List<List<Marked>>,
+  earlier_footers: List<List<Tracked>>,
 }
 
 // Returns each end of a section that has been a footer before.
-fn footers_in(section: [Marked]) -> List<List<Marked>> {
-  var footers = List<List<Marked>>()
+fn footers_in(section: [Tracked]) -> List<List<Tracked>> {
+  var footers = List<List<Tracked>>()
   for at in 1..section.size {
     if section[at].is_in_footer and section[at].has_started_footer {
       footers.push(copy section[at..])
@@ -65,29 +65,29 @@ fn footers_in(section: [Marked]) -> List<List<Marked>> {
   footers
 }
 
-fn frame_of(issue: [List<Marked>]) -> Frame {
-  top = issue.first_where(section => not section.all(marked => marked.is_in_header))
-  bottom = issue.last_where(section => not section.all(marked => marked.is_in_footer))
-  footer = bottom?.filter(marked => marked.is_in_footer) else []
+fn frame_of(issue: [List<Tracked>]) -> Frame {
+  top = issue.first_where(section => not section.all(tracked => tracked.is_in_header))
+  bottom = issue.last_where(section => not section.all(tracked => tracked.is_in_footer))
+  footer = bottom?.filter(tracked => tracked.is_in_footer) else []
   last_story = issue.last_where(section => not footers_in(section).is_empty())
   footers = last_story.map(section => footers_in(section)) else []
   Frame {
-    header: top?.filter(marked => marked.is_in_header) else [],
+    header: top?.filter(tracked => tracked.is_in_header) else [],
     earlier_footers: footers.filter(earlier => earlier != footer),
     footer,
   }
 }
 
 // Returns the headings above a section's headline, such as a masthead or a department's name.
-pub fn above_headline(section: [Marked]) -> [Marked] {
-  text_start = section.find_where(marked => marked.block.kind is :paragraph) else 0
+pub fn above_headline(section: [Tracked]) -> [Tracked] {
+  text_start = section.find_where(tracked => tracked.block.kind is :paragraph) else 0
   section[..max(text_start - 1, 0)]
 }
 
 // A report's footer counts as part of it, as far as a paragraph about subscribing.
-fn footer_start(blocks: [Marked], ends_report: Bool) -> Size {
+fn footer_start(blocks: [Tracked], ends_report: Bool) -> Size {
   blocks.find_where(
-    marked => marked.is_in_footer and (is_about_subscribing(marked) or not ends_report)
+    tracked => tracked.is_in_footer and (is_about_subscribing(tracked) or not ends_report)
   ) else blocks.size
 }
 
@@ -99,49 +99,53 @@ fn Frame.for_reports(self) -> Frame {
   Frame { header: @header, footer: copy @footer[footer_start(@footer, true)..], earlier_footers }
 }
 
-fn texts(blocks: [Marked]) -> List<Text> { blocks.map(marked => marked.block.text) }
+fn texts(blocks: [Tracked]) -> List<Text> { blocks.map(tracked => tracked.block.text) }
 
 // Returns a story's fingerprints with none, some and all of a footer added. The footer's first
 // lines may really be a sign-off, such as "Read more", which the story has wherever it is.
-fn with_footer(story: [Marked], footer: [Marked]) -> List<Fingerprint> {
-  if not story.any(marked => marked.block.kind is :paragraph) { return [] }
+fn with_footer(story: [Tracked], footer: [Tracked]) -> List<Fingerprint> {
+  if not story.any(tracked => tracked.block.kind is :paragraph) { return [] }
   last = story[story.size - 1]
-  sign_off = footer.find_where(marked => marked.block == last.block).map(at => at + 1) else 0
+  sign_off = footer.find_where(tracked => tracked.block == last.block).map(at => at + 1) else 0
   start = max(footer_start(footer, is_report(story)), sign_off)
   wording.with_each_ending(texts(story), texts(footer[start..]))
 }
 
 // Does the same for a story that may run into the footer already.
-fn with_endings(story: [Marked], footer: [Marked]) -> List<Fingerprint> {
-  text_start = story.find_where(marked => marked.block.kind is :paragraph) else return []
+fn with_endings(story: [Tracked], footer: [Tracked]) -> List<Fingerprint> {
+  text_start = story.find_where(tracked => tracked.block.kind is :paragraph) else return []
   if not story[story.size - 1].is_in_footer { return with_footer(story, footer) }
-  news_end = story.find_last_where(marked => is_changed(marked)).map(at => at + 1) else 0
+  news_end = story.find_last_where(tracked => is_changed(tracked)).map(at => at + 1) else 0
   end = max(news_end + footer_start(story[news_end..], is_report(story)), text_start + 1)
   wording.with_each_ending(texts(story[..end]), texts(story[end..]))
 }
 
 // Returns a section with and without the header and the headings above its headline.
-fn beginnings_of(section: [Marked], header: [Marked], department: [Marked]) -> List<List<Marked>> {
+fn beginnings_of(
+  section: [Tracked],
+  header: [Tracked],
+  department: [Tracked],
+) -> List<List<Tracked>> {
   shorter = [
-    section.filter(marked => not marked.is_in_header),
+    section.filter(tracked => not tracked.is_in_header),
     copy section[above_headline(section).size..],
   ]
-  longer: List<List<Marked>> = [header + section, department + section]
-  changes = section.count(marked => is_changed(marked))
+  longer: List<List<Tracked>> = [header + section, department + section]
+  changes = section.count(tracked => is_changed(tracked))
   if changes == 0 { return [copy section] + shorter + longer }
 
   // Two towns may have swapped readings. So a report keeps its numbers, and is only known apart
   // from what's above it if its first block tells it from the others.
   named = shorter.filter(
-    story => story.count(marked => is_changed(marked)) == changes and is_unique(story[0])
+    story => story.count(tracked => is_changed(tracked)) == changes and is_unique(story[0])
   )
   [copy section] + named + if is_unique(section[0]) { longer } else { [] }
 }
 
 fn forms_of(
-  section: [Marked],
+  section: [Tracked],
   frame: Frame,
-  department: [Marked],
+  department: [Tracked],
   last_sections: Set<Fingerprint>,
 ) -> Set<Fingerprint> {
   beginnings = beginnings_of(section, frame.header, department)
@@ -158,16 +162,18 @@ fn forms_of(
 
 // `department` has the last headings that were above a headline, earlier in the issue.
 fn trace_of(
-  section: [Marked],
+  section: [Tracked],
   frame: Frame,
-  department: [Marked],
+  department: [Tracked],
   last_sections: Set<Fingerprint>,
 ) -> Trace {
   claim is_safe_for(result, section)
 
   whole = wording.fingerprint(wording.of(texts(section).join(" ")))
   header_topics = topics.in_header(section) + topics.in_department(section, department)
-  if section.any(marked => marked.history is :new or (is_changed(marked) and is_unique(marked))) {
+  if section.any(
+    tracked => tracked.history is :new or (is_changed(tracked) and is_unique(tracked))
+  ) {
     return Trace { whole, forms: Set(), is_carried_over: false, header_topics }
   }
 
@@ -181,15 +187,15 @@ fn trace_of(
 }
 
 // `last_sections` has the `whole` of each section in the sender's last issue.
-pub fn traces(issue: [List<Marked>], last_sections: Set<Fingerprint>) -> List<Trace> {
+pub fn traces(issue: [List<Tracked>], last_sections: Set<Fingerprint>) -> List<Trace> {
   claim result.size == issue.size
   claim every at, section in issue { is_safe_for(result[at], section) }
 
   frame = frame_of(issue)
   report_frame = frame.for_reports()
-  var traces = List<Trace>(), department = List<Marked>()
+  var traces = List<Trace>(), department = List<Tracked>()
   for section in issue {
-    has_changed = section.any(marked => is_changed(marked))
+    has_changed = section.any(tracked => is_changed(tracked))
     traces.push(
       trace_of(section, if has_changed { report_frame } else { frame }, department, last_sections)
     )

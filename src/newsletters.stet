@@ -27,7 +27,7 @@ pub port Newsletters {
 pub fn Issue.blocks(self) -> List<Block> {
   found = @parts.flat_map(part => match part {
     :plain(text) => blocks.from_plain_text(text)
-    :html(marked) => marked.filter_map(block => block.tidied())
+    :html(parsed) => parsed.filter_map(block => block.tidied())
   })
 
   blocks.with_guessed_headings(found)

@@ -1,7 +1,7 @@
 // Leaves out the lines that the reader names by their first words, such as photo credits.
 import unicode
 import ./blocks { Block }
-import ./habits { Marked, MarkedSection }
+import ./habits { Tracked, TrackedSection }
 import ./wording { Entry, searchable }
 
 // Says whether a line starts with an entry's whole words, in a row.
@@ -78,21 +78,21 @@ proof fn joined_has_each(lines: [Str]) {
 
 // A block also counts as changed if only its punctuation has. But "Read more..." in place of
 // "Read more" mustn't keep that line in every story from then on.
-fn makes_a_report(marked: Marked) -> Bool {
-  marked.heads_report
-    or (marked.history is :changed | :variable and wording.has_number(marked.block.text))
+fn makes_a_report(tracked: Tracked) -> Bool {
+  tracked.heads_report
+    or (tracked.history is :changed | :variable and wording.has_number(tracked.block.text))
 }
 
 // A letter's numbers may be in its subject, as in "Klondike: 15 cm". One that has a news reason has
 // that subject as its first block.
-fn reports_in_subject(story: MarkedSection) -> Bool {
+fn reports_in_subject(story: TrackedSection) -> Bool {
   story.trace.news_reason is some(:new_subject | :new_signature)
     and story.blocks.first() is some(subject)
     and wording.has_number(subject.block.text)
 }
 
-fn keeps_every_line(story: MarkedSection) -> Bool {
-  reports_in_subject(story) or story.blocks.any(marked => makes_a_report(marked))
+fn keeps_every_line(story: TrackedSection) -> Bool {
+  reports_in_subject(story) or story.blocks.any(tracked => makes_a_report(tracked))
 }
 
 // A heading that starts a story is its headline, and stays even if it was guessed.
@@ -102,8 +102,8 @@ spec fn shortened(story: [Block], entries: [Entry]) -> [Block] {
 }
 
 // Returns the blocks that the reader gets of a story. A report stays whole.
-pub fn left_of(story: MarkedSection, entries: [Entry]) -> List<Block> {
-  spec given = story.blocks.map(marked => marked.block)
+pub fn left_of(story: TrackedSection, entries: [Entry]) -> List<Block> {
+  spec given = story.blocks.map(tracked => tracked.block)
 
   // The entries never cost a marked heading, a headline that starts its story, or a line that
   // starts with none of them.
@@ -131,9 +131,9 @@ pub fn left_of(story: MarkedSection, entries: [Entry]) -> List<Block> {
 
   // Nothing goes if there are no entries, or from a story whose numbers have ever changed, or from
   // one under a report's headline, or from a letter that's news under a subject with a number.
-  spec is_report = (any marked in story.blocks {
-    marked.heads_report
-      or (marked.history is :changed | :variable and wording.has_number(marked.block.text))
+  spec is_report = (any tracked in story.blocks {
+    tracked.heads_report
+      or (tracked.history is :changed | :variable and wording.has_number(tracked.block.text))
   })
     or (story.trace.news_reason is some(:new_subject | :new_signature)
       and given.first() is some(subject)
@@ -151,7 +151,7 @@ pub fn left_of(story: MarkedSection, entries: [Entry]) -> List<Block> {
       }
   }
 
-  whole = story.blocks.map(marked => marked.block)
+  whole = story.blocks.map(tracked => tracked.block)
   if entries.is_empty() or keeps_every_line(story) { return whole }
 
   var left = List<Block>()

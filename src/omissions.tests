@@ -160,10 +160,10 @@ fn without_credits(paragraph: [Line]) -> List<Line> {
 test "stories lose just their named lines, and are otherwise as with no entries" (drawn: Drawn) {
   var stories = List<Text>(), expected = List<Text>()
   for at, (has_headline, paragraphs) in drawn {
-    (marked_up, headline) = if has_headline { ("## Read more|", "Read more\n") } else { ("", "") }
+    (markup, headline) = if has_headline { ("## Read more|", "Read more\n") } else { ("", "") }
     whole = paragraphs.map(lines => lines.map(line => line))
     left = whole.map(lines => without_credits(lines)).filter(lines => lines.size > 0)
-    stories.push(marked_up + written(whole, at))
+    stories.push(markup + written(whole, at))
     expected.push(headline + written(if left.is_empty() { whole } else { left }, at))
   }
 

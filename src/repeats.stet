@@ -1,6 +1,6 @@
 // Recognizes a story that the reader already has, or that's already held.
 import bytes { Bytes }
-import ./habits { Marked, MarkedSection }
+import ./habits { Tracked, TrackedSection }
 import ./moves
 import ./sections
 import ./topics { topic_of, topics_of }
@@ -28,20 +28,20 @@ pub fn Told.new() -> Told { Told {} }
 
 // Returns how many of a story's headings are the newsletter's own. If they don't recur, they may
 // be its real headline, above a byline that other stories share.
-fn regular_headings(story: [Marked]) -> Int {
+fn regular_headings(story: [Tracked]) -> Int {
   above = moves.above_headline(story)
-  if above.all(marked => marked.history is :standing) { above.size } else { 0 }
+  if above.all(tracked => tracked.history is :standing) { above.size } else { 0 }
 }
 
 // A line such as "3 min read", which many stories in an issue have, says nothing about this one.
-fn has_new_numbers(story: [Marked]) -> Bool {
-  story.any(marked => marked.history is :changed and marked.is_only_one)
+fn has_new_numbers(story: [Tracked]) -> Bool {
+  story.any(tracked => tracked.history is :changed and tracked.is_only_one)
 }
 
 // With no headline, a report's topic may change with its wording, and so miss an edition.
-fn may_have_changed_back(story: [Marked]) -> Bool {
+fn may_have_changed_back(story: [Tracked]) -> Bool {
   has_new_numbers(story)
-    or (story.any(marked => marked.history is :changed) and story[0].block.kind is :paragraph)
+    or (story.any(tracked => tracked.history is :changed) and story[0].block.kind is :paragraph)
 }
 
 // A report that has changed back, as when a road closes a second time, is news although its text is
@@ -66,7 +66,7 @@ fn is_repeat(told_in: Size?, is_update: Bool, senders_last_issue: Size?) -> Bool
 // Says whether the reader has all that's left of a story once its named lines are omitted. Unless
 // its sender's last issue said the same, it may have changed back unnoticed, so it's an update.
 fn repeats_remainder(
-  story: MarkedSection,
+  story: TrackedSection,
   record: SenderRecord,
   story_by_remainder: Map<Fingerprint, Fingerprint>,
   told: Map<Fingerprint, Size>,
@@ -83,7 +83,7 @@ type LastWord = nothing | same | different
 // same if that has its whole section.
 fn last_word(
   by_topic: Map<Fingerprint, List<Fingerprint>>,
-  story: MarkedSection,
+  story: TrackedSection,
   key: Fingerprint,
 ) -> LastWord {
   // A sender that has said nothing on a story's topics hasn't said something else.
@@ -105,7 +105,7 @@ fn last_word(
 
 // Says whether a story is as it was the last time, apart from a header or a footer.
 fn has_only_moved(
-  story: MarkedSection,
+  story: TrackedSection,
   word: LastWord,
   record: SenderRecord,
   told: Map<Fingerprint, Size>,
@@ -128,7 +128,7 @@ table Verdict      | is_kept: Bool {
 }
 
 fn judge(
-  story: MarkedSection,
+  story: TrackedSection,
   key: Fingerprint,
   record: SenderRecord,
   story_by_remainder: Map<Fingerprint, Fingerprint>,
@@ -147,21 +147,21 @@ fn judge(
 // Returns the form in which a story that has moved was told, if it was alone on its topic. The
 // topic has to keep that, since a form with the footer is no use once the footer has changed.
 fn told_form(
-  story: MarkedSection,
+  story: TrackedSection,
   said: [Fingerprint],
   told: Map<Fingerprint, Size>,
 ) -> Fingerprint? {
   [form] = said.filter(form => told.has(form)) else return none
 
   // A report may have shared its topic with one like it, whose old numbers mustn't be kept.
-  is_in_doubt = story.blocks.any(marked => marked.history is :changed)
+  is_in_doubt = story.blocks.any(tracked => tracked.history is :changed)
   if is_in_doubt and not story.trace.forms.has(form) { return none }
   if said.any(other => story.trace.forms.has(other)) { form } else { none }
 }
 
 // A story is known by what the reader would be sent.
-pub fn key_of(story: MarkedSection) -> Fingerprint {
-  fingerprint(wording.of(sections.text(story.blocks.map(marked => marked.block))))
+pub fn key_of(story: TrackedSection) -> Fingerprint {
+  fingerprint(wording.of(sections.text(story.blocks.map(tracked => tracked.block))))
 }
 
 // Returns the issue that a story's last copy came in.
@@ -195,8 +195,8 @@ pub spec fn Told.has_just_had(self, sender: Str, key: Fingerprint) -> Bool {
 pub spec fn Told.had_other_form(
   self,
   sender: Str,
-  story: MarkedSection,
-  above: [MarkedSection],
+  story: TrackedSection,
+  above: [TrackedSection],
 ) -> Bool {
   any form in story.trace.forms {
     @has_form(sender, form)
@@ -206,11 +206,11 @@ pub spec fn Told.had_other_form(
 
 // This covers an alert or a letter that has a news reason, and a report whose numbers have changed.
 // They may only seem to have, if the last issue had the same report and another like it.
-pub spec fn has_changed(story: MarkedSection) -> Bool {
-  story.trace.news_reason is not none or any marked in story.blocks {
-    marked.history is :changed
-      and marked.is_only_one
-      and not (marked.had_look_alike and story.trace.is_carried_over)
+pub spec fn has_changed(story: TrackedSection) -> Bool {
+  story.trace.news_reason is not none or any tracked in story.blocks {
+    tracked.history is :changed
+      and tracked.is_only_one
+      and not (tracked.had_look_alike and story.trace.is_carried_over)
   }
 }
 
@@ -219,17 +219,17 @@ spec fn Told.said_by(self, sender: Str) -> Map<Fingerprint, List<Fingerprint>> {
 }
 
 // A story that has been told is only told again if its sender has said something else since.
-pub spec fn Told.may_tell(self, sender: Str, story: MarkedSection) -> Bool {
+pub spec fn Told.may_tell(self, sender: Str, story: TrackedSection) -> Bool {
   not @has(key_of(story))
     or story.trace.news_reason is not none
-    or (any marked in story.blocks { marked.history is :changed and marked.is_only_one })
+    or (any tracked in story.blocks { tracked.history is :changed and tracked.is_only_one })
     or last_word(@said_by(sender), story, key_of(story)) is :different
 }
 
 // Adds a story to what its issue says on each topic. `before` is what its sender last said.
 fn add_to_topics(
   edit by_topic: Map<Fingerprint, List<Fingerprint>>,
-  story: MarkedSection,
+  story: TrackedSection,
   key: Fingerprint,
   verdict: Verdict,
   before: Map<Fingerprint, List<Fingerprint>>,
@@ -251,8 +251,8 @@ pub fn Told.keep_new(
   edit self,
   sender: Str,
   issue: Size,
-  stories: [MarkedSection],
-) -> List<MarkedSection> {
+  stories: [TrackedSection],
+) -> List<TrackedSection> {
   proved require every story in stories { moves.is_safe_for(story.trace, story.blocks) }
   claim every story in result {
     any given in stories { identical(given, story) }
@@ -300,7 +300,7 @@ pub fn Told.keep_new(
   }
 
   edit record = @senders.get_or_insert(sender, SenderRecord {})
-  var kept = List<MarkedSection>(), by_topic = Map<Fingerprint, List<Fingerprint>>()
+  var kept = List<TrackedSection>(), by_topic = Map<Fingerprint, List<Fingerprint>>()
   for at, story in stories {
     invariant identical(record.by_topic, (old self).said_by(sender))
     invariant every other in kept {

@@ -5,8 +5,8 @@ import ./samples { blocks_of }
 fn new_counts(issues: [(Str, Str)]) -> List<Int> {
   var told = Told.new(), senders = Map<Text, Habits>(), counts = List<Int>()
   for number, (sender, text) in issues {
-    marked = senders.get_or_insert(sender, Habits.new()).read(sections.divide(blocks_of(text)))
-    counts.push(told.keep_new(sender, number, marked).size)
+    tracked = senders.get_or_insert(sender, Habits.new()).read(sections.divide(blocks_of(text)))
+    counts.push(told.keep_new(sender, number, tracked).size)
   }
 
   counts
