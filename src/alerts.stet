@@ -38,7 +38,7 @@ fn headline_words(alert: [Tracked], subject: Str) -> List<Fingerprint> {
   masthead = moves.above_headline(alert).count(tracked => tracked.is_in_header)
   headlines = sections.headlines(alert[masthead..].map(tracked => tracked.block))
   headline = if headlines.is_empty() { blocks.tidy_line(subject) } else { headlines.join(" ") }
-  wording.words(blocks.unmarked(headline)).map(word => fingerprint(word))
+  wording.words(blocks.without_strike_notes(headline)).map(word => fingerprint(word))
 }
 
 fn Alerts.alert_in(self, issue: [TrackedSection], stories: [TrackedSection]) -> TrackedSection? {

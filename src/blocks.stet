@@ -1,7 +1,7 @@
 // An issue's text is a list of blocks, whether it came as HTML or as plain text.
 import unicode
 
-// As in HTML, 1 is the largest heading. Level 7 is for a line that only looks like a headline.
+// As in HTML, 1 is the largest heading. Only a guessed one can be smaller than HTML's 6.
 pub type Level = Int where 1 <= it <= 7
 
 // A paragraph may have several lines, as a list or a table does. A divider has no text.
@@ -14,10 +14,12 @@ pub data Block {
   is_table: Bool = false,    // It's from an HTML table, so "|" parts the cells in its lines.
 }
 
+// The sender has marked such a heading as one, by a tag, a "#" or an underline.
 pub fn Block.is_marked_heading(self) -> Bool { @kind is :heading(_) and not @is_guessed }
 
+// A guessed heading's level goes by its looks. html_blocks.py puts a bold one between these two.
 const capitals_level = 5
-pub const guessed_level = 7
+pub const plain_line_level = 7
 const max_headline_chars = 70
 
 // A longer first line may just be a sentence that was wrapped.
@@ -74,9 +76,9 @@ fn is_rule(line: Str) -> Bool {
 }
 
 fn markdown_heading(line: Str) -> Block? {
-  (marks, title) = line.cut(' ')
-  if marks.size > 6 or not marks.bytes.all(byte => byte == '#') { return none }
-  Block { kind: :heading(try Level.of(marks.size)), text: try title }
+  (hashes, title) = line.cut(' ')
+  if hashes.size > 6 or not hashes.bytes.all(byte => byte == '#') { return none }
+  Block { kind: :heading(try Level.of(hashes.size)), text: try title }
 }
 
 fn end_paragraph(edit blocks: List<Block>, edit lines: List<Text>) {
@@ -131,12 +133,12 @@ fn is_short(text: Str) -> Bool {
   not ".,;!".has(last) and not text.has('\n') and text.char_count() <= max_headline_chars
 }
 
-// Takes out the marks that html_blocks.py puts around struck-out text. They aren't the sender's, so
+// Takes out the notes that html_blocks.py puts around struck-out text. They aren't the sender's, so
 // they mustn't decide what kind of line it is.
-pub fn unmarked(text: Str) -> Text {
+pub fn without_strike_notes(text: Str) -> Text {
   var plain = "", rest = text
-  while rest.cut_text("[struck out: ") is (before, some(marked))
-      and marked.cut(']') is (struck, some(after)) {
+  while rest.cut_text("[struck out: ") is (before, some(note))
+      and note.cut(']') is (struck, some(after)) {
     plain.add("{before}{struck}")
     rest = after
   }
@@ -146,7 +148,7 @@ pub fn unmarked(text: Str) -> Text {
 
 // A reading such as "Dawson -30" or "Dempster: closed" is short too, but belongs to its report.
 fn looks_like_headline(line: Str) -> Bool {
-  text = unmarked(line)
+  text = without_strike_notes(line)
   if not is_short(text) or text.has(':') { return false }
   first = text.char_list()[0]
   ending = text.words().list().last_items(2).join(" ")
@@ -154,20 +156,21 @@ fn looks_like_headline(line: Str) -> Bool {
 }
 
 fn guessed_heading(line: Block) -> Block {
-  is_in_capitals = unmarked(line.text) == unicode.upper(unmarked(line.text))
-  level: Level = if is_in_capitals { capitals_level } else { guessed_level }
+  text = without_strike_notes(line.text)
+  is_in_capitals = text == unicode.upper(text)
+  level: Level = if is_in_capitals { capitals_level } else { plain_line_level }
   Block { ..line, kind: :heading(level), is_guessed: true }
 }
 
 // Returns the headline and the rest, if there's no blank line between them.
 fn split_lead_line(text: Str) -> (Str, Str)? {
   (lead, some(rest)) = text.cut('\n') else return none
-  next_line = unmarked(rest.cut('\n').0)
+  next_line = without_strike_notes(rest.cut('\n').0)
   is_headline = looks_like_headline(lead)
-    and unmarked(lead).char_count() <= max_lead_line_chars
+    and without_strike_notes(lead).char_count() <= max_lead_line_chars
     and not looks_like_headline(next_line)
     and not unicode.is_lower(try next_line.char_list().first())
-    and unmarked(rest).words().count() >= 4
+    and without_strike_notes(rest).words().count() >= 4
 
   if is_headline { (lead, rest) } else { none }
 }

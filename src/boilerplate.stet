@@ -2,7 +2,7 @@
 //
 // Only standing blocks at either end go. One that's further in is part of a story. A report is kept
 // whole, since its unchanged lines can't be told from a header or a footer.
-import ./blocks { unmarked }
+import ./blocks { without_strike_notes }
 import ./habits { Tracked, TrackedSection }
 import ./moves
 import ./sections
@@ -32,7 +32,7 @@ fn is_all_boilerplate(section: TrackedSection) -> Bool {
 
 // A reading is a line such as "Dempster: closed". A run of them stays together.
 fn is_reading(tracked: Tracked) -> Bool {
-  text = unmarked(tracked.block.text)
+  text = without_strike_notes(tracked.block.text)
   (label, some(value)) = text.cut_text(": ") else return false
   label.size <= max_label_bytes and not value.contains("://") and not value.has('@')
 }

@@ -29,7 +29,7 @@ test "a header and a footer go, whether or not rules set them off" {
   expect third_issue(pattern) == ["On wolves|wolves came."]
 }
 
-test "a letter keeps its masthead, and loses its signature unless it's a report" {
+test "a story with no headline keeps the masthead, and loses the footer unless it's a report" {
   expect third_issue("TIMES|since 1900.|NEWS came.|box 12.") == ["TIMES|since 1900.|wolves came."]
   expect third_issue("TIMES|since 1900.|NEWS came.|roads: NUM cm.|box 12.")
     == ["TIMES|since 1900.|wolves came.|roads: 12 cm.|box 12."]

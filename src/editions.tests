@@ -203,7 +203,7 @@ test "a footer that mentions an entry doesn't make its issue the newest" {
   expect outdated_after(daily("STORIES|---|call for the road report.", days)) == []
 }
 
-test "a late edition only loses its mark if it has been outdated" {
+test "a late edition only stops saying that it's not the latest if it has been outdated" {
   (late, repeat) = (sample_issue(11, mayo), sample_issue(13, mayo))
   (newer, is_behind) = each(("## Fox|fox.", true), ("## Dawson forecast|calm.", false))
   first = sample_issue(12, "{newer}|## Owl|owl.")

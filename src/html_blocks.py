@@ -128,7 +128,7 @@ class BlockParser(HTMLParser):
         if tag == "tr" or tag in ROW_GROUP_TAGS:
             self.end_row(tag)
         elif tag in LAYOUT_TAGS:
-            self.mark_layout()
+            self.count_as_layout()
 
         names = f"{tag} {attributes.get('id', '')} {attributes.get('class', '')}".lower()
         is_footer = "footer" in names and not any(self.open_tags[outer] for outer in TAGS_WITH_FOOTERS)
@@ -164,7 +164,7 @@ class BlockParser(HTMLParser):
         self.cells.append([])
         row.cells.append((table.grid.place(attributes), [self.cells[-1]]))
 
-    def mark_layout(self):
+    def count_as_layout(self):
         if row := self.stack[-1].table.row:
             row.is_layout = True
 
@@ -231,11 +231,11 @@ class BlockParser(HTMLParser):
 
     def add_divider(self):
         self.end_block()
-        self.mark_layout()
+        self.count_as_layout()
         self.add(Kind.divider, "")
 
     def end_block(self):
-        cells = [with_marks(cell).strip() for cell in self.cells]
+        cells = [with_strike_notes(cell).strip() for cell in self.cells]
         runs, is_bold, level = self.cells, self.is_all_bold, self.stack[-1].level
         self.cells, self.is_all_bold = [[]], True
         if (row := self.stack[-1].table.row) and row.cells:
@@ -271,7 +271,7 @@ def as_one_line(row, width):
         return None
     filled = {}
     for column, paragraphs in row.cells:
-        texts = [text for runs in paragraphs if TRIMMED_LINE.search(text := with_marks(runs))]
+        texts = [text for runs in paragraphs if TRIMMED_LINE.search(text := with_strike_notes(runs))]
         if len(texts) > 1:
             return None
         if texts:
@@ -288,8 +288,8 @@ def joined(blocks):
     return [group[0]._replace(text="\n".join(block.text for block in group)) for group in groups]
 
 
-def with_marks(runs):
-    """Joins some runs, and marks each line of those that are struck out."""
+def with_strike_notes(runs):
+    """Joins some runs, and puts a note around each line of those that are struck out."""
     pieces = []
     for strike, group in groupby(runs, key=lambda run: run.strike):
         text = "".join(run.text for run in group)

@@ -165,7 +165,7 @@ fn Ledger.take_issue(
     }
   }
 
-  // They're marked as late just when a newer issue came first.
+  // They count as late just when a newer issue came first.
   claim every number, added in @held { (old @held).has(number) or added.is_late == has_newer }
 
   // Each of its stories has come before in another form, or else counts as told from now on.
@@ -243,12 +243,12 @@ fn Ledger.take_issue(
   intake.stories += fresh.size
   intake.repeats += found.size - fresh.size
   repeated = sender.copies.read(@issue_ids.size, issue.subject, tracked, found, @told)
-  is_letter = found.size == 1
-  @hold_all(fresh, issue, posted.day, is_late, is_letter, omit)
+  is_alert = found.size == 1
+  @hold_all(fresh, issue, posted.day, is_late, is_alert, omit)
 
   // An issue that's dated in the future would outdate all that its sender has yet to send.
   date = min(posted.at, now)
-  titles = found.map(story => title_of(story, issue, is_letter))
+  titles = found.map(story => title_of(story, issue, is_alert))
   @catalog.add(@issue_ids.size, Contents { sender: issue.sender, date, titles }, repeated)
 }
 
@@ -260,9 +260,9 @@ fn with_remainders(
 ) -> List<TrackedSection> {
   if omit.is_empty() { return stories }
 
-  is_letter = stories.size == 1
+  is_alert = stories.size == 1
   for edit story in stories {
-    text = sections.text(as_held(story, issue, is_letter, omit))
+    text = sections.text(as_held(story, issue, is_alert, omit))
     story.remainder = wording.fingerprint(wording.of(text))
   }
 
@@ -275,7 +275,7 @@ fn Ledger.hold_all(
   issue: Issue,
   day: time.Date,
   is_late: Bool,
-  is_letter: Bool,
+  is_alert: Bool,
   omit: [Entry],
 ) {
   claim @adds_to(old self)
@@ -288,32 +288,32 @@ fn Ledger.hold_all(
   claim identical(@told, old @told)
 
   for story in stories {
-    text = sections.text(as_held(story, issue, is_letter, omit))
-    @hold(issue, day, is_late, key_of(story), title_of(story, issue, is_letter), text)
+    text = sections.text(as_held(story, issue, is_alert, omit))
+    @hold(issue, day, is_late, key_of(story), title_of(story, issue, is_alert), text)
   }
 }
 
 // A story with no headline keeps its first words as its title, even if their line is left out.
-fn title_of(story: TrackedSection, issue: Issue, is_letter: Bool) -> Title {
-  sections.title(as_held(story, issue, is_letter, []))
+fn title_of(story: TrackedSection, issue: Issue, is_alert: Bool) -> Title {
+  sections.title(as_held(story, issue, is_alert, []))
 }
 
-fn as_held(story: TrackedSection, issue: Issue, is_letter: Bool, omit: [Entry]) -> List<Block> {
+fn as_held(story: TrackedSection, issue: Issue, is_alert: Bool, omit: [Entry]) -> List<Block> {
   claim sections.laid_out(result).ends_with(sections.laid_out(omissions.left_of(story, omit)))
 
   story_blocks = omissions.left_of(story, omit)
-  if is_letter { headed(story_blocks, issue) } else { story_blocks }
+  if is_alert { headed(story_blocks, issue) } else { story_blocks }
 }
 
-// A letter's subject is its headline, if it has no other.
-fn headed(letter: [Block], issue: Issue) -> List<Block> {
-  claim sections.text(result).ends_with(sections.text(letter))
+// An alert is the only story of its issue, so the subject is its headline if it has no other.
+fn headed(alert: [Block], issue: Issue) -> List<Block> {
+  claim sections.text(result).ends_with(sections.text(alert))
 
   subject = blocks.tidy_line(issue.subject)
-  if subject.is_empty() or not sections.headlines(letter).is_empty() { return copy letter }
+  if subject.is_empty() or not sections.headlines(alert).is_empty() { return copy alert }
   headline = Block { kind: :heading(1), text: subject }
-  proof sections.heading_keeps_text(headline, letter)
-  [headline] + letter
+  proof sections.heading_keeps_text(headline, alert)
+  [headline] + alert
 }
 
 fn Ledger.hold(

@@ -506,8 +506,8 @@ type Road = dempster | klondike | alaska
 type State = open | icy | closed
 type RoadStates = List<(Road, State)> where it.size <= 12
 
-// An alert names its road in its subject. Its state is in the text, or else in the subject too.
-test "each change in a sender's alerts is taken, and one that only repeats the last isn't" (
+// A letter names its road in its subject. Its state is in the text, or else in the subject too.
+test "each change in a sender's letters is taken, and one that only repeats the last isn't" (
   drawn: RoadStates,
   footer: Footer,
   is_all_in_subject: Bool,
@@ -652,12 +652,12 @@ test "a report is whole when its wording changes" {
     == ["Roads\nthe Dempster is closed.\n\nthe Klondike is closed.\n\nthe Canol is closed."]
 }
 
-table Edition | text: Str {
-  shallow     | "expect 4 cm."
-  deep        | "expect 15 cm."
-  wet         | "expect 15 cm of slush."
-  closed      | "it is closed."
-  longer      | "it is closed.|### Detour|go by Faro."
+table Condition | text: Str {
+  shallow       | "expect 4 cm."
+  deep          | "expect 15 cm."
+  wet           | "expect 15 cm of slush."
+  closed        | "it is closed."
+  longer        | "it is closed.|### Detour|go by Faro."
 }
 
 table Headline | text: Str {
@@ -666,26 +666,26 @@ table Headline | text: Str {
   numbered     | "Road report 12"
 }
 
-data ReportWeek { edition: Edition, headline: Headline, news: Count, report_at: Position }
+data ReportWeek { condition: Condition, headline: Headline, news: Count, report_at: Position }
 type ReportWeeks = List<ReportWeek> where it.size <= 8
 
 // Only the past issues show that its numbers change.
-test "each new edition of a report is taken whole, however it's worded" (
+test "a report is taken whole each time that it changes, however it's worded" (
   weeks: ReportWeeks,
   header: Header,
   footer: Footer,
 ) {
-  lines = "the Dempster is shut.|EDITION|the Canol is shut."
+  lines = "the Dempster is shut.|CONDITION|the Canol is shut."
   frame =
     "{header.text}{if header is :bare | :greeting { "# Times|" } else { "" }}STORIES{footer.text}"
   var ledger = Ledger.new()
   for day in 1..=2 {
-    report = "## Road report|{lines.replace("EDITION", "expect {day} cm.")}"
+    report = "## Road report|{lines.replace("CONDITION", "expect {day} cm.")}"
     _ = ledger.add([sample_issue(day, frame.replace("STORIES", report))])
   }
 
   for number, week in weeks {
-    body = lines.replace("EDITION", week.edition.text)
+    body = lines.replace("CONDITION", week.condition.text)
     var stories = news_of_week(number, week.news).map(news => "## {news}|about {news}.")
     put_in(edit stories, "## {week.headline.text}|{body}", week.report_at)
     before = ledger.held.size
@@ -694,7 +694,7 @@ test "each new edition of a report is taken whole, however it's worded" (
     whole = "{week.headline.text}\n{body.replace("### Detour|", "Detour\n").replace("|", "\n\n")}"
     taken = ledger.held.values()[before..].filter(story => not story.text.contains("about n"))
     expect taken.all(story => story.text.contains(whole))
-    if weeks[..number].last()?.edition != week.edition { expect taken.size == 1 }
+    if weeks[..number].last()?.condition != week.condition { expect taken.size == 1 }
   }
 }
 

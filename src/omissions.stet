@@ -11,7 +11,7 @@ fn is_named(line: Str, entries: [Entry]) -> Bool {
 }
 
 fn starts_in_lower_case(line: Str) -> Bool {
-  blocks.unmarked(line).chars.first() is some(first) and unicode.is_lower(first)
+  blocks.without_strike_notes(line).chars.first() is some(first) and unicode.is_lower(first)
 }
 
 // Says whether a paragraph has a line at `at` that continues the one above it.

@@ -38,7 +38,8 @@ fn has_new_numbers(story: [Tracked]) -> Bool {
   story.any(tracked => tracked.history is :changed and tracked.is_only_one)
 }
 
-// With no headline, a report's topic may change with its wording, and so miss an edition.
+// With no headline, a report's topic may change with its wording. So its sender may have said
+// something else in between, under another topic.
 fn may_have_changed_back(story: [Tracked]) -> Bool {
   has_new_numbers(story)
     or (story.any(tracked => tracked.history is :changed) and story[0].block.kind is :paragraph)

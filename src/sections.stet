@@ -14,6 +14,11 @@ pub fn find_masthead(issue: [Block]) -> Int? {
   if issue.count(block => block.kind == issue[at].kind) == 1 { at } else { none }
 }
 
+// This goes by size, and not by whether a heading was guessed. A line in capitals or in bold stands
+// out above the plain ones in its story. But a plain one, such as a byline, mustn't take the place
+// of the headline above it, or that headline's subheadings would start stories.
+fn can_have_subheadings(level: Level) -> Bool { level != blocks.plain_line_level }
+
 // A section ends at a divider, or at a heading that isn't one of its own subheadings. Headings
 // that have no text below them yet stay with what follows.
 pub fn divide(issue: [Block]) -> List<Section> {
@@ -40,7 +45,7 @@ pub fn divide(issue: [Block]) -> List<Section> {
     }
 
     if block.kind is :heading(level) and not has_text {
-      if at != masthead and level != blocks.guessed_level { headline_level = level }
+      if at != masthead and can_have_subheadings(level) { headline_level = level }
     }
 
     if block.kind is :paragraph { has_text = true }

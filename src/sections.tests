@@ -14,6 +14,13 @@ test "a story keeps its subheadings" {
     == ["Times|Ferry|one.|Fares|two.|Next year|three.", "Roads|four."]
 }
 
+test "a guessed headline in capitals has subheadings, and a byline doesn't take a headline's" {
+  expect divided("FERRY|one.|Next year|two.|ROADS|three.")
+    == ["FERRY|one.|Next year|two.", "ROADS|three."]
+  expect divided("## Ferry|By Jo|one.|### Fares|two.|## Roads|three.")
+    == ["Ferry|By Jo|one.|Fares|two.", "Roads|three."]
+}
+
 test "the stories below a masthead or a department's name are separate" {
   expect divided("# Times|hello.|## Local|### Ferry|one.|### Roads|two.")
     == ["Times|hello.", "Local|Ferry|one.", "Roads|two."]
@@ -28,7 +35,7 @@ test "a headline with nothing below it is a story" {
   expect title(blocks_of("## Dempster closed")).text == "Dempster closed"
 }
 
-test "a letter with no headlines is one story" { expect divided("one.|two.") == ["one.|two."] }
+test "an issue with no headlines is one story" { expect divided("one.|two.") == ["one.|two."] }
 
 expect title(blocks_of("# Times|## Local|### Ferry|one.|### Fares|two.")).text == "Local / Ferry"
 expect title(blocks_of("It has\nfrozen.|Come soon.")).text == "It has frozen. Come soon."

@@ -63,7 +63,7 @@ Reader(weekly("Highways", 1, map(READINGS.format, (4, 4, 15)))).check(
     [("Highways, Dec 15", "Road report\nKlondike: 15 cm of snow.\n\nDempster: closed")],
 )
 
-# Struck-out text is marked, and striking it out is news.
+# Struck-out text says so, and striking it out is news.
 BRIDGE = ["Crews are flooding it.", "Tests are under way.", "It takes cars and trucks."]
 BRIDGE += ["It takes cars <s>and trucks</s>.", "It is <del>open</del> closed."]
 mail = weekly("Highways", 1, [f"<h1>Highways</h1><h2>Ice bridge</h2><p>{text}</p>" for text in BRIDGE])

@@ -67,12 +67,12 @@ wrong = [html for html, shown in pages if shown not in found]
 assert not wrong and len(stories) == len(pages) and not errors, (len(wrong), min(wrong, key=len, default=errors))
 
 for html, text in [
-    # Each line of struck-out text has its own mark, and so has each cell.
+    # Each line of struck-out text has its own note, and so has each cell.
     ("<pre>it's <s>open\n\n all day</s>.</pre>", "it's [open]\n\n[all day]."),
     ("<del><ol><li>Fuel<li>Tea</ol></del>", "1. [Fuel]\n2. [Tea]"),
     ("<s><table><tr><td>Mayo<td><td>-30</table></s>", "[Mayo] | | [-30]"),
     ("<p>Take <s>12<sup>1</sup></s> or <s>12</s><sup>1</sup>.", "Take [12^1] or [12]^1."),
-    # A mark doesn't make or unmake a headline.
+    # A note doesn't make or unmake a headline.
     ("<p><b><s>Open</s> closed</b><p>Stay home.", "[Open] closed\nStay home."),
     ("<p><b>It is <s>open.</s></b><p>Stay home.", "It is [open.]\n\nStay home."),
     ("<p>Dempster <s>open</s> closed<p>Stay home.", "Dempster [open] closed\nStay home."),
@@ -101,7 +101,7 @@ def as_sent(text):
     return "\n".join(" ".join(line.split()) for line in text.split("\n"))
 
 
-# Just the words that a browser strikes out are marked, however the tags are nested.
+# Just the words that a browser strikes out are in notes, however the tags are nested.
 pages = [[f"at km {number} {part}." for part in struck(3)] for number in range(500)]
 stories, errors = texts_sent([page(html) for html, _ in pages])
 wrong = [html for html, text in pages if as_sent(text) not in stories]

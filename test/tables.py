@@ -129,7 +129,7 @@ check_table("<tr>stray<td>a<td>b", "stray\n\na | b")
 check_table("<tr><td colspan=0>a<td colspan=-2>b<td colspan=x>c<td colspan=' 2px'>d<td>e", "a | b | c | d | | e")
 check_table("<tr><td>a<td rowspan=3>b<tr><td colspan=2>c<td>d<tr><td>e<td>f", "a | b\nc | | d\ne | | f")
 
-# Each of a cell's lines has its own mark if it's struck out.
+# Each of a cell's lines has its own note if it's struck out.
 check_table("<tr><td><s>a<br>b</s><td><pre>c\n\n d </pre>", "[struck out: a]; [struck out: b] | c; d")
 
 # Huge spans don't hold up the run.
