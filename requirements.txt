@@ -1,2 +1,2 @@
 # Only the standard library is used.
-# files: src/html_blocks.py src/html_grid.py
+# files: src/html_blocks.py src/html_grid.py src/html_tables.py src/html_text.py

@@ -17,7 +17,7 @@ pub data Block {
 // The sender has marked such a heading as one, by a tag, a "#" or an underline.
 pub fn Block.is_marked_heading(self) -> Bool { @kind is :heading(_) and not @is_guessed }
 
-// A guessed heading's level goes by its looks. html_blocks.py puts a bold one between these two.
+// A guessed heading's level goes by its looks. html_text.py puts a bold one between these two.
 const capitals_level = 5
 pub const plain_line_level = 7
 const max_headline_chars = 70
@@ -133,7 +133,7 @@ fn is_short(text: Str) -> Bool {
   not ".,;!".has(last) and not text.has('\n') and text.char_count() <= max_headline_chars
 }
 
-// Takes out the notes that html_blocks.py puts around struck-out text. They aren't the sender's, so
+// Takes out the notes that html_text.py puts around struck-out text. They aren't the sender's, so
 // they mustn't decide what kind of line it is.
 pub fn without_strike_notes(text: Str) -> Text {
   var plain = "", rest = text

@@ -119,6 +119,9 @@ check_table("<tr><td><p>tea<td><hr><p>oil", "tea", "oil")
 check_table("<tr><td><p>tea<td>oil<p>fuel", "tea\n\noil\n\nfuel")
 check_table("<tr><td><p>&zwnj;<td colspan=2><p>tea", "tea")
 
+# Bare cells that are side by side in it still share a line, but without their spans.
+check_table("<tr><td colspan=2>tea<td>1<br>2<td>oil<p>fuel", "tea | 1\n2 | oil\n\nfuel")
+
 # Its cells still cover the places below them.
 check_table("<tr><td rowspan=2><h2>Mayo</h2><td>low<tr><td>1<td>2", "Mayo\nlow\n\n| 1 | 2")
 
