@@ -1,7 +1,8 @@
 import ./blocks { Block }
+import ./intake { take_in }
 import ./ledger { Ledger }
 import ./newsletters { Issue, Posted }
-import ./samples { january, sample_issue }
+import ./samples { daily, january, letter, sample_issue }
 
 test "an entry matches whole words in a row, whatever their case and punctuation" {
   found = each("Road report for Dec 15", "ROAD-REPORT", "Local / The road\nreport: icy")
@@ -29,11 +30,10 @@ test "an entry needs a letter or a digit" {
 
 const entries: List<Entry> = ["road report", "forecast"]
 
-// The reader leaves on the 10th, and today is the 20th.
 fn ledger_after(runs: [List<Issue>]) -> Ledger {
   var ledger = Ledger.new()
   for issues in runs {
-    _ = ledger.take_in(issues, january(10), january(20).start_of_day())
+    _ = take_in(edit ledger, issues)
     ledger.judge_editions(entries)
   }
 
@@ -52,10 +52,6 @@ fn outdated_after(issues: [Issue]) -> List<Text> {
 
 fn roads(day: Int, snow: Int, sender: Str = "Times") -> Issue {
   sample_issue(day, "## Road report|{snow} cm.", sender)
-}
-
-fn letter(day: Int, subject: Str, text: Str) -> Issue {
-  Issue { ..sample_issue(day, text), subject }
 }
 
 fn timed(issue: Issue, day: Int, time: Duration) -> Issue {
@@ -98,7 +94,7 @@ test "an issue that's dated in the future counts as dated when it was read" {
   var ledger = ledger_after([[roads(19, 1), roads(31, 2)]])
   expect outdated_in(ledger) == ["Road report 1 cm."]
 
-  _ = ledger.take_in([roads(21, 3)], january(10), january(22).start_of_day())
+  _ = take_in(edit ledger, [roads(21, 3)], today: 22)
   ledger.judge_editions(entries)
   expect outdated_in(ledger) == ["Road report 1 cm.", "Road report 2 cm."]
 }
@@ -115,13 +111,6 @@ test "the entries apply afresh, to all the mail that has been read" {
 
   ledger.judge_editions(["report"])
   expect outdated_in(ledger) == ["Road report 1 cm."]
-}
-
-// Returns issues of the Times from the 10th on, after two past ones with other news. In each,
-// STORIES stands for its stories in `frame`.
-fn daily(frame: Str, days: [Text]) -> List<Issue> {
-  all_days: List<Text> = ["## Ice|ice.", "## Elk|elk."] + days
-  List.filled_by(all_days.size, at => sample_issue(8 + at, frame.replace("STORIES", all_days[at])))
 }
 
 const mayo = "## Mayo forecast|clear."
@@ -336,19 +325,21 @@ const before_editions: [u8] = embed "../testdata/before_editions.ledger"
 test "a ledger from before editions opens, and only the stories that it held stay current" {
   var ledger = bytes.try_decode<Ledger>(before_editions) else panic("it has to open")
   issues = [roads(12, 3, "news@times.example"), roads(13, 4, "news@times.example")]
-  _ = ledger.take_in(issues, january(10), january(20).start_of_day())
+  _ = take_in(edit ledger, issues)
   ledger.judge_editions(entries)
   expect ledger.held.size == 4 and outdated_in(ledger) == ["Road report 3 cm."]
 }
 
-// This has listed the Times's story on the ferry, which it read on the 8th.
-const before_peers: [u8] = embed "../testdata/before_omit.ledger"
+// Titles only gained their peers after `omit` came, so the ledger from before that serves here too.
+// It has listed the Times's story of the 10th on the ferry. That was read on the 8th, and so counts
+// as dated then.
+const before_omit: [u8] = embed "../testdata/before_omit.ledger"
 
 test "a ledger whose titles were just texts opens, and they still count as editions" {
-  var ledger = bytes.try_decode<Ledger>(before_peers) else panic("it has to open")
+  var ledger = bytes.try_decode<Ledger>(before_omit) else panic("it has to open")
   (day, current) = each((7, 1), (11, 2))
   issue = sample_issue(day, "## Ferry|it runs.", "news@times.example")
-  _ = ledger.take_in([issue], january(1), january(20).start_of_day())
+  _ = take_in(edit ledger, [issue], since: 1)
   ledger.judge_editions(["ferry"])
   expect ledger.held.size == 2 and ledger.current_numbers().keys() == [current]
 }

@@ -1,15 +1,5 @@
-import ./samples { january, sample_issue }
-
-// The reader leaves on the 10th, and today is the 20th.
-fn Ledger.add(edit self, issues: [Issue]) -> Intake {
-  @take_in(issues, january(10), january(20).start_of_day())
-}
-
-fn texts_held_after(issues: [Issue]) -> List<Text> {
-  var ledger = Ledger.new()
-  _ = ledger.add(issues)
-  ledger.held.values().map(story => story.text)
-}
+import ./intake { take_in, taken_last, texts_added, texts_held_after }
+import ./samples { daily, january, letter, sample_issue }
 
 fn weekly(day: Int, snow: Int) -> Issue {
   sample_issue(day, "# Times|## Roads|snow {snow} cm.|---|box 12.")
@@ -26,9 +16,9 @@ test "a report that changed before the reader left is still sent once" {
 
 test "an old issue that turns up late doesn't hide a change" {
   var ledger = Ledger.new()
-  _ = ledger.add([weekly(1, 9), weekly(2, 9), weekly(10, 12), weekly(11, 15)])
-  expect ledger.add([weekly(3, 12)]) == Intake {}
-  expect ledger.add([weekly(12, 12)]).stories == 1
+  _ = take_in(edit ledger, [weekly(1, 9), weekly(2, 9), weekly(10, 12), weekly(11, 15)])
+  expect take_in(edit ledger, [weekly(3, 12)]) == Intake {}
+  expect take_in(edit ledger, [weekly(12, 12)]).stories == 1
 }
 
 test "one sender's footer is another's story" {
@@ -38,20 +28,20 @@ test "one sender's footer is another's story" {
 
 test "an issue is only read once" {
   var ledger = Ledger.new()
-  expect ledger.add([weekly(10, 1), weekly(10, 1)]) == Intake { issues: 1, stories: 2 }
-  expect ledger.add([weekly(10, 1)]) == Intake {}
+  expect take_in(edit ledger, [weekly(10, 1), weekly(10, 1)]) == Intake { issues: 1, stories: 2 }
+  expect take_in(edit ledger, [weekly(10, 1)]) == Intake {}
 }
 
 test "an issue with no date is today's, and one with no text is reported" {
   var ledger = Ledger.new()
   issues = [Issue { ..sample_issue(1, "hello."), posted: none }, sample_issue(12, "---")]
-  expect ledger.add(issues).without_text == ["Times: News"]
+  expect take_in(edit ledger, issues).without_text == ["Times: News"]
   expect ledger.held.values().map(story => story.day) == [january(20)]
 }
 
 test "a listed story waits for a request, and one that wasn't listed doesn't" {
   var ledger = Ledger.new()
-  _ = ledger.add([sample_issue(10, "## A|a.|## B|b.|## C|c.")])
+  _ = take_in(edit ledger, [sample_issue(10, "## A|a.|## B|b.|## C|c.")])
   ledger.record(Digest { message: "", sent: [1], listed: [2] })
   expect ledger.candidates().map(story => story.number) == [3]
   expect ledger.request(each(1, 4)) fails NotHeld { .. }
@@ -79,7 +69,7 @@ test "the reader's newest road report is always the sender's newest, with no rep
       :bottom => "{one}|{two}|{report}"
     }
 
-    _ = ledger.add([sample_issue(10 + day, "hello.|{body}|box 12.")])
+    _ = take_in(edit ledger, [sample_issue(10 + day, "hello.|{body}|box 12.")])
     if day == 0 or depth != depths[day - 1] { expected.push("Roads\nlow {depth} C.") }
   }
 
@@ -243,27 +233,15 @@ test "a story that takes a week off is taken once, in every layout" {
   }
 }
 
-// Returns the texts that are taken from the last of these issues of the Times. Two past ones with
-// other news come first. In each, STORIES stands for its stories in `frame`.
-fn taken_last(frame: Str, weeks: [Str]) -> List<Text> {
-  var ledger = Ledger.new(), earlier = 0
-  for at, stories in ["## Ice|ice.", "## Elk|elk."] + weeks {
-    earlier = ledger.held.size
-    _ = ledger.add([sample_issue(8 + at, frame.replace("STORIES", stories))])
-  }
-
-  ledger.held.values()[earlier..].map(story => story.text)
-}
-
-const times = "# Times|STORIES|box 12."
+const running_on = "# Times|STORIES|box 12."
 const notice = "## Water|boil it."
 
 test "a story that comes back at the other end after a week off is a repeat" {
-  frame = each(times, "# Times|STORIES|thanks.|---|box 12.")
+  frame = each(running_on, "# Times|STORIES|thanks.|---|box 12.")
   water = "{notice}{each("", "|read more.")}"
   (fox, dog) = ("## Fox|fox.|read more.", "## Dog|dog.|read more.")
   (first, last) = each(("{water}|{fox}", "{dog}|{water}"), ("{fox}|{water}", "{water}|{dog}"))
-  expect taken_last(frame, [first, "## Owl|owl.|read more.", last]).map(text => text[..3])
+  expect taken_last(daily(frame, [first, "## Owl|owl.|read more.", last])).map(text => text[..3])
     == ["Dog"]
 }
 
@@ -277,7 +255,7 @@ test "a story that comes back is a repeat, though a running story hides the foot
     "## Dog|dog.|{notice}|## Roads|2 cm.",
   ]
 
-  expect taken_last(frame, weeks.map(week => week[..])).map(text => text[..3]) == ["Dog", "Roa"]
+  expect taken_last(daily(frame, weeks)).map(text => text[..3]) == ["Dog", "Roa"]
 }
 
 test "a story that comes back is a repeat, though the footer that it had is gone" {
@@ -286,8 +264,7 @@ test "a story that comes back is a repeat, though the footer that it had is gone
     + at_bottom[..each(1, 2)]
     + ["## Jay|jay.|goodbye.", "## Ram|ram.|{notice}|## Dog|dog.|goodbye."]
 
-  expect taken_last("# Times|STORIES", weeks.map(week => week[..])).map(text => text[..3])
-    == ["Ram", "Dog"]
+  expect taken_last(daily("# Times|STORIES", weeks)).map(text => text[..3]) == ["Ram", "Dog"]
 }
 
 test "a report that was sent with the masthead is a repeat when it comes back without it" {
@@ -306,31 +283,34 @@ test "a story that loses its last line is new, though that line was once taken f
     "{klondike}|{dempster}",
   ]
 
-  expect taken_last("STORIES", weeks.map(week => week[..])) == ["Klondike\ngravel."]
+  expect taken_last(daily("STORIES", weeks)) == ["Klondike\ngravel."]
 }
 
 test "a column that lost its last line with the footer is a repeat when it moves up" {
   (one, two, three) = ("## Jo|one.|by jo.", "## Jo|two.|by jo.", "## Jo|three.|by jo.")
-  expect taken_last(times, [one, two, three, "{three}|## Dog|dog."]) == ["Dog\ndog."]
+  expect taken_last(daily(running_on, [one, two, three, "{three}|## Dog|dog."])) == ["Dog\ndog."]
 }
 
 test "a story that changes as it moves is new" {
   changed = each("## Water|boil it.|and strain it.", "## Water|drink it.", "## Milk|boil it.")
   weeks = ["{notice}|## Fox|fox.", "{notice}|## Owl|owl.", "## Dog|dog.|{changed}"]
-  expect taken_last(times, weeks.map(week => week[..])).size == 2
+  expect taken_last(daily(running_on, weeks)).size == 2
 }
 
 test "a line that passes from one story to the last isn't taken for the footer" {
   usual = "## Klondike|gravel.|closed.|## Dempster|paved."
-  expect taken_last(times, [usual, usual, "## Klondike|gravel.|## Dempster|paved.|closed."]).size
-    == 2
+  expect taken_last(daily(running_on, [
+    usual,
+    usual,
+    "## Klondike|gravel.|## Dempster|paved.|closed.",
+  ])).size == 2
 }
 
 test "two roads that swap their headlines are new" {
   (open, closed) = ("### Open|drive on.", "### Closed|stay home.")
   usual = "## Klondike|{open}|## Dempster|{closed}"
   swapped = "## Klondike|{closed}|## Dempster|{open}"
-  expect taken_last("STORIES", [usual, usual, swapped])
+  expect taken_last(daily("STORIES", [usual, usual, swapped]))
     == ["Klondike\nClosed\nstay home.", "Dempster\nOpen\ndrive on."]
 }
 
@@ -339,7 +319,7 @@ test "one road's closure doesn't hide another's in the same words" {
   weeks = [(open, open), (open, open), (closed, open), (open, closed)].map(
     ((one, other)) => "## Dempster|{one}|## Klondike|{other}"
   )
-  expect taken_last("STORIES", weeks.map(week => week[..])).has("Klondike\nClosed\nstay home.")
+  expect taken_last(daily("STORIES", weeks)).has("Klondike\nClosed\nstay home.")
 }
 
 test "a footer is part of a report when it's compared, unless it's about subscribing" {
@@ -347,7 +327,8 @@ test "a footer is part of a report when it's compared, unless it's about subscri
   (dog, roads) = ("## Dog|dog.", "## Roads|15 cm.")
   (before, after) =
     each(("{roads}|## Owl|owl.", "{dog}|{roads}"), ("## Owl|owl.|{roads}", "{roads}|{dog}"))
-  expect taken_last("# Times|STORIES|{footer}", ["## Roads|4 cm.", before, after]).size == count
+  expect taken_last(daily("# Times|STORIES|{footer}", ["## Roads|4 cm.", before, after])).size
+    == count
 }
 
 test "an unchanged report isn't sent again once its header and footer have been learned" {
@@ -364,7 +345,8 @@ test "a ledger in the first format opens, and knows a story that has moved" {
   var ledger = bytes.try_decode<Ledger>(first_format) else panic("it has to open")
   (water, dog) = ("## Water notice|Boil your water until we say.", "## On dog|The dog came.")
   stories = each("{dog}|{water}", "{dog}|{water}|## On cat|The cat came.")
-  intake = ledger.add([sample_issue(10, "# Times|{stories}|Box 12.", "news@times.example")])
+  intake =
+    take_in(edit ledger, [sample_issue(10, "# Times|{stories}|Box 12.", "news@times.example")])
   expect intake.repeats == 1 and ledger.digest_count == 1
   expect not ledger.held.any((_, story) => story.text.contains("Boil"))
 }
@@ -385,7 +367,7 @@ test "a road that closes again is news, though its name looked like part of the 
   second = each("{closed}|---|owl.", "owl.|---|{closed}")
   weeks = ["fox.|---|{closed}", second, "{open}|---|cat.", "dog.|---|{closed}"]
   frame = "{each("# Times", "hello.")}|STORIES|---|box 12."
-  expect taken_last(frame, weeks.map(week => week[..])).last() == "the Dempster:\n\nclosed."
+  expect taken_last(daily(frame, weeks)).last() == "the Dempster:\n\nclosed."
 }
 
 data RoadWeek { is_open: Bool, news: Count, road_at: Position }
@@ -422,10 +404,8 @@ test "each time that a road opens or closes is taken, whatever its omitted credi
     issues.push(newsletter.issue(10 + number, stories))
   }
 
-  var ledger = Ledger.new()
-  _ = ledger.take_in(issues, january(10), january(20).start_of_day(), ["photo by"])
-  about_road = ledger.held.values().filter(story => story.text.contains("about road"))
-  var taken = about_road.map(story => story.text.contains("open"))
+  about_road = texts_held_after(issues, ["photo by"]).filter(text => text.contains("about road"))
+  var taken = about_road.map(text => text.contains("open"))
   var changes = weeks.map(((week, _)) => week.is_open)
   taken.dedup()
   changes.dedup()
@@ -482,11 +462,7 @@ test "each change in two reports that look alike is taken, wherever they move" (
 test "another story under the same byline doesn't make an old one news" {
   (ferry, dogs) = ("## Ferry|### By Jo|it froze.", "## Dogs|### By Jo|they ran.")
   weeks = [ferry, dogs, ferry].map(story => "## Hello|hello.|{story}")
-  expect taken_last(times, weeks.map(week => week[..])) == []
-}
-
-fn letter(day: Int, subject: Str, text: Str) -> Issue {
-  Issue { ..sample_issue(day, text), subject }
+  expect taken_last(daily(running_on, weeks)) == []
 }
 
 test "a letter with another subject is another story" {
@@ -513,7 +489,7 @@ test "each change in a sender's letters is taken, and one that only repeats the 
   is_all_in_subject: Bool,
 ) {
   var ledger = Ledger.new(), last_said = Map<Road, State>()
-  _ = ledger.add([
+  _ = take_in(edit ledger, [
     letter(1, "Welcome", "hello.{footer.text}"),
     letter(2, "Fall", "hi.{footer.text}"),
   ])
@@ -524,9 +500,7 @@ test "each change in a sender's letters is taken, and one that only repeats the 
       ("{road.name}", "{state.name}.")
     }
 
-    before = ledger.held.size
-    _ = ledger.add([letter(10 + at, subject, "{text}{footer.text}")])
-    taken = ledger.held.values()[before..].map(story => story.text)
+    taken = texts_added(edit ledger, [letter(10 + at, subject, "{text}{footer.text}")])
     if last_said.get(road) != state {
       expect taken is [story] and story.starts_with("{subject}\n{text}")
     } else if drawn[at - 1] == (road, state) {
@@ -547,7 +521,8 @@ test "a letter that comes again under its own subject is a repeat" {
 }
 
 test "an issue that has headlines is a repeat under any subject" {
-  expect texts_held_after([letter(10, "Week 1", notice), letter(11, "Week 2", notice)]).size == 1
+  issues = [1, 2].map(week => sample_issue(9 + week, notice, subject: "Week {week}"))
+  expect texts_held_after(issues).size == 1
 }
 
 test "a report isn't boilerplate if its numbers come straight after a link" {
@@ -560,7 +535,7 @@ test "a report isn't boilerplate if its numbers come straight after a link" {
 test "an alert that changes back is news" {
   (closed, open) =
     each(("## Dempster closed|it snows.", "## Dempster open|drive on."), ("closed.", "open."))
-  expect taken_last("STORIES", [closed, open, closed]).size == 1
+  expect taken_last(daily("STORIES", [closed, open, closed])).size == 1
 }
 
 type Spelling = plain | capitals | labeled | dashed | possessive
@@ -591,7 +566,9 @@ test "a bulletin is taken again just when it's an alert that has changed back" (
   var ledger = Ledger.new(), sent = List<(Bulletin, Bool)>()
   for day, word in ["ice", "elk"] {
     story = if is_in_subject { "{word}." } else { "## {word}|{word} came." }
-    _ = ledger.add([letter(1 + day, word, frame.replace("STORIES", story))])
+    _ = take_in(edit ledger, [
+      sample_issue(1 + day, frame.replace("STORIES", story), subject: word),
+    ])
   }
 
   for at, (choice, is_alert) in drawn {
@@ -608,8 +585,8 @@ test "a bulletin is taken again just when it's an alert that has changed back" (
     }
 
     subject = if is_in_subject { bulletin.headline() } else { "News" }
-    before = ledger.held.size
-    _ = ledger.add([letter(10 + at, subject, frame.replace("STORIES", stories))])
+    issue = sample_issue(10 + at, frame.replace("STORIES", stories), subject: subject)
+    taken = texts_added(edit ledger, [issue])
 
     is_news = sent
         .find_last_where(((earlier, _)) => earlier == bulletin)
@@ -618,7 +595,7 @@ test "a bulletin is taken again just when it's an alert that has changed back" (
         }))
       else true
 
-    expect ledger.held.values()[before..].any(held => held.text.contains(text)) == is_news
+    expect taken.any(held => held.contains(text)) == is_news
     sent.push((bulletin, is_alert))
   }
 }
@@ -626,10 +603,10 @@ test "a bulletin is taken again just when it's an alert that has changed back" (
 test "an alert changes back, though its last copy turned up after the one in between" {
   (closed, open) = ("## Dempster closed|it snows.", "## Dempster open|drive on.")
   var ledger = Ledger.new()
-  _ = ledger.add([sample_issue(10, each(closed, notice)), sample_issue(12, open)])
-  _ = ledger.add([sample_issue(11, closed)])
-  expect ledger.add([sample_issue(13, closed)]).stories == 1
-  expect ledger.add([sample_issue(14, closed)]).stories == 0
+  _ = take_in(edit ledger, [sample_issue(10, each(closed, notice)), sample_issue(12, open)])
+  _ = take_in(edit ledger, [sample_issue(11, closed)])
+  expect take_in(edit ledger, [sample_issue(13, closed)]).stories == 1
+  expect take_in(edit ledger, [sample_issue(14, closed)]).stories == 0
 }
 
 test "an alert that changes back is a repeat if another sender's copy has just been taken" {
@@ -681,19 +658,18 @@ test "a report is taken whole each time that it changes, however it's worded" (
   var ledger = Ledger.new()
   for day in 1..=2 {
     report = "## Road report|{lines.replace("CONDITION", "expect {day} cm.")}"
-    _ = ledger.add([sample_issue(day, frame.replace("STORIES", report))])
+    _ = take_in(edit ledger, [sample_issue(day, frame.replace("STORIES", report))])
   }
 
   for number, week in weeks {
     body = lines.replace("CONDITION", week.condition.text)
     var stories = news_of_week(number, week.news).map(news => "## {news}|about {news}.")
     put_in(edit stories, "## {week.headline.text}|{body}", week.report_at)
-    before = ledger.held.size
-    _ = ledger.add([sample_issue(10 + number, frame.replace("STORIES", stories.join("|")))])
+    issue = sample_issue(10 + number, frame.replace("STORIES", stories.join("|")))
 
     whole = "{week.headline.text}\n{body.replace("### Detour|", "Detour\n").replace("|", "\n\n")}"
-    taken = ledger.held.values()[before..].filter(story => not story.text.contains("about n"))
-    expect taken.all(story => story.text.contains(whole))
+    taken = texts_added(edit ledger, [issue]).filter(text => not text.contains("about n"))
+    expect taken.all(text => text.contains(whole))
     if weeks[..number].last()?.condition != week.condition { expect taken.size == 1 }
   }
 }
@@ -733,10 +709,10 @@ test "a greeting doesn't make a story news when it comes back after an unrelated
 
 test "a top story that changes back below its road's name is news" {
   name = each("the Dempster:", "about the Dempster.", "# Dempster|from the depot.")
-  weeks = [
+  weeks: List<Text> = [
     "closed.|---|fox.", "icy.|---|owl.", "closed.|---|cat.", "open.|---|bat.", "closed.|---|dog.",
   ]
-  expect taken_last("{name}|STORIES", weeks) is [road, _] and road.contains("Dempster")
+  expect taken_last(daily("{name}|STORIES", weeks)) is [road, _] and road.contains("Dempster")
 }
 
 const mayo = "### Mayo|low of -30."
@@ -757,7 +733,7 @@ test "an unchanged report is a repeat when it swaps places with a changed one li
 }
 
 test "an unchanged report is a repeat when one like it leaves" {
-  expect taken_last("STORIES", ["### Dawson|low of -20.|{mayo}", mayo]) == []
+  expect taken_last(daily("STORIES", ["### Dawson|low of -20.|{mayo}", mayo])) == []
 }
 
 test "a story is a repeat when it comes back to the top of its department" {
@@ -781,7 +757,7 @@ test "each of two reports that look alike is taken just when it changes, whereve
   footer = if newsletter.footer is :running_on | :both { :unsubscribe } else { newsletter.footer }
   paper = Newsletter { ..newsletter, footer }
   var ledger = Ledger.new(), by_week = List<List<Text>>(), last_lows = Map<Text, Depth>()
-  _ = ledger.add(paper.past() + [paper.issue(3, ["faro tonight.|low of 9"])])
+  _ = take_in(edit ledger, paper.past() + [paper.issue(3, ["faro tonight.|low of 9"])])
   for number, week in weeks {
     towns = [("dawson", week.dawson), ("mayo", week.mayo)]
     var stories = news_of_week(number, week.news)
@@ -789,13 +765,11 @@ test "each of two reports that look alike is taken just when it changes, whereve
       if reading is some((low, at)) { put_in(edit stories, "{town} tonight.|low of {low}", at) }
     }
 
-    before = ledger.held.size
-    _ = ledger.add([paper.issue(10 + number, stories)])
+    added = texts_added(edit ledger, [paper.issue(10 + number, stories)])
     for (town, reading) in towns {
       (low, _) = reading else continue
       story = "{town} tonight.|low of {low}"
-      taken =
-        ledger.held.values()[before..].count(held => held.text.contains(story.replace("|", "\n\n")))
+      taken = added.count(text => text.contains(story.replace("|", "\n\n")))
       if last_lows.get(town) != low {
         expect taken == 1
       } else if by_week[number - 1].has(story)
@@ -838,17 +812,17 @@ test "a town that takes another's reading has changed, and not moved" {
     ),
   )
 
-  expect taken_last("STORIES", [before, after]).has(changed)
+  expect taken_last(daily("STORIES", [before, after])).has(changed)
 }
 
 test "a report with no headline doesn't pass for one that has moved when its numbers come back" {
-  weeks = [
+  weeks: List<Text> = [
     "faro:|low 3.|---|mayo:|low 2.",
     "mayo:|low 1.|---|faro:|shut.|---|fox.",
     "owl.|---|mayo:|low 4.|---|faro:|low 3.",
   ]
 
-  expect taken_last("# Times|STORIES", weeks).last() == "faro:\n\nlow 3."
+  expect taken_last(daily("# Times|STORIES", weeks)).last() == "faro:\n\nlow 3."
 }
 
 // This has sent the Times's closure, learned the Post's report, and holds the Star's of the 12th.
@@ -856,7 +830,7 @@ const before_alerts: [u8] = embed "../testdata/before_alerts.ledger"
 
 test "a ledger from before alerts opens, and learns about alerts, reports and late issues" {
   var ledger = bytes.try_decode<Ledger>(before_alerts) else panic("it has to open")
-  _ = ledger.add([
+  _ = take_in(edit ledger, [
     sample_issue(11, "## Curling|they swept.", "news@star.example"),
     sample_issue(12, "## Dempster open|drive on.", "news@times.example"),
     sample_issue(13, "## Dempster closed|it snows.", "news@times.example"),

@@ -1,45 +1,33 @@
-import ./ledger { Ledger }
-import ./newsletters { Issue }
-import ./samples { january, sample_issue }
-
-// Each letter is a subject and a text. Returns the stories that are taken from the last one.
-fn taken_last(letters: [(Text, Text)]) -> List<Text> {
-  var ledger = Ledger.new(), earlier = 0
-  for at, (subject, text) in letters {
-    earlier = ledger.held.size
-    issue = Issue { ..sample_issue(1 + at, text), subject }
-    _ = ledger.take_in([issue], january(1), january(20).start_of_day())
-  }
-
-  ledger.held.values()[earlier..].map(story => story.text.replace("\n\n", "|"))
-}
+import ./intake { taken_last }
+import ./samples { letter, sample_issue }
 
 test "a signed letter about another road is news" {
   signed = "|Jo Smith|Yukon Highways, Dawson."
-  letters: List<(Text, Text)> = [
-    ("Ice", "About ice.{signed}"),
-    ("Elk", "About elk.{signed}"),
-    ("Dempster", "Closed.{signed}"),
-    ("Klondike", "Closed.{signed}"),
+  letters = [
+    letter(10, "Ice", "About ice.{signed}"),
+    letter(11, "Elk", "About elk.{signed}"),
+    letter(12, "Dempster", "Closed.{signed}"),
+    letter(13, "Klondike", "Closed.{signed}"),
   ]
 
-  expect taken_last(letters) == ["Klondike\nClosed.|Jo Smith\nYukon Highways, Dawson."]
+  expect taken_last(letters) == ["Klondike\nClosed.\n\nJo Smith\nYukon Highways, Dawson."]
 }
 
 test "a letter is one story under its subject, though its signature has lost a line" {
-  letters: List<(Text, Text)> = [
-    ("Dempster", "closed.|JO SMITH|Box 12."),
-    ("Klondike", "open.|JO SMITH|Box 12.|happy new year."),
-    ("Dempster", "open.|JO SMITH|Box 12."),
+  letters = [
+    letter(10, "Dempster", "closed.|JO SMITH|Box 12."),
+    letter(11, "Klondike", "open.|JO SMITH|Box 12.|happy new year."),
+    letter(12, "Dempster", "open.|JO SMITH|Box 12."),
   ]
 
-  expect taken_last(letters) == ["Dempster\nopen.|JO SMITH\nBox 12."]
+  expect taken_last(letters) == ["Dempster\nopen.\n\nJO SMITH\nBox 12."]
 }
 
 test "running stories with guessed headlines aren't taken for a new signature when they move" {
   (water, fuel) = ("Water notice|Boil it.", "Fuel sale|Bring cash.")
   weeks = ["{water}|{fuel}", "{water}|{fuel}", "{fuel}|{water}"]
-  expect taken_last(weeks.map(stories => ("News", "hello.|{stories}|box 12."))) == []
+  issues = List.filled_by(3, at => sample_issue(10 + at, "hello.|{weeks[at]}|box 12."))
+  expect taken_last(issues) == []
 }
 
 table Signature | text: Str {
@@ -61,9 +49,11 @@ test "a change in a road arrives under its subject, however the letters are sign
   signature: Signature,
   had_postscript: Bool,
 ) {
-  var letters: List<(Text, Text)> =
-    notices.map(((road, state)) => ("{road.name}", "{state.name}.|{signature.text}"))
-  if had_postscript { letters[letters.size - 2].1.add("|happy new year.") }
+  letters = List.filled_by(notices.size, at => {
+    (road, state) = notices[at]
+    postscript = if had_postscript and at == notices.size - 2 { "|happy new year." } else { "" }
+    letter(10 + at, road.name, "{state.name}.|{signature.text}{postscript}")
+  })
 
   (earlier, (road, state)) = (notices[..notices.size - 1], notices[notices.size - 1])
   taken = taken_last(letters)
@@ -82,5 +72,6 @@ test "an issue with a headline is a repeat under any subject, however long it ru
     "Boil it.|Jo Smith\n-----|Box 12.",
   )
 
-  expect taken_last(List.filled_by(each(2..6), week => ("Week {week}", "{text}"))) == []
+  issues = List.filled_by(each(2..6), week => sample_issue(10 + week, text, subject: "Week {week}"))
+  expect taken_last(issues) == []
 }

@@ -1,7 +1,8 @@
 import bytes
+import ./intake { take_in }
 import ./ledger { Ledger }
 import ./newsletters { Issue }
-import ./samples { january, sample_issue }
+import ./samples { letter, sample_issue }
 import ./story { Story }
 
 const entries: List<Entry> = ["photo by", "read more"]
@@ -16,14 +17,15 @@ test "a line is named if it starts with an entry's whole words, in any case and 
   expect is_named("CAFÉ 2.", ["café 2"]) and not is_named("Café 25", ["café 2"])
 }
 
-fn times(day: Int, stories: Str) -> Issue {
+// Returns an issue whose stories have a rule above and below them.
+fn ruled_off(day: Int, stories: Str) -> Issue {
   sample_issue(day, "# Times|hello.|---|{stories}|---|box 12.")
 }
 
-// The reader leaves on the 10th, and today is the 20th.
+// Two past issues come first.
 fn read(edit ledger: Ledger, issues: [Issue], omit: [Entry] = entries) {
-  past = [times(1, "## Ice|ice."), times(2, "## Elk|elk.")]
-  _ = ledger.take_in(past + issues, january(10), january(20).start_of_day(), omit)
+  past = [ruled_off(1, "## Ice|ice."), ruled_off(2, "## Elk|elk.")]
+  _ = take_in(edit ledger, past + issues, omit)
 }
 
 fn held_after(issues: [Issue], omit: [Entry] = entries) -> List<Story> {
@@ -37,10 +39,6 @@ fn texts_after(issues: [Issue], omit: [Entry] = entries) -> List<Text> {
   held_after(issues, omit).map(story => story.text.replace("\n\n", "|"))
 }
 
-fn letter(day: Int, subject: Str, text: Str) -> Issue {
-  Issue { ..sample_issue(day, text, "Depot"), subject }
-}
-
 test "a named line is left out, and so is a paragraph that has no other" {
   (story, left) = each(
     ("## Ferry|it froze.\n(photo by Ann)\nIt waits.", "Ferry\nit froze.\nIt waits."),
@@ -50,12 +48,12 @@ test "a named line is left out, and so is a paragraph that has no other" {
     ("photo by Ann.|it froze.", "News\nit froze."),
   )
 
-  expect texts_after([times(10, story)]) == [left]
+  expect texts_after([ruled_off(10, story)]) == [left]
 }
 
 test "a story keeps its lines if it would have nothing left but headings" {
   lines = "photo by Ann.|read more."
-  expect texts_after([times(10, "## Ferry|{lines}|---|{lines}")]) == ["Ferry\n{lines}", lines]
+  expect texts_after([ruled_off(10, "## Ferry|{lines}|---|{lines}")]) == ["Ferry\n{lines}", lines]
   expect texts_after([letter(10, "Ferry", lines)]) == ["Ferry\n{lines}"]
 }
 
@@ -69,16 +67,19 @@ test "a letter's subject is a heading, even if it's all that's new" {
 test "a report keeps its lines when its numbers or its wording change" {
   (headline, state) = each(("Roads", "15 cm"), ("Highways", "4 cm"), ("Roads", "closed"))
   issues = [
-    times(3, "## Roads|2 cm."),
-    times(4, "## Roads|4 cm."),
-    times(10, "## {headline}|{state}.|photo by Ann.|## Ferry|it froze.|photo by Ann."),
+    ruled_off(3, "## Roads|2 cm."),
+    ruled_off(4, "## Roads|4 cm."),
+    ruled_off(10, "## {headline}|{state}.|photo by Ann.|## Ferry|it froze.|photo by Ann."),
   ]
 
   expect texts_after(issues) == ["{headline}\n{state}.|photo by Ann.", "Ferry\nit froze."]
 }
 
 test "a named line whose numbers have changed is kept" {
-  issues = [times(10, "## Fox|fox.|read more, p. 4."), times(11, "## Owl|owl.|read more, p. 7.")]
+  issues = [
+    ruled_off(10, "## Fox|fox.|read more, p. 4."),
+    ruled_off(11, "## Owl|owl.|read more, p. 7."),
+  ]
   expect texts_after(issues) == ["Fox\nfox.", "Owl\nowl.|read more, p. 7."]
 }
 
@@ -105,22 +106,25 @@ test "an alert that changes back isn't a report for a number in its headline" {
 
 test "a change in a line's punctuation or in its link's path doesn't keep it" {
   (before, after) = each((".", "..."), (": https://t.example/1", " (https://t.example/2)"))
-  issues = [times(10, "## Fox|fox.|read more{before}"), times(11, "## Owl|owl.|read more{after}")]
+  issues = [
+    ruled_off(10, "## Fox|fox.|read more{before}"),
+    ruled_off(11, "## Owl|owl.|read more{after}"),
+  ]
   expect texts_after(issues) == ["Fox\nfox.", "Owl\nowl."]
 }
 
 test "a wrapped sentence and a wrapped credit keep all of their lines" {
   wrapped = "The children should\nread more books, and so it will not close after\nall.|"
     + "Photo by Ann Lee, who took it on the\nmorning of the solstice."
-  expect texts_after([times(10, "## Library|{wrapped}|read more: https://t.example")])
+  expect texts_after([ruled_off(10, "## Library|{wrapped}|read more: https://t.example")])
     == ["Library\n{wrapped}"]
 }
 
 test "a guessed heading goes, but stays in its story's title" {
-  expect held_after([times(10, "## Choir|Photo by Bo Chan|It meets.")]) is [story]
+  expect held_after([ruled_off(10, "## Choir|Photo by Bo Chan|It meets.")]) is [story]
     and (story.title.text, story.text) == ("Choir / Photo by Bo Chan", "Choir\nIt meets.")
 
-  expect texts_after([times(10, "## Choir|Photo by Bo Chan|Read more.")])
+  expect texts_after([ruled_off(10, "## Choir|Photo by Bo Chan|Read more.")])
     == ["Choir\nPhoto by Bo Chan\nRead more."]
 }
 
@@ -167,7 +171,7 @@ test "stories lose just their named lines, and are otherwise as with no entries"
     expected.push(headline + written(if left.is_empty() { whole } else { left }, at))
   }
 
-  issues = [times(10, stories.join("|---|"))]
+  issues = [ruled_off(10, stories.join("|---|"))]
   expect texts_after(issues) == expected
   expect held_after(issues).map(story => Story { ..story, text: "" })
     == held_after(issues, []).map(story => Story { ..story, text: "" })
@@ -187,13 +191,13 @@ test "changing the entries neither changes a held story nor makes news of it" {
   settings: List<List<Entry>> = [[], entries, ["read more"]]
   story = "{ferry(:ann)}|read more."
   var ledger = Ledger.new()
-  read(edit ledger, [times(10, story)], settings[each(0..3)])
+  read(edit ledger, [ruled_off(10, story)], settings[each(0..3)])
   before = ledger.held.values()
 
   later = each(
-    [times(11, story), times(12, "## Owl|owl.")],
-    [times(11, "## Owl|owl."), times(12, story)],
-    [times(11, "## Owl|owl."), sample_issue(12, story, "Post")],
+    [ruled_off(11, story), ruled_off(12, "## Owl|owl.")],
+    [ruled_off(11, "## Owl|owl."), ruled_off(12, story)],
+    [ruled_off(11, "## Owl|owl."), sample_issue(12, story, "Post")],
   )
 
   read(edit ledger, later, settings[each(0..3)])
@@ -205,21 +209,25 @@ test "a running story is a repeat though its omitted lines change" {
   credits = [each(Credit.all), each(Credit.all), each(Credit.all)]
   issues = List.filled_by(3, at => {
     word = "n".repeat(at + 1)
-    times(10 + at, ferry(credits[at]) + if is_alert { "" } else { "|## On {word}|{word}." })
+    ruled_off(10 + at, ferry(credits[at]) + if is_alert { "" } else { "|## On {word}|{word}." })
   })
 
   expect ferries_in(held_after(issues)) == 1
 }
 
 test "another sender's copy is a repeat though it has other omitted lines" {
-  issues = [times(10, ferry(each(Credit.all))), sample_issue(11, ferry(each(Credit.all)), "Post")]
+  issues = [
+    ruled_off(10, ferry(each(Credit.all))),
+    sample_issue(11, ferry(each(Credit.all)), "Post"),
+  ]
   expect texts_after(issues) == ["Ferry\nit froze."]
 }
 
 test "the entries don't cost a second closure that only its credit tells from the first" {
   beside = each("", "|## Sale|bring cash.")
   weeks = [ferry(:ann), "## {each("Ferry", "Thaw")}|it runs.", ferry(each(:missing, :bo))]
-  expect ferries_in(held_after(List.filled_by(3, at => times(10 + at, weeks[at] + beside)))) == 2
+  expect ferries_in(held_after(List.filled_by(3, at => ruled_off(10 + at, weeks[at] + beside))))
+    == 2
 }
 
 test "a letter with other omitted lines is news under another subject" {
@@ -235,7 +243,7 @@ test "an edition stays current while it's repeated with other omitted lines" {
   (first, later) = (each(Credit.all), each(Credit.all))
   var ledger = Ledger.new()
   for at, credit in [first, later, later, later, first] {
-    read(edit ledger, [times(10 + at, "{ferry(credit)}|## Ferry ramp|{at} cm.")])
+    read(edit ledger, [ruled_off(10 + at, "{ferry(credit)}|## Ferry ramp|{at} cm.")])
     ledger.judge_editions(["ferry"])
     expect ferries_in(ledger.candidates()) == 1
   }

@@ -46,14 +46,26 @@ pub fn blocks_of(text: Str) -> List<Block> {
 }
 
 // Returns an issue from a day in January. In its text, "|" stands for a blank line.
-pub fn sample_issue(day: Int, text: Str, sender: Str = "Times") -> Issue {
+pub fn sample_issue(day: Int, text: Str, sender: Str = "Times", subject: Str = "News") -> Issue {
   Issue {
     id: "{sender} {day} {text}",
     sender,
     source: sender,
     address: "news@times.example",
-    subject: "News",
+    subject,
     posted: Posted { at: january(day).start_of_day(), day: january(day) },
     parts: [:plain(text.replace("|", "\n\n"))],
   }
+}
+
+// A letter has no headline in its text.
+pub fn letter(day: Int, subject: Str, text: Str) -> Issue {
+  sample_issue(day, text, "Depot", subject)
+}
+
+// Returns issues of the Times from the 10th on, after two past ones with other news. In each,
+// STORIES stands for its stories in `frame`.
+pub fn daily(frame: Str, days: [Text]) -> List<Issue> {
+  all_days: List<Text> = ["## Ice|ice.", "## Elk|elk."] + days
+  List.filled_by(all_days.size, at => sample_issue(8 + at, frame.replace("STORIES", all_days[at])))
 }
