@@ -1,4 +1,7 @@
 import ./intake { take_in, taken_last, texts_added, texts_held_after }
+import ./layouts {
+  Count, Footer, Header, Newsletter, Position, Style, news_of_week, notice, put_in,
+}
 import ./samples { daily, january, letter, sample_issue }
 
 fn weekly(day: Int, snow: Int) -> Issue {
@@ -77,65 +80,10 @@ test "the reader's newest road report is always the sender's newest, with no rep
     == expected
 }
 
-table Header | text: Str {
-  bare       | ""
-  masthead   | "# Times|"
-  tagline    | "view online.|# Times|since 1900.|"
-  greeting   | "hello.|"
-}
-
-table Footer  | text: Str {
-  bare        | ""
-  running_on  | "|box 12."
-  unsubscribe | "|unsubscribe here.|box 12."
-  ruled_off   | "|---|box 12."
-  both        | "|thanks.|---|box 12."
-}
-
-type Style = rules | headlines | below_a_teaser | in_a_department
-type Count = Int where 0 <= it <= 2
-type Position = Int where 0 <= it <= 4
-
-data Newsletter {
-  header: Header,
-  footer: Footer,
-  style: Style,
-  signs_off: Bool,  // Every story ends with the same line.
-  past_issues: Count,
-}
-
 // An issue has some news, and then the two running stories are put in at these positions. One with
 // no position takes the week off.
 data Week { news: Count, notice_at: Position?, report_at: Position? }
 type Weeks = List<Week> where 1 <= it.size <= 6
-
-// A story's first word is its headline.
-fn Newsletter.issue(self, day: Int, stories: [Text]) -> Issue {
-  written = stories.map(story => {
-    headline = if @style is :rules { "" } else { "### {story.cut(' ').0.upper_ascii()}|" }
-    "{headline}about {story}.{if @signs_off { "|read more." } else { "" }}"
-  })
-
-  top = match @style {
-    :rules | :headlines => @header.text + ""
-    :below_a_teaser => "in this issue, {"t".repeat(day)}.|{@header.text}"
-    :in_a_department => "{@header.text}## Local|"
-  }
-
-  sample_issue(day, top + written.join(if @style is :rules { "|---|" } else { "|" }) + @footer.text)
-}
-
-fn Newsletter.past(self) -> List<Issue> {
-  List.filled_by(@past_issues, at => @issue(1 + at, ["p".repeat(at + 1), "q".repeat(at + 1)]))
-}
-
-fn news_of_week(number: Int, count: Count) -> List<Text> {
-  List.filled_by(count, at => "n".repeat(number + 1) + "w".repeat(at + 1))
-}
-
-fn put_in(edit stories: List<Text>, story: Str, position: Position?) {
-  if position is some(at) { stories.insert(at % (stories.size + 1), story) }
-}
 
 // Says which weeks have just one story. One that's in its third week may have become boilerplate.
 fn alert_weeks(weeks: [List<Text>]) -> List<Bool> {
@@ -234,7 +182,6 @@ test "a story that takes a week off is taken once, in every layout" {
 }
 
 const running_on = "# Times|STORIES|box 12."
-const notice = "## Water|boil it."
 
 test "a story that comes back at the other end after a week off is a repeat" {
   frame = each(running_on, "# Times|STORIES|thanks.|---|box 12.")
@@ -465,158 +412,11 @@ test "another story under the same byline doesn't make an old one news" {
   expect taken_last(daily(running_on, weeks)) == []
 }
 
-test "a letter with another subject is another story" {
-  roads = ["Dempster", "Klondike", "Top of the World"]
-  issues = List.filled_by(3, at => letter(10 + at, roads[at], "closed until further notice."))
-  expect texts_held_after(issues) == roads.map(road => "{road}\nclosed until further notice.")
-}
-
-test "a report whose numbers are in its subject isn't boilerplate" {
-  issues = [(8, 4), (9, 4), (10, 15), (11, 15)].map(
-    ((day, cm)) => letter(day, "Klondike: {cm} cm", "call the depot.")
-  )
-  expect texts_held_after(issues) == ["Klondike: 15 cm\ncall the depot."]
-}
-
-type Road = dempster | klondike | alaska
-type State = open | icy | closed
-type RoadStates = List<(Road, State)> where it.size <= 12
-
-// A letter names its road in its subject. Its state is in the text, or else in the subject too.
-test "each change in a sender's letters is taken, and one that only repeats the last isn't" (
-  drawn: RoadStates,
-  footer: Footer,
-  is_all_in_subject: Bool,
-) {
-  var ledger = Ledger.new(), last_said = Map<Road, State>()
-  _ = take_in(edit ledger, [
-    letter(1, "Welcome", "hello.{footer.text}"),
-    letter(2, "Fall", "hi.{footer.text}"),
-  ])
-  for at, (road, state) in drawn {
-    (subject, text) = if is_all_in_subject {
-      ("{road.name} {state.name}", "call the depot.")
-    } else {
-      ("{road.name}", "{state.name}.")
-    }
-
-    taken = texts_added(edit ledger, [letter(10 + at, subject, "{text}{footer.text}")])
-    if last_said.get(road) != state {
-      expect taken is [story] and story.starts_with("{subject}\n{text}")
-    } else if drawn[at - 1] == (road, state) {
-      expect taken == []
-    }
-
-    last_said[road] = state
-  }
-}
-
-test "a letter that comes again under its own subject is a repeat" {
-  issues = [
-    letter(10, "Race", "it is on."),
-    letter(11, "Sale", "bring cash."),
-    letter(12, "Race", "it is on."),
-  ]
-  expect texts_held_after(issues) == ["Race\nit is on.", "Sale\nbring cash."]
-}
-
-test "an issue that has headlines is a repeat under any subject" {
-  issues = [1, 2].map(week => sample_issue(9 + week, notice, subject: "Week {week}"))
-  expect texts_held_after(issues).size == 1
-}
-
 test "a report isn't boilerplate if its numbers come straight after a link" {
   line = each("Klondike (https://511.example/k):NUMcm.", "see https://511.example/k—NUM cm.")
   reports = ["4", "4", "15"].map(cm => "## Roads|{line.replace("NUM", cm)}")
   issues = List.filled_by(3, at => sample_issue(8 + at, reports[at]))
   expect texts_held_after(issues) is [report] and report.contains("15")
-}
-
-test "an alert that changes back is news" {
-  (closed, open) =
-    each(("## Dempster closed|it snows.", "## Dempster open|drive on."), ("closed.", "open."))
-  expect taken_last(daily("STORIES", [closed, open, closed])).size == 1
-}
-
-type Spelling = plain | capitals | labeled | dashed | possessive
-
-data Bulletin { road: Road, state: State, spelling: Spelling }
-type Bulletins = List<(Count, Bool)> where it.size <= 12
-
-fn Bulletin.headline(self) -> Text {
-  (road, state) = (@road.name, @state.name)
-  match @spelling {
-    :plain => "{road} {state}"
-    :capitals => "{road.upper_ascii()} {state.upper_ascii()}!"
-    :labeled => "\"{road}\": {state}"
-    :dashed => "{road}—{state}"
-    :possessive => "{road}'s {state}"
-  }
-}
-
-// Each issue has one of three bulletins, and may have another story too, so that it isn't an alert.
-test "a bulletin is taken again just when it's an alert that has changed back" (
-  bulletins: [Bulletin; 3],
-  drawn: Bulletins,
-  header: Header,
-  footer: Footer,
-  is_in_subject: Bool,
-) {
-  frame = "{if is_in_subject { "" } else { header.text }}STORIES{footer.text}"
-  var ledger = Ledger.new(), sent = List<(Bulletin, Bool)>()
-  for day, word in ["ice", "elk"] {
-    story = if is_in_subject { "{word}." } else { "## {word}|{word} came." }
-    _ = take_in(edit ledger, [
-      sample_issue(1 + day, frame.replace("STORIES", story), subject: word),
-    ])
-  }
-
-  for at, (choice, is_alert) in drawn {
-    // A headline keeps one spelling, since a change in just its punctuation counts as a new number.
-    bulletin = bulletins.filter(
-      other => other.road == bulletins[choice].road and other.state == bulletins[choice].state
-    )[0]
-    text = "{bulletin.road.name}{bulletin.state.name}{bulletin.spelling.name} today."
-    story = if is_in_subject { text + "" } else { "## {bulletin.headline()}|{text}" }
-    stories = if is_alert {
-      story
-    } else {
-      "{story}|## On {"n".repeat(at + 1)}|{"w".repeat(at + 1)}."
-    }
-
-    subject = if is_in_subject { bulletin.headline() } else { "News" }
-    issue = sample_issue(10 + at, frame.replace("STORIES", stories), subject: subject)
-    taken = texts_added(edit ledger, [issue])
-
-    is_news = sent
-        .find_last_where(((earlier, _)) => earlier == bulletin)
-        .map(last => sent[last + 1..].any(((other, was_alert)) => {
-          was_alert and is_alert and (other.road == bulletin.road or other.state == bulletin.state)
-        }))
-      else true
-
-    expect taken.any(held => held.contains(text)) == is_news
-    sent.push((bulletin, is_alert))
-  }
-}
-
-test "an alert changes back, though its last copy turned up after the one in between" {
-  (closed, open) = ("## Dempster closed|it snows.", "## Dempster open|drive on.")
-  var ledger = Ledger.new()
-  _ = take_in(edit ledger, [sample_issue(10, each(closed, notice)), sample_issue(12, open)])
-  _ = take_in(edit ledger, [sample_issue(11, closed)])
-  expect take_in(edit ledger, [sample_issue(13, closed)]).stories == 1
-  expect take_in(edit ledger, [sample_issue(14, closed)]).stories == 0
-}
-
-test "an alert that changes back is a repeat if another sender's copy has just been taken" {
-  (closed, open) = ("## Dempster closed|it snows.", "## Dempster open|drive on.")
-  issues = [(10, closed), (12, open), (14, closed)].flat_map(((day, text)) => [
-    sample_issue(day, text),
-    sample_issue(day + 1, text, "Post"),
-  ])
-
-  expect texts_held_after(issues).map(text => text.contains("open")) == [false, true, false]
 }
 
 test "a report is whole when its wording changes" {

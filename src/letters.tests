@@ -1,5 +1,65 @@
-import ./intake { taken_last }
+import ./intake { take_in, taken_last, texts_added, texts_held_after }
+import ./layouts { Footer, Road, State, notice }
+import ./ledger { Ledger }
 import ./samples { letter, sample_issue }
+
+test "a letter with another subject is another story" {
+  roads = ["Dempster", "Klondike", "Top of the World"]
+  issues = List.filled_by(3, at => letter(10 + at, roads[at], "closed until further notice."))
+  expect texts_held_after(issues) == roads.map(road => "{road}\nclosed until further notice.")
+}
+
+test "a report whose numbers are in its subject isn't boilerplate" {
+  issues = [(8, 4), (9, 4), (10, 15), (11, 15)].map(
+    ((day, cm)) => letter(day, "Klondike: {cm} cm", "call the depot.")
+  )
+  expect texts_held_after(issues) == ["Klondike: 15 cm\ncall the depot."]
+}
+
+type RoadStates = List<(Road, State)> where it.size <= 12
+
+// A letter names its road in its subject. Its state is in the text, or else in the subject too.
+test "each change in a sender's letters is taken, and one that only repeats the last isn't" (
+  drawn: RoadStates,
+  footer: Footer,
+  is_all_in_subject: Bool,
+) {
+  var ledger = Ledger.new(), last_said = Map<Road, State>()
+  _ = take_in(edit ledger, [
+    letter(1, "Welcome", "hello.{footer.text}"),
+    letter(2, "Fall", "hi.{footer.text}"),
+  ])
+  for at, (road, state) in drawn {
+    (subject, text) = if is_all_in_subject {
+      ("{road.name} {state.name}", "call the depot.")
+    } else {
+      ("{road.name}", "{state.name}.")
+    }
+
+    taken = texts_added(edit ledger, [letter(10 + at, subject, "{text}{footer.text}")])
+    if last_said.get(road) != state {
+      expect taken is [story] and story.starts_with("{subject}\n{text}")
+    } else if drawn[at - 1] == (road, state) {
+      expect taken == []
+    }
+
+    last_said[road] = state
+  }
+}
+
+test "a letter that comes again under its own subject is a repeat" {
+  issues = [
+    letter(10, "Race", "it is on."),
+    letter(11, "Sale", "bring cash."),
+    letter(12, "Race", "it is on."),
+  ]
+  expect texts_held_after(issues) == ["Race\nit is on.", "Sale\nbring cash."]
+}
+
+test "an issue that has headlines is a repeat under any subject" {
+  issues = [1, 2].map(week => sample_issue(9 + week, notice, subject: "Week {week}"))
+  expect texts_held_after(issues).size == 1
+}
 
 test "a signed letter about another road is news" {
   signed = "|Jo Smith|Yukon Highways, Dawson."
@@ -39,9 +99,8 @@ table Signature | text: Str {
   ruled_off     | "--|Jo Smith|Box 12.|---|Contact us|Call the depot."
 }
 
-type Road = dempster | klondike | alaska
-type State = open | closed
-type Notices = List<(Road, State)> where 3 <= it.size <= 7
+type Access = open | closed
+type Notices = List<(Road, Access)> where 3 <= it.size <= 7
 
 // The signature is boilerplate from the third letter on.
 test "a change in a road arrives under its subject, however the letters are signed" (
