@@ -2,6 +2,9 @@
 import ./newsletters { Issue }
 import ./samples { sample_issue }
 
+// The header and the footer of this frame run into its stories.
+pub const running_on = "# Times|STORIES|box 12."
+
 pub const notice = "## Water|boil it."
 
 pub type Road = dempster | klondike | alaska
