@@ -101,14 +101,15 @@ fn headlines_of(issue: [Section]) -> List<Fingerprint?> {
 }
 
 // Returns the headlines of the sections whose numbers have ever changed.
-fn report_headlines(issue: [List<Tracked>], headlines: [Fingerprint?]) -> List<Fingerprint> {
+fn report_headlines(issue: [TrackedSection], headlines: [Fingerprint?]) -> List<Fingerprint> {
   var found = List<Fingerprint>(), start = 0
   for section in issue {
-    if section.any(tracked => tracked.history is :changed | :variable) {
-      found.extend(headlines[start..start + section.size].filter_map(headline => headline))
+    end = start + section.blocks.size
+    if section.blocks.any(tracked => tracked.history is :changed | :variable) {
+      found.extend(headlines[start..end].filter_map(headline => headline))
     }
 
-    start += section.size
+    start = end
   }
 
   found
@@ -204,12 +205,15 @@ fn group(blocks: [Block]) -> (List<Fingerprint>, Map<Fingerprint, List<Text>>) {
   (shapes, by_shape)
 }
 
-// Returns each shape's history and whether just one block has it, and notes that it has been seen.
+// This has the history of each shape in an issue, and whether just one block has that shape.
+type Histories = Map<Fingerprint, (History, Bool)>
+
+// Returns each shape's history, and notes that it has been seen.
 fn compare(
   edit sightings: Map<Fingerprint, Sighting>,
   by_shape: Map<Fingerprint, List<Text>>,
   issue: Size,
-) -> Map<Fingerprint, (History, Bool)> {
+) -> Histories {
   claim every shape, wordings in by_shape {
     result.get(shape)
         == (history((old sightings).get(shape), content_of(wordings), issue), wordings.size == 1)
@@ -225,7 +229,7 @@ fn compare(
     if seen.has_varied { sightings.get(shape)?.has_varied == true }
   }
 
-  var histories = Map<Fingerprint, (History, Bool)>()
+  var histories: Histories = Map()
   for shape, wordings in by_shape {
     content = content_of(wordings)
     sighting = sightings.get(shape)
@@ -234,6 +238,101 @@ fn compare(
   }
 
   histories
+}
+
+// An outline goes by an issue's blocks in order, across all of its sections.
+data Outline {
+  shapes: List<Fingerprint>,
+  headlines: List<Fingerprint?>,
+  header_size: Size,  // The sender's last issue began with this many of the same shapes.
+  footer_size: Size,  // It ended with this many of them.
+}
+
+// Counts the blocks that end both an issue and the sender's last one.
+fn Habits.shared_ending(self, shapes: [Fingerprint], histories: Histories) -> Size {
+  if not @last_shapes.is_empty() {
+    return common_start(shapes.reversed(), @last_shapes.reversed())
+  }
+
+  // An older ledger doesn't have the last issue's order, so any standing blocks may be the footer.
+  shapes.reversed().find_where(shape => histories.get(shape) is not some((:standing, _)))
+    else shapes.size
+}
+
+// Gives each block what the sender's earlier issues show about it.
+fn Habits.track(
+  self,
+  issue: [Section],
+  outline: Outline,
+  histories: Histories,
+) -> List<List<Tracked>> {
+  spec blocks = issue.flat_map(section => section)
+  proved require outline.shapes.size == blocks.size
+  proved require every at, block in blocks {
+    if shape_of(block) returns shape { outline.shapes[at] == shape }
+  }
+
+  claim result.size == issue.size
+  claim every at, section in result { section.map(one => one.block) == issue[at] }
+
+  look_alikes = repeated(@last_shapes)
+  var tracked = List<List<Tracked>>(), start = 0
+  for done, section in issue {
+    invariant start == issue[..done].flat_map(earlier => earlier).size and tracked.size == done
+    invariant every at, earlier in tracked { earlier.map(one => one.block) == issue[at] }
+    invariant every earlier in tracked {
+      every one in earlier {
+        if shape_of(one.block) returns shape {
+          outline.shapes.has(shape)
+            and histories.get(shape) == (one.history, one.is_only_one)
+            and one.had_look_alike == look_alikes.has(shape)
+        }
+      }
+    }
+
+    prove blocks[start..start + section.size] == section
+    tracked.push(List.filled_by(section.size, offset => {
+      at = start + offset
+      shape = outline.shapes[at]
+      (seen, is_only_one) = histories.get(shape) else panic("every shape has a history")
+      Tracked {
+        block: section[offset],
+        history: seen,
+        is_only_one,
+        had_look_alike: look_alikes.has(shape),
+        is_in_header: at < outline.header_size,
+        is_in_footer: at >= outline.shapes.size - outline.footer_size,
+        has_started_footer: @footer_starts.has(shape),
+        heads_report: outline.headlines[at] is some(headline) and @report_headlines.has(headline),
+      }
+    }))
+
+    start += section.size
+  }
+
+  tracked
+}
+
+// Adds what each section would be known by if it had moved.
+fn Habits.with_traces(self, issue: [List<Tracked>]) -> List<TrackedSection> {
+  traces = moves.traces(issue, @last_sections)
+  List.filled_by(issue.size, at => TrackedSection {
+    blocks: issue[at],
+    was_in_last_issue: @last_sections.has(traces[at].whole),
+    trace: traces[at],
+  })
+}
+
+// Makes an issue the sender's last one. `compare` has noted its sightings already.
+fn Habits.learn(edit self, issue: [TrackedSection], take outline: Outline) {
+  if outline.shapes.last_items(outline.footer_size).first() is some(shape) {
+    @footer_starts.add(shape)
+  }
+
+  @report_headlines.extend(report_headlines(issue, outline.headlines))
+  @last_sections = Set.of(issue.map(section => section.trace.whole))
+  @last_shapes = take outline.shapes
+  @issue_count += 1
 }
 
 // Compares an issue with the sender's earlier ones, and then learns from it.
@@ -281,59 +380,14 @@ pub fn Habits.read(edit self, issue: [Section]) -> List<TrackedSection> {
 
   (shapes, by_shape) = group(issue.flat_map(section => section))
   histories = compare(edit @sightings, by_shape, @issue_count)
-  found = shapes.map(shape => histories.get(shape) else panic("every shape has a history"))
-  headlines = headlines_of(issue)
-  look_alikes = repeated(@last_shapes)
-  header_end = common_start(shapes, @last_shapes)
-
-  // An older ledger doesn't have the last issue's order, so any standing blocks may be the footer.
-  footer_start = if @last_shapes.is_empty() {
-    found.find_last_where(((seen, _)) => seen is not :standing).map(at => at + 1) else 0
-  } else {
-    shapes.size - common_start(shapes.reversed(), @last_shapes.reversed())
+  outline = Outline {
+    headlines: headlines_of(issue),
+    header_size: common_start(shapes, @last_shapes),
+    footer_size: @shared_ending(shapes, histories),
+    shapes,
   }
 
-  var tracked = List<List<Tracked>>(), start = 0
-  for done, section in issue {
-    invariant start == issue[..done].flat_map(earlier => earlier).size and tracked.size == done
-    invariant every at, earlier in tracked { earlier.map(one => one.block) == issue[at] }
-    invariant every earlier in tracked {
-      every one in earlier {
-        by_shape.has(shape_of(one.block))
-          and histories.get(shape_of(one.block)) == (one.history, one.is_only_one)
-          and one.had_look_alike == look_alikes.has(shape_of(one.block))
-      }
-    }
-
-    prove blocks[start..start + section.size] == section
-    tracked.push(List.filled_by(section.size, offset => {
-      at = start + offset
-      Tracked {
-        block: section[offset],
-        history: found[at].0,
-        is_only_one: found[at].1,
-        had_look_alike: look_alikes.has(shapes[at]),
-        is_in_header: at < header_end,
-        is_in_footer: at >= footer_start,
-        has_started_footer: @footer_starts.has(shapes[at]),
-        heads_report: headlines[at] is some(headline) and @report_headlines.has(headline),
-      }
-    }))
-
-    start += section.size
-  }
-
-  traces = moves.traces(tracked, @last_sections)
-  tracked_sections = List.filled_by(issue.size, at => TrackedSection {
-    blocks: tracked[at],
-    was_in_last_issue: @last_sections.has(traces[at].whole),
-    trace: traces[at],
-  })
-
-  @last_sections = Set.of(traces.map(trace => trace.whole))
-  if shapes.get(footer_start) is some(shape) { @footer_starts.add(shape) }
-  @report_headlines.extend(report_headlines(tracked, headlines))
-  @last_shapes = shapes
-  @issue_count += 1
+  tracked_sections = @with_traces(@track(issue, outline, histories))
+  @learn(tracked_sections, outline)
   tracked_sections
 }
