@@ -76,6 +76,32 @@ fn greeting_size(story: [Tracked], is_alert: Bool) -> Size {
   if is_greeting { size } else { 0 }
 }
 
+// Returns where the block at `last` ends, along with any run of readings that it's in.
+fn end_of_readings(section: [Tracked], last: Size) -> Size {
+  var end = last + 1
+  while end < section.size and is_reading(section[end - 1]) and is_reading(section[end]) {
+    end += 1
+  }
+
+  end
+}
+
+// A report runs on past its last change, as far as a paragraph about subscribing.
+fn report_end(section: [Tracked], last_change: Size) -> Size {
+  end = end_of_readings(section, last_change)
+  found =
+    section[end..].find_where(tracked => is_about_subscribing(tracked)) else return section.size
+  end + found
+}
+
+// Any other story runs on as far as the ending that the last issue had too. A standing line is news
+// in another place, as "Closed." is under another road. It never ends at a heading.
+fn story_end(section: [Tracked], last_change: Size) -> Size {
+  last_unshared = section.find_last_where(tracked => not tracked.is_in_footer) else last_change
+  last = max(last_change, last_unshared)
+  if is_heading(section[last]) { section.size } else { end_of_readings(section, last) }
+}
+
 // Returns where the footer starts in an issue's last story. If its last change is a heading,
 // there's no telling where the story ends, so all of it stays.
 fn footer_start(section: [Tracked]) -> Size {
@@ -83,24 +109,14 @@ fn footer_start(section: [Tracked]) -> Size {
   claim every at in result..section.size { section[at].history is :standing }
   claim result == section.size or any at in 0..result { section[at].history is not :standing }
 
-  var last = section.find_last_where(tracked => not is_standing(tracked)) else return section.size
-  if is_heading(section[last]) { return section.size }
-
-  // A standing line is news in another place, as "Closed." is under another road.
-  if not is_report(section) {
-    last = max(last, section.find_last_where(tracked => not tracked.is_in_footer) else last)
-    if is_heading(section[last]) { return section.size }
+  last_change =
+    section.find_last_where(tracked => not is_standing(tracked)) else return section.size
+  if is_heading(section[last_change]) { return section.size }
+  if is_report(section) {
+    report_end(section, last_change)
+  } else {
+    story_end(section, last_change)
   }
-
-  var end = last + 1
-  while end < section.size and is_reading(section[end - 1]) and is_reading(section[end]) {
-    end += 1
-  }
-
-  if not is_report(section) { return end }
-  found =
-    section[end..].find_where(tracked => is_about_subscribing(tracked)) else return section.size
-  end + found
 }
 
 // A regular feature may end with lines of its own that never change.

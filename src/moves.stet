@@ -84,8 +84,9 @@ pub fn above_headline(section: [Tracked]) -> [Tracked] {
   section[..max(text_start - 1, 0)]
 }
 
-// A report's footer counts as part of it, as far as a paragraph about subscribing.
-fn footer_start(blocks: [Tracked], ends_report: Bool) -> Size {
+// Returns where the blocks start that a story may gain or lose by moving. A report's footer counts
+// as part of it, as far as a paragraph about subscribing.
+fn detachable_from(blocks: [Tracked], ends_report: Bool) -> Size {
   blocks.find_where(
     tracked => tracked.is_in_footer and (is_about_subscribing(tracked) or not ends_report)
   ) else blocks.size
@@ -94,9 +95,9 @@ fn footer_start(blocks: [Tracked], ends_report: Bool) -> Size {
 // Leaves out what can't be a report's footer. A table whose numbers change looks like many footers,
 // and trying each of those on each of an issue's reports would take minutes.
 fn Frame.for_reports(self) -> Frame {
-  var earlier_footers = @earlier_footers.map(footer => copy footer[footer_start(footer, true)..])
+  var earlier_footers = @earlier_footers.map(footer => copy footer[detachable_from(footer, true)..])
   earlier_footers.dedup()
-  Frame { header: @header, footer: copy @footer[footer_start(@footer, true)..], earlier_footers }
+  Frame { header: @header, footer: copy @footer[detachable_from(@footer, true)..], earlier_footers }
 }
 
 fn texts(blocks: [Tracked]) -> List<Text> { blocks.map(tracked => tracked.block.text) }
@@ -107,7 +108,7 @@ fn with_footer(story: [Tracked], footer: [Tracked]) -> List<Fingerprint> {
   if not story.any(tracked => tracked.block.kind is :paragraph) { return [] }
   last = story[story.size - 1]
   sign_off = footer.find_where(tracked => tracked.block == last.block).map(at => at + 1) else 0
-  start = max(footer_start(footer, is_report(story)), sign_off)
+  start = max(detachable_from(footer, is_report(story)), sign_off)
   wording.with_each_ending(texts(story), texts(footer[start..]))
 }
 
@@ -116,7 +117,7 @@ fn with_endings(story: [Tracked], footer: [Tracked]) -> List<Fingerprint> {
   text_start = story.find_where(tracked => tracked.block.kind is :paragraph) else return []
   if not story[story.size - 1].is_in_footer { return with_footer(story, footer) }
   news_end = story.find_last_where(tracked => is_changed(tracked)).map(at => at + 1) else 0
-  end = max(news_end + footer_start(story[news_end..], is_report(story)), text_start + 1)
+  end = max(news_end + detachable_from(story[news_end..], is_report(story)), text_start + 1)
   wording.with_each_ending(texts(story[..end]), texts(story[end..]))
 }
 
