@@ -108,6 +108,7 @@ fn footer_start(section: [Tracked]) -> Size {
   claim result <= section.size
   claim every at in result..section.size { section[at].history is :standing }
   claim result == section.size or any at in 0..result { section[at].history is not :standing }
+  claim is_report(section) or every tracked in section[result..] { tracked.is_in_footer }
 
   last_change =
     section.find_last_where(tracked => not is_standing(tracked)) else return section.size
