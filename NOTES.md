@@ -10,13 +10,18 @@
 6. I don't pay for the same story twice, or again just because it moved within the newsletter,
    wherever the mail tells a repeat from news. README.md lists each exception.
 7. A story only counts as delivered once the message that has it is safely written.
-8. An alert that has changed back reaches me or is held.
+8. An alert that has changed back reaches me or is held. Here it has changed back if, since its
+   sender last sent it, they've sent a different alert whose headline shares a word with its own.
 9. A report stays whole when its wording changes.
 10. I never pay for an outdated edition unless I ask for it.
 11. What a series' newest issue says is never kept from me as outdated.
 12. My entries in `omit` never cost me a marked heading, a headline that starts its story, or a line
     that starts with none of them.
 13. In a row that's one line, every cell reaches me in its own column.
+
+A story that's taken for a repeat is neither sent nor held, and rules 3, 4, 5 and 11 don't save it.
+That can happen to a road's second closure, as the first of README.md's [limits](README.md#limits)
+says.
 
 ## Other rules
 
@@ -47,6 +52,8 @@ README.md explains the terms, and has the rules and limits that aren't here.
 - Stray text before a row's first cell is a paragraph above the row.
 
 ### Boilerplate
+- A section that recurs between two stories isn't taken off. It's sent once, and is a repeat after
+  that.
 - Case, line breaks and the paths of links don't count when texts are compared. A link ends at a
   space, an em dash, a closing bracket, a double quote or a `|`.
 - A top story with no new headline starts where a report would. A new subheading isn't a new
@@ -71,18 +78,17 @@ README.md explains the terms, and has the rules and limits that aren't here.
   department's name. Here the header and the footer are what the issue begins and ends with in
   common with the sender's last one.
 - An unchanged report is a repeat, though one like it has changed, moved or gone.
-- A story that changes back is only a repeat if another sender's copy has been taken since this
-  sender's last issue.
-- With no headline, a story is known to have changed back by its first two words. Those come after
-  any unchanging first lines that start an alert or end with a comma, unless one of the lines is a
-  label, such as "The Dempster:".
+- README.md says when the program can tell that a story has changed back. The first two words that
+  it goes by come after any unchanging first lines that start an alert or end with a comma, unless
+  one of the lines is a label, such as "The Dempster:".
 
 ### Alerts and letters
 - In a sender's second issue, whose boilerplate isn't known yet, a story is an alert if the first
   issue had all of the other sections. One that has run for so long that it's boilerplate is still
   an alert, if its issue has no story.
-- When two alerts' headlines are searched for a shared word, case and punctuation don't count. The
-  other alert may have come in between by its date, or by when it was read.
+- When two alerts' headlines are searched for a shared word, case and punctuation don't count. A
+  heading above the headline isn't searched if the sender's last issue began with it too. The other
+  alert may have come in between by its date, or by when it was read.
 - An issue is a letter if its only headings are guessed ones in the boilerplate that ends it. One
   that starts the issue is a headline even when all of the issue is boilerplate, or a running notice
   would be sent again under each new subject.

@@ -117,11 +117,29 @@ sets them apart, they **run into** the first or the last story, and can't always
 
 A story is a **repeat** if it has the same words as one that was sent or is held, from any sender.
 Repeats are dropped, even if they've moved within the newsletter or come back after a **gap**, which
-is one or more issues without them. A reworded story is news. So is one that changes back, as when a
-road closes, opens and then closes again in the same words.
+is one or more issues without them. A reworded story is news.
 
 An issue is **late** if a newer one from its sender was read in an earlier run. Its stories say "not
 the latest" after their date.
+
+### Stories that change back
+
+A story **changes back** when its sender says something else and then runs it again, as when a road
+closes, opens and then closes again in the same words. That second closure is news, wherever it has
+moved, but the program can't always tell it from a repeat. It can tell if one sender ran all three,
+the opening came in a later issue than their last copy of the closure, and one of these is true:
+- The opening has the same headline as the closure. If either starts with several headings, all of
+  those have to be the same.
+- Neither has a headline, and they have the same first two words, with the same punctuation. An
+  unchanging greeting doesn't count.
+- The opening and the second closure are both alerts, and their headlines share a word. The subject
+  stands in if an alert has no headline or masthead.
+- One of the closure's blocks had other numbers when its sender last ran it, as when "Snow: 15 cm."
+  was "Snow: 2 cm." in the opening. It has to be the only block in its issue with that wording.
+
+Otherwise the second closure can be dropped, which is the first of the [limits](#limits). Even when
+the program can tell, it drops the closure if another sender's copy has been taken into the ledger
+since this sender's last issue. A late issue can [cost a closure](#rarer-ways-to-lose-news) too.
 
 ### Reports
 
@@ -148,8 +166,9 @@ listed unless it's requested. The first digest that has room to spare names it, 
     Outdated: 1-2, 5.
 
 If a newest issue repeats an outdated edition, that's offered again as a new story is, even if it
-was listed. You can change the entries at any time, and they apply to the stories that are already
-held.
+was listed. But one that has been sent is only sent again if the program can tell that it has
+[changed back](#stories-that-change-back), and being in one series doesn't show that. You can change
+the entries at any time, and they apply to the stories that are already held.
 
 ### Omitted lines
 
@@ -179,6 +198,23 @@ columns or rows leaves an empty cell in each further place:
 ### Those that you're likeliest to meet
 
 These can lose news or mislead:
+- A road's second closure can be dropped as a repeat, and then it's neither sent nor held. Say that
+  a paper runs "Dempster closed", then "Dempster open", and then the first story again, each beside
+  other news. The reader last hears that the road is open, and the digest gives no warning. So if a
+  road matters, check the newsletter yourself.
+
+  This can happen whenever the opening in between had another headline. With no headline, it can
+  happen when the opening had other first two words, as when "Crews have cleared the Dempster."
+  follows "The Dempster is closed."
+
+  The closure is still sent if both it and the opening are alerts whose headlines share a word. But
+  "Dempster closed" isn't an alert beside a bake sale, or above a rule and a footer that keeps
+  changing. An alert that's headed "Highway reopens" shares no word with it. A road's name above the
+  headings "Open" and "Closed" isn't a shared word either, since it's taken for a masthead.
+
+  Whatever the headlines are, a second closure can also be dropped if the opening came from another
+  sender, or if the opening's issue still had the first closure in it.
+  [Stories that change back](#stories-that-change-back) says when one is sent.
 - A story's last lines go with the footer if they're boilerplate and the last issue ended with them
   too. So if three issues running close a road with "Closed until further notice.", the third story
   can arrive as just its headline and photo credit. Such a stub can outdate a whole edition.
@@ -270,15 +306,16 @@ These cost bytes or time:
 
 ## When a story is sent twice
 
-The reader pays for a story once, wherever it moves, unless its sender has changed it and then
-changed it back. That's rule 6 in [NOTES.md](NOTES.md), and these are its exceptions. In each, the
-mail looks just as real news would, and it's better to send a repeat than to lose a road's closure.
+The reader pays for a story once, wherever it moves, unless the program can tell that it has
+[changed back](#stories-that-change-back). That's rule 6 in [NOTES.md](NOTES.md), and these are its
+exceptions. In each, the mail looks just as real news would, and it's better to send a repeat than
+to lose a road's closure. Even so, a second closure can be lost, as the first [limit](#limits) says.
 
-- **An alert comes back** after another whose headline shares any word with its own, even "the". If
-  it has no headline of its own, sharing a subject or a masthead is enough.
-- **A story comes back** after another that has the same headline or, with no headline, the same
-  first two words. It's also sent again if one of its lines had other numbers in between, even under
-  another headline.
+- **An alert comes back** after another from its sender whose headline shares any word with its own,
+  even "the". If it has no headline of its own, sharing a subject or a masthead is enough.
+- **A story comes back** after another from its sender that has the same headline or, with no
+  headline, the same first two words. It can also be sent again if one of its blocks had other
+  numbers in between, even under another headline.
 - **A letter comes under a new subject,** and is then sent with its header and footer. The program
   can't tell a subject that only counts the weeks from one that names another road. If its sender
   uses several subjects, a letter is also sent again after other text under its own. Running stories
@@ -350,7 +387,7 @@ footer, as the [limits](#limits) say.
   had a form of this very report and a second block of that shape.
 - An alert that's found to have changed back is held, and so is a letter that's found to be news for
   its subject or signature. That's unless the same words were taken since its sender's last issue.
-  Finding those is only tested.
+  Finding those is only tested, and not every second closure is found (see the [limits](#limits)).
 - A story counts as late just when it's older than the newest date that's kept for its sender.
   Keeping that date, and showing "not the latest", are only tested.
 - A story that was told before this issue, with the same omitted lines too, is only held again if
@@ -411,10 +448,14 @@ footer, as the [limits](#limits) say.
   headlines and rules, so an unusual layout can be cut in the wrong place.
 - In a row that's one line, every cell arrives in its own column (`test/tables.py`).
 - A story isn't sent again when it moves, comes back after a gap or is beside a report like it, or
-  sent twice if an issue has it twice. A story that changes back is sent though it has no numbers,
-  and a changed report is sent though another line has the same shape as its own.
+  sent twice if an issue has it twice.
+- A story that changes back is sent when the program [can tell](#stories-that-change-back) that it
+  has, even if it has no numbers. A changed report is sent though another line has the same shape as
+  its own, unless it has changed back and only those numbers show that.
+- The second closures in the first [limit](#limits) are dropped (`test/second_closures.py` and
+  `src/topics.tests`).
 - `omit` doesn't change a story's title or where it starts and ends. Changing the entries doesn't
-  make news of a repeat, and they don't hide a story that changes back.
+  make news of a repeat, and they don't keep the program from telling that a story has changed back.
 - Stories are ranked by the priorities, which decide what's sent and listed when they don't all fit.
 - A digest is written just when there's a new story that isn't outdated, an edition that's current
   again, a request or `--more`. An edition says "not the latest" when it should.

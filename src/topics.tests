@@ -107,6 +107,12 @@ test "a second closure is dropped if the opening's issue still had the first" {
   expect taken_last(daily("STORIES", [closed, "{open}|{closed}", closed])) == []
 }
 
+test "a second closure is dropped if a footer that keeps changing passes for another story" {
+  (closed, open) = ("## Dempster closed|it snows.", "## Dempster open|drive on.")
+  days: List<Text> = ["{closed}|---|day 1.", "{open}|---|day 2.", "{closed}|---|day 3."]
+  expect taken_last(daily("STORIES", days)) == ["day 3."]
+}
+
 test "numbers don't show that a story has changed back if another block is like theirs" {
   (closed, open) = ("## Dempster closed|15 cm.", "## Dempster open|2 cm.")
   expect taken_last(daily("STORIES|## Klondike|4 cm.", [closed, open, closed])) == []
